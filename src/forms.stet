@@ -1,0 +1,129 @@
+// Chooses the form of each name in one standalone part. It knows nothing of Markdown.
+import ./abbreviation
+import ./name { Genus, Name }
+
+pub type Position =
+  | mid_sentence
+  | sentence_start
+  | out_of_flow  // In a heading, a footnote or the like, which a reader may skip or read alone.
+
+pub data Mention {
+  name: Name,
+  position: Position = :mid_sentence,
+  has_room_for_authority: Bool = true,
+}
+
+pub data Form {
+  abbreviation: Text? = none,  // The letters that stand for the genus, without the full stop.
+  shows_authority: Bool = false,
+}
+
+// The mention at `at` is of a species that the running text has given before, and is mid-sentence.
+spec fn may_be_shortened(mentions: [Mention], at: Int, mention: Mention) -> Bool {
+  mention.position is :mid_sentence
+    and mention.name.species is not none
+    and is_familiar(mentions, at, mention.name)
+}
+
+spec fn is_familiar(mentions: [Mention], at: Int, name: Name) -> Bool {
+  any before, earlier in mentions {
+    before < at and earlier.name == name and earlier.position is not :out_of_flow
+  }
+}
+
+spec fn had_room(mentions: [Mention], at: Int, name: Name) -> Bool {
+  any before, earlier in mentions {
+    before < at and earlier.name == name and earlier.has_room_for_authority
+  }
+}
+
+fn distinct_genera(mentions: [Mention], unmarked: [Genus]) -> List<Genus> {
+  claim every mention in mentions { result.has(mention.name.genus) }
+  claim every genus in unmarked { result.has(genus) }
+  claim every genus in result {
+    unmarked.has(genus) or any mention in mentions { mention.name.genus == genus }
+  }
+
+  var genera = Set.of(unmarked)
+  for mention in mentions { genera.add(mention.name.genus) }
+  genera.keys()
+}
+
+// Returns a form for each of a part's mentions, which are in reading order. `unmarked` has the
+// genera that the part names without a mark, since a reader sees those too.
+pub fn choose(mentions: [Mention], unmarked: [Genus] = []) -> List<Form> {
+  claim result.size == mentions.size
+
+  // A name is in full at its first mention, at the start of a sentence and out of the flow.
+  claim every at, mention in mentions {
+    if result[at].abbreviation is not none { may_be_shortened(mentions, at, mention) }
+  }
+
+  // Two genera never share an abbreviation.
+  claim every a, first in mentions {
+    every b, second in mentions {
+      if result[a].abbreviation is not none and result[a].abbreviation == result[b].abbreviation {
+        first.name.genus == second.name.genus
+      }
+    }
+  }
+
+  // Nor can a reader expand one to the wrong genus, even to one that's never abbreviated.
+  claim every at, mention in mentions {
+    if result[at].abbreviation is some(letters) {
+      abbreviation.identifies(letters, mention.name.genus, unmarked) and every other in mentions {
+        other.name.genus.starts_with(letters) == (other.name.genus == mention.name.genus)
+      }
+    }
+  }
+
+  // Every other mention of a species is as short as it can safely be.
+  claim every at, mention in mentions {
+    if is_familiar(mentions, at, mention.name)
+        and mention.position is :mid_sentence
+        and mention.name.species is not none {
+      result[at].abbreviation
+        == abbreviation.shortest(mention.name.genus, distinct_genera(mentions, unmarked))
+    }
+  }
+
+  // The author and year go with the first mention that has room for them, and with no other.
+  claim every at, mention in mentions {
+    result[at].shows_authority
+      == (mention.has_room_for_authority and not had_room(mentions, at, mention.name))
+  }
+
+  genera = distinct_genera(mentions, unmarked)
+  var forms = List<Form>(), familiar = Set<Name>(), credited = Set<Name>()
+  for done, mention in mentions {
+    invariant every known: Name { familiar.has(known) == is_familiar(mentions, done, known) }
+    invariant every known: Name { credited.has(known) == had_room(mentions, done, known) }
+    invariant forms.size == done
+    invariant every at in 0..done {
+      forms[at].abbreviation
+        == if may_be_shortened(mentions, at, mentions[at]) {
+          abbreviation.shortest(mentions[at].name.genus, genera)
+        } else {
+          none
+        }
+    }
+
+    invariant every at in 0..done {
+      forms[at].shows_authority
+        == (mentions[at].has_room_for_authority and not had_room(mentions, at, mentions[at].name))
+    }
+
+    name = mention.name
+    may_shorten =
+      mention.position is :mid_sentence and name.species is not none and familiar.has(name)
+    forms.push(Form {
+      abbreviation: if may_shorten { abbreviation.shortest(name.genus, genera) } else { none },
+      shows_authority: mention.has_room_for_authority and not credited.has(name),
+    })
+
+    if mention.position is not :out_of_flow { familiar.add(name) }
+    if mention.has_room_for_authority { credited.add(name) }
+  }
+
+  forms
+}
