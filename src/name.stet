@@ -15,3 +15,16 @@ pub fn is_genus(word: Str) -> Bool {
 
 expect is_genus("Apis")
 expect not is_genus(each("", "A", "A.", "apis", "APIS", "Aëdes", "Apis mellifera"))
+
+// Returns true for one word of a species part, as in "mellifera" or "c-album".
+pub fn is_epithet(word: Str) -> Bool {
+  word.split('-').all(piece => not piece.is_empty() and piece.bytes.all(c => c is 'a'..='z'))
+}
+
+expect is_epithet(each("io", "c-album"))
+expect not is_epithet(each("", "Mellifera", "sp.", "-album", "a--b"))
+
+// Returns the name in full, without its author and year.
+pub fn Name.spelled_out(self) -> Text {
+  if @species is some(species) { "{@genus} {species}" } else { @genus }
+}

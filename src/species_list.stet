@@ -1,0 +1,103 @@
+// Reads the group's species list, and finds the names that some words could mean.
+import arrays
+import csv
+import unicode
+import ./name { Genus, Name, is_epithet }
+
+pub type SpeciesList { genera: Set<Text> = Set(), by_species: Map<Text, List<Name>> = Map() }
+
+pub data ListError { line: Int, message: Text }
+
+// Why a mark doesn't identify one name.
+pub type Unidentified = unlisted | ambiguous(List<Name>)
+
+fn single_spaced(text: Str) -> Text { unicode.words(text).join(" ") }
+
+// Reads a CSV file with the columns genus and species, and optionally authority.
+pub fn parse(text: Str) -> SpeciesList {
+  read_rows(text) catch csv.ParseError(e) {
+    hint = if e.kind is :wrong_cell_count { " (a cell with a comma needs quotes)" } else { "" }
+    fail ListError { line: e.line, message: "{e.kind.message()}{hint}" }
+  }
+}
+
+fn read_rows(text: Str) -> SpeciesList {
+  var rows = csv.named_reader(text, csv.guess_separator(text)), list = SpeciesList {}
+  rows.rename_columns(column => column.trim().lower_ascii())
+  if not rows.names.has("genus") or not rows.names.has("species") {
+    fail ListError { line: 1, message: "the first row has to name the columns genus and species" }
+  }
+
+  while rows.next() {
+    if rows.row.all(cell => cell.is_blank()) { continue }
+    name = read_name(rows)
+    if not list.add(name) {
+      message = "{name.spelled_out()} is already listed with a different authority"
+      fail ListError { line: rows.line, message }
+    }
+  }
+
+  list
+}
+
+fn read_name(row: csv.Reader) -> Name {
+  line = row.line
+  [written_genus, species, authority] =
+    arrays.map(["genus", "species", "authority"], column => single_spaced(row.get(column) else ""))
+  genus = Genus.of(written_genus)
+    else fail ListError { line, message: "expected a genus such as Apis, not \"{written_genus}\"" }
+  if not species.words().all(is_epithet) {
+    fail ListError { line, message: "expected a species such as mellifera, not \"{species}\"" }
+  }
+
+  if authority.has('*') or authority.has('_') {
+    fail ListError { line, message: "an authority is never in italics, so it can't hold * or _" }
+  }
+
+  Name { genus, species: unless_empty(species), authority: unless_empty(authority) }
+}
+
+fn unless_empty(cell: Str) -> Text? {
+  if cell.is_empty() { none } else { cell }
+}
+
+// Returns false if the name is already there with another authority.
+fn SpeciesList.add(edit self, name: Name) -> Bool {
+  @genera.add(name.genus)
+  species = name.species else return true
+  edit namesakes = @by_species.get_or_insert(species, [])
+  if namesakes.first_where(other => other.genus == name.genus) is some(listed) {
+    return listed == name
+  }
+
+  namesakes.push(name)
+  true
+}
+
+pub fn SpeciesList.genus(self, word: Str) -> Genus? {
+  if @genera.has(word) { Genus.of(word) } else { none }
+}
+
+// Returns the listed species that fit. `genus` is in full, or is cut short with a full stop.
+pub fn SpeciesList.matches(self, genus: Str, species: Str) -> List<Name> {
+  namesakes = @by_species.get(species) else return []
+  if genus.strip_suffix(".") is some(letters) and not letters.is_empty() {
+    namesakes.filter(name => name.genus.starts_with(letters))
+  } else {
+    namesakes.filter(name => name.genus == genus)
+  }
+}
+
+// Returns the one listed species or genus that the words in a mark stand for.
+pub fn SpeciesList.identify(self, written: Str) -> Name {
+  words = single_spaced(written)
+  (genus, some(species)) = words.cut(' ')
+    else return Name { genus: @genus(words) else fail Unidentified.unlisted }
+
+  candidates = @matches(genus, species)
+  match candidates {
+    [] => fail Unidentified.unlisted
+    [name] => name
+    else => fail Unidentified.ambiguous(candidates)
+  }
+}

@@ -1,0 +1,49 @@
+import ./fixtures { insects }
+
+fn refusal(text: Str) -> Text {
+  _ = parse(text) catch e { return "{e.line}: {e.message}" }
+  "accepted"
+}
+
+test "a mark gives a species in full or abbreviated, with any spacing" {
+  written = each("Apis mellifera", "A. mellifera", "Ap. mellifera", " Apis\u{a0}\n mellifera ")
+  expect parse(insects).identify(written)
+    == Name { genus: "Apis", species: "mellifera", authority: "Linnaeus, 1758" }
+}
+
+test "a mark can give a genus, a subspecies or a hyphenated species" {
+  written = each("Apis", "Vanessa", "Apis mellifera carnica", "Polygonia c-album")
+  expect parse(insects).identify(written).spelled_out() == written
+}
+
+test "a name that isn't listed is never guessed at" {
+  written = each("", "A.", "Apis melifera", "Ap mellifera", "B. mellifera", ". mellifera", "Musca")
+  expect parse(insects).identify(written) fails :unlisted
+}
+
+test "an abbreviation that fits two species is refused" {
+  list = parse(insects)
+  expect list.identify("A. dorsata") fails :ambiguous([_, _])
+  expect list.identify("An. dorsata").genus == "Andrena"
+}
+
+test "a spreadsheet's export is read" {
+  list = parse(
+    "\u{feff}Common name;Species ;Genus\r\nbee; mellifera;Apis\r\n;;\r\nbee;mellifera;Apis\r\n"
+  )
+  expect list.identify("A. mellifera") == Name { genus: "Apis", species: "mellifera" }
+}
+
+test "a mistake in the list is reported with its line" {
+  header = "genus,species,authority\n"
+  expect refusal(each("", "Apis,mellifera"))
+    == "1: the first row has to name the columns genus and species"
+  expect refusal(header + "apis,cerana,") == `2: expected a genus such as Apis, not "apis"`
+  expect refusal(header + "Apis,sp.,") == `2: expected a species such as mellifera, not "sp."`
+  expect refusal(header + "Apis,cerana,*F.*")
+    == "2: an authority is never in italics, so it can't hold * or _"
+  expect refusal(header + "Apis,cerana,F.\nApis,cerana,L.")
+    == "3: Apis cerana is already listed with a different authority"
+  expect refusal(header + "Apis,cerana,Fabricius, 1793")
+    == "2: a row has a different number of cells than the header (a cell with a comma needs quotes)"
+}
