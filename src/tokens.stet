@@ -1,0 +1,195 @@
+// Splits a Markdown manuscript into tokens, which together are the whole text.
+import unicode
+
+pub type Kind =
+  | word  // Letters and digits, with any hyphens between them.
+  | space
+  | newline
+  | punctuation  // One character, an escape, "![", "^[", or "]" with its link's target.
+  | emphasis     // A run of * or _.
+  | mark         // {{…}}
+  | verbatim     // Code, math or a URL, which a reader sees, but which isn't prose.
+  | hidden       // A comment, a tag or attributes.
+  | code_block
+  | unclosed  // A mark, a comment or a code block that never ends.
+
+pub data Token { kind: Kind, text: Str }
+
+pub fn Token.is_whitespace(self) -> Bool { @kind is :space | :newline }
+
+// Returns true if the token puts ink on the page.
+pub fn Token.is_visible(self) -> Bool { @kind is not :space | :newline | :emphasis | :hidden }
+
+pub fn Token.is_number(self) -> Bool { @kind is :word and @text.bytes.all(c => c.is_digit()) }
+
+// Returns "i" for <i class="x">, and "/i" for </i>.
+pub fn Token.tag(self) -> Str? {
+  if @kind is not :hidden { return none }
+  (try @text.strip_prefix("<")).cut_in(tag_name_ends).0
+}
+
+pub fn text_of(tokens: [Token]) -> Text { tokens.map(token => token.text).join("") }
+
+const tag_name_ends = ascii_set("> \t\r\n")
+const braces = ascii_set("\{}")
+const tag_ends = ascii_set("<>\{")
+const url_ends = ascii_set(" \t\r\n<>[]\{|\"")
+const url_trailers = ascii_set(".,;:!?)*_")
+
+pub fn split(text: Str) -> List<Token> {
+  var tokens = List<Token>(), at = 0, paragraph_end = 0, starts_line = true
+  while at < text.size {
+    if at >= paragraph_end { paragraph_end = at + paragraph_size(text[at..]) }
+
+    // Most constructs have to close within their paragraph, so a stray ` or $ hides nothing else.
+    (kind, size) = long_token(text[at..], starts_line) else inline_token(text[at..paragraph_end])
+    tokens.push(Token { kind, text: text[at..at + size] })
+    starts_line = kind is :newline or (starts_line and kind is :space)
+    at += size
+  }
+
+  tokens
+}
+
+// Returns the size of the first line, with its line break.
+fn line_size(text: Str) -> Int {
+  if text.find('\n') is some(at) { at + 1 } else { text.size }
+}
+
+fn paragraph_size(text: Str) -> Int {
+  var end = line_size(text)
+  loop {
+    next = end + line_size(text[end..])
+    if text[end..next].is_blank() { return end }
+    end = next
+  }
+}
+
+// Reads a comment or a fenced code block, which may hold blank lines.
+fn long_token(rest: Str, starts_line: Bool) -> (Kind, Int)? {
+  if rest.starts_with("<!--") {
+    end = rest.find_bytes("-->") else return (:unclosed, rest.size)
+    return (:hidden, end + 3)
+  }
+
+  if not starts_line or not (rest.starts_with("```") or rest.starts_with("~~~")) { return none }
+  fence = rest[..run_size(rest)]
+  var end = line_size(rest)
+  if rest[fence.size..end].has('`') { return none }
+  while end < rest.size {
+    start = end
+    end += line_size(rest[start..])
+    line = rest[start..end].trim()
+    if line.starts_with(fence) and run_size(line) == line.size { return (:code_block, end) }
+  }
+
+  (:unclosed, rest.size)
+}
+
+fn inline_token(rest: Str) -> (Kind, Int) {
+  (first, first_size) = rest.bytes.decode_char(0) else panic("a paragraph isn't empty")
+  match first {
+    '\n' => return (:newline, 1)
+    '*' | '_' => return (:emphasis, run_size(rest))
+    '`' => return code_span(rest)
+    '{' => return braced(rest)
+    '$' if math_size(rest) is some(size) => return (:verbatim, size)
+    'h' if url_size(rest) is some(size) => return (:verbatim, size)
+    '<' if tag_size(rest) is some(size) => return (:hidden, size)
+    ']' => return (:punctuation, 1 + (link_target_size(rest[1..]) else 0))
+    '!' | '^' if rest.get(1) == '[' => return (:punctuation, 2)
+    '\\' if rest.get(1) == ' ' => return (:space, 2)
+    '\\' if rest.get(1) is some(c) and is_escapable(c) => return (:punctuation, 2)
+    '&' if rest.starts_with("&nbsp;") => return (:space, "&nbsp;".size)
+    else => {}
+  }
+
+  if is_word_char(first) { return (:word, word_size(rest)) }
+  if is_space(first) {
+    return (:space, unicode.split_prefix_where(rest, is_space).0.size)
+  }
+
+  (:punctuation, first_size)
+}
+
+fn is_escapable(c: u8) -> Bool { c is '!'..='~' and not c.is_letter() and not c.is_digit() }
+fn is_space(c: Char) -> Bool { c != '\n' and (c.is_space() or c == '\u{feff}') }
+
+fn is_word_char(c: Char) -> Bool {
+  // Those are combining accents.
+  unicode.is_letter(c) or c.is_digit() or c is '\u{300}'..='\u{36f}'
+}
+
+// Returns how many times the first byte is repeated.
+fn run_size(text: Str) -> Int { text.bytes.find_where(c => c != text[0]) else text.size }
+
+fn word_size(rest: Str) -> Int {
+  var end = unicode.split_prefix_where(rest, is_word_char).0.size
+  while rest.get(end) == '-' {
+    (piece, _) = unicode.split_prefix_where(rest[end + 1..], is_word_char)
+    if piece.is_empty() { break }
+    end += 1 + piece.size
+  }
+
+  end
+}
+
+fn code_span(rest: Str) -> (Kind, Int) {
+  opening = run_size(rest)
+  var end = opening
+  while rest[end..].find('`') is some(gap) {
+    closing = run_size(rest[end + gap..])
+    end += gap + closing
+    if closing == opening { return (:verbatim, end) }
+  }
+
+  (:punctuation, opening)
+}
+
+// Reads a mark, or Pandoc's attributes, such as {#fig:wing}.
+fn braced(rest: Str) -> (Kind, Int) {
+  if rest.starts_with(`{{`) {
+    end = 2 + rest[2..].cut_in(braces).0.size
+    return if rest[end..].starts_with(`}}`) { (:mark, end + 2) } else { (:unclosed, 2) }
+  }
+
+  end = 1 + rest[1..].cut_in(braces).0.size
+  has_attributes = rest.get(1) is some('#' | '.' | '-') and rest.get(end) == '}'
+  if has_attributes { (:hidden, end + 1) } else { (:punctuation, 1) }
+}
+
+// Follows Pandoc's rule, by which "$5 and $6" isn't math.
+fn math_size(rest: Str) -> Int? {
+  if rest.starts_with("$$") { return (try rest[2..].find_bytes("$$")) + 4 }
+  (math, some(after)) = rest[1..].cut('$') else return none
+  if math != math.trim() or after.get(0) is some('0'..='9') { return none }
+  math.size + 2
+}
+
+fn url_size(rest: Str) -> Int? {
+  if not rest.starts_with("http://") and not rest.starts_with("https://") { return none }
+  rest.cut_in(url_ends).0.trim_end_chars(url_trailers).size
+}
+
+fn tag_size(rest: Str) -> Int? {
+  first = try rest.get(1)
+  end = 1 + (try rest[1..].find_in(tag_ends))
+  if (first.is_letter() or first == '/') and rest[end] == '>' { end + 1 } else { none }
+}
+
+fn link_target_size(rest: Str) -> Int? {
+  if not rest.starts_with("(") { return none }
+  var depth = 0
+  for at, c in rest.bytes {
+    match c {
+      '(' => depth += 1
+      ')' => depth -= 1
+      ']' | '{' => return none
+      else => {}
+    }
+
+    if depth == 0 { return at + 1 }
+  }
+
+  none
+}
