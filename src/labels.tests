@@ -1,0 +1,38 @@
+import ./tokens { split }
+
+fn kind_of(line: Str) -> Kind? { read(split(line))?.kind }
+
+test "captions are labeled in many journals' styles" {
+  line = each(
+    "Figure 1. Wings",
+    "**Fig. 2b** Wings",
+    "**FIGURE 3.1 |** Wings",
+    "Table IV: wings",
+    "Extended Data Fig. S1 – wings",
+    `Movie 1 {{Apis}}`,
+    "Figure 1 (A) Wings",
+    "**Fig. 1** **a** Wings",
+    "Figure 1\nwings",
+    "Table: Wings",
+    ": Wings",
+  )
+  expect kind_of(line) == :caption
+}
+
+test "a sentence about a figure isn't its caption" {
+  line = each(
+    "Figure 1 shows wings",
+    "Figure 1A–C shows wings",
+    "Figure 2.1 shows wings",
+    "**Fig. 1** shows wings",
+    "Figure 1 (left) shows wings",
+    "Table 1, below, lists wings",
+    "Table sugar. It was fed",
+    "Abstract models fly",
+    "",
+  )
+  expect kind_of(line) is none
+}
+
+expect kind_of(each("Abstract", "**Abstract.** We", "ABSTRACT—We")) == :abstract
+expect kind_of(each("Keywords: flight", "KEY WORDS: flight", "Running title: Bees")) == :aside
