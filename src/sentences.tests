@@ -1,0 +1,50 @@
+import ./tokens { split }
+
+// Says whether a mark would start a sentence if it followed this text.
+fn starts_after(text: Str) -> Bool { find_starts(split(text + `{{Apis}}`)).last() == true }
+
+test "a sentence starts a block, or follows the end of another" {
+  expect starts_after(
+    each("", "> ", "It flew. ", "It flew.\n", "Why? ", "Oh! ", "We ask: ", "It flew.")
+  )
+  expect starts_after(each("It flew at 3.5. ", "It flew in 2020. ", "See Fig. 2. ", "So\n$$x.$$\n"))
+}
+
+test "quotes, brackets, emphasis and comments don't hide the start" {
+  expect starts_after(
+    each("\"It flew.\" ", "(It flew.) ", "It flew. (", "It flew. **", "It flew. “")
+  )
+  expect starts_after(each("She said, “", "It flew. <!-- so it did --> ", "See ![", "It^["))
+}
+
+test "a citation after the full stop doesn't hide the start" {
+  citation = each("[^note]", " [@smith]", "^12,13^", "<sup>1-3</sup>", "12", "¹²", " (Smith 2020)")
+  expect starts_after("It flew.{citation} ")
+}
+
+test "a sentence follows a label, a panel's letter or a run-in heading" {
+  expect starts_after(each("Figure 1 ", "**Fig. 1** ", "Table S2 – ", "**Insects** ", "Abstract—"))
+  expect starts_after("**Rearing *in vitro* at home** ")
+  expect starts_after("Wings. " + each("(A) ", "(B–D) ", "**a**, ", "A, ", "b ", "(Top left) "))
+}
+
+test "a list's item or a table's cell is a sentence" {
+  expect starts_after("We used\n" + each("- ", "  * ", "> + ", "1. ", "12) ", "(iv) "))
+  expect starts_after(each("| bee | ", "<td>bee</td><td>", "bee\\\n"))
+}
+
+test "an abbreviation that may end a sentence is taken to" {
+  expect starts_after(each("Wasps left the fig. ", "We added Ca. ", "We measured the CF. "))
+  expect starts_after(
+    each("Bees, etc. ", "As in Smith et al. ", "By Smith et al. [12] ", "For 5 min. ")
+  )
+}
+
+test "the middle of a sentence isn't its start" {
+  expect not starts_after(
+    each("In ", "A ", "We flew\n", "It flew. In ", "Bees (", "Bees; ", "`x` in ")
+  )
+  expect not starts_after(each("Bees, e.g. ", "Bees (i.e., ", "Bees vs. ", "Cf. ", "About 3.5 "))
+  expect not starts_after(each("In Fig. 2, ", "In Smith et al. (2020), ", "In Smith et al., "))
+  expect not starts_after(each("As in\nFigure 2 ", "The *wild* ", "The \"", "> We flew\n> "))
+}
