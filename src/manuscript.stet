@@ -1,6 +1,8 @@
 // Turns a marked manuscript into a finished one.
+import ./blocks
 import ./forms { Mention }
 import ./marks
+import ./parts
 import ./species_list { SpeciesList }
 import ./tokens { split }
 import ./typeset
@@ -10,9 +12,14 @@ pub data Finished { text: Text }
 pub fn finish(source: Str, list: SpeciesList) -> Finished {
   tokens = split(source)
   marked = marks.identify(tokens, list)
+  places = parts.locate(tokens, blocks.split(tokens))
   var pieces = tokens.map(token => "{token.text}")
-  for at, form in forms.choose(marked.map(mark => Mention { name: mark.name })) {
-    pieces[marked[at].token] = typeset.write(marked[at].name, form)
+  for _, in_part in marked.group_by(mark => places[mark.token].part) {
+    mentions =
+      in_part.map(mark => Mention { name: mark.name, position: places[mark.token].position })
+    for at, form in forms.choose(mentions) {
+      pieces[in_part[at].token] = typeset.write(in_part[at].name, form)
+    }
   }
 
   Finished { text: pieces.join("") }

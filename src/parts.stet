@@ -1,0 +1,132 @@
+// Divides a manuscript into its standalone parts: the main text, the abstract and each caption.
+import ./blocks { Block, Kind, informal_level }
+import ./forms { Position }
+import ./labels
+import ./sentences
+import ./tokens { Token }
+
+// Parts are numbered in the order in which they begin.
+pub type Part = Size
+
+const main_text: Part = 0
+
+pub data Place { part: Part, position: Position }
+
+data Scope { part: Part, is_in_flow: Bool = true }
+
+// An abstract lasts until a heading of its own level or above.
+data Abstract { part: Part, level: Int }
+
+data Div { part: Part, is_caption: Bool }
+
+type Outline {
+  last_part: Part = main_text,
+  abstract: Abstract? = none,
+  expects_abstract: Bool = true,
+  divs: List<Div?> = [],  // For each open div, the standalone div that it is, or is inside.
+}
+
+// Returns the place of each token.
+pub fn locate(tokens: [Token], blocks: [Block]) -> List<Place> {
+  var places = List.filled(tokens.size, Place { part: main_text, position: :out_of_flow })
+  var outline = Outline {}
+  for block in blocks {
+    outline.place(tokens[block.start..block.end], block.kind, edit places[block.start..block.end])
+  }
+
+  places
+}
+
+fn Outline.new_part(edit self) -> Part {
+  @last_part += 1
+  @last_part
+}
+
+fn Outline.div(self) -> Div? { try @divs.last() }
+fn Outline.current(self) -> Part { @div()?.part else @abstract?.part else main_text }
+
+fn Outline.enter(edit self, kind: Kind) -> Scope {
+  match kind {
+    :metadata(key) => return Scope { part: @new_part(), is_in_flow: key == "abstract" }
+    :heading(level, title) => @enter_section(level, title)
+    :div_start(classes) => {
+      is_caption = classes.has("caption")
+      stands_alone = is_caption or classes.has("abstract")
+      @divs.push(if stands_alone { Div { part: @new_part(), is_caption } } else { @div() })
+    }
+    :div_end => _ = @divs.pop()
+    :paragraph | :footnote => {}
+  }
+
+  Scope { part: @current(), is_in_flow: kind is :paragraph }
+}
+
+fn Outline.enter_section(edit self, level: Int, title: Str) {
+  is_introduction = title == "introduction"
+  if @abstract is some(open) and (level <= open.level or is_introduction) { @abstract = none }
+  if is_introduction { @expects_abstract = false }
+  if title == "abstract" or (title == "summary" and @expects_abstract) { @open_abstract(level) }
+}
+
+fn Outline.open_abstract(edit self, level: Int) {
+  @expects_abstract = false
+  if @current() == main_text { @abstract = Abstract { part: @new_part(), level } }
+}
+
+// Places a block's tokens. A label, an image or an inline footnote changes the scope within it.
+fn Outline.place(edit self, block: [Token], kind: Kind, edit places: [Place]) {
+  starts = sentences.find_starts(block)
+  var scope = @enter(kind), enclosing = List<Scope>()
+  for at, token in block {
+    starts_line = at == 0 or block[at - 1].kind is :newline
+    if kind is :paragraph
+        and starts_line
+        and starts[at]
+        and labels.read(block[at..]) is some(label) {
+      scope = @labeled(label.kind)
+    }
+
+    if @opened_by(token, scope) is some(inner) {
+      enclosing.push(scope)
+      scope = inner
+    } else if closes_scope(token) and enclosing.pop() is some(previous) {
+      scope = previous
+    }
+
+    places[at] = Place { part: scope.part, position: position(scope.is_in_flow, starts[at]) }
+  }
+}
+
+fn Outline.labeled(edit self, label: labels.Kind) -> Scope {
+  match label {
+    :caption if @div() is some(div) and div.is_caption => Scope { part: div.part }
+    :caption => Scope { part: @new_part() }
+    :aside => Scope { part: @current(), is_in_flow: false }
+    :abstract => {
+      @open_abstract(informal_level)
+      Scope { part: @current() }
+    }
+  }
+}
+
+fn Outline.opened_by(edit self, token: Token, scope: Scope) -> Scope? {
+  if token.text == "![" or token.tag() is some("figcaption" | "caption") {
+    return @labeled(:caption)
+  }
+
+  match token.text {
+    "^[" => Scope { ..scope, is_in_flow: false }
+    "[" => scope
+    else => none
+  }
+}
+
+fn closes_scope(token: Token) -> Bool {
+  token.text.starts_with("]") or token.tag() is some("/figcaption" | "/caption")
+}
+
+table position(is_in_flow: Bool, starts_sentence: Bool) -> Position {
+  false | _     => :out_of_flow
+  true  | true  => :sentence_start
+  true  | false => :mid_sentence
+}

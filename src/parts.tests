@@ -1,0 +1,55 @@
+import ./tokens { split }
+
+// Lists the part of each X, in brackets if it's out of the flow.
+fn parts_of(text: Str) -> Text {
+  tokens = split(text)
+  var shown = List<Text>()
+  for at, place in locate(tokens, blocks.split(tokens)) {
+    if tokens[at].text != "X" { continue }
+    shown.push(if place.position is :out_of_flow { "({place.part})" } else { "{place.part}" })
+  }
+
+  shown.join(" ")
+}
+
+test "an abstract runs through its own subheadings, up to the next section" {
+  expect parts_of("# On X\n## Abstract\nX\n### Results\nX\n## Methods\nX") == "(0) 1 1 0"
+  expect parts_of("# Abstract\nX\n## 1. Introduction\nX") == "1 0"
+  expect parts_of("**Abstract**\n\nX\n\n**Methods**\n\nX") == "1 0"
+  expect parts_of("**Abstract.** X\n\nX\n\n# Methods\nX") == "1 1 0"
+}
+
+test "a summary is only the abstract if it comes first" {
+  expect parts_of("# Summary\nX\n# Introduction\nX\n# Summary\nX") == "1 0 0"
+}
+
+test "an abstract can be in the metadata or in a div" {
+  expect parts_of("---\ntitle: On X\nabstract: |\n  X\n\n  X\n---\nX") == "(2) 3 3 0"
+  expect parts_of("::: abstract\n# Abstract\nX\n\nX\n:::\nX") == "1 1 0"
+}
+
+test "each caption is a part, and the text around it goes on" {
+  expect parts_of("X\n\nFigure 1. X\nX\n\nTable 1. X\n\nX") == "0 1 1 2 0"
+  expect parts_of("X ![X [1] X](a.png) X ![X](b.png)") == "0 1 1 0 2"
+  expect parts_of("X <figcaption>X</figcaption> X") == "0 1 0"
+  expect parts_of("# Abstract\nX\n\n![X](a.png)\n\nX") == "1 2 1"
+  expect parts_of("::: abstract\nX ![X](a.png) X\n:::") == "1 2 1"
+}
+
+test "a caption needs no blank line after an image, a table or another caption" {
+  expect parts_of("![](a.png)\nFigure 1. On X.\nFigure 2. On X.") == "2 3"
+  expect parts_of("| X |\nTable: X") == "0 1"
+}
+
+test "a sentence that mentions a figure stays in its part" {
+  expect parts_of(each("Figure 1 shows X", "It flew, as in\nFigure 2. Then X")) == "0"
+}
+
+test "a div holds a caption of several paragraphs" {
+  expect parts_of("::: caption\nFigure 1. X\n\n::: note\nX\n:::\nX\n:::\n::: note\nX\n:::")
+    == "1 1 1 0"
+}
+
+test "footnotes and keywords are out of the flow" {
+  expect parts_of("Keywords: X\n\nSo^[X] X\n\n[^1]: X") == "(0) (0) 0 (0)"
+}
