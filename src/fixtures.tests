@@ -7,7 +7,7 @@ pub const insects = """
   Andrena,dorsata,
   Aedes,aegypti,
   Anopheles,gambiae,
-  Bombus,terrestris,
+  Musca,domestica,L.
   Manduca,sexta,"(Linnaeus, 1763)"
   Polygonia,c-album,
   Vanessa,,

@@ -1,26 +1,77 @@
 // Turns a marked manuscript into a finished one.
+import ./authority
 import ./blocks
-import ./forms { Mention }
-import ./marks
-import ./parts
+import ./forms { Form, Mention }
+import ./italics { Slant }
+import ./marks { Mark }
+import ./parts { Place }
 import ./species_list { SpeciesList }
-import ./tokens { split }
+import ./tokens { Token, split }
 import ./typeset
 
 pub data Finished { text: Text }
 
+// Each token has a place and a slant, at its own position in those lists.
+type Manuscript { tokens: List<Token>, places: List<Place>, slants: List<Slant> }
+
+// The new text of each token that changes, by its position.
+type Edits = Map<Int, Text>
+
 pub fn finish(source: Str, list: SpeciesList) -> Finished {
-  tokens = split(source)
-  marked = marks.identify(tokens, list)
-  places = parts.locate(tokens, blocks.split(tokens))
-  var pieces = tokens.map(token => "{token.text}")
-  for _, in_part in marked.group_by(mark => places[mark.token].part) {
-    mentions =
-      in_part.map(mark => Mention { name: mark.name, position: places[mark.token].position })
-    for at, form in forms.choose(mentions) {
-      pieces[in_part[at].token] = typeset.write(in_part[at].name, form)
-    }
+  manuscript = Manuscript.new(source)
+  marked = marks.identify(manuscript.tokens, list)
+  var edits: Edits = Map()
+  for _, in_part in marked.group_by(mark => manuscript.places[mark.token].part) {
+    chosen = forms.choose(in_part.map(mark => manuscript.mention(mark)))
+    for at, mark in in_part { manuscript.write(mark, chosen[at], edit edits) }
   }
 
-  Finished { text: pieces.join("") }
+  Finished { text: manuscript.with_edits(edits) }
+}
+
+fn Manuscript.new(source: Str) -> Manuscript {
+  tokens = split(source)
+  layout = blocks.split(tokens)
+  places = parts.locate(tokens, layout)
+  slants = italics.find(tokens, layout)
+  Manuscript { tokens, places, slants }
+}
+
+fn Manuscript.mention(self, mark: Mark) -> Mention {
+  position = @places[mark.token].position
+  has_room_for_authority = position is not :out_of_flow
+    and @slants[mark.token] is not :in_passage
+    and authority.fits_before(@tokens[mark.token + 1..])
+  Mention { name: mark.name, position, has_room_for_authority }
+}
+
+fn Manuscript.write(self, mark: Mark, take form: Form, edit edits: Edits) {
+  at = mark.token
+  following = @tokens[at + 1..]
+  if mark.name.authority is some(words) and authority.is_typed(words, following) {
+    form.shows_authority = false
+  }
+
+  text = match @slants[at] {
+    :upright | :wrapped => typeset.in_italics(mark.name, form)
+    :in_passage => typeset.bare(mark.name, form)
+  }
+
+  // An authority such as "L." shares the sentence's full stop.
+  edits[at] = if following.first()?.text == "." { text.trim_suffix(".") } else { text }
+  if @slants[at] is :wrapped {
+    for side in [at - 1, at + 1] {
+      edit delimiter = edits.get_or_insert(side, @tokens[side].text)
+      delimiter = italics.without_italics(delimiter)
+    }
+  }
+}
+
+fn Manuscript.with_edits(self, edits: Edits) -> Text {
+  var text = ""
+  for at, token in @tokens {
+    if edits.get(at) is some(edited) { text.add(edited) } else { text.add(token.text) }
+  }
+
+  text
 }

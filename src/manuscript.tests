@@ -48,3 +48,52 @@ test "each part introduces its own names, and has its own abbreviations" {
     """
   expect written(source.replace("\n", ending)) == expected.replace("\n", ending)
 }
+
+const credited = "*Manduca sexta* (Linnaeus, 1763)"
+
+test "the author and year follow the first mention in each part" {
+  expect written("# @moth\nIn @moth and @moth\n\nFig. 1. @moth")
+    == "# *Manduca sexta*\nIn {credited} and *M. sexta*\n\nFig. 1. {credited}"
+}
+
+test "a mark that's already in italics comes out the same" {
+  expect written(each("*@moth*", "_@moth_", "<i>@moth</i>", "<em>@moth</em>")) == credited
+  bold = each("**@moth**", "***@moth***", "**_@moth_**")
+  expect written("In {bold}") == "In **{credited}**"
+  expect written(bold) == "***Manduca sexta***"  // A line in bold is a heading.
+}
+
+test "the author and year stay out of a passage in italics" {
+  (open, close) = each(("*", "*"), ("_", "_"), ("<i>", "</i>"), ("***", "***"))
+  expect written("{open}On @moth, too{close}, and in @moth")
+    == "{open}On Manduca sexta, too{close}, and in *M. sexta* (Linnaeus, 1763)"
+}
+
+test "a star or an underscore that isn't italics is left alone" {
+  (before, after) = each(
+    ("At t* in ", " and Re*"),
+    ("*P < 0.05 in ", ", **P < 0.01"),
+    ("2 * 3 in ", " * 4"),
+    ("wing_beat in ", " and air_flow"),
+    (`\*a `, ` b\*`),
+    ("*a* in ", " *b*"),
+    ("**a*b*c ", " d** e"),
+    ("*a\n\n", " b*"),
+  )
+  expect written("{before}@moth{after}") == "{before}{credited}{after}"
+}
+
+test "the author and year don't split a word" {
+  ending = each("'s", "’s", "-like")
+  expect written(each("@moth", "*@moth*") + "{ending} flight, in @moth")
+    == "*Manduca sexta*{ending} flight, in *M. sexta* (Linnaeus, 1763)"
+  expect written("'@moth' flew") == "'{credited}' flew"
+}
+
+test "an author and year that are typed after the mark aren't repeated" {
+  typed = each(" (Linnaeus, 1763)", " (Linnaeus\n1763)")
+  expect written("@moth{typed} and @moth") == "*Manduca sexta*{typed} and *M. sexta*"
+  expect written("@moth. Linnaeus (1763) saw it") == "{credited}. Linnaeus (1763) saw it"
+}
+
+expect written(`We flew {{Musca domestica}}.`) == "We flew *Musca domestica* L."

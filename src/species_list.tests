@@ -17,7 +17,7 @@ test "a mark can give a genus, a subspecies or a hyphenated species" {
 }
 
 test "a name that isn't listed is never guessed at" {
-  written = each("", "A.", "Apis melifera", "Ap mellifera", "B. mellifera", ". mellifera", "Musca")
+  written = each("", "A.", "Apis melifera", "Ap mellifera", "B. mellifera", ". mellifera", "Culex")
   expect parse(insects).identify(written) fails :unlisted
 }
 

@@ -1,0 +1,117 @@
+// Finds the author's own italics, since a second pair of asterisks inside them would turn a name
+// bold, and its author and year would slant too. Emphasis is paired up as in CommonMark.
+import ./blocks { Block }
+import ./tokens { Token }
+
+pub type Slant =
+  | upright
+  | wrapped     // The tokens on either side put just this one in italics.
+  | in_passage  // It's in a longer passage in italics.
+
+// The positions of the two tokens that open and close some italics.
+data Span { open: Size, close: Size }
+
+// A run of * or _, of which `unused` characters aren't paired yet.
+data Run { at: Size, size: Size, unused: Size, can_open: Bool, can_close: Bool }
+
+// Returns the slant of each token.
+pub fn find(tokens: [Token], blocks: [Block]) -> List<Slant> {
+  var slants = List.filled(tokens.size, Slant.upright)
+  for block in blocks {
+    fill(spans(tokens[block.start..block.end]), edit slants[block.start..block.end])
+  }
+
+  slants
+}
+
+fn fill(spans: [Span], edit slants: [Slant]) {
+  var changes = List.filled(slants.size, 0), is_wrapped = List.filled(slants.size, false)
+  for span in spans {
+    changes[span.open + 1] += 1
+    changes[span.close] -= 1
+    if span.close == span.open + 2 { is_wrapped[span.open + 1] = true }
+  }
+
+  var depth = 0
+  for at, change in changes {
+    depth += change
+    if depth > 0 {
+      slants[at] = if depth == 1 and is_wrapped[at] { :wrapped } else { :in_passage }
+    }
+  }
+}
+
+fn spans(block: [Token]) -> List<Span> {
+  var found = List<Span>(), stars = List<Run>(), underscores = List<Run>(), tags = List<Size>()
+  for at, token in block {
+    if token.kind is :emphasis {
+      edit openers = if token.text[0] == '*' { stars } else { underscores }
+      pair(read_run(block, at), edit openers, edit found)
+    } else if token.tag() is some("i" | "em") {
+      tags.push(at)
+    } else if token.tag() is some("/i" | "/em") and tags.pop() is some(open) {
+      found.push(Span { open, close: at })
+    }
+  }
+
+  found
+}
+
+fn pair(take run: Run, edit openers: List<Run>, edit found: List<Span>) {
+  while run.can_close and run.unused > 0 {
+    edit opener = openers.last() else break
+    if not can_pair(opener, run) { break }
+
+    // Characters pair up in twos for bold, and one that's left over makes italics.
+    used = min(opener.unused, run.unused)
+    if used % 2 == 1 { found.push(Span { open: opener.at, close: run.at }) }
+    run.unused -= used
+    opener.unused -= used
+    if opener.unused == 0 { _ = openers.pop() }
+  }
+
+  if run.can_open and run.unused > 0 { openers.push(run) }
+}
+
+// This is CommonMark's rule of three, which lets **a*b*c** nest.
+fn can_pair(opener: Run, closer: Run) -> Bool {
+  is_two_sided = opener.can_close or closer.can_open
+  not is_two_sided or (opener.size + closer.size) % 3 != 0 or opener.size % 3 == 0
+}
+
+// A run clings to the weightier of its neighbors.
+table Neighbor | weight: Int {
+  blank        | 0
+  symbol       | 1
+  letter       | 2
+}
+
+fn neighbor(block: [Token], at: Int) -> Neighbor {
+  token = block.get(at) else return :blank
+  if token.is_whitespace() {
+    :blank
+  } else if token.kind is :word | :mark {
+    :letter
+  } else {
+    :symbol
+  }
+}
+
+fn read_run(block: [Token], at: Size) -> Run {
+  text = block[at].text
+  before = neighbor(block, at - 1)
+  after = neighbor(block, at + 1)
+  is_literal = text[0] == '_' and before is :letter and after is :letter
+  Run {
+    at,
+    size: text.size,
+    unused: text.size,
+    can_open: not is_literal and after is not :blank and after.weight >= before.weight,
+    can_close: not is_literal and before is not :blank and before.weight >= after.weight,
+  }
+}
+
+// Returns what's left of a token that wraps another, once its italics are taken away.
+pub fn without_italics(delimiter: Str) -> Text {
+  if delimiter.starts_with("<") { "" } else { delimiter[1..] }
+}
