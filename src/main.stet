@@ -16,6 +16,7 @@ data Options {
 
 Options is cli.Cli { manuscript as "MANUSCRIPT", species as "-s --species LIST" }
 
+const exit_unmarked: u8 = 1
 const exit_failed: u8 = 2
 
 table Refusal | message: Str {
@@ -37,7 +38,8 @@ fn run(options: Options) -> u8 {
   list = species_list.parse(io.read_text(options.species.path()))
   finished = manuscript.finish(read_manuscript(options.manuscript?.path()), list)
   io.with_stdout(add => add(finished.text))
-  0
+  report(options, "warning", finished.unmarked)
+  if finished.unmarked.is_empty() { 0 } else { exit_unmarked }
 }
 
 fn main() -> u8 {

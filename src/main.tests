@@ -47,3 +47,13 @@ test "an input that can't be read is named" with scenarios {
     expect run_command("in.md").exit_code == 2
   })
 }
+
+test "unmarked names are reported, and the manuscript is still written" with scenarios {
+  with_tool(() => {
+    expect run_command("-s list.csv", input: "{marked}\nSo did M. sexta.") == CommandResult {
+      exit_code: 1,
+      stdout: "{finished_text}\nSo did M. sexta.",
+      stderr: "-:2:8: warning: \"M. sexta\" isn't marked\n",
+    }
+  })
+}

@@ -1,15 +1,18 @@
 // Turns a marked manuscript into a finished one.
 import ./authority
 import ./blocks
+import ./findings { Finding, Remark }
 import ./forms { Form, Mention }
 import ./italics { Slant }
 import ./marks { Mark }
-import ./parts { Place }
+import ./name { Genus }
+import ./parts { Part, Place }
 import ./species_list { SpeciesList }
 import ./tokens { Token, split }
 import ./typeset
+import ./unmarked
 
-pub data Finished { text: Text }
+pub data Finished { text: Text, unmarked: List<Finding> }
 
 // Each token has a place and a slant, at its own position in those lists.
 type Manuscript { tokens: List<Token>, places: List<Place>, slants: List<Slant> }
@@ -20,13 +23,25 @@ type Edits = Map<Int, Text>
 pub fn finish(source: Str, list: SpeciesList) -> Finished {
   manuscript = Manuscript.new(source)
   marked = marks.identify(manuscript.tokens, list)
+  sightings = unmarked.find(manuscript.tokens, manuscript.slants, list)
+  var unmarked_genera = Map<Part, List<Genus>>()
+  for sighting in sightings {
+    unmarked_genera.get_or_insert(manuscript.places[sighting.token].part, [])
+      .extend(sighting.genera)
+  }
+
   var edits: Edits = Map()
-  for _, in_part in marked.group_by(mark => manuscript.places[mark.token].part) {
-    chosen = forms.choose(in_part.map(mark => manuscript.mention(mark)))
+  for part, in_part in marked.group_by(mark => manuscript.places[mark.token].part) {
+    chosen =
+      forms.choose(in_part.map(mark => manuscript.mention(mark)), unmarked_genera.get(part) else [])
     for at, mark in in_part { manuscript.write(mark, chosen[at], edit edits) }
   }
 
-  Finished { text: manuscript.with_edits(edits) }
+  remarks = sightings.map(sighting => Remark { token: sighting.token, message: sighting.message() })
+  Finished {
+    text: manuscript.with_edits(edits),
+    unmarked: findings.locate(manuscript.tokens, remarks),
+  }
 }
 
 fn Manuscript.new(source: Str) -> Manuscript {

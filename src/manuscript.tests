@@ -97,3 +97,47 @@ test "an author and year that are typed after the mark aren't repeated" {
 }
 
 expect written(`We flew {{Musca domestica}}.`) == "We flew *Musca domestica* L."
+
+fn flagged(text: Str) -> List<Text> {
+  finish_shorthand(text).unmarked.map(finding => finding.message)
+}
+
+test "an unmarked name is flagged once, and left as it is" {
+  name = each(
+    "Apis mellifera",
+    "Ap. mellifera",
+    "apis mellifera",
+    "APIS MELLIFERA",
+    "Apis",
+    "P. c-album",
+  )
+  text = each("In {name}.", "*{name}*", "# {name}", "![{name}](a.png)", "_{name}_'s")
+  expect flagged(text) == ["\"{name}\" isn't marked"]
+  expect written(text) == text
+}
+
+test "spacing and affixes don't hide an unmarked name" {
+  gap = each("", "\n", "\r\n> ", "\u{a0}", "&nbsp;", `\ `, "* *")
+  expect flagged(each("", "non-") + "A.{gap}mellifera") == [`"A. mellifera" isn't marked`]
+  expect flagged("Apis-like, M. sexta-like")
+    == [`"Apis-like" isn't marked`, `"M. sexta-like" isn't marked`]
+}
+
+test "an unlisted name is flagged by its genus, or by its italics" {
+  expect flagged("Apis florea") == [`"Apis" isn't marked`]
+  name = each("Culex pipiens", "C. pipiens")
+  expect flagged("In *{name}*.")
+    == ["\"{name}\" looks like a name, but isn't marked or in the species list"]
+}
+
+test "other text isn't flagged" {
+  expect flagged(each("@bee", "`Apis`", "<!-- Apis -->", "APIs", "Apistogramma", "B. mellifera"))
+    == []
+  expect flagged(each("*In vivo*", "*Ad libitum*", "*Wing kinematics*", "*Flight data here*")) == []
+}
+
+test "an unmarked genus takes the initial away in its own part alone" {
+  other = each("Aedes", "A. aegypti", "*Anax junius*")
+  expect written("In @bee, @bee, {other}") == "In *Apis dorsata*, *Ap. dorsata*, {other}"
+  expect written("In @bee, @bee, ![{other}]") == "In *Apis dorsata*, *A. dorsata*, ![{other}]"
+}
