@@ -1,7 +1,7 @@
 // Turns a marked manuscript into a finished one.
 import ./authority
 import ./blocks
-import ./findings { Finding, Remark }
+import ./findings { Finding }
 import ./forms { Form, Mention }
 import ./italics { Slant }
 import ./marks { Mark }
@@ -37,7 +37,7 @@ pub fn finish(source: Str, list: SpeciesList) -> Finished {
     for at, mark in in_part { manuscript.write(mark, chosen[at], edit edits) }
   }
 
-  remarks = sightings.map(sighting => Remark { token: sighting.token, message: sighting.message() })
+  remarks = sightings.filter_map(sighting => sighting.remark())
   Finished {
     text: manuscript.with_edits(edits),
     unmarked: findings.locate(manuscript.tokens, remarks),
@@ -85,7 +85,11 @@ fn Manuscript.write(self, mark: Mark, take form: Form, edit edits: Edits) {
 fn Manuscript.with_edits(self, edits: Edits) -> Text {
   var text = ""
   for at, token in @tokens {
-    if edits.get(at) is some(edited) { text.add(edited) } else { text.add(token.text) }
+    if edits.get(at) is some(edited) {
+      text.add(edited)
+    } else {
+      text.add(token.literal() else token.text)
+    }
   }
 
   text

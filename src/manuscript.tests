@@ -141,3 +141,9 @@ test "an unmarked genus takes the initial away in its own part alone" {
   expect written("In @bee, @bee, {other}") == "In *Apis dorsata*, *Ap. dorsata*, {other}"
   expect written("In @bee, @bee, ![{other}]") == "In *Apis dorsata*, *A. dorsata*, ![{other}]"
 }
+
+test "a literal mark is written as it is, with no warning" {
+  expect finish_shorthand(`We thank {{!Vanessa}} Li.`)
+    == Finished { text: "We thank Vanessa Li.", unmarked: [] }
+  expect written(`In @bee, @bee, {{!A. aegypti}}`) == "In *Apis dorsata*, *Ap. dorsata*, A. aegypti"
+}

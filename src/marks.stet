@@ -15,7 +15,7 @@ pub fn identify(tokens: [Token], list: SpeciesList) -> List<Mark> {
   for at, token in tokens {
     if token.kind is :unclosed {
       mistakes.push(Remark { token: at, message: "this {construct(token.text[0])} isn't closed" })
-    } else if token.kind is :mark {
+    } else if token.kind is :mark and token.literal() is none {
       written = token.text.trim_prefix(`{{`).trim_suffix(`}}`)
       name = list.identify(written) catch reason {
         mistakes.push(Remark { token: at, message: explain(written, reason) })

@@ -29,6 +29,9 @@ pub fn Token.tag(self) -> Str? {
   (try @text.strip_prefix("<")).cut_in(tag_name_ends).0
 }
 
+// Returns "Vanessa" for {{!Vanessa}}, which the author wants just as it's written.
+pub fn Token.literal(self) -> Str? { (try @text.strip_prefix(`{{!`)).strip_suffix(`}}`) }
+
 pub fn text_of(tokens: [Token]) -> Text { tokens.map(token => token.text).join("") }
 
 const tag_name_ends = ascii_set("> \t\r\n")

@@ -1,24 +1,41 @@
 // Finds the names that the author forgot to mark.
+import ./findings { Remark }
 import ./italics { Slant }
 import ./name { Genus, is_epithet, is_genus }
 import ./species_list { SpeciesList }
-import ./tokens { Token }
+import ./tokens { Token, split }
+
+pub type Kind = listed | unlisted | intended
 
 pub data Sighting {
   token: Size,
   written: Text,
   genera: List<Genus>,  // The genera that a reader could take it for.
-  is_listed: Bool = true,
+  kind: Kind = :listed,
 }
 
-pub fn Sighting.message(self) -> Text {
-  if @is_listed { return "\"{@written}\" isn't marked" }
-  "\"{@written}\" looks like a name, but isn't marked or in the species list"
+pub fn Sighting.remark(self) -> Remark? {
+  complaint = match @kind {
+    :listed => "isn't marked"
+    :unlisted => "looks like a name, but isn't marked or in the species list"
+    :intended => return none
+  }
+
+  Remark { token: @token, message: "\"{@written}\" {complaint}" }
 }
 
 pub fn find(tokens: [Token], slants: [Slant], list: SpeciesList) -> List<Sighting> {
   var sightings = List<Sighting>()
   for at, token in tokens {
+    if token.literal() is some(written) {
+      sightings.push(Sighting {
+        token: at,
+        written,
+        genera: genera_in(written, list),
+        kind: :intended,
+      })
+    }
+
     if token.kind is not :word { continue }
     pair = read_pair(tokens, at)
     sighting = listed_species(pair, list)
@@ -28,6 +45,11 @@ pub fn find(tokens: [Token], slants: [Slant], list: SpeciesList) -> List<Sightin
   }
 
   sightings
+}
+
+fn genera_in(literal: Str, list: SpeciesList) -> List<Genus> {
+  tokens = split(literal)
+  find(tokens, List.filled(tokens.size, Slant.upright), list).flat_map(sighting => sighting.genera)
 }
 
 // Two words in a row, which may be a name. `first` and `last` are their tokens.
@@ -86,5 +108,5 @@ fn unlisted_species(words: Pair?, slants: [Slant]) -> Sighting? {
     genera.push(try Genus.of(pair.genus))
   }
 
-  Sighting { token: pair.first, written: "{pair.genus} {pair.species}", genera, is_listed: false }
+  Sighting { token: pair.first, written: "{pair.genus} {pair.species}", genera, kind: :unlisted }
 }
