@@ -1,7 +1,8 @@
-// species-names --species LIST [MANUSCRIPT]
+// species-names --species LIST [--out FILE] [MANUSCRIPT]
 //
 // Reads the files, and reports the outcome. No other module uses a port.
 import cli
+import file_details
 import io
 import ./findings { Finding }
 import ./manuscript
@@ -12,15 +13,20 @@ import ./species_list
 data Options {
   manuscript: cli.FileOrDash?,  // the marked manuscript, or else standard input
   species: cli.File,            // a CSV file with the columns genus, species and authority
+  out: cli.File?,               // write the finished manuscript here, and not to standard output
 }
 
-Options is cli.Cli { manuscript as "MANUSCRIPT", species as "-s --species LIST" }
+Options is cli.Cli {
+  manuscript as "MANUSCRIPT", species as "-s --species LIST", out as "-o --out FILE"
+}
 
 const exit_unmarked: u8 = 1
 const exit_failed: u8 = 2
 
-table Refusal | message: Str {
-  not_text    | "the manuscript isn't UTF-8 text"
+table Refusal         | message: Str {
+  list_not_text       | "the species list isn't UTF-8 text"
+  manuscript_not_text | "the manuscript isn't UTF-8 text"
+  overwrites_input    | "--out would overwrite an input"
 }
 
 fn report(options: Options, severity: Str, findings: [Finding]) {
@@ -30,14 +36,29 @@ fn report(options: Options, severity: Str, findings: [Finding]) {
   }
 }
 
-fn read_manuscript(path: Path?) -> Text {
-  io.reader_or_stdin(path).read_all().into_text() else fail Refusal.not_text
+// The finished manuscript has no marks, so the marked one couldn't be recovered from it.
+fn protect(input: io.File, out: Path?) {
+  path = out else return
+  existing = file_details.metadata(path, true) else return
+  if existing.is_same_file(file_details.metadata_of(input)) { fail Refusal.overwrites_input }
+}
+
+// Reads a file, or standard input if there's no path.
+fn read_input(path: Path?, out: Path?) -> List<u8> {
+  opened: io.File? = if path is some(named) { io.open(named) } else { io.open_stdin() }
+  file = take opened else return io.read_stdin()
+  protect(file, out)
+  (take file).into_reader().read_all()
 }
 
 fn run(options: Options) -> u8 {
-  list = species_list.parse(io.read_text(options.species.path()))
-  finished = manuscript.finish(read_manuscript(options.manuscript?.path()), list)
-  io.with_stdout(add => add(finished.text))
+  out = options.out?.path()
+  rows = read_input(options.species.path(), out).into_text() else fail Refusal.list_not_text
+  list = species_list.parse(rows)
+  source =
+    read_input(options.manuscript?.path(), out).into_text() else fail Refusal.manuscript_not_text
+  finished = manuscript.finish(source, list)
+  io.save_or_print(out, add => add(finished.text))
   report(options, "warning", finished.unmarked)
   if finished.unmarked.is_empty() { 0 } else { exit_unmarked }
 }

@@ -1,5 +1,7 @@
 // These tests run the real main on a simulated machine.
-import server/scenarios { CommandResult, run_command, write_file }
+import server/scenarios {
+  CommandResult, check_all_or_nothing, check_concurrent, read_file, run_command, write_file,
+}
 import ./fixtures { insects }
 
 const marked = `We flew {{Aedes aegypti}}, and filmed {{Aedes aegypti}}.`
@@ -55,5 +57,38 @@ test "unmarked names are reported, and the manuscript is still written" with sce
       stdout: "{finished_text}\nSo did M. sexta.",
       stderr: "-:2:8: warning: \"M. sexta\" isn't marked\n",
     }
+  })
+}
+
+test "--out saves the manuscript, and keeps it when a later run fails" with scenarios {
+  with_tool(() => {
+    expect run_command("-s list.csv in.md --out out.md") == CommandResult {}
+    expect read_file("out.md") == finished_text
+    expect run_command("-s list.csv -o out.md", input: `{{Culex}}`).exit_code == 2
+    expect read_file("out.md") == finished_text
+  })
+}
+
+test "--out never overwrites an input" with scenarios {
+  input = each("in.md", "./in.md", "list.csv")
+  with_tool(() => {
+    expect run_command("-s list.csv in.md -o {input}")
+      == failure("species-names: --out would overwrite an input")
+    expect read_file("in.md") == marked
+    expect read_file("list.csv") == insects
+  })
+}
+
+test "whatever fails, the output is the old one or the new one" with scenarios {
+  with_tool(() => {
+    write_file("out.md", "an earlier draft")
+    check_all_or_nothing("-s list.csv in.md -o out.md")
+  })
+}
+
+test "two runs with one output act as if one ran after the other" with scenarios {
+  with_tool(() => {
+    write_file("other.md", `{{Apis}} flies.`)
+    check_concurrent("-s list.csv in.md -o out.md", "-s list.csv other.md -o out.md")
   })
 }

@@ -7,3 +7,15 @@ echo 'We flew {{Apis mellifera}} and filmed {{Apis mellifera}}.' | "$PROGRAM" -s
 echo 'We flew *Apis mellifera* Linnaeus, 1758 and filmed *A. mellifera*.' | diff - out
 
 "$PROGRAM" --help | grep -q -- --species
+
+# The marked copy survives an output that links to it, or that's also standard input.
+echo '{{Apis}}' > paper.md
+ln -s paper.md link.md
+"$PROGRAM" -s list.csv paper.md -o link.md 2>&1 | grep -q 'would overwrite an input'
+"$PROGRAM" -s list.csv -o paper.md < paper.md 2>&1 | grep -q 'would overwrite an input'
+echo '{{Apis}}' | diff - paper.md
+
+cat paper.md | "$PROGRAM" -s list.csv -o out
+echo '*Apis*' | diff - out
+"$PROGRAM" -s list.csv -o out < paper.md
+echo '*Apis*' | diff - out
