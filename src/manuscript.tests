@@ -69,6 +69,8 @@ test "the author and year stay out of a passage in italics" {
     == "{open}On Manduca sexta, too{close}, and in *M. sexta* (Linnaeus, 1763)"
 }
 
+expect written(`<i> {{Apis}} </i>`) == "<i> Apis </i>"
+
 test "a star or an underscore that isn't italics is left alone" {
   (before, after) = each(
     ("At t* in ", " and Re*"),
