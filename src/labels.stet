@@ -8,7 +8,9 @@ pub type Kind = caption | abstract | aside
 pub data Label { kind: Kind, size: Size }
 
 const captioned: List<Text> = words("figure fig table plate movie video box scheme")
-const qualifiers: List<Text> = words("supplementary supplemental supporting extended data appendix")
+
+const qualifiers: List<Text> =
+  words("supplementary supplemental suppl supporting extended data appendix")
 
 fn words(text: Str) -> List<Text> { text.words().map(word => "{word}") }
 
@@ -39,7 +41,7 @@ fn Cursor.ends_label(self) -> Bool {
   match token.kind {
     :punctuation if token.text is "-" | "–" => next > @at  // With no gap it's a range, as in 1A–C.
     :punctuation => token.text is "." | ":" | "|" | `\|` | "—"
-    :word => token.text.first_chars(1).char_list().any(unicode.is_upper)
+    :word => token.text.char_list().any(c => unicode.is_upper(c) or c.is_digit())
     else => true
   }
 }
@@ -52,7 +54,9 @@ fn is_figure_number(token: Token) -> Bool {
 }
 
 fn Cursor.accept_caption(edit self) -> Bool {
-  while @accept(qualifiers) {}
+  // PLOS puts the number first, as in "S1 Fig".
+  if @accept_where(token => token.text.bytes is ['S', '0'..='9', ..]) { return @accept(captioned) }
+  while @accept(qualifiers) { _ = @accept(["."]) }
   if not @accept(captioned) { return false }
   _ = @accept(["."])
   if not @accept_where(is_figure_number) { return false }

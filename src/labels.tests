@@ -13,6 +13,10 @@ test "captions are labeled in many journals' styles" {
     "Figure 1 (A) Wings",
     "**Fig. 1** **a** Wings",
     "Figure 1\nwings",
+    "**Figure 3** mRNA in wings",
+    "Figure 4 3D wings",
+    "S1 Fig. Wings",
+    "Suppl. Fig. 1. Wings",
     "Table: Wings",
     ": Wings",
   )

@@ -23,6 +23,7 @@ type Outline {
   last_part: Part = main_text,
   abstract: Abstract? = none,
   expects_abstract: Bool = true,
+  expects_caption: Bool = false,
   divs: List<Div?> = [],  // For each open div, the standalone div that it is, or is inside.
 }
 
@@ -55,6 +56,7 @@ fn Outline.enter(edit self, kind: Kind) -> Scope {
       @divs.push(if stands_alone { Div { part: @new_part(), is_caption } } else { @div() })
     }
     :div_end => _ = @divs.pop()
+    :paragraph if @expects_caption => return @labeled(:caption)
     :paragraph | :footnote => {}
   }
 
@@ -95,6 +97,16 @@ fn Outline.place(edit self, block: [Token], kind: Kind, edit places: [Place]) {
 
     places[at] = Place { part: scope.part, position: position(scope.is_in_flow, starts[at]) }
   }
+
+  @expects_caption = announces_caption(block, kind)
+}
+
+// A caption's label may be in a heading, or on its own, with the text in the next paragraph.
+fn announces_caption(block: [Token], kind: Kind) -> Bool {
+  start = block.find_where(token => token.text != "#") else return false
+  labels.Label { kind: :caption, size } = labels.read(block[start..]) else return false
+  is_bare = block[start + size..].all(token => token.kind is not :word | :mark)
+  kind is :heading(_, _) or (kind is :paragraph and is_bare)
 }
 
 fn Outline.labeled(edit self, label: labels.Kind) -> Scope {

@@ -41,6 +41,11 @@ test "a caption needs no blank line after an image, a table or another caption" 
   expect parts_of("| X |\nTable: X") == "0 1"
 }
 
+test "a label in a heading or on its own makes the next paragraph a caption" {
+  expect parts_of("X\n\n### Figure 6. Wings\nOn X.\n\nX") == "0 1 0"
+  expect parts_of("X\n\n**Figure 7.**\n\nOn X.\n\nX") == "0 2 0"
+}
+
 test "a sentence that mentions a figure stays in its part" {
   expect parts_of(each("Figure 1 shows X", "It flew, as in\nFigure 2. Then X")) == "0"
 }
