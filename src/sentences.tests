@@ -5,7 +5,17 @@ fn starts_after(text: Str) -> Bool { find_starts(split(text + `{{Apis}}`)).last(
 
 test "a sentence starts a block, or follows the end of another" {
   expect starts_after(
-    each("", "> ", "It flew. ", "It flew.\n", "Why? ", "Oh! ", "We ask: ", "It flew.")
+    each(
+      "",
+      "> ",
+      "It flew. ",
+      "It flew.\n",
+      "It flew.&emsp;",
+      "Why? ",
+      "Oh! ",
+      "We ask: ",
+      "It flew.",
+    )
   )
   expect starts_after(each("It flew at 3.5. ", "It flew in 2020. ", "See Fig. 2. ", "So\n$$x.$$\n"))
 }
@@ -18,7 +28,16 @@ test "quotes, brackets, emphasis and comments don't hide the start" {
 }
 
 test "a citation after the full stop doesn't hide the start" {
-  citation = each("[^note]", " [@smith]", "^12,13^", "<sup>1-3</sup>", "12", "¹²", " (Smith 2020)")
+  citation = each(
+    "[^note]",
+    " [@smith]",
+    "^12,13^",
+    "<sup>1-3</sup>",
+    "12",
+    "¹²",
+    `\citep{smith}`,
+    " (Smith 2020)",
+  )
   expect starts_after("It flew.{citation} ")
 }
 

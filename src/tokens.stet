@@ -9,7 +9,7 @@ pub type Kind =
   | emphasis     // A run of * or _.
   | mark         // {{…}}
   | verbatim     // Code, math or a URL, which a reader sees, but which isn't prose.
-  | hidden       // A comment, a tag or attributes.
+  | hidden       // A comment, a tag, attributes or a LaTeX citation.
   | code_block
   | unclosed  // A mark, a comment or a code block that never ends.
 
@@ -35,6 +35,7 @@ pub fn Token.literal(self) -> Str? { (try @text.strip_prefix(`{{!`)).strip_suffi
 pub fn text_of(tokens: [Token]) -> Text { tokens.map(token => token.text).join("") }
 
 const tag_name_ends = ascii_set("> \t\r\n")
+const space_entities: List<Text> = ["&nbsp;", "&ensp;", "&emsp;", "&thinsp;"]
 const braces = ascii_set("\{}")
 const tag_ends = ascii_set("<>\{")
 const url_ends = ascii_set(" \t\r\n<>[]\{|\"")
@@ -104,7 +105,9 @@ fn inline_token(rest: Str) -> (Kind, Int) {
     '!' | '^' if rest.get(1) == '[' => return (:punctuation, 2)
     '\\' if rest.get(1) == ' ' => return (:space, 2)
     '\\' if rest.get(1) is some(c) and is_escapable(c) => return (:punctuation, 2)
-    '&' if rest.starts_with("&nbsp;") => return (:space, "&nbsp;".size)
+    '\\' if citation_size(rest) is some(size) => return (:hidden, size)
+    '&' if space_entities.first_where(each => rest.starts_with(each)) is some(entity) =>
+      return (:space, entity.size)
     else => {}
   }
 
@@ -168,6 +171,14 @@ fn math_size(rest: Str) -> Int? {
   (math, some(after)) = rest[1..].cut('$') else return none
   if math != math.trim() or after.get(0) is some('0'..='9') { return none }
   math.size + 2
+}
+
+// Reads \cite{key}, \citep{key} and the like.
+fn citation_size(rest: Str) -> Int? {
+  (_, argument) = unicode.split_prefix_where(try rest.strip_prefix(`\cite`), is_word_char)
+  keys = try argument.strip_prefix("\{")
+  end = rest.size - keys.size + (try keys.find_in(braces))
+  if rest[end] == '}' { end + 1 } else { none }
 }
 
 fn url_size(rest: Str) -> Int? {
