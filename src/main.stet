@@ -20,7 +20,7 @@ Options is cli.Cli {
   manuscript as "MANUSCRIPT", species as "-s --species LIST", out as "-o --out FILE"
 }
 
-const exit_unmarked: u8 = 1
+const exit_warned: u8 = 1
 const exit_failed: u8 = 2
 
 table Refusal         | message: Str {
@@ -59,8 +59,8 @@ fn run(options: Options) -> u8 {
     read_input(options.manuscript?.path(), out).into_text() else fail Refusal.manuscript_not_text
   finished = manuscript.finish(source, list)
   io.save_or_print(out, add => add(finished.text))
-  report(options, "warning", finished.unmarked)
-  if finished.unmarked.is_empty() { 0 } else { exit_unmarked }
+  report(options, "warning", finished.warnings)
+  if finished.warnings.is_empty() { 0 } else { exit_warned }
 }
 
 fn main() -> u8 {

@@ -1,7 +1,7 @@
 // Turns a marked manuscript into a finished one.
 import ./authority
 import ./blocks
-import ./findings { Finding }
+import ./findings { Finding, Remark }
 import ./forms { Form, Mention }
 import ./italics { Slant }
 import ./marks { Mark }
@@ -12,7 +12,7 @@ import ./tokens { Token, split }
 import ./typeset
 import ./unmarked
 
-pub data Finished { text: Text, unmarked: List<Finding> }
+pub data Finished { text: Text, warnings: List<Finding> }
 
 // Each token has a place and a slant, at its own position in those lists.
 type Manuscript { tokens: List<Token>, places: List<Place>, slants: List<Slant> }
@@ -37,10 +37,12 @@ pub fn finish(source: Str, list: SpeciesList) -> Finished {
     for at, mark in in_part { manuscript.write(mark, chosen[at], edit edits) }
   }
 
-  remarks = sightings.filter_map(sighting => sighting.remark())
+  var remarks = sightings.filter_map(sighting => sighting.remark())
+  remarks += marked.filter_map(mark => manuscript.slanted_authority(mark))
+  remarks.sort_by(remark => remark.token)
   Finished {
     text: manuscript.with_edits(edits),
-    unmarked: findings.locate(manuscript.tokens, remarks),
+    warnings: findings.locate(manuscript.tokens, remarks),
   }
 }
 
@@ -60,12 +62,21 @@ fn Manuscript.mention(self, mark: Mark) -> Mention {
   Mention { name: mark.name, position, has_room_for_authority }
 }
 
+fn Manuscript.has_typed_authority(self, mark: Mark) -> Bool {
+  mark.name.authority is some(words) and authority.is_typed(words, @tokens[mark.token + 1..])
+}
+
+// The command changes nothing but marks, so it can only point this out.
+fn Manuscript.slanted_authority(self, mark: Mark) -> Remark? {
+  if not @has_typed_authority(mark) { return none }
+  author = mark.token + (try @tokens[mark.token..].find_where(token => token.kind is :word))
+  if @slants[author] is :upright { return none }
+  Remark { token: author, message: "the naming author and year shouldn't be in italics" }
+}
+
 fn Manuscript.write(self, mark: Mark, take form: Form, edit edits: Edits) {
   at = mark.token
-  following = @tokens[at + 1..]
-  if mark.name.authority is some(words) and authority.is_typed(words, following) {
-    form.shows_authority = false
-  }
+  if @has_typed_authority(mark) { form.shows_authority = false }
 
   text = match @slants[at] {
     :upright | :wrapped => typeset.in_italics(mark.name, form)
@@ -73,7 +84,7 @@ fn Manuscript.write(self, mark: Mark, take form: Form, edit edits: Edits) {
   }
 
   // An authority such as "L." shares the sentence's full stop.
-  edits[at] = if following.first()?.text == "." { text.trim_suffix(".") } else { text }
+  edits[at] = if @tokens.get(at + 1)?.text == "." { text.trim_suffix(".") } else { text }
   if @slants[at] is :wrapped {
     for side in [at - 1, at + 1] {
       edit delimiter = edits.get_or_insert(side, @tokens[side].text)

@@ -93,7 +93,7 @@ test "the author and year don't split a word" {
 }
 
 test "an author and year that are typed after the mark aren't repeated" {
-  typed = each(" (Linnaeus, 1763)", " (Linnaeus\n1763)")
+  typed = each(" (Linnaeus, 1763)", " (Linnaeus\n1763)", " L.,", " (L.)")
   expect written("@moth{typed} and @moth") == "*Manduca sexta*{typed} and *M. sexta*"
   expect written("@moth. Linnaeus (1763) saw it") == "{credited}. Linnaeus (1763) saw it"
 }
@@ -101,7 +101,7 @@ test "an author and year that are typed after the mark aren't repeated" {
 expect written(`We flew {{Musca domestica}}.`) == "We flew *Musca domestica* L."
 
 fn flagged(text: Str) -> List<Text> {
-  finish_shorthand(text).unmarked.map(finding => finding.message)
+  finish_shorthand(text).warnings.map(finding => finding.message)
 }
 
 test "an unmarked name is flagged once, and left as it is" {
@@ -146,6 +146,12 @@ test "an unmarked genus takes the initial away in its own part alone" {
 
 test "a literal mark is written as it is, with no warning" {
   expect finish_shorthand(`We thank {{!Vanessa}} Li.`)
-    == Finished { text: "We thank Vanessa Li.", unmarked: [] }
+    == Finished { text: "We thank Vanessa Li.", warnings: [] }
   expect written(`In @bee, @bee, {{!A. aegypti}}`) == "In *Apis dorsata*, *Ap. dorsata*, A. aegypti"
+}
+
+test "an author and year that are typed in italics are flagged" {
+  expect flagged(each("*@moth (Linnaeus, 1763)*, Apis", "@moth *L.*, Apis"))
+    == ["the naming author and year shouldn't be in italics", `"Apis" isn't marked`]
+  expect flagged("*@moth* (Linnaeus, 1763)") == []
 }

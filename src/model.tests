@@ -82,7 +82,7 @@ fn Paragraph.source(self) -> Text {
 test "a generated manuscript follows the rules" (paragraphs: List<Paragraph>) {
   source = paragraphs.map(paragraph => paragraph.source()).join("\n\n")
   text = List.filled_by(paragraphs.size, at => expected_paragraph(paragraphs, at)).join("\n\n")
-  expect manuscript.finish(source, list()) == manuscript.Finished { text, unmarked: [] }
+  expect manuscript.finish(source, list()) == manuscript.Finished { text, warnings: [] }
 }
 
 const fragments = """
