@@ -1,5 +1,4 @@
 // Reads the group's species list, and finds the names that some words could mean.
-import arrays
 import csv
 import unicode
 import ./name { Genus, Name, is_epithet }
@@ -42,8 +41,9 @@ fn read_rows(text: Str) -> SpeciesList {
 
 fn read_name(row: csv.Reader) -> Name {
   line = row.line
-  [written_genus, species, authority] =
-    arrays.map(["genus", "species", "authority"], column => single_spaced(row.get(column) else ""))
+  written_genus = cell(row, "genus")
+  species = cell(row, "species")
+  authority = cell(row, "authority")
   genus = Genus.of(written_genus)
     else fail ListError { line, message: "expected a genus such as Apis, not \"{written_genus}\"" }
   if not species.words().all(is_epithet) {
@@ -57,8 +57,11 @@ fn read_name(row: csv.Reader) -> Name {
   Name { genus, species: unless_empty(species), authority: unless_empty(authority) }
 }
 
-fn unless_empty(cell: Str) -> Text? {
-  if cell.is_empty() { none } else { cell }
+// A list with no authority column reads as if that column were empty.
+fn cell(row: csv.Reader, column: Str) -> Text { single_spaced(row.get(column) else "") }
+
+fn unless_empty(text: Str) -> Text? {
+  if text.is_empty() { none } else { text }
 }
 
 // Returns false if the name is already there with another authority.
