@@ -87,7 +87,7 @@ test "a generated manuscript follows the rules" (paragraphs: List<Paragraph>) {
 
 const fragments = """
   ~ ~\n~\n\n~\r\n~# ~---\n~:::~ caption~Abstract~Figure 1~Fig~.~:~,~-~|~*~**~_~<i>~</i>~![~^[~[^1]~[~]
-  ~(~)~`~$~\\~<!-- a -->~é~—~\u{feff}~Apis~A.~mellifera~e.g~al~2020~'s~>
+  ~(~)~`~$~\\~<!-- a -->~é~—~\u{feff}~Apis~A.~mellifera~e.g~al~2020~'s~>~\n```
   """
 
 fn jumble(picks: [u8]) -> Text {
