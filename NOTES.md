@@ -13,3 +13,29 @@
 5. The name is in italics, and its author and year are not.
 6. Apart from its marks, my manuscript comes out exactly as I wrote it, and my marked copy is never overwritten.
 7. I'm told of every listed name that I forgot to mark, and a mark that can't be identified is never guessed at.
+
+## Other rules
+Forms:
+- A new species is in full even if its genus has already appeared. A subspecies counts as a name of its own.
+- A genus stays whole if its abbreviation would be no shorter, as with *Bombus* beside *Bombyx*.
+- A genus takes an initial away from another wherever it is in the part, even if it's later or unmarked. One that's only in the list doesn't.
+- In a heading, a footnote, a line of keywords, a running title and metadata other than the abstract, a name is in full, has no author, and doesn't count as a first mention.
+- Where a sentence may be starting, the name is in full. That includes after a colon, "etc." or a panel's letter, and at the start of a list's item or a table's cell.
+
+Italics and authors:
+- Italics around just a mark are absorbed, so `*{{Apis mellifera}}*` comes out like the bare mark. In a longer passage in italics, the name stays in italics with the rest.
+- The author and year skip a mention that's in such a passage, or is joined to "'s" or "-like", and go with the part's next one, if there is one.
+- They aren't added if the listed ones, or L. for Linnaeus or F. for Fabricius, are typed after that mark. If they're typed in italics, there's a warning. Other spellings aren't recognized.
+- An authority that ends in a full stop shares it with its sentence.
+
+Parts:
+- An abstract ends at the next heading of its level or above, or at "Introduction". "Summary" is the abstract if it comes before any abstract or introduction.
+- A paragraph that's one line in bold, with no final full stop, is a heading.
+- If a caption's label is in a heading, or is a paragraph on its own, the next paragraph is the caption.
+- A table's cells belong to the text around them.
+
+Reading:
+- Fenced and inline code, math, comments, tags and addresses are copied unread. Indented code is read as prose. A mark, a comment or a code fence that's never closed is an error.
+- Flagged names are the listed species, in full or abbreviated, the listed genera, and any two words in italics that look like a Latin name. The reference list is checked too. An unlisted genus in plain type isn't found.
+- The list may be separated by commas, semicolons or tabs. Other columns are ignored, and a row with no species lists just its genus. Names use the letters A to Z, and a species may have a hyphen. A name that's listed with two different authorities is an error.
+- Both files are UTF-8.
