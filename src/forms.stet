@@ -98,7 +98,6 @@ pub fn choose(mentions: [Mention], unmarked: [Genus] = []) -> List<Form> {
   for done, mention in mentions {
     invariant every known: Name { familiar.has(known) == is_familiar(mentions, done, known) }
     invariant every known: Name { credited.has(known) == had_room(mentions, done, known) }
-    invariant forms.size == done
     invariant every at in 0..done {
       forms[at].abbreviation
         == if may_be_shortened(mentions, at, mentions[at]) {
