@@ -1,0 +1,38 @@
+// Tries captions in whole manuscripts, whose main text has already named the moth.
+import ./fixtures { credited_insects }
+import ./manuscript
+import ./species_list
+
+const moth = `{{Manduca sexta}}`
+const full_moth = "*Manduca sexta* (Linnaeus, 1763)"
+const bee = `{{Apis cerana}}`
+const full_bee = "*Apis cerana* Fabricius, 1793"
+
+fn written(text: Str) -> Text {
+  finished = manuscript.finish("We saw {moth} fly.\n\n{text}", species_list.parse(credited_insects))
+  expect finished.warnings == []
+  finished.text.trim_prefix("We saw {full_moth} fly.\n\n")
+}
+
+test "a caption with panels stands apart from the main text" {
+  expect written("**Fig. 1** (A–C) Wings of {moth} and {bee}.\n\nWe also saw {bee} and {moth}.\n")
+    == "**Fig. 1** (A–C) Wings of {full_moth} and {full_bee}.\n\n"
+      + "We also saw {full_bee} and *M. sexta*.\n"
+}
+
+test "a caption's panels come in many journals' styles" {
+  opening = each(
+    "**Figure 1** (A, B) Wings",
+    "**Fig. 2** **a**, Wing",
+    "**Fig. 3** (a) wing",
+    "**Fig. 4** **a**–**c** wings",
+    "Figure 5 (A–C) Wings",
+  )
+  expect written("{opening} of {moth}, and the wake of {moth}.\n")
+    == "{opening} of {full_moth}, and the wake of *M. sexta*.\n"
+}
+
+test "a sentence about a figure's panels is main text" {
+  subject = each("Figure 1 (A–C)", "**Figure 1**", "Figure 2A,B")
+  expect written("{subject} shows {moth} in flight.\n") == "{subject} shows *M. sexta* in flight.\n"
+}
