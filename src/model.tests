@@ -1,5 +1,6 @@
 // Builds manuscripts from generated pieces, and compares the whole output with what the rules ask
 // for. The model knows each name's part and position because it put the name there.
+import ./layouts { Opening }
 import ./manuscript
 import ./marks
 import ./species_list
@@ -19,11 +20,20 @@ table Lead    | text: Str     | starts_sentence: Bool {
   question    | " flew?[^1] " | true
 }
 
-table Passage | open: Str                  | close: Str {
-  body        | "We saw wings"             | "."
-  abstract    | "# Abstract\nWe saw wings" | ".\n# Methods"
-  caption     | "**Figure 1.** Wings"      | "."
-  image       | "![Wings"                  | "](wings.png)"
+type Passage = body | abstract | caption | image | labeled(Opening)
+
+fn Passage.is_body(self) -> Bool {
+  self is :body or (self is :labeled(opening) and not opening.is_caption())
+}
+
+fn Passage.around(self, names: Str) -> Text {
+  match self {
+    :body => "We saw wings{names}."
+    :abstract => "# Abstract\nWe saw wings{names}.\n# Methods"
+    :caption => "**Figure 1.** Wings{names}."
+    :image => "![Wings{names}](wings.png)"
+    :labeled(opening) => "{opening.source()}{names}."
+  }
 }
 
 data Paragraph { passage: Passage, names: List<(Lead, Insect)> }
@@ -49,15 +59,15 @@ fn insects_in(paragraphs: [Paragraph]) -> List<Insect> {
 }
 
 fn in_body(paragraphs: [Paragraph]) -> List<Insect> {
-  insects_in(paragraphs.filter(paragraph => paragraph.passage is :body))
+  insects_in(paragraphs.filter(paragraph => paragraph.passage.is_body()))
 }
 
 fn expected_paragraph(paragraphs: [Paragraph], at: Int) -> Text {
   paragraph = paragraphs[at]
-  is_body = paragraph.passage is :body
+  is_body = paragraph.passage.is_body()
   part = if is_body { in_body(paragraphs) } else { insects_in([paragraph]) }
   var seen = if is_body { in_body(paragraphs[..at]) } else { List<Insect>() }
-  var text = "{paragraph.passage.open}"
+  var text = ""
   for (lead, insect) in paragraph.names {
     text += lead.text
     text += if not seen.has(insect) {
@@ -71,12 +81,12 @@ fn expected_paragraph(paragraphs: [Paragraph], at: Int) -> Text {
     seen.push(insect)
   }
 
-  text + paragraph.passage.close
+  paragraph.passage.around(text)
 }
 
 fn Paragraph.source(self) -> Text {
   marked = @names.map(((lead, insect)) => "{lead.text}\{\{{insect.genus} {insect.species}}}")
-  "{@passage.open}{marked.join("")}{@passage.close}"
+  @passage.around(marked.join(""))
 }
 
 test "a generated manuscript follows the rules" (paragraphs: List<Paragraph>) {

@@ -1,0 +1,90 @@
+// The ways of writing a caption that model.tests draws from.
+
+table Weight  | open: Str  | close: Str  | is_bold: Bool {
+  plain       | ""         | ""          | false
+  italic      | "*"        | "*"         | false
+  stars       | "**"       | "**"        | true
+  underscores | "__"       | "__"        | true
+  b           | "<b>"      | "</b>"      | true
+  strong      | "<strong>" | "</strong>" | true
+}
+
+fn Weight.wrap(self, text: Str) -> Text { "{@open}{text}{@close}" }
+
+table Bracket | open: Str | close: Str {
+  round       | "("       | ")"
+  square      | "["       | "]"
+  escaped     | `\[`      | `\]`
+  absent      | ""        | ""
+}
+
+fn Bracket.wrap(self, text: Str) -> Text { "{@open}{text}{@close}" }
+
+table Joiner  | text: Str {
+  dash        | "–"
+  spaced_dash | " – "
+  hyphen      | "-"
+  hyphens     | "--"
+  to          | " to "
+  comma       | ", "
+  tight_comma | ","
+  word        | " and "
+  serial      | ", and "
+  ampersand   | " & "
+}
+
+type Joiners = List<Joiner> where it.size < 26
+
+data Panels {
+  joiners: Joiners,
+  is_upper_case: Bool,
+  weight: Weight,
+  bracket: Bracket,
+  wraps_each: Bool,
+}
+
+fn Panels.wrap(self, text: Str) -> Text { @bracket.wrap(@weight.wrap(text)) }
+
+fn Panels.letter(self, index: Int) -> Text {
+  alphabet = "abcdefghijklmnopqrstuvwxyz"
+  var letter = "{alphabet[index..=index]}"
+  if @is_upper_case { letter = letter.upper_ascii() }
+  if @wraps_each { @wrap(letter) } else { letter }
+}
+
+fn Panels.source(self) -> Text {
+  var text = @letter(0)
+  for at, joiner in @joiners { text += "{joiner.text}{@letter(at + 1)}" }
+  if @wraps_each { text } else { @wrap(text) }
+}
+
+table Label | text: Str {
+  figure    | "Figure 1"
+  fig       | "Fig. 2.1"
+  extended  | "Extended Data Fig. S3"
+  plate     | "Plate IV"
+}
+
+table Sequel | text: Str      | looks_like_caption: Bool {
+  capital    | " Wings"       | true
+  full_stop  | ". Wings"      | true
+  dash       | " – a wing"    | true
+  comma      | ", Wings"      | false
+  verb       | " shows wings" | false
+}
+
+// The first words of a paragraph that begins with a figure's label.
+pub data Opening { label: Label, weight: Weight, panels: Panels?, sequel: Sequel }
+
+pub fn Opening.source(self) -> Text {
+  panels = if @panels is some(letters) { " {letters.source()}" } else { "" }
+  "{@weight.wrap(@label.text)}{panels}{@sequel.text}"
+}
+
+pub fn Opening.is_caption(self) -> Bool {
+  if @sequel.looks_like_caption { return true }
+  panels = @panels else return false
+
+  // A bare capital can't be told from the start of "Figure 1 A wing".
+  @weight.is_bold or (panels.is_upper_case and panels.bracket is :absent)
+}
