@@ -6,7 +6,7 @@
 - **What replaces an initial that two genera share?** The shortest start of the genus that no other genus in the part has, as in *Ae.* and *An.* Customary forms that skip letters, such as *Cx.*, aren't used.
 
 ## Rules that must always hold
-1. A name is written in full the first time I meet it in the main text, in the abstract and in each caption.
+1. A name is written in full the first time I meet it in the main text, in the abstract and in each caption. A mention in a caption never counts for the main text.
 2. No sentence starts with an abbreviated name.
 3. Within one part, no abbreviation could stand for two genera.
 4. A name that I've already met is abbreviated, where that's safe.

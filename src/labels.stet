@@ -53,9 +53,23 @@ fn is_figure_number(token: Token) -> Bool {
     and (letters.any(c => c.is_digit()) or letters is ['A'..='Z'] or letters.all(c => "IVX".has(c)))
 }
 
+fn Cursor.opens_in_bold(self) -> Bool {
+  next = @next_visible() else return false
+  @tokens[@at..next].any(
+    token => (token.kind is :emphasis and token.text.size >= 2)
+      or token.tag() is some("b" | "strong")
+  )
+}
+
+// Accepts a caption's label with its panels, unless they go on as a sentence.
 fn Cursor.accept_caption(edit self) -> Bool {
+  is_bold = @opens_in_bold()
+
   // PLOS puts the number first, as in "S1 Fig".
-  if @accept_where(token => token.text.bytes is ['S', '0'..='9', ..]) { return @accept(captioned) }
+  if @accept_where(token => token.text.bytes is ['S', '0'..='9', ..]) {
+    return @accept(captioned) and (@ends_label() or (is_bold and @accept_panels()))
+  }
+
   while @accept(qualifiers) { _ = @accept(["."]) }
   if not @accept(captioned) { return false }
   _ = @accept(["."])
@@ -64,16 +78,73 @@ fn Cursor.accept_caption(edit self) -> Bool {
     @at += 2
   }
 
-  @skip_panel()
-  true
+  // A bare capital ends the label here, whether it's a panel or the start of "A wing".
+  if @ends_label() { return true }
+
+  // After a plain label, panels may be in a caption or in a sentence about it.
+  if @accept_panels() { return is_bold or @ends_label() }
+  @skip_detail()
+  @ends_label()
 }
 
-// A panel, as in "Figure 1 (A)" or "Fig. 1 a", may be in a caption or in a sentence about it.
-fn Cursor.skip_panel(edit self) {
+// Skips the rest of "2A,B", or a word such as "(left)". Even in bold, a sentence may have those.
+fn Cursor.skip_detail(edit self) {
+  if @tokens[@at - 1].text.bytes is [.., '0'..='9', 'a'..='z' | 'A'..='Z'] { @skip_later_letters() }
   start = @at
-  if @accept_where(token => token.text.bytes is ['a'..='z']) { return }
   if @accept(["("]) and @accept_where(token => token.kind is :word) and @accept([")"]) { return }
   @at = start
+}
+
+const panel_joiners: List<Text> = words(", ; and & / to - ‐ ‑ – — −")
+
+// Returns true for "a", and for "A-C", which is one token.
+fn is_panel(token: Token) -> Bool {
+  token.text.split('-').all(piece => piece.size == 1 and piece[0].is_letter())
+}
+
+// Accepts one letter, a range or a list, such as "a", "a–c", "(A, B)" or "(A) and (B)".
+fn Cursor.accept_panels(edit self) -> Bool {
+  if @accept_where(is_panel) {
+    @skip_later_letters()
+    return true
+  }
+
+  start = @at
+  var end = start
+  while @accept_bracketed_panels() {
+    end = @at
+    _ = @accept_joiners()
+  }
+
+  @at = end
+  end > start
+}
+
+fn Cursor.accept_bracketed_panels(edit self) -> Bool {
+  if not @accept(["(", "[", `\[`]) { return false }
+  while @accept_where(is_panel) {
+    if not @accept_joiners() { return @accept([")", "]", `\]`]) }
+  }
+
+  false
+}
+
+// With no bracket to end them, letters have to be in order, since "Fig. 1 b – a wing" has one
+// panel.
+fn Cursor.skip_later_letters(edit self) {
+  var ahead = copy self
+  while ahead.accept_joiners() and ahead.accept_where(is_panel) {
+    previous = @tokens[@at - 1].text.bytes.last() else panic("a token isn't empty")
+    next = @tokens[ahead.at - 1].text[0]
+    if next <= previous or (next is 'a'..='z') != (previous is 'a'..='z') { return }
+    @at = ahead.at
+  }
+}
+
+fn Cursor.accept_joiners(edit self) -> Bool {
+  start = @at
+  while @accept(panel_joiners) {}
+  @at > start
 }
 
 // Returns the label that these tokens begin with.
@@ -93,7 +164,7 @@ pub fn read(tokens: [Token]) -> Label? {
   } else if cursor.accept(["keywords", "title"]) {
     :aside
   } else if cursor.accept_caption() {
-    :caption
+    return Label { kind: :caption, size: cursor.at }
   } else {
     return none
   }

@@ -44,6 +44,7 @@ test "a caption needs no blank line after an image, a table or another caption" 
 test "a label in a heading or on its own makes the next paragraph a caption" {
   expect parts_of("X\n\n### Figure 6. Wings\nOn X.\n\nX") == "0 1 0"
   expect parts_of("X\n\n**Figure 7.**\n\nOn X.\n\nX") == "0 2 0"
+  expect parts_of("X\n\n**Figure 7** (A–C)\n\nOn X.\n\nX") == "0 2 0"
 }
 
 test "a sentence that mentions a figure stays in its part" {
