@@ -36,3 +36,11 @@ test "a sentence about a figure's panels is main text" {
   subject = each("Figure 1 (A–C)", "**Figure 1**", "Figure 2A,B")
   expect written("{subject} shows {moth} in flight.\n") == "{subject} shows *M. sexta* in flight.\n"
 }
+
+test "a caption may be under an image that has a size" {
+  opening = each(
+    "![wing](a.png)\{width=50%}\nFigure 1. Wing",
+    "![](b.png)\{#fig:wake width=\"8cm\"}\n**Figure 2.** Wake",
+  )
+  expect written("{opening} of {moth}.\n") == "{opening} of {full_moth}.\n"
+}
