@@ -88,3 +88,32 @@ pub fn Opening.is_caption(self) -> Bool {
   // A bare capital can't be told from the start of "Figure 1 A wing".
   @weight.is_bold or (panels.is_upper_case and panels.bracket is :absent)
 }
+
+table Image | before: Str                | after: Str {
+  inline    | "![wing](a.png)"           | ""
+  untitled  | "![](a.png)"               | ""
+  cited     | `![wing [1]](a.png "Top")` | ""
+  reference | "![wing][a]"               | ""
+  linked    | "[![wing](a.png)"          | "](large.png)"
+  spaced    | "![wing](a.png) "          | " "
+}
+
+table Attribute | text: Str {
+  width         | "width=50%"
+  quoted        | `height="2.5 in"`
+  id            | "#fig:wing"
+  class         | ".wide"
+  kramdown      | ":"
+  nested        | `height=0.5\textheight{}`
+  address       | "source=https://example.org/a"
+  wrapped       | "width=3in\nheight=2in"
+  description   | `fig-alt="A wing (left), from above"`
+  blank         | ""
+}
+
+pub data Picture { image: Image, attributes: List<Attribute>? }
+
+pub fn Picture.source(self) -> Text {
+  attributes = @attributes else return "{@image.before}{@image.after}"
+  "{@image.before}\{{attributes.map(attribute => attribute.text).join(" ")}}{@image.after}"
+}

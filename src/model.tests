@@ -1,6 +1,6 @@
 // Builds manuscripts from generated pieces, and compares the whole output with what the rules ask
 // for. The model knows each name's part and position because it put the name there.
-import ./layouts { Opening }
+import ./layouts { Opening, Picture }
 import ./manuscript
 import ./marks
 import ./species_list
@@ -20,10 +20,10 @@ table Lead    | text: Str     | starts_sentence: Bool {
   question    | " flew?[^1] " | true
 }
 
-type Passage = body | abstract | caption | image | labeled(Opening)
+type Passage = body | abstract | caption | image | labeled(above: List<Picture>, Opening)
 
 fn Passage.is_body(self) -> Bool {
-  self is :body or (self is :labeled(opening) and not opening.is_caption())
+  self is :body or (self is :labeled(_, opening) and not opening.is_caption())
 }
 
 fn Passage.around(self, names: Str) -> Text {
@@ -32,7 +32,8 @@ fn Passage.around(self, names: Str) -> Text {
     :abstract => "# Abstract\nWe saw wings{names}.\n# Methods"
     :caption => "**Figure 1.** Wings{names}."
     :image => "![Wings{names}](wings.png)"
-    :labeled(opening) => "{opening.source()}{names}."
+    :labeled(above, opening) =>
+      "{above.map(picture => picture.source()).join(" ")}\n{opening.source()}{names}."
   }
 }
 
