@@ -41,6 +41,7 @@ test "a caption may be under an image that has a size" {
   opening = each(
     "![wing](a.png)\{width=50%}\nFigure 1. Wing",
     "![](b.png)\{#fig:wake width=\"8cm\"}\n**Figure 2.** Wake",
+    "![wing](a.png) \{height=0.5\\textheight\{}} \n**Fig. 2.1** (**a**) wings",
   )
   expect written("{opening} of {moth}.\n") == "{opening} of {full_moth}.\n"
 }

@@ -155,3 +155,10 @@ test "an author and year that are typed in italics are flagged" {
     == ["the naming author and year shouldn't be in italics", `"Apis" isn't marked`]
   expect flagged("*@moth* (Linnaeus, 1763)") == []
 }
+
+test "the names in an image's attributes are written and flagged" {
+  text = "In @moth.\n![](a.png)\{alt=\"On @moth and Apis\"}\nFigure 1. On @moth."
+  expect written(text)
+    == "In {credited}.\n![](a.png)\{alt=\"On *M. sexta* and Apis\"}\nFigure 1. On {credited}."
+  expect flagged(text) == [`"Apis" isn't marked`]
+}

@@ -105,7 +105,8 @@ fn Outline.place(edit self, block: [Token], kind: Kind, edit places: [Place]) {
 fn announces_caption(block: [Token], kind: Kind) -> Bool {
   start = block.find_where(token => token.text != "#") else return false
   labels.Label { kind: :caption, size } = labels.read(block[start..]) else return false
-  is_bare = block[start + size..].all(token => token.kind is not :word | :mark)
+  is_bare =
+    block[start + size..].all(token => token.is_attribute or token.kind is not :word | :mark)
   kind is :heading(_, _) or (kind is :paragraph and is_bare)
 }
 

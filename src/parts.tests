@@ -45,6 +45,7 @@ test "a label in a heading or on its own makes the next paragraph a caption" {
   expect parts_of("X\n\n### Figure 6. Wings\nOn X.\n\nX") == "0 1 0"
   expect parts_of("X\n\n**Figure 7.**\n\nOn X.\n\nX") == "0 2 0"
   expect parts_of("X\n\n**Figure 7** (A–C)\n\nOn X.\n\nX") == "0 2 0"
+  expect parts_of("**Figure 7.**\n![](a.png)" + each("", `{width=50%}`) + "\n\nOn X.\n\nX") == "3 0"
 }
 
 test "a sentence that mentions a figure stays in its part" {

@@ -22,8 +22,9 @@ type Reader {
 
 // Returns, for each token of a block, whether no word of its sentence comes before it.
 pub fn find_starts(block: [Token]) -> List<Bool> {
-  var starts = List<Bool>(), reader = Reader {}, lead_end = 0
+  var starts = List<Bool>(), prose = Reader {}, attributes = Reader {}, lead_end = 0
   for at in 0..block.size {
+    edit reader = if block[at].is_attribute { attributes } else { prose }
     if at == 0 or block[at - 1].kind is :newline {
       lead_end = at + lead_size(block[at..], reader.is_starting)
       if lead_end > at { reader = Reader {} }

@@ -41,6 +41,14 @@ test "a citation after the full stop doesn't hide the start" {
   expect starts_after("It flew.{citation} ")
 }
 
+test "an image's attributes neither hide a start nor make one" {
+  attributes = each("", `{width=50%}`, `{alt="A wing."}`)
+  expect starts_after("![wing](a.png){attributes}\n")
+  expect not starts_after("See ![wing](a.png){attributes}\n")
+}
+
+expect not starts_after(each(`[a](b){width=50%}`, `![](a.png){{Apis}}`, `![](a.png){in`) + "\n")
+
 test "a sentence follows a label, a panel's letter or a run-in heading" {
   expect starts_after(each("Figure 1 ", "**Fig. 1** ", "Table S2 – ", "**Insects** ", "Abstract—"))
   expect starts_after("**Rearing *in vitro* at home** ")

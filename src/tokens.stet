@@ -13,7 +13,12 @@ pub type Kind =
   | code_block
   | unclosed  // A mark, a comment or a code block that never ends.
 
-pub data Token { kind: Kind, text: Str }
+pub data Token {
+  kind: Kind,
+  text: Str,
+  // It's in the braces after an image, which may hold names but aren't part of any sentence.
+  is_attribute: Bool,
+}
 
 pub fn Token.is_whitespace(self) -> Bool { @kind is :space | :newline }
 
@@ -43,17 +48,57 @@ const url_trailers = ascii_set(".,;:!?)*_")
 
 pub fn split(text: Str) -> List<Token> {
   var tokens = List<Token>(), at = 0, paragraph_end = 0, starts_line = true
+  var brackets = Brackets {}, attributes_end = 0
   while at < text.size {
     if at >= paragraph_end { paragraph_end = at + paragraph_size(text[at..]) }
+    if brackets.follows_image
+        and at >= attributes_end
+        and attributes_size(text[at..paragraph_end]) is some(attributes) {
+      attributes_end = at + attributes
+    }
 
     // Most constructs have to close within their paragraph, so a stray ` or $ hides nothing else.
-    (kind, size) = long_token(text[at..], starts_line) else inline_token(text[at..paragraph_end])
-    tokens.push(Token { kind, text: text[at..at + size] })
+    is_attribute = at < attributes_end
+    end = if is_attribute { attributes_end } else { paragraph_end }
+    (kind, size) = long_token(text[at..], starts_line) else inline_token(text[at..end])
+    token = Token { kind, text: text[at..at + size], is_attribute }
+    brackets.pass(token)
+    tokens.push(token)
     starts_line = kind is :newline or (starts_line and kind is :space)
     at += size
   }
 
   tokens
+}
+
+// Finds where an image ends, which may be after its reference, as in ![a][b], or a link around it.
+type Brackets {
+  open: List<Bool> = [],  // For each open bracket, whether it's an image's.
+  follows_image: Bool = false,
+}
+
+fn Brackets.pass(edit self, token: Token) {
+  if token.is_attribute or token.kind is :space { return }
+  if token.text is "![" | "[" { @open.push(token.text == "![" or @follows_image) }
+  @follows_image = token.text.starts_with("]") and (@open.pop() == true or @follows_image)
+}
+
+// Reads an image's attributes, such as {width=50%}, which may hold marks and other braces.
+fn attributes_size(rest: Str) -> Int? {
+  if not rest.starts_with(`{`) or rest.starts_with(`{{`) { return none }
+  var depth = 0
+  for at, c in rest.bytes {
+    match c {
+      '{' => depth += 1
+      '}' => depth -= 1
+      '!' if rest.get(at + 1) == '[' => return none
+      else => {}
+    }
+
+    if depth == 0 { return at + 1 }
+  }
+
+  none
 }
 
 // Returns the size of the first line, with its line break.
