@@ -45,3 +45,38 @@ test "a caption may be under an image that has a size" {
   )
   expect written("{opening} of {moth}.\n") == "{opening} of {full_moth}.\n"
 }
+
+test "a figcaption may have blank lines" {
+  expect written("<figcaption>\n\nWing of {moth}.\n\n</figcaption>")
+    == "<figcaption>\n\nWing of {full_moth}.\n\n</figcaption>"
+}
+
+test "a figcaption's paragraphs are one caption, and the main text goes on after it" {
+  source = """
+    <figure>
+    <figcaption>
+
+    Figure 1. Wing of {moth}.
+
+    The wake of {moth} is wider than that of {bee}.
+
+    </figcaption>
+    </figure>
+
+    We also saw {bee} and {moth}.
+    """
+  expected = """
+    <figure>
+    <figcaption>
+
+    Figure 1. Wing of {full_moth}.
+
+    The wake of *M. sexta* is wider than that of {full_bee}.
+
+    </figcaption>
+    </figure>
+
+    We also saw {full_bee} and *M. sexta*.
+    """
+  expect written(source) == expected
+}
