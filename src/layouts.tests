@@ -1,4 +1,4 @@
-// The ways of writing a caption that model.tests draws from.
+// The ways of writing a caption that generated tests draw from.
 
 table Weight  | open: Str  | close: Str  | is_bold: Bool {
   plain       | ""         | ""          | false
@@ -116,4 +116,37 @@ pub data Picture { image: Image, attributes: List<Attribute>? }
 pub fn Picture.source(self) -> Text {
   attributes = @attributes else return "{@image.before}{@image.after}"
   "{@image.before}\{{attributes.map(attribute => attribute.text).join(" ")}}{@image.after}"
+}
+
+type Tag = figcaption | caption
+
+table Gap | text: Str {
+  nothing | ""
+  line    | "\n"
+  blank   | "\n\n"
+  windows | "\r\n\r\n  "
+}
+
+// Outside a caption's tags, each of these would begin or end something.
+table Filler     | text: Str {
+  label          | "Figure 1.\n"
+  next_paragraph | "Veins.\n\n"
+  heading        | "\n\n# Introduction\n\n"
+  bold_line      | "\n\n**Veins**\n\n"
+  bare_label     | "\n\n**Figure 2.**"
+  abstract       | "Abstract: veins.\n"
+  title          | "Title: veins.\n"
+  open_bracket   | "In [0, 1). "
+  close_bracket  | "In (0, 1]. "
+  div            | "\n\n::: caption\nVeins.\n:::\n\n"
+  code           | "\n\n```\n</figcaption>\n```\n\n"
+}
+
+// A caption in HTML tags.
+pub data Element { tag: Tag, gap: Gap, before: List<Filler>, after: List<Filler> }
+
+pub fn Element.around(self, text: Str) -> Text {
+  before = @before.map(filler => filler.text).join("")
+  after = @after.map(filler => filler.text).join("")
+  "<{@tag.name}>{@gap.text}{before}{text}{after}{@gap.text}</{@tag.name}>"
 }

@@ -1,6 +1,6 @@
 // Builds manuscripts from generated pieces, and compares the whole output with what the rules ask
 // for. The model knows each name's part and position because it put the name there.
-import ./layouts { Opening, Picture }
+import ./layouts { Element, Opening, Picture }
 import ./manuscript
 import ./marks
 import ./species_list
@@ -20,7 +20,13 @@ table Lead    | text: Str     | starts_sentence: Bool {
   question    | " flew?[^1] " | true
 }
 
-type Passage = body | abstract | caption | image | labeled(above: List<Picture>, Opening)
+type Passage =
+  | body
+  | abstract
+  | caption
+  | image
+  | labeled(above: List<Picture>, Opening)
+  | tagged(Element)
 
 fn Passage.is_body(self) -> Bool {
   self is :body or (self is :labeled(_, opening) and not opening.is_caption())
@@ -34,6 +40,7 @@ fn Passage.around(self, names: Str) -> Text {
     :image => "![Wings{names}](wings.png)"
     :labeled(above, opening) =>
       "{above.map(picture => picture.source()).join(" ")}\n{opening.source()}{names}."
+    :tagged(element) => element.around(" Wings{names}.")
   }
 }
 

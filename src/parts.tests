@@ -1,3 +1,4 @@
+import ./layouts { Element }
 import ./tokens { split }
 
 // Lists the part of each X, in brackets if it's out of the flow.
@@ -55,6 +56,16 @@ test "a sentence that mentions a figure stays in its part" {
 test "a div holds a caption of several paragraphs" {
   expect parts_of("::: caption\nFigure 1. X\n\n::: note\nX\n:::\nX\n:::\n::: note\nX\n:::")
     == "1 1 1 0"
+}
+
+test "a caption's tags hold one part, and the part that they interrupt goes on" (element: Element) {
+  interrupted = each("", "# Abstract\n", "::: abstract\n", "Figure 3. ")
+  gap = each(" ", "\n")
+  caption = element.around(" X\n\nX ![X](a.png)\n\nFigure 4. X. ")
+  parts = parts_of("{interrupted}X flew.{gap}{caption}{gap}X flew.")
+  [before, inside, ..] = parts.words().list() else panic("there are six parts")
+  expect inside != before
+  expect parts == "{before} {inside} {inside} {inside} {inside} {before}"
 }
 
 test "footnotes and keywords are out of the flow" {
