@@ -32,6 +32,7 @@ Parts:
 - An abstract ends at the next heading of its level or above, or at "Introduction". "Summary" is the abstract if it comes before any abstract or introduction.
 - A paragraph that's one line in bold, with no final full stop, is a heading.
 - If a caption's label is in a heading, or is a paragraph on its own, the next paragraph is the caption.
+- Labels, images and headings inside a `<figcaption>` are all in that one caption, and the text after it belongs to the part that it interrupted. One that's never closed ends with its paragraph. A table's `<caption>` is read in the same way.
 - Attributes in braces after an image make no difference to the text below it. A mark inside them belongs to the text around the image.
 - A table's cells belong to the text around them.
 

@@ -80,3 +80,8 @@ test "a figcaption's paragraphs are one caption, and the main text goes on after
     """
   expect written(source) == expected
 }
+
+test "a sentence starts after a figcaption that has no full stop" {
+  caption = "<figcaption>" + each("Wing", "Figure 1. Wing", "\n\nWing\n\n") + "</figcaption>"
+  expect written("{caption}\n{moth} flies.") == "{caption}\n*Manduca sexta* flies."
+}

@@ -19,23 +19,49 @@ data Abstract { part: Part, level: Int }
 
 data Div { part: Part, is_caption: Bool }
 
+// A caption between two HTML tags, with the scopes to go back to after it.
+data TaggedCaption { part: Part, interrupted: Scope, enclosing: List<Scope> }
+
 type Outline {
   last_part: Part = main_text,
   abstract: Abstract? = none,
   expects_abstract: Bool = true,
   expects_caption: Bool = false,
   divs: List<Div?> = [],  // For each open div, the standalone div that it is, or is inside.
+  tagged: TaggedCaption? = none,
 }
 
 // Returns the place of each token.
 pub fn locate(tokens: [Token], blocks: [Block]) -> List<Place> {
   var places = List.filled(tokens.size, Place { part: main_text, position: :out_of_flow })
   var outline = Outline {}
-  for block in blocks {
-    outline.place(tokens[block.start..block.end], block.kind, edit places[block.start..block.end])
+  is_tagged = find_tagged(tokens)
+  for Block { kind, start, end } in blocks {
+    outline.place(tokens[start..end], kind, is_tagged[start..end], edit places[start..end])
   }
 
   places
+}
+
+// Returns, for each token, whether a caption's tag is open after it, and is closed later.
+fn find_tagged(tokens: [Token]) -> List<Bool> {
+  var is_tagged = List.filled(tokens.size, false), figures = List<Size>(), tables = List<Size>()
+  for at, token in tokens {
+    tag = token.tag() else continue
+    edit open = if tag.ends_with("figcaption") { figures } else { tables }
+    if tag is "figcaption" | "caption" {
+      open.push(at)
+    } else if tag is "/figcaption" | "/caption" and open.pop() is some(start) {
+      is_tagged[start..at].fill(true)
+    }
+  }
+
+  is_tagged
+}
+
+// Labels and headings between a caption's tags don't begin or end anything.
+fn begins_tagged(tokens: [Token], is_tagged: [Bool]) -> Bool {
+  tokens.find_where(token => token.is_visible()) is some(first) and is_tagged[first]
 }
 
 fn Outline.new_part(edit self) -> Part {
@@ -44,12 +70,15 @@ fn Outline.new_part(edit self) -> Part {
 }
 
 fn Outline.div(self) -> Div? { try @divs.last() }
-fn Outline.current(self) -> Part { @div()?.part else @abstract?.part else main_text }
 
-fn Outline.enter(edit self, kind: Kind) -> Scope {
+fn Outline.current(self) -> Part {
+  @tagged?.part else @div()?.part else @abstract?.part else main_text
+}
+
+fn Outline.enter(edit self, kind: Kind, is_tagged: Bool) -> Scope {
   match kind {
     :metadata(key) => return Scope { part: @new_part(), is_in_flow: key == "abstract" }
-    :heading(level, title) => @enter_section(level, title)
+    :heading(level, title) => if not is_tagged { @enter_section(level, title) }
     :div_start(classes) => {
       is_caption = classes.has("caption")
       stands_alone = is_caption or classes.has("abstract")
@@ -76,29 +105,42 @@ fn Outline.open_abstract(edit self, level: Int) {
 }
 
 // Places a block's tokens. A label, an image or an inline footnote changes the scope within it.
-fn Outline.place(edit self, block: [Token], kind: Kind, edit places: [Place]) {
+fn Outline.place(edit self, block: [Token], kind: Kind, is_tagged: [Bool], edit places: [Place]) {
   starts = sentences.find_starts(block)
-  var scope = @enter(kind), enclosing = List<Scope>()
+  is_block_tagged = begins_tagged(block, is_tagged)
+  var scope = @enter(kind, is_block_tagged), enclosing = List<Scope>()
   for at, token in block {
+    ended: TaggedCaption? = if is_tagged[at] { none } else { @tagged.take() }
+    if ended is some(caption) {
+      scope = caption.interrupted
+      enclosing = caption.enclosing
+    }
+
     starts_line = at == 0 or block[at - 1].kind is :newline
     if kind is :paragraph
         and starts_line
         and starts[at]
-        and labels.read(block[at..]) is some(label) {
+        and labels.read(block[at..]) is some(label)
+        and not begins_tagged(block[at..], is_tagged[at..]) {
       scope = @labeled(label.kind)
     }
 
-    if @opened_by(token, scope) is some(inner) {
+    if is_tagged[at] and @tagged is none {
+      caption = @labeled(:caption)
+      @tagged = TaggedCaption { part: caption.part, interrupted: scope, enclosing }
+      scope = caption
+      enclosing = []
+    } else if @opened_by(token, scope) is some(inner) {
       enclosing.push(scope)
       scope = inner
-    } else if closes_scope(token) and enclosing.pop() is some(previous) {
+    } else if ended is none and closes_scope(token) and enclosing.pop() is some(previous) {
       scope = previous
     }
 
     places[at] = Place { part: scope.part, position: position(scope.is_in_flow, starts[at]) }
   }
 
-  @expects_caption = announces_caption(block, kind)
+  @expects_caption = not is_block_tagged and announces_caption(block, kind)
 }
 
 // A caption's label may be in a heading, or on its own, with the text in the next paragraph.
@@ -112,6 +154,7 @@ fn announces_caption(block: [Token], kind: Kind) -> Bool {
 
 fn Outline.labeled(edit self, label: labels.Kind) -> Scope {
   match label {
+    :caption if @tagged is some(tagged) => Scope { part: tagged.part }
     :caption if @div() is some(div) and div.is_caption => Scope { part: div.part }
     :caption => Scope { part: @new_part() }
     :aside => Scope { part: @current(), is_in_flow: false }

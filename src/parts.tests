@@ -68,6 +68,20 @@ test "a caption's tags hold one part, and the part that they interrupt goes on" 
   expect parts == "{before} {inside} {inside} {inside} {inside} {before}"
 }
 
+test "a caption's tag that's never closed ends with its paragraph" {
+  expect parts_of("<figcaption>X\n\nX") == "1 0"
+  expect parts_of("<figcaption>X\n\nX\n\n<figcaption>\n\nX\n\n</figcaption>\nX") == "1 0 2 0"
+  closing = each("`</figcaption>`", "<!-- </figcaption> -->", "</caption>")
+  expect parts_of("<figcaption>X\n\nX {closing}") == "1 0"
+}
+
+test "a label between a caption's tags has no effect after them" {
+  label = each("Figure 1.", "Abstract", "Keywords:")
+  expect parts_of("<figcaption>{label}</figcaption>" + each(" ", "\n", "\n\n") + "X") == "0"
+}
+
+expect parts_of("<caption>Veins.\n\nX</caption> X") == "1 0"
+
 test "footnotes and keywords are out of the flow" {
   expect parts_of("Keywords: X\n\nSo^[X] X\n\n[^1]: X") == "(0) (0) 0 (0)"
 }

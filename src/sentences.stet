@@ -58,10 +58,7 @@ fn Reader.pass(edit self, before: [Token], token: Token, after: [Token]) {
 
     // A displayed equation may hold its sentence's full stop.
     :verbatim => @is_starting = token.text.starts_with("$$")
-    :hidden => if token.tag()
-        is some("br" | "br/" | "p" | "li" | "td" | "th" | "caption" | "figcaption") {
-      @is_starting = true
-    }
+    :hidden => if token.tag() is some(tag) { @pass_tag(tag) }
     :emphasis => @pass_emphasis(token.text.size, after)
     :punctuation => @pass_punctuation(before, token.text, after)
     :space | :newline => {}
@@ -72,6 +69,20 @@ fn Reader.pass(edit self, before: [Token], token: Token, after: [Token]) {
 fn is_reference(word: Token, after: [Token]) -> Bool {
   is_article = word.text == "A" and after.first() is some(next) and next.is_whitespace()
   not is_article and word.text.split('-').all(piece => piece.size == 1 or piece[0].is_digit())
+}
+
+fn Reader.pass_tag(edit self, tag: Str) {
+  match tag {
+    "br" | "br/" | "p" | "li" | "td" | "th" => @is_starting = true
+    "caption" | "figcaption" => {
+      @brackets.push(@is_starting)
+      @is_starting = true
+    }
+
+    // A caption needs no full stop, so a sentence follows unless the caption is known to split one.
+    "/caption" | "/figcaption" => if @brackets.pop() != false { @is_starting = true }
+    else => {}
+  }
 }
 
 fn Reader.pass_emphasis(edit self, size: Int, after: [Token]) {

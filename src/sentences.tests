@@ -49,6 +49,8 @@ test "an image's attributes neither hide a start nor make one" {
 
 expect not starts_after(each(`[a](b){width=50%}`, `![](a.png){{Apis}}`, `![](a.png){in`) + "\n")
 
+expect not starts_after("We saw <figcaption>Wing</figcaption> ")
+
 test "a sentence follows a label, a panel's letter or a run-in heading" {
   expect starts_after(each("Figure 1 ", "**Fig. 1** ", "Table S2 – ", "**Insects** ", "Abstract—"))
   expect starts_after("**Rearing *in vitro* at home** ")
