@@ -23,3 +23,79 @@ test "a citation of the author isn't the name's authority" {
   expect finished(`Figure 2. In {{Anax junius}}, Drury found a spot.`).text
     == "Figure 2. In *Anax junius* (Drury, 1773), Drury found a spot."
 }
+
+// An authority as it's listed, and its author as someone would type it.
+table Author  | listed: Str                      | typed: Str {
+  plain       | "Linnaeus, 1775"                 | "Linnaeus"
+  bracketed   | "(Drury, 1775)"                  | "Drury"
+  two_words   | "(De Geer 1775)"                 | "De\nGeer"
+  initials    | "O.F. Müller, 1775"              | "O. F. Müller"
+  apostrophe  | "d'Orbigny, [1775]"              | "d’Orbigny"
+  hyphenated  | "Robineau-Desvoidy, 1775"        | "Robineau-Desvoidy"
+  pair        | "(Denis & Schiffermüller, 1775)" | "Denis & Schiffermüller"
+  spelled_and | "(Denis & Schiffermüller, 1775)" | "Denis and Schiffermüller"
+  three       | "Li, Wu and Xu, 1775"            | "Li, Wu & Xu"
+  many        | "Smith et al., 1775"             | "Smith et al."
+  shortened   | "Fabr., 1775"                    | "Fabr."
+  spelled_out | "L., 1775"                       | "Linnaeus"
+}
+
+// What's between the mark and the author.
+table Gap   | text: Str        | is_just_spacing: Bool {
+  space     | " "              | true
+  line      | "\r\n  "         | true
+  quotation | "\n> "           | true
+  entity    | "&nbsp;"         | true
+  comment   | "\n<!-- a -->\n" | true
+  full_stop | ". "             | false
+  comma     | ", "             | false
+  word      | " as "           | false
+  paragraph | "\n \n"          | false
+  item      | "\n* "           | false
+  cell      | " | "            | false
+  html_cell | "</td><td>"      | false
+  citation  | ` \cite{a} `     | false
+}
+
+table Wrapper | open: Str | close: Str {
+  bare        | ""        | ""
+  round       | "("       | ")"
+  square      | "["       | "]"
+  bold        | "(**"     | "**)"
+  span        | "<span>"  | "</span>"
+}
+
+table Date    | text: Str        | is_citation: Bool {
+  absent      | ""               | false
+  listed      | ", 1775"         | false
+  another     | ", 1942"         | true
+  lettered    | " 1942a"         | true
+  bracketed   | " (2015)"        | true
+  others      | " et al."        | true
+  others_year | " *et al.* 1775" | true
+}
+
+table Ending  | text: Str {
+  conjunction | " and"
+  family      | " (Diptera: Muscidae) and"
+  source      | " (Jones, 2015) and"
+  clause      | ", and Jones (2015) kept"
+  count       | ", 200 of them, and"
+  season      | " in 2019, and"
+}
+
+test "the listed authority is added unless it's typed as the name's own" (
+  author: Author,
+  gap: Gap,
+  wrapper: Wrapper,
+  date: Date,
+  ending: Ending,
+) {
+  // Further from the mark, the listed year is a matter for manuscript.tests.
+  year = if date is :listed and not gap.is_just_spacing { "" } else { date.text }
+  typed = "{gap.text}{wrapper.open}{author.typed}{year}{wrapper.close}{ending.text}"
+  added = if gap.is_just_spacing and not date.is_citation { "" } else { " {author.listed}" }
+  list = species_list.parse("genus,species,authority\nAnax,junius,\"{author.listed}\"")
+  expect manuscript.finish("We kept \{\{Anax junius}}{typed} \{\{Anax junius}}.", list)
+    == Finished { text: "We kept *Anax junius*{added}{typed} *A. junius*.", warnings: [] }
+}
