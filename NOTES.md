@@ -4,6 +4,7 @@
 - **Which format are manuscripts in, and how is a name marked?** The spec doesn't say. The command reads and writes Markdown, and a mark is `{{Apis mellifera}}`.
 - **Where do the naming author and year appear?** The spec only keeps them out of the italics. They come from the species list, and are added once in each standalone part, captions included. Some journals want them in the main text alone.
 - **What replaces an initial that two genera share?** The shortest start of the genus that no other genus in the part has, as in *Ae.* and *An.* Customary forms that skip letters, such as *Cx.*, aren't used.
+- **Does an authority that's typed inside a passage in italics settle the whole part?** An author with no year does, and so does L. or F., so nothing is added later. If the author and year are both typed there, they're still added, upright, at the part's next mention.
 
 ## Rules that must always hold
 1. A name is written in full the first time I meet it in the main text, in the abstract and in each caption. A mention in a caption never counts for the main text.
@@ -13,6 +14,7 @@
 5. The name is in italics, and its author and year are not.
 6. Apart from its marks, my manuscript comes out exactly as I wrote it, and my marked copy is never overwritten.
 7. I'm told of every listed name that I forgot to mark, and a mark that can't be identified is never guessed at.
+8. The command never adds a naming author beside the same one that I typed as the name's author.
 
 ## Other rules
 Forms:
@@ -25,7 +27,9 @@ Forms:
 Italics and authors:
 - Italics around just a mark are absorbed, so `*{{Apis mellifera}}*` comes out like the bare mark. In a longer passage in italics, the name stays in italics with the rest.
 - The author and year skip a mention that's in such a passage, or is joined to "'s" or "-like", and go with the part's next one, if there is one.
-- They aren't added if the listed ones, or L. for Linnaeus or F. for Fabricius, are typed after that mark. If they're typed in italics, there's a warning. Other spellings aren't recognized.
+- They aren't added, there or later in the part, if the listed ones are typed after that mark. The same goes for the author alone, if only spacing or an opening bracket shows between the two, in one paragraph, item or cell. If they're typed in italics, there's a warning. One that's typed in a heading or a footnote doesn't count for the running text.
+- L. and Linnaeus are the same author, as are F. and Fabricius, and "&" is the same as "and". Other spellings aren't recognized.
+- The author followed by "et al." or by another year, from 1700 to 2099, is a citation, so the listed author and year are still added. So they are before `(Drury & Li, 2015)` and `Drury's`. If the list gives no year, any typed year is taken as the name's own.
 - An authority that ends in a full stop shares it with its sentence.
 
 Parts:

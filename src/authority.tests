@@ -24,6 +24,47 @@ test "a citation of the author isn't the name's authority" {
     == "Figure 2. In *Anax junius* (Drury, 1773), Drury found a spot."
 }
 
+test "a typed author is treated as a typed L. is, in italics too" {
+  author = each("Linnaeus", "L.")
+  fly = `{{Musca domestica}}`
+  (source, text) = each(
+    ("{fly} *{author}*", "*Musca domestica* *{author}*"),
+    ("{fly}&nbsp;(<i>{author}</i>)", "*Musca domestica*&nbsp;(<i>{author}</i>)"),
+    ("*{fly} {author}*", "*Musca domestica {author}*"),
+  )
+  result = finished("We kept {source} and {fly}.")
+  expect result.text == "We kept {text} and *M. domestica*."
+  expect result.warnings.map(warning => warning.message)
+    == ["the naming author and year shouldn't be in italics"]
+}
+
+test "a typed author counts in its own part alone" {
+  expect finished(`We kept {{Anax junius}} (Drury). ![{{Anax junius}}](a.png)`).text
+    == "We kept *Anax junius* (Drury). ![*Anax junius* (Drury, 1773)](a.png)"
+  expect finished(`<figcaption>{{Anax junius}}</figcaption> Drury saw it.`).text
+    == "<figcaption>*Anax junius* (Drury, 1773)</figcaption> Drury saw it."
+}
+
+fn typed_in(text: Str, listed: Str = "(Drury, 1773)") -> Typed { find_typed(listed, split(text)) }
+
+expect typed_in(each(" Drury", " Drury. 2015 was", " (Drury) 2000 times", " Drury (1500 flies)"))
+  == :author
+
+expect typed_in(each("", " Drury's wing", " Drury-Li", " Druryi", " drury", " [@Drury]"))
+  == :nothing
+
+expect typed_in(each(" (Drury & Li, 2015)", " (Drury, Li and Wu 2015)")) == :nothing
+expect typed_in("</td><td>Drury") == :nothing
+expect typed_in(" Drury<sup>12</sup>") == :author
+expect typed_in(", Drury, 1773") == :author_and_year
+
+test "the list may have an initial, or no year" {
+  expect typed_in(each(" L.", " Linnaeus"), listed: each("L.", "L., 1758", "Linnaeus")) == :author
+  expect typed_in(" Linnaeus, 1758", listed: each("L.", "Linnaeus")) == :author_and_year
+  expect typed_in(" (Linnaeus et al.)", listed: "Linnaeus") == :nothing
+  expect typed_in(" (L = 5 mm)", listed: each("L., 1758", "1758")) == :nothing
+}
+
 // An authority as it's listed, and its author as someone would type it.
 table Author  | listed: Str                      | typed: Str {
   plain       | "Linnaeus, 1775"                 | "Linnaeus"
@@ -53,7 +94,7 @@ table Gap   | text: Str        | is_just_spacing: Bool {
   paragraph | "\n \n"          | false
   item      | "\n* "           | false
   cell      | " | "            | false
-  html_cell | "</td><td>"      | false
+  html_cell | "</td>\n<td>"    | false
   citation  | ` \cite{a} `     | false
 }
 
@@ -91,7 +132,7 @@ test "the listed authority is added unless it's typed as the name's own" (
   date: Date,
   ending: Ending,
 ) {
-  // Further from the mark, the listed year is a matter for manuscript.tests.
+  // With the listed year, an author needn't be so close to the mark.
   year = if date is :listed and not gap.is_just_spacing { "" } else { date.text }
   typed = "{gap.text}{wrapper.open}{author.typed}{year}{wrapper.close}{ending.text}"
   added = if gap.is_just_spacing and not date.is_citation { "" } else { " {author.listed}" }

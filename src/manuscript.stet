@@ -56,19 +56,22 @@ fn Manuscript.new(source: Str) -> Manuscript {
 
 fn Manuscript.mention(self, mark: Mark) -> Mention {
   position = @places[mark.token].position
+
+  // An author who's typed without the year takes the authority's one turn, even in italics.
   has_room_for_authority = position is not :out_of_flow
-    and @slants[mark.token] is not :in_passage
+    and (@slants[mark.token] is not :in_passage or @typed_authority(mark) is :author)
     and authority.fits_before(@tokens[mark.token + 1..])
   Mention { name: mark.name, position, has_room_for_authority }
 }
 
-fn Manuscript.has_typed_authority(self, mark: Mark) -> Bool {
-  mark.name.authority is some(words) and authority.is_typed(words, @tokens[mark.token + 1..])
+fn Manuscript.typed_authority(self, mark: Mark) -> authority.Typed {
+  listed = mark.name.authority else return :nothing
+  authority.find_typed(listed, @tokens[mark.token + 1..])
 }
 
 // The command changes nothing but marks, so it can only point this out.
 fn Manuscript.slanted_authority(self, mark: Mark) -> Remark? {
-  if not @has_typed_authority(mark) { return none }
+  if @typed_authority(mark) is :nothing { return none }
   author = mark.token + (try @tokens[mark.token..].find_where(token => token.kind is :word))
   if @slants[author] is :upright { return none }
   Remark { token: author, message: "the naming author and year shouldn't be in italics" }
@@ -76,7 +79,9 @@ fn Manuscript.slanted_authority(self, mark: Mark) -> Remark? {
 
 fn Manuscript.write(self, mark: Mark, take form: Form, edit edits: Edits) {
   at = mark.token
-  if @has_typed_authority(mark) { form.shows_authority = false }
+  if form.shows_authority and @typed_authority(mark) is not :nothing {
+    form.shows_authority = false
+  }
 
   text = match @slants[at] {
     :upright | :wrapped => typeset.in_italics(mark.name, form)

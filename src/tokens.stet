@@ -26,6 +26,7 @@ pub fn Token.is_whitespace(self) -> Bool { @kind is :space | :newline }
 pub fn Token.is_visible(self) -> Bool { @kind is not :space | :newline | :emphasis | :hidden }
 
 pub fn Token.is_comment(self) -> Bool { @text.starts_with("<!--") }
+pub fn Token.is_citation(self) -> Bool { @text.starts_with(`\cite`) }
 pub fn Token.is_number(self) -> Bool { @kind is :word and @text.bytes.all(c => c.is_digit()) }
 
 // Returns "i" for <i class="x">, and "/i" for </i>.
