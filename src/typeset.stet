@@ -2,8 +2,19 @@
 import ./forms { Form }
 import ./name { Name }
 
-// Returns the genus or its abbreviation, and the species part.
+// The whole genus, or else the chosen letters and a full stop, and then the whole species part.
+pub spec fn spelling(name: Name, form: Form) -> [u8] {
+  match (form.abbreviation, name.species) {
+    (none, none) => name.genus.bytes
+    (none, some(species)) => name.genus.bytes + " " + species.bytes
+    (some(letters), none) => letters.bytes + "."
+    (some(letters), some(species)) => letters.bytes + ". " + species.bytes
+  }
+}
+
 pub fn bare(name: Name, form: Form) -> Text {
+  claim result == spelling(name, form)
+
   genus = if form.abbreviation is some(letters) { "{letters}." } else { "{name.genus}" }
   if name.species is some(species) { "{genus} {species}" } else { genus }
 }
@@ -11,9 +22,9 @@ pub fn bare(name: Name, form: Form) -> Text {
 pub fn in_italics(name: Name, form: Form) -> Text {
   // The italics cover the name, and close before its author and year.
   claim if form.shows_authority and name.authority is some(authority) {
-    result == "*{bare(name, form)}* {authority}"
+    result == "*" + spelling(name, form) + "* " + authority
   } else {
-    result == "*{bare(name, form)}*"
+    result == "*" + spelling(name, form) + "*"
   }
 
   var text = "*{bare(name, form)}*"
