@@ -5,12 +5,25 @@ import ./manuscript
 import ./marks
 import ./species_list
 
-table Insect  | genus: Str  | species: Str | authority: Str {
-  honeybee    | "Apis"      | "mellifera"  | "Linnaeus, 1758"
-  eastern_bee | "Apis"      | "cerana"     | "Fabricius, 1793"
-  mosquito    | "Anopheles" | "gambiae"    | "Giles, 1902"
-  dragonfly   | "Anax"      | "junius"     | "(Drury, 1773)"
-  moth        | "Manduca"   | "sexta"      | "(Linnaeus, 1763)"
+// An empty cell is one that the species list leaves blank.
+table Insect   | genus: Str  | species: Str        | authority: Str {
+  honeybee     | "Apis"      | "mellifera"         | "Linnaeus, 1758"
+  eastern_bee  | "Apis"      | "cerana"            | "Fabricius, 1793"
+  carniolan    | "Apis"      | "mellifera carnica" | "Pollmann, 1879"
+  any_honeybee | "Apis"      | ""                  | ""
+  any_aedes    | "Aedes"     | ""                  | ""
+  mosquito     | "Anopheles" | "gambiae"           | "Giles, 1902"
+  dragonfly    | "Anax"      | "junius"            | "(Drury, 1773)"
+  moth         | "Manduca"   | "sexta"             | "(Linnaeus, 1763)"
+  bumblebee    | "Bombus"    | "impatiens"         | "Cresson, 1863"
+  silk_moth    | "Bombyx"    | "mori"              | ""
+}
+
+fn Insect.with_genus(self, genus: Str) -> Text { "{genus} {@species}".trim_end() }
+
+fn list() -> species_list.SpeciesList {
+  rows = Insect.all.map(insect => "{insect.genus}\t{insect.species}\t{insect.authority}\n")
+  species_list.parse("genus\tspecies\tauthority\n" + rows.join(""))
 }
 
 table Lead    | text: Str     | starts_sentence: Bool {
@@ -20,6 +33,16 @@ table Lead    | text: Str     | starts_sentence: Bool {
   question    | " flew?[^1] " | true
 }
 
+// One name in a paragraph, with the words that lead up to it.
+data Item { lead: Lead, insect: Insect, is_typed_short: Bool }
+
+fn Item.typed_name(self) -> Text {
+  is_short = @is_typed_short and @insect.species != ""
+  @insect.with_genus(if is_short { "{@insect.genus[..1]}." } else { "{@insect.genus}" })
+}
+
+fn Item.source(self) -> Text { "{@lead.text}\{\{{@typed_name()}}}" }
+
 type Passage =
   | body
   | abstract
@@ -27,9 +50,19 @@ type Passage =
   | image
   | labeled(above: List<Picture>, Opening)
   | tagged(Element)
+  | div
+  | heading
+  | footnote
+  | keywords
 
-fn Passage.is_body(self) -> Bool {
-  self is :body or (self is :labeled(_, opening) and not opening.is_caption())
+fn Passage.is_in_flow(self) -> Bool { self is not :heading | :footnote | :keywords }
+
+fn Passage.stands_alone(self) -> Bool {
+  match self {
+    :body | :heading | :footnote | :keywords => false
+    :abstract | :caption | :image | :tagged(_) | :div => true
+    :labeled(_, opening) => opening.is_caption()
+  }
 }
 
 fn Passage.around(self, names: Str) -> Text {
@@ -41,66 +74,79 @@ fn Passage.around(self, names: Str) -> Text {
     :labeled(above, opening) =>
       "{above.map(picture => picture.source()).join(" ")}\n{opening.source()}{names}."
     :tagged(element) => element.around(" Wings{names}.")
+    :div => "::: caption\nVeins.\n\nWings{names}.\n:::"
+    :heading => "## Wings{names.replace("\n", " ")}"
+    :footnote => "[^1]: We saw wings{names}."
+    :keywords => "Keywords: wings{names}"
   }
 }
 
-data Paragraph { passage: Passage, names: List<(Lead, Insect)> }
+// Names that are drawn at random seldom meet again in one caption, unless they're repeated.
+data Paragraph { passage: Passage, drawn: List<Item>, is_repeated: Bool }
 
-fn list() -> species_list.SpeciesList {
-  rows = Insect.all.map(insect => "{insect.genus}\t{insect.species}\t{insect.authority}\n")
-  species_list.parse("genus\tspecies\tauthority\n" + rows.join(""))
+fn Paragraph.items(self) -> List<Item> {
+  if @is_repeated { @drawn + @drawn } else { @drawn }
 }
 
-fn short_genus(genus: Str, part: [Insect]) -> Text {
-  var letters = 1
-  for other in part {
-    if other.genus != genus {
-      letters = max(letters, genus.common_prefix(other.genus).size + 1)
+fn Paragraph.source(self) -> Text {
+  @passage.around(@items().map(item => item.source()).join(""))
+}
+
+data Occurrence { item: Item, paragraph: Int, part: Int, is_in_flow: Bool }
+
+fn occurrences(paragraphs: [Paragraph]) -> List<Occurrence> {
+  var found = List<Occurrence>()
+  for at, paragraph in paragraphs {
+    part = if paragraph.passage.stands_alone() { at + 1 } else { 0 }
+    for item in paragraph.items() {
+      found.push(Occurrence {
+        item,
+        paragraph: at,
+        part,
+        is_in_flow: paragraph.passage.is_in_flow(),
+      })
     }
+  }
+
+  found
+}
+
+fn short_genus(genus: Str, genera: [Text]) -> Text {
+  var letters = 1
+  for other in genera {
+    if other != genus { letters = max(letters, genus.common_prefix(other).size + 1) }
   }
 
   if letters + 1 < genus.size { "{genus[..letters]}." } else { genus }
 }
 
-fn insects_in(paragraphs: [Paragraph]) -> List<Insect> {
-  paragraphs.flat_map(paragraph => paragraph.names.map(((_, insect)) => insect))
+fn expected_item(all: [Occurrence], at: Int) -> Text {
+  Occurrence { item, part, is_in_flow, .. } = all[at]
+  insect = item.insect
+  genera = all.filter(other => other.part == part).map(other => "{other.item.insect.genus}")
+  earlier = all[..at].filter(
+    other => other.part == part and other.is_in_flow and other.item.insect == insect
+  )
+  is_full =
+    not is_in_flow or earlier.is_empty() or item.lead.starts_sentence or insect.species == ""
+  name =
+    insect.with_genus(if is_full { "{insect.genus}" } else { short_genus(insect.genus, genera) })
+  is_credited = is_in_flow and earlier.is_empty() and insect.authority != ""
+  credit = if is_credited { " {insect.authority}" } else { "" }
+  "{item.lead.text}*{name}*{credit}"
 }
 
-fn in_body(paragraphs: [Paragraph]) -> List<Insect> {
-  insects_in(paragraphs.filter(paragraph => paragraph.passage.is_body()))
-}
-
-fn expected_paragraph(paragraphs: [Paragraph], at: Int) -> Text {
-  paragraph = paragraphs[at]
-  is_body = paragraph.passage.is_body()
-  part = if is_body { in_body(paragraphs) } else { insects_in([paragraph]) }
-  var seen = if is_body { in_body(paragraphs[..at]) } else { List<Insect>() }
-  var text = ""
-  for (lead, insect) in paragraph.names {
-    text += lead.text
-    text += if not seen.has(insect) {
-      "*{insect.genus} {insect.species}* {insect.authority}"
-    } else if lead.starts_sentence {
-      "*{insect.genus} {insect.species}*"
-    } else {
-      "*{short_genus(insect.genus, part)} {insect.species}*"
-    }
-
-    seen.push(insect)
-  }
-
-  paragraph.passage.around(text)
-}
-
-fn Paragraph.source(self) -> Text {
-  marked = @names.map(((lead, insect)) => "{lead.text}\{\{{insect.genus} {insect.species}}}")
-  @passage.around(marked.join(""))
+fn expected_text(paragraphs: [Paragraph]) -> Text {
+  all = occurrences(paragraphs)
+  var names = List.filled(paragraphs.size, Text.new())
+  for at, occurrence in all { names[occurrence.paragraph].add(expected_item(all, at)) }
+  List.filled_by(paragraphs.size, at => paragraphs[at].passage.around(names[at])).join("\n\n")
 }
 
 test "a generated manuscript follows the rules" (paragraphs: List<Paragraph>) {
   source = paragraphs.map(paragraph => paragraph.source()).join("\n\n")
-  text = List.filled_by(paragraphs.size, at => expected_paragraph(paragraphs, at)).join("\n\n")
-  expect manuscript.finish(source, list()) == manuscript.Finished { text, warnings: [] }
+  expect manuscript.finish(source, list())
+    == manuscript.Finished { text: expected_text(paragraphs), warnings: [] }
 }
 
 const fragments = """
