@@ -1,7 +1,8 @@
 // Builds manuscripts from generated pieces, and compares the whole output with what the rules ask
 // for. The model knows each name's part and position because it put the name there.
+import ./findings { Finding }
 import ./layouts { Element, Opening, Picture }
-import ./manuscript
+import ./manuscript { Finished }
 import ./marks
 import ./species_list
 
@@ -33,15 +34,28 @@ table Lead    | text: Str     | starts_sentence: Bool {
   question    | " flew?[^1] " | true
 }
 
+table Marking | open: Str | close: Str | is_mark: Bool {
+  mark        | `{{`      | `}}`       | true
+  spaced_mark | `{{ `     | ` }}`      | true
+  forgotten   | ""        | ""         | false
+  literal     | `{{!`     | `}}`       | false
+}
+
 // One name in a paragraph, with the words that lead up to it.
-data Item { lead: Lead, insect: Insect, is_typed_short: Bool }
+data Item { lead: Lead, insect: Insect, is_typed_short: Bool, marking: Marking }
 
 fn Item.typed_name(self) -> Text {
   is_short = @is_typed_short and @insect.species != ""
   @insect.with_genus(if is_short { "{@insect.genus[..1]}." } else { "{@insect.genus}" })
 }
 
-fn Item.source(self) -> Text { "{@lead.text}\{\{{@typed_name()}}}" }
+// A draft is the source, with each warning written ‹like this› at the place that it points to.
+fn Item.draft(self) -> Text {
+  name = @typed_name()
+  quoted = name.words().list().first_items(2).join(" ")
+  warning = if @marking is :forgotten { "‹\"{quoted}\" isn't marked›" } else { "" }
+  "{@lead.text}{warning}{@marking.open}{name}{@marking.close}"
+}
 
 type Passage =
   | body
@@ -82,33 +96,52 @@ fn Passage.around(self, names: Str) -> Text {
 }
 
 // Names that are drawn at random seldom meet again in one caption, unless they're repeated.
-data Paragraph { passage: Passage, drawn: List<Item>, is_repeated: Bool }
+data Paragraph { passage: Passage, drawn: List<Item>, is_repeated: Bool, has_unlisted_name: Bool }
 
 fn Paragraph.items(self) -> List<Item> {
   if @is_repeated { @drawn + @drawn } else { @drawn }
 }
 
-fn Paragraph.source(self) -> Text {
-  @passage.around(@items().map(item => item.source()).join(""))
+fn Paragraph.around(self, names: Str) -> Text {
+  warning = `‹"Anthophora retusa" looks like a name, but isn't marked or in the species list›`
+  ending = if @has_unlisted_name { " and Müller’s *{warning}Anthophora retusa*" } else { "" }
+  @passage.around("{names}{ending}")
 }
 
-data Occurrence { item: Item, paragraph: Int, part: Int, is_in_flow: Bool }
+fn Paragraph.draft(self) -> Text { @around(@items().map(item => item.draft()).join("")) }
 
-fn occurrences(paragraphs: [Paragraph]) -> List<Occurrence> {
-  var found = List<Occurrence>()
-  for at, paragraph in paragraphs {
-    part = if paragraph.passage.stands_alone() { at + 1 } else { 0 }
-    for item in paragraph.items() {
-      found.push(Occurrence {
-        item,
-        paragraph: at,
-        part,
-        is_in_flow: paragraph.passage.is_in_flow(),
-      })
-    }
+// Takes the warnings out of a draft.
+fn read_draft(draft: Str) -> Finished {
+  var text = "", warnings = List<Finding>()
+  for piece in draft.split_text("›") {
+    (before, warning) = piece.cut_text("‹")
+    text.add(before)
+    message = warning else continue
+    lines = text.split('\n').list()
+    warnings.push(Finding {
+      line: lines.size,
+      column: lines[lines.size - 1].char_count() + 1,
+      message,
+    })
   }
 
-  found
+  Finished { text, warnings }
+}
+
+fn part_of(paragraphs: [Paragraph], at: Int) -> Int {
+  if paragraphs[at].passage.stands_alone() { at + 1 } else { 0 }
+}
+
+// Every genus that a reader of the part sees, marked or not.
+fn genera_in(paragraphs: [Paragraph], part: Int) -> List<Text> {
+  var genera = List<Text>()
+  for at, paragraph in paragraphs {
+    if part_of(paragraphs, at) != part { continue }
+    for item in paragraph.drawn { genera.push(item.insect.genus) }
+    if paragraph.has_unlisted_name { genera.push("Anthophora") }
+  }
+
+  genera
 }
 
 fn short_genus(genus: Str, genera: [Text]) -> Text {
@@ -120,33 +153,46 @@ fn short_genus(genus: Str, genera: [Text]) -> Text {
   if letters + 1 < genus.size { "{genus[..letters]}." } else { genus }
 }
 
-fn expected_item(all: [Occurrence], at: Int) -> Text {
-  Occurrence { item, part, is_in_flow, .. } = all[at]
+// `earlier` has the marks that come before this item in its part's running text.
+fn expected_item(item: Item, is_in_flow: Bool, earlier: [Item], genera: [Text]) -> Text {
+  if not item.marking.is_mark { return "{item.lead.text}{item.typed_name()}" }
   insect = item.insect
-  genera = all.filter(other => other.part == part).map(other => "{other.item.insect.genus}")
-  earlier = all[..at].filter(
-    other => other.part == part and other.is_in_flow and other.item.insect == insect
-  )
-  is_full =
-    not is_in_flow or earlier.is_empty() or item.lead.starts_sentence or insect.species == ""
+  is_new = earlier.all(other => other.insect != insect)
+  is_full = not is_in_flow or is_new or item.lead.starts_sentence or insect.species == ""
   name =
     insect.with_genus(if is_full { "{insect.genus}" } else { short_genus(insect.genus, genera) })
-  is_credited = is_in_flow and earlier.is_empty() and insect.authority != ""
+  is_credited = is_in_flow and is_new and insect.authority != ""
   credit = if is_credited { " {insect.authority}" } else { "" }
   "{item.lead.text}*{name}*{credit}"
 }
 
 fn expected_text(paragraphs: [Paragraph]) -> Text {
-  all = occurrences(paragraphs)
-  var names = List.filled(paragraphs.size, Text.new())
-  for at, occurrence in all { names[occurrence.paragraph].add(expected_item(all, at)) }
-  List.filled_by(paragraphs.size, at => paragraphs[at].passage.around(names[at])).join("\n\n")
+  var written = List<Text>(), marks_by_part = Map<Int, List<Item>>()
+  for at, paragraph in paragraphs {
+    part = part_of(paragraphs, at)
+    genera = genera_in(paragraphs, part)
+    is_in_flow = paragraph.passage.is_in_flow()
+    edit earlier = marks_by_part.get_or_insert(part, [])
+    var names = ""
+    for item in paragraph.items() {
+      names.add(expected_item(item, is_in_flow, earlier, genera))
+      if is_in_flow and item.marking.is_mark { earlier.push(item) }
+    }
+
+    written.push(paragraph.around(names))
+  }
+
+  read_draft(written.join("\n\n")).text
+}
+
+fn check_against_model(paragraphs: [Paragraph]) {
+  source = read_draft(paragraphs.map(paragraph => paragraph.draft()).join("\n\n"))
+  expect manuscript.finish(source.text, list())
+    == Finished { text: expected_text(paragraphs), warnings: source.warnings }
 }
 
 test "a generated manuscript follows the rules" (paragraphs: List<Paragraph>) {
-  source = paragraphs.map(paragraph => paragraph.source()).join("\n\n")
-  expect manuscript.finish(source, list())
-    == manuscript.Finished { text: expected_text(paragraphs), warnings: [] }
+  check_against_model(paragraphs)
 }
 
 const fragments = """
