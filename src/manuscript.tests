@@ -132,6 +132,14 @@ test "an unlisted name is flagged by its genus, or by its italics" {
     == ["\"{name}\" looks like a name, but isn't marked or in the species list"]
 }
 
+test "an unmarked subspecies is flagged even if its species isn't listed" {
+  list = species_list.parse("genus,species\nBombus,terrestris audax\nBibio,marci")
+  expect finish(`In B. terrestris audax, {{Bibio marci}} and {{Bibio marci}}`, list) == Finished {
+    text: "In B. terrestris audax, *Bibio marci* and *Bi. marci*",
+    warnings: [Finding { line: 1, column: 4, message: `"B. terrestris" isn't marked` }],
+  }
+}
+
 test "other text isn't flagged" {
   expect flagged(each("@bee", "`Apis`", "<!-- Apis -->", "APIs", "Apistogramma", "B. mellifera"))
     == []

@@ -11,6 +11,7 @@ table Insect   | genus: Str  | species: Str        | authority: Str {
   honeybee     | "Apis"      | "mellifera"         | "Linnaeus, 1758"
   eastern_bee  | "Apis"      | "cerana"            | "Fabricius, 1793"
   carniolan    | "Apis"      | "mellifera carnica" | "Pollmann, 1879"
+  march_fly    | "Bibio"     | "marci major"       | ""
   any_honeybee | "Apis"      | ""                  | ""
   any_aedes    | "Aedes"     | ""                  | ""
   mosquito     | "Anopheles" | "gambiae"           | "Giles, 1902"

@@ -3,7 +3,10 @@ import csv
 import unicode
 import ./name { Genus, Name, is_epithet }
 
-pub type SpeciesList { genera: Set<Text> = Set(), by_species: Map<Text, List<Name>> = Map() }
+pub type SpeciesList {
+  genera: Set<Text> = Set(),
+  by_epithet: Map<Text, List<Name>> = Map(),  // By the first word of the species part.
+}
 
 pub data ListError { line: Int, message: Text }
 
@@ -11,6 +14,8 @@ pub data ListError { line: Int, message: Text }
 pub type Unidentified = unlisted | ambiguous(List<Name>)
 
 fn single_spaced(text: Str) -> Text { unicode.words(text).join(" ") }
+
+fn epithet_of(species: Str) -> Str { species.cut(' ').0 }
 
 // Reads a CSV file with the columns genus and species, and optionally authority.
 pub fn parse(text: Str) -> SpeciesList {
@@ -68,8 +73,9 @@ fn unless_empty(text: Str) -> Text? {
 fn SpeciesList.add(edit self, name: Name) -> Bool {
   @genera.add(name.genus)
   species = name.species else return true
-  edit namesakes = @by_species.get_or_insert(species, [])
-  if namesakes.first_where(other => other.genus == name.genus) is some(listed) {
+  edit namesakes = @by_epithet.get_or_insert(epithet_of(species), [])
+  if namesakes.first_where(other => other.genus == name.genus and other.species == name.species)
+      is some(listed) {
     return listed == name
   }
 
@@ -81,9 +87,10 @@ pub fn SpeciesList.genus(self, word: Str) -> Genus? {
   if @genera.has(word) { Genus.of(word) } else { none }
 }
 
-// Returns the listed species that fit. `genus` is in full, or is cut short with a full stop.
-pub fn SpeciesList.matches(self, genus: Str, species: Str) -> List<Name> {
-  namesakes = @by_species.get(species) else return []
+// Returns the listed species and subspecies that begin with these two words. `genus` is in full, or
+// is cut short with a full stop.
+pub fn SpeciesList.matches(self, genus: Str, epithet: Str) -> List<Name> {
+  namesakes = @by_epithet.get(epithet) else return []
   if genus.strip_suffix(".") is some(letters) and not letters.is_empty() {
     namesakes.filter(name => name.genus.starts_with(letters))
   } else {
@@ -97,7 +104,7 @@ pub fn SpeciesList.identify(self, written: Str) -> Name {
   (genus, some(species)) = words.cut(' ')
     else return Name { genus: @genus(words) else fail Unidentified.unlisted }
 
-  candidates = @matches(genus, species)
+  candidates = @matches(genus, epithet_of(species)).filter(name => name.species == species)
   match candidates {
     [] => fail Unidentified.unlisted
     [name] => name

@@ -21,6 +21,13 @@ test "a name that isn't listed is never guessed at" {
   expect parse(insects).identify(written) fails :unlisted
 }
 
+test "a species and its subspecies aren't taken for each other" {
+  list = parse("genus,species\nBombus,terrestris audax\nApis,cerana")
+  expect list.identify(
+    each("B. terrestris", "B. terrestris africanus", "A. cerana indica")
+  ) fails :unlisted
+}
+
 test "an abbreviation that fits two species is refused" {
   list = parse(insects)
   expect list.identify("A. dorsata") fails :ambiguous([_, _])
