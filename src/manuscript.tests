@@ -152,6 +152,12 @@ test "an unmarked genus takes the initial away in its own part alone" {
   expect written("In @bee, @bee, ![{other}]") == "In *Apis dorsata*, *A. dorsata*, ![{other}]"
 }
 
+test "a genus that's joined to an unmarked species is seen too" {
+  text = "In @bee, @bee, Aedes-Musca domestica"
+  expect written(text) == "In *Apis dorsata*, *Ap. dorsata*, Aedes-Musca domestica"
+  expect flagged(text) == [`"Aedes" isn't marked`, `"Musca domestica" isn't marked`]
+}
+
 test "a literal mark is written as it is, with no warning" {
   expect finish_shorthand(`We thank {{!Vanessa}} Li.`)
     == Finished { text: "We thank Vanessa Li.", warnings: [] }

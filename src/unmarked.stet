@@ -38,9 +38,16 @@ pub fn find(tokens: [Token], slants: [Slant], list: SpeciesList) -> List<Sightin
 
     if token.kind is not :word { continue }
     pair = read_pair(tokens, at)
-    sighting = listed_species(pair, list)
-      else listed_genus(token.text, at, list)
-      else unlisted_species(pair, slants)
+    species = listed_species(pair, list)
+
+    // A species may have another genus as its prefix, as in "Aedes-Musca domestica".
+    if species is not none
+        and token.text.cut_last('-') is (prefix, some(_))
+        and listed_genus(prefix, at, list) is some(genus) {
+      sightings.push(genus)
+    }
+
+    sighting = species else listed_genus(token.text, at, list) else unlisted_species(pair, slants)
     if sighting is some(found) { sightings.push(found) }
   }
 
