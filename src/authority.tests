@@ -38,6 +38,11 @@ test "a typed author is treated as a typed L. is, in italics too" {
     == ["the naming author and year shouldn't be in italics"]
 }
 
+test "an author and year that are typed just after a passage in italics aren't added later" {
+  expect finished(`We kept *wild {{Anax junius}}* (Drury, 1773) and {{Anax junius}}.`)
+    == Finished { text: "We kept *wild Anax junius* (Drury, 1773) and *A. junius*.", warnings: [] }
+}
+
 test "a typed author counts in its own part alone" {
   expect finished(`We kept {{Anax junius}} (Drury). ![{{Anax junius}}](a.png)`).text
     == "We kept *Anax junius* (Drury). ![*Anax junius* (Drury, 1773)](a.png)"

@@ -57,9 +57,15 @@ fn Manuscript.new(source: Str) -> Manuscript {
 fn Manuscript.mention(self, mark: Mark) -> Mention {
   position = @places[mark.token].position
 
-  // An author who's typed without the year takes the authority's one turn, even in italics.
+  // A typed author takes the authority's one turn, unless the year is in the italics with it.
+  is_typed = match @typed_authority(mark) {
+    :nothing => false
+    :author => true
+    :author_and_year => @slanted_authority(mark) is none
+  }
+
   has_room_for_authority = position is not :out_of_flow
-    and (@slants[mark.token] is not :in_passage or @typed_authority(mark) is :author)
+    and (@slants[mark.token] is not :in_passage or is_typed)
     and authority.fits_before(@tokens[mark.token + 1..])
   Mention { name: mark.name, position, has_room_for_authority }
 }

@@ -28,11 +28,11 @@ fn list() -> species_list.SpeciesList {
   species_list.parse("genus\tspecies\tauthority\n" + rows.join(""))
 }
 
-table Lead    | text: Str     | starts_sentence: Bool {
-  conjunction | " and "       | false
-  example     | ", e.g.\n"    | false
-  full_stop   | " flew. "     | true
-  question    | " flew?[^1] " | true
+table Lead    | text: Str        | starts_sentence: Bool {
+  conjunction | " and "          | false
+  example     | " flies, e.g.\n" | false
+  full_stop   | " flew. "        | true
+  question    | " flew?[^1] "    | true
 }
 
 table Marking | open: Str | close: Str | is_mark: Bool {
@@ -42,20 +42,76 @@ table Marking | open: Str | close: Str | is_mark: Bool {
   literal     | `{{!`     | `}}`       | false
 }
 
-// One name in a paragraph, with the words that lead up to it.
-data Item { lead: Lead, insect: Insect, is_typed_short: Bool, marking: Marking }
+// The writer's own emphasis. `end` closes it if it goes on past the name's sequel.
+table Setting   | open: Str  | close: Str | end: Str   | is_passage: Bool | is_bold: Bool {
+  upright       | ""         | ""         | ""         | false            | false
+  stars         | "*"        | "*"        | ""         | false            | false
+  underscores   | "_"        | "_"        | ""         | false            | false
+  tags          | "<em>"     | "</em>"    | ""         | false            | false
+  bold          | "**"       | "**"       | ""         | false            | true
+  bold_italics  | "***"      | "***"      | ""         | false            | true
+  passage_start | "*"        | ""         | " too*"    | true             | false
+  mid_passage   | "<i>wild " | ""         | " too</i>" | true             | false
+  passage_end   | "_wild "   | "_"        | ""         | true             | false
+}
+
+// What's typed right after a name.
+type Sequel = nothing | comma | possessive | author | author_and_year | citation
+
+// One name in a paragraph, with the words around it.
+data Item {
+  lead: Lead,
+  insect: Insect,
+  is_typed_short: Bool,
+  marking: Marking,
+  setting: Setting,
+  sequel: Sequel,
+}
 
 fn Item.typed_name(self) -> Text {
   is_short = @is_typed_short and @insect.species != ""
   @insect.with_genus(if is_short { "{@insect.genus[..1]}." } else { "{@insect.genus}" })
 }
 
+fn Item.starts_sentence(self) -> Bool {
+  @lead.starts_sentence and not @setting.open.contains("wild")
+}
+
+fn Item.ending(self) -> Text {
+  author = @insect.authority.trim_prefix("(").cut(',').0
+  sequel: Text = match @sequel {
+    :nothing => ""
+    :comma => ","
+    :possessive => "’s"
+    :author => " {author}"
+    :author_and_year => " {@insect.authority}"
+    :citation => " ({author} et al., 2015)"
+  }
+
+  "{sequel}{@setting.end}"
+}
+
+fn Item.has_typed_author(self) -> Bool {
+  @sequel is :author | :author_and_year and @insect.authority != ""
+}
+
+fn Item.has_slanted_author(self) -> Bool { @has_typed_author() and @setting.end != "" }
+
 // A draft is the source, with each warning written ‹like this› at the place that it points to.
 fn Item.draft(self) -> Text {
-  name = @typed_name()
-  quoted = name.words().list().first_items(2).join(" ")
-  warning = if @marking is :forgotten { "‹\"{quoted}\" isn't marked›" } else { "" }
-  "{@lead.text}{warning}{@marking.open}{name}{@marking.close}"
+  var name = "{@marking.open}{@typed_name()}{@marking.close}", ending = @ending()
+  if @marking is :forgotten {
+    name = "‹\"{name.words().list().first_items(2).join(" ")}\" isn't marked›{name}"
+  }
+
+  if @marking.is_mark and @has_slanted_author() {
+    ending.insert(
+      ending.size - ending.trim_start().trim_prefix("(").size,
+      "‹the naming author and year shouldn't be in italics›",
+    )
+  }
+
+  "{@lead.text}{@setting.open}{name}{@setting.close}{ending}"
 }
 
 type Passage =
@@ -154,17 +210,28 @@ fn short_genus(genus: Str, genera: [Text]) -> Text {
   if letters + 1 < genus.size { "{genus[..letters]}." } else { genus }
 }
 
+// After this mark in running text, the part needs no author and year for its name.
+fn Item.settles_authority(self) -> Bool {
+  if @has_typed_author() { return @sequel is :author or not @has_slanted_author() }
+  not @setting.is_passage and @sequel is not :possessive
+}
+
 // `earlier` has the marks that come before this item in its part's running text.
-fn expected_item(item: Item, is_in_flow: Bool, earlier: [Item], genera: [Text]) -> Text {
-  if not item.marking.is_mark { return "{item.lead.text}{item.typed_name()}" }
-  insect = item.insect
-  is_new = earlier.all(other => other.insect != insect)
-  is_full = not is_in_flow or is_new or item.lead.starts_sentence or insect.species == ""
+fn expected_name(item: Item, is_in_flow: Bool, earlier: [Item], genera: [Text]) -> Text {
+  Item { insect, setting, .. } = item
+  if not item.marking.is_mark { return "{setting.open}{item.typed_name()}{setting.close}" }
+  namesakes = earlier.filter(other => other.insect == insect)
+  is_full = not is_in_flow or namesakes.is_empty() or item.starts_sentence() or insect.species == ""
   name =
     insect.with_genus(if is_full { "{insect.genus}" } else { short_genus(insect.genus, genera) })
-  is_credited = is_in_flow and is_new and insect.authority != ""
+  if setting.is_passage { return "{setting.open}{name}{setting.close}" }
+
+  is_credited = is_in_flow
+    and insect.authority != ""
+    and item.sequel is :nothing | :comma | :citation
+    and not namesakes.any(other => other.settles_authority())
   credit = if is_credited { " {insect.authority}" } else { "" }
-  "{item.lead.text}*{name}*{credit}"
+  if setting.is_bold { "***{name}*{credit}**" } else { "*{name}*{credit}" }
 }
 
 fn expected_text(paragraphs: [Paragraph]) -> Text {
@@ -176,7 +243,7 @@ fn expected_text(paragraphs: [Paragraph]) -> Text {
     edit earlier = marks_by_part.get_or_insert(part, [])
     var names = ""
     for item in paragraph.items() {
-      names.add(expected_item(item, is_in_flow, earlier, genera))
+      names.add("{item.lead.text}{expected_name(item, is_in_flow, earlier, genera)}{item.ending()}")
       if is_in_flow and item.marking.is_mark { earlier.push(item) }
     }
 
@@ -194,6 +261,29 @@ fn check_against_model(paragraphs: [Paragraph]) {
 
 test "a generated manuscript follows the rules" (paragraphs: List<Paragraph>) {
   check_against_model(paragraphs)
+}
+
+test "every way of writing a name has the right effect on its next mention" {
+  plain = Item {
+    lead: :conjunction,
+    insect: :moth,
+    is_typed_short: false,
+    marking: :mark,
+    setting: :upright,
+    sequel: :nothing,
+  }
+
+  first = Item {
+    ..plain,
+    marking: each(Marking.all),
+    setting: each(Setting.all),
+    sequel: each(Sequel.all),
+  }
+
+  body = Paragraph { passage: :body, drawn: [plain], is_repeated: false, has_unlisted_name: false }
+  for passage in [Passage.body, :caption, :heading, :footnote] {
+    check_against_model([Paragraph { ..body, passage, drawn: [first] }, body])
+  }
 }
 
 const fragments = """
