@@ -23,6 +23,12 @@ pub fn fits_before(following: [Token]) -> Bool {
   }
 }
 
+// Returns true if the next thing that shows is a full stop, as in "*{{Musca domestica}}*."
+pub fn meets_full_stop(following: [Token]) -> Bool {
+  next = following.first_where(token => token.is_whitespace() or is_shown(token)) else return false
+  next.text == "."
+}
+
 pub fn find_typed(authority: Str, following: [Token]) -> Typed {
   var cursor = Cursor { rest: following }, is_bracketed = false
   while cursor.accept(openers) { is_bracketed = true }
@@ -63,11 +69,15 @@ fn Cursor.next_shown(self) -> Int? {
     if starts_line and (token.kind is :space or token.text == ">") { continue }
     is_bullet = token.text == "*" and @rest.get(at + 1)?.kind == :space
     if starts_line and (token.kind is :newline or is_bullet) { return none }
-    if token.is_visible() or token.is_citation() or is_block_tag(token) { return at }
+    if is_shown(token) { return at }
     starts_line = token.kind is :newline
   }
 
   none
+}
+
+fn is_shown(token: Token) -> Bool {
+  token.is_visible() or token.is_citation() or is_block_tag(token)
 }
 
 fn is_block_tag(token: Token) -> Bool {

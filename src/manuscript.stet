@@ -95,7 +95,12 @@ fn Manuscript.write(self, mark: Mark, take form: Form, edit edits: Edits) {
   }
 
   // An authority such as "L." shares the sentence's full stop.
-  edits[at] = if @tokens.get(at + 1)?.text == "." { text.trim_suffix(".") } else { text }
+  edits[at] = if authority.meets_full_stop(@tokens[at + 1..]) {
+    text.trim_suffix(".")
+  } else {
+    text
+  }
+
   if @slants[at] is :wrapped {
     for side in [at - 1, at + 1] {
       edit delimiter = edits.get_or_insert(side, @tokens[side].text)

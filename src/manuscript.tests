@@ -100,6 +100,14 @@ test "an author and year that are typed after the mark aren't repeated" {
 
 expect written(`We flew {{Musca domestica}}.`) == "We flew *Musca domestica* L."
 
+test "an authority shares the full stop past anything that doesn't show" {
+  fly = `{{Musca domestica}}`
+  expect written("In {each("*{fly}*", "_{fly}_", "<i>{fly}</i>")}.") == "In *Musca domestica* L."
+  expect written("In **{fly}**.") == "In ***Musca domestica* L**."
+  gap = each(" ", ")", `\cite{a}`, "</td>")
+  expect written("In {fly}{gap}.") == "In *Musca domestica* L.{gap}."
+}
+
 fn flagged(text: Str) -> List<Text> {
   finish_shorthand(text).warnings.map(finding => finding.message)
 }
