@@ -131,13 +131,15 @@ fn is_surname(token: Token) -> Bool {
 
 // Returns true if all of the authority's words come next, however they're punctuated.
 fn has_every_word(authority: [Token], following: [Token]) -> Bool {
+  words = authority.filter(token => token.kind is :word)
   var rest = following
-  for wanted in authority.filter(token => token.kind is :word) {
+  for wanted in words {
     gap = rest.find_where(token => token.kind is :word | :mark) else return false
     is_new_sentence = rest.size == following.size and rest[..gap].any(token => token.text == ".")
     if rest[gap].text != wanted.text or is_new_sentence { return false }
     rest = rest[gap + 1..]
   }
 
-  true
+  is_lone_initial = words is [only] and only.text.size == 1
+  not is_lone_initial or rest.first()?.text == "."
 }

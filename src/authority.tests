@@ -67,7 +67,8 @@ test "the list may have an initial, or no year" {
   expect typed_in(each(" L.", " Linnaeus"), listed: each("L.", "L., 1758", "Linnaeus")) == :author
   expect typed_in(" Linnaeus, 1758", listed: each("L.", "Linnaeus")) == :author_and_year
   expect typed_in(" (Linnaeus et al.)", listed: "Linnaeus") == :nothing
-  expect typed_in(" (L = 5 mm)", listed: each("L., 1758", "1758")) == :nothing
+  expect typed_in(" (L = 5 mm)", listed: each("L.", "L., 1758", "1758")) == :nothing
+  expect typed_in(", L.", listed: "L.") != :nothing
 }
 
 // An authority as it's listed, and its author as someone would type it.
