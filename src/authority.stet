@@ -9,7 +9,7 @@ pub type Typed = nothing | author | author_and_year
 const initialed: List<Text> = ["Linnaeus", "Fabricius"]
 
 const openers: List<Text> = ["(", "[", `\[`]
-const author_joiners: List<Text> = [",", "&", `\&`, "and"]
+const author_joiners: List<Text> = [",", "&", `\&`, "&amp;", "and"]
 
 // There's no room in "{{Apis mellifera}}'s wings" or "{{Apis mellifera}}-like".
 pub fn fits_before(following: [Token]) -> Bool {

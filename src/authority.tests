@@ -80,6 +80,7 @@ table Author  | listed: Str                      | typed: Str {
   apostrophe  | "d'Orbigny, [1775]"              | "d’Orbigny"
   hyphenated  | "Robineau-Desvoidy, 1775"        | "Robineau-Desvoidy"
   pair        | "(Denis & Schiffermüller, 1775)" | "Denis & Schiffermüller"
+  entity      | "(Denis & Schiffermüller, 1775)" | "Denis &amp; Schiffermüller"
   spelled_and | "(Denis & Schiffermüller, 1775)" | "Denis and Schiffermüller"
   three       | "Li, Wu and Xu, 1775"            | "Li, Wu & Xu"
   many        | "Smith et al., 1775"             | "Smith et al."

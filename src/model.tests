@@ -32,6 +32,8 @@ table Lead    | text: Str        | starts_sentence: Bool {
   conjunction | " and "          | false
   example     | " flies, e.g.\n" | false
   full_stop   | " flew. "        | true
+  quotation   | " flew. &ldquo;" | true
+  list_item   | " flew\n- "      | true
   question    | " flew?[^1] "    | true
 }
 

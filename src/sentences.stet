@@ -73,7 +73,6 @@ fn is_reference(word: Token, after: [Token]) -> Bool {
 
 fn Reader.pass_tag(edit self, tag: Str) {
   match tag {
-    "br" | "br/" | "p" | "li" | "td" | "th" => @is_starting = true
     "caption" | "figcaption" => {
       @brackets.push(@is_starting)
       @is_starting = true
@@ -81,8 +80,13 @@ fn Reader.pass_tag(edit self, tag: Str) {
 
     // A caption needs no full stop, so a sentence follows unless the caption is known to split one.
     "/caption" | "/figcaption" => if @brackets.pop() != false { @is_starting = true }
-    else => {}
+    else => if breaks_line(tag.trim_prefix("/")) { @is_starting = true }
   }
+}
+
+fn breaks_line(element: Str) -> Bool {
+  element is "br" | "br/" | "p" | "div" | "blockquote" | "li" | "td" | "th"
+    or element.bytes is ['h', '1'..='6']
 }
 
 fn Reader.pass_emphasis(edit self, size: Int, after: [Token]) {

@@ -27,6 +27,14 @@ test "quotes, brackets, emphasis and comments don't hide the start" {
   expect starts_after(each("She said, “", "It flew. <!-- so it did --> ", "See ![", "It^["))
 }
 
+test "a sentence starts past an entity, and at either end of an HTML block" {
+  expect starts_after(each("&ldquo;", "It flew.&rdquo; ", "It flew. &mdash;"))
+  expect starts_after(
+    each("<h2>Wings</h2>\n", "Wings<h3>", "<p>Wings</p>", "Wings <div>", "<li>bee</li></ul>")
+  )
+  expect not starts_after(each("Bees &amp; ", "Bees&mdash;", "<span>Bees</span> "))
+}
+
 test "a citation after the full stop doesn't hide the start" {
   citation = each(
     "[^note]",

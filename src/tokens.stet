@@ -5,7 +5,7 @@ pub type Kind =
   | word  // Letters and digits, with any hyphens between them.
   | space
   | newline
-  | punctuation  // One character, an escape, "![", "^[", or "]" with its link's target.
+  | punctuation  // One character, an escape, an entity, "![", "^[", or "]" with its link's target.
   | emphasis     // A run of * or _.
   | mark         // {{…}}
   | verbatim     // Code, math or a URL, which a reader sees, but which isn't prose.
@@ -154,6 +154,7 @@ fn inline_token(rest: Str) -> (Kind, Int) {
     '\\' if citation_size(rest) is some(size) => return (:hidden, size)
     '&' if space_entities.first_where(each => rest.starts_with(each)) is some(entity) =>
       return (:space, entity.size)
+    '&' if entity_size(rest) is some(size) => return (:punctuation, size)
     else => {}
   }
 
@@ -225,6 +226,12 @@ fn citation_size(rest: Str) -> Int? {
   keys = try argument.strip_prefix("\{")
   end = rest.size - keys.size + (try keys.find_in(braces))
   if rest[end] == '}' { end + 1 } else { none }
+}
+
+// Reads &ldquo; and the like, whose letters aren't a word of the sentence.
+fn entity_size(rest: Str) -> Int? {
+  letters = try rest[1..].bytes.find_where(c => c is not 'a'..='z')
+  if letters > 0 and rest[1 + letters] == ';' { letters + 2 } else { none }
 }
 
 fn url_size(rest: Str) -> Int? {

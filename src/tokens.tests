@@ -29,6 +29,7 @@ test "a stray symbol doesn't hide a mark" {
 
 expect texts(`\{{Apis}}`, :mark) == []
 expect texts("See https://example.org/a.", :punctuation) == ["."]
+expect texts("&amp; R&D; &Apis; &; &amp", :word) == ["R", "D", "Apis", "amp"]
 
 test "what never ends is told apart" {
   expect texts(`{{Apis} and {{Aedes}}`, :unclosed) == [`{{`]
