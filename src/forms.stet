@@ -11,6 +11,7 @@ pub data Mention {
   name: Name,
   position: Position = :mid_sentence,
   has_room_for_authority: Bool = true,
+  has_typed_author: Bool = false,
 }
 
 pub data Form {
@@ -87,10 +88,13 @@ pub fn choose(mentions: [Mention], unmarked: [Genus] = []) -> List<Form> {
     }
   }
 
-  // The author and year go with the first mention that has room for them, and with no other.
+  // The author and year go with the first mention that has room for them, unless the author is
+  // typed there, and with no other.
   claim every at, mention in mentions {
     result[at].shows_authority
-      == (mention.has_room_for_authority and not had_room(mentions, at, mention.name))
+      == (mention.has_room_for_authority
+        and not mention.has_typed_author
+        and not had_room(mentions, at, mention.name))
   }
 
   genera = distinct_genera(mentions, unmarked)
@@ -109,7 +113,9 @@ pub fn choose(mentions: [Mention], unmarked: [Genus] = []) -> List<Form> {
 
     invariant every at in 0..done {
       forms[at].shows_authority
-        == (mentions[at].has_room_for_authority and not had_room(mentions, at, mentions[at].name))
+        == (mentions[at].has_room_for_authority
+          and not mentions[at].has_typed_author
+          and not had_room(mentions, at, mentions[at].name))
     }
 
     name = mention.name
@@ -117,7 +123,9 @@ pub fn choose(mentions: [Mention], unmarked: [Genus] = []) -> List<Form> {
       mention.position is :mid_sentence and name.species is not none and familiar.has(name)
     forms.push(Form {
       abbreviation: if may_shorten { abbreviation.shortest(name.genus, genera) } else { none },
-      shows_authority: mention.has_room_for_authority and not credited.has(name),
+      shows_authority: mention.has_room_for_authority
+        and not mention.has_typed_author
+        and not credited.has(name),
     })
 
     if mention.position is not :out_of_flow { familiar.add(name) }

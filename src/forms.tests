@@ -36,3 +36,8 @@ test "the author and year wait for a mention that has room" {
   cramped = Mention { ..bee, has_room_for_authority: false }
   expect choose([cramped, bee, bee]).map(form => form.shows_authority) == [false, true, false]
 }
+
+test "a typed author takes their turn" {
+  typed = Mention { ..bee, has_typed_author: true }
+  expect choose([typed, bee]).map(form => form.shows_authority) == [false, false]
+}

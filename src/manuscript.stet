@@ -58,16 +58,22 @@ fn Manuscript.mention(self, mark: Mark) -> Mention {
   position = @places[mark.token].position
 
   // A typed author takes the authority's one turn, unless the year is in the italics with it.
-  is_typed = match @typed_authority(mark) {
+  typed = @typed_authority(mark)
+  is_settled = match typed {
     :nothing => false
     :author => true
     :author_and_year => @slanted_authority(mark) is none
   }
 
   has_room_for_authority = position is not :out_of_flow
-    and (@slants[mark.token] is not :in_passage or is_typed)
+    and (@slants[mark.token] is not :in_passage or is_settled)
     and authority.fits_before(@tokens[mark.token + 1..])
-  Mention { name: mark.name, position, has_room_for_authority }
+  Mention {
+    name: mark.name,
+    position,
+    has_room_for_authority,
+    has_typed_author: typed is not :nothing,
+  }
 }
 
 fn Manuscript.typed_authority(self, mark: Mark) -> authority.Typed {
@@ -83,22 +89,12 @@ fn Manuscript.slanted_authority(self, mark: Mark) -> Remark? {
   Remark { token: author, message: "the naming author and year shouldn't be in italics" }
 }
 
-fn Manuscript.write(self, mark: Mark, take form: Form, edit edits: Edits) {
+fn Manuscript.write(self, mark: Mark, form: Form, edit edits: Edits) {
   at = mark.token
-  if form.shows_authority and @typed_authority(mark) is not :nothing {
-    form.shows_authority = false
-  }
-
-  text = match @slants[at] {
-    :upright | :wrapped => typeset.in_italics(mark.name, form)
+  edits[at] = match @slants[at] {
+    :upright | :wrapped =>
+      typeset.in_italics(mark.name, form, authority.meets_full_stop(@tokens[at + 1..]))
     :in_passage => typeset.bare(mark.name, form)
-  }
-
-  // An authority such as "L." shares the sentence's full stop.
-  edits[at] = if authority.meets_full_stop(@tokens[at + 1..]) {
-    text.trim_suffix(".")
-  } else {
-    text
   }
 
   if @slants[at] is :wrapped {

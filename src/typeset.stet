@@ -19,16 +19,24 @@ pub fn bare(name: Name, form: Form) -> Text {
   if name.species is some(species) { "{genus} {species}" } else { genus }
 }
 
-pub fn in_italics(name: Name, form: Form) -> Text {
-  // The italics cover the name, and close before its author and year.
-  claim if form.shows_authority and name.authority is some(authority) {
-    result == "*" + spelling(name, form) + "* " + authority
-  } else {
-    result == "*" + spelling(name, form) + "*"
-  }
+// The italics cover the name, and close before its author and year. An authority such as "L."
+// shares the full stop that it meets.
+pub spec fn italicized(name: Name, form: Form, meets_full_stop: Bool) -> [u8] {
+  italics = "*" + spelling(name, form) + "*"
+  authority = name.authority else return italics
+  if not form.shows_authority { return italics }
+  is_shared = meets_full_stop and authority.bytes.last() == '.'
+  italics + " " + authority.bytes[..if is_shared { authority.size - 1 } else { authority.size }]
+}
+
+pub fn in_italics(name: Name, form: Form, meets_full_stop: Bool = false) -> Text {
+  claim result == italicized(name, form, meets_full_stop)
 
   var text = "*{bare(name, form)}*"
-  if form.shows_authority and name.authority is some(authority) { text += " {authority}" }
+  if form.shows_authority and name.authority is some(authority) {
+    text += " {if meets_full_stop { authority.trim_suffix(".") } else { authority }}"
+  }
+
   text
 }
 
