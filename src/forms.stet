@@ -26,15 +26,30 @@ spec fn may_be_shortened(mentions: [Mention], at: Int, mention: Mention) -> Bool
     and is_familiar(mentions, at, mention.name)
 }
 
-spec fn is_familiar(mentions: [Mention], at: Int, name: Name) -> Bool {
+pub spec fn is_familiar(mentions: [Mention], at: Int, name: Name) -> Bool {
   any before, earlier in mentions {
     before < at and earlier.name == name and earlier.position is not :out_of_flow
   }
 }
 
-spec fn had_room(mentions: [Mention], at: Int, name: Name) -> Bool {
+pub spec fn had_room(mentions: [Mention], at: Int, name: Name) -> Bool {
   any before, earlier in mentions {
     before < at and earlier.name == name and earlier.has_room_for_authority
+  }
+}
+
+pub spec fn wastes_no_letters(
+  form: Form,
+  genus: Genus,
+  mentions: [Mention],
+  unmarked: [Genus],
+) -> Bool {
+  every size in 1..genus.size - 1 {
+    if abbreviation.identifies(genus[..size], genus, unmarked) and every other in mentions {
+      other.name.genus == genus or not other.name.genus.starts_with(genus[..size])
+    } {
+      form.abbreviation is some(letters) and letters.size <= size
+    }
   }
 }
 
@@ -85,6 +100,14 @@ pub fn choose(mentions: [Mention], unmarked: [Genus] = []) -> List<Form> {
         and mention.name.species is not none {
       result[at].abbreviation
         == abbreviation.shortest(mention.name.genus, distinct_genera(mentions, unmarked))
+    }
+  }
+
+  // So no letters that would have been safe are passed over for longer ones, or for the whole
+  // genus.
+  claim every at, mention in mentions {
+    if may_be_shortened(mentions, at, mention) {
+      wastes_no_letters(result[at], mention.name.genus, mentions, unmarked)
     }
   }
 

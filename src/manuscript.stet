@@ -1,11 +1,11 @@
 // Turns a marked manuscript into a finished one.
 import ./authority
 import ./blocks
+import ./by_part
 import ./findings { Finding, Remark }
 import ./forms { Form, Mention }
 import ./italics { Slant }
 import ./marks { Mark }
-import ./name { Genus }
 import ./parts { Part, Place }
 import ./species_list { SpeciesList }
 import ./tokens { Token, split }
@@ -24,18 +24,18 @@ pub fn finish(source: Str, list: SpeciesList) -> Finished {
   manuscript = Manuscript.new(source)
   marked = marks.identify(manuscript.tokens, list)
   sightings = unmarked.find(manuscript.tokens, manuscript.slants, list)
-  var unmarked_genera = Map<Part, List<Genus>>()
-  for sighting in sightings {
-    unmarked_genera.get_or_insert(manuscript.places[sighting.token].part, [])
-      .extend(sighting.genera)
-  }
-
+  chosen = by_part.choose(
+    marked.map(mark => by_part.Marked {
+      part: manuscript.places[mark.token].part,
+      mention: manuscript.mention(mark),
+    }),
+    sightings.map(sighting => by_part.Unmarked {
+      part: manuscript.places[sighting.token].part,
+      genera: sighting.genera,
+    }),
+  )
   var edits: Edits = Map()
-  for part, in_part in marked.group_by(mark => manuscript.places[mark.token].part) {
-    chosen =
-      forms.choose(in_part.map(mark => manuscript.mention(mark)), unmarked_genera.get(part) else [])
-    for at, mark in in_part { manuscript.write(mark, chosen[at], edit edits) }
-  }
+  for at, mark in marked { manuscript.write(mark, chosen[at], edit edits) }
 
   var remarks = sightings.filter_map(sighting => sighting.remark())
   remarks += marked.filter_map(mark => manuscript.slanted_authority(mark))
