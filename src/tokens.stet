@@ -36,7 +36,11 @@ pub fn Token.tag(self) -> Str? {
 }
 
 // Returns "Vanessa" for {{!Vanessa}}, which the author wants just as it's written.
-pub fn Token.literal(self) -> Str? { (try @text.strip_prefix(`{{!`)).strip_suffix(`}}`) }
+pub fn Token.literal(self) -> Str? {
+  claim if result is some(inside) { @text == `{{!` + inside + `}}` }
+
+  (try @text.strip_prefix(`{{!`)).strip_suffix(`}}`)
+}
 
 pub fn text_of(tokens: [Token]) -> Text { tokens.map(token => token.text).join("") }
 
@@ -47,10 +51,28 @@ const tag_ends = ascii_set("<>\{")
 const url_ends = ascii_set(" \t\r\n<>[]\{|\"")
 const url_trailers = ascii_set(".,;:!?)*_")
 
+// The only tokens that the command changes are marks and the italics around them, so those can't
+// take in any other text.
+pub spec fn is_delimited(kind: Kind, text: [u8]) -> Bool {
+  match kind {
+    :mark => text is ['{', '{', .., '}', '}']
+      and every at in 2..text.size - 2 { text[at] is not '{' | '}' }
+    :emphasis => text.size > 0 and every c in text { c is '*' | '_' }
+    else => true
+  }
+}
+
 pub fn split(text: Str) -> List<Token> {
+  claim result.flat_map(token => token.text.bytes) == text.bytes
+  claim every token in result { is_delimited(token.kind, token.text) }
+
   var tokens = List<Token>(), at = 0, paragraph_end = 0, starts_line = true
   var brackets = Brackets {}, attributes_end = 0
   while at < text.size {
+    invariant 0 <= at <= text.size
+    invariant tokens.flat_map(token => token.text.bytes) == text.bytes[..at]
+    invariant every token in tokens { is_delimited(token.kind, token.text) }
+
     if at >= paragraph_end { paragraph_end = at + paragraph_size(text[at..]) }
     if brackets.follows_image
         and at >= attributes_end
@@ -118,6 +140,8 @@ fn paragraph_size(text: Str) -> Int {
 
 // Reads a comment or a fenced code block, which may hold blank lines.
 fn long_token(rest: Str, starts_line: Bool) -> (Kind, Int)? {
+  claim result is not some((:mark | :emphasis, _))
+
   if rest.starts_with("<!--") {
     end = rest.find_bytes("-->") else return (:unclosed, rest.size)
     return (:hidden, end + 3)
@@ -138,6 +162,10 @@ fn long_token(rest: Str, starts_line: Bool) -> (Kind, Int)? {
 }
 
 fn inline_token(rest: Str) -> (Kind, Int) {
+  claim if result.0 is :mark | :emphasis {
+    0 <= result.1 <= rest.size and is_delimited(result.0, rest.bytes[..result.1])
+  }
+
   (first, first_size) = rest.bytes.decode_char(0) else panic("a paragraph isn't empty")
   match first {
     '\n' => return (:newline, 1)
@@ -202,6 +230,11 @@ fn code_span(rest: Str) -> (Kind, Int) {
 
 // Reads a mark, or Pandoc's attributes, such as {#fig:wing}.
 fn braced(rest: Str) -> (Kind, Int) {
+  claim result.0 is not :emphasis
+  claim if result.0 is :mark {
+    0 <= result.1 <= rest.size and is_delimited(:mark, rest.bytes[..result.1])
+  }
+
   if rest.starts_with(`{{`) {
     end = 2 + rest[2..].cut_in(braces).0.size
     return if rest[end..].starts_with(`}}`) { (:mark, end + 2) } else { (:unclosed, 2) }
