@@ -14,10 +14,33 @@ data Span { open: Size, close: Size }
 // A run of * or _, of which `unused` characters aren't paired yet.
 data Run { at: Size, size: Size, unused: Size, can_open: Bool, can_close: Bool }
 
+pub spec fn is_delimiter(token: Token) -> Bool {
+  token.kind is :emphasis or token.tag() is some("i" | "em" | "/i" | "/em")
+}
+
+// The neighbors of a token that's wrapped may be dropped, so they mustn't hold any prose.
+pub spec fn are_wrapped_by_delimiters(slants: [Slant], tokens: [Token]) -> Bool {
+  slants.size == tokens.size and every at, slant in slants {
+    if slant is :wrapped {
+      0 < at < tokens.size - 1 and is_delimiter(tokens[at - 1]) and is_delimiter(tokens[at + 1])
+    }
+  }
+}
+
+spec fn is_between_delimiters(span: Span, block: [Token]) -> Bool {
+  span.open < span.close < block.size
+    and is_delimiter(block[span.open])
+    and is_delimiter(block[span.close])
+}
+
 // Returns the slant of each token.
 pub fn find(tokens: [Token], blocks: [Block]) -> List<Slant> {
+  claim are_wrapped_by_delimiters(result, tokens)
+
   var slants = List.filled(tokens.size, Slant.upright)
   for block in blocks {
+    invariant are_wrapped_by_delimiters(slants, tokens)
+
     fill(spans(tokens[block.start..block.end]), edit slants[block.start..block.end])
   }
 
@@ -25,8 +48,20 @@ pub fn find(tokens: [Token], blocks: [Block]) -> List<Slant> {
 }
 
 fn fill(spans: [Span], edit slants: [Slant]) {
+  claim every at, slant in slants {
+    if slant is :wrapped and (old slants)[at] is not :wrapped {
+      any span in spans { span.open == at - 1 and span.close == at + 1 }
+    }
+  }
+
   var changes = List.filled(slants.size, 0), is_wrapped = List.filled(slants.size, false)
   for span in spans {
+    invariant every at, wrapped in is_wrapped {
+      if wrapped {
+        any other in spans { other.open == at - 1 and other.close == at + 1 }
+      }
+    }
+
     changes[span.open + 1] += 1
     changes[span.close] -= 1
     if span.close == span.open + 2 { is_wrapped[span.open + 1] = true }
@@ -34,6 +69,10 @@ fn fill(spans: [Span], edit slants: [Slant]) {
 
   var depth = 0
   for at, change in changes {
+    invariant every i, slant in slants {
+      if slant is :wrapped and (old slants)[i] is not :wrapped { is_wrapped[i] }
+    }
+
     depth += change
     if depth > 0 {
       slants[at] = if depth == 1 and is_wrapped[at] { :wrapped } else { :in_passage }
@@ -42,8 +81,15 @@ fn fill(spans: [Span], edit slants: [Slant]) {
 }
 
 fn spans(block: [Token]) -> List<Span> {
+  claim every span in result { is_between_delimiters(span, block) }
+
   var found = List<Span>(), stars = List<Run>(), underscores = List<Run>(), tags = List<Size>()
   for at, token in block {
+    invariant every span in found { is_between_delimiters(span, block) }
+    invariant every run in stars { run.at < at and is_delimiter(block[run.at]) }
+    invariant every run in underscores { run.at < at and is_delimiter(block[run.at]) }
+    invariant every open in tags { open < at and is_delimiter(block[open]) }
+
     if token.kind is :emphasis {
       edit openers = if token.text[0] == '*' { stars } else { underscores }
       pair(read_run(block, at), edit openers, edit found)
@@ -58,7 +104,25 @@ fn spans(block: [Token]) -> List<Span> {
 }
 
 fn pair(take run: Run, edit openers: List<Run>, edit found: List<Span>) {
+  claim every span in found {
+    (old found).has(span)
+      or (span.close == (old run).at and any was in old openers { was.at == span.open })
+  }
+
+  claim every left in openers {
+    left.at == (old run).at or any was in old openers { was.at == left.at }
+  }
+
   while run.can_close and run.unused > 0 {
+    invariant run.at == (old run).at
+    invariant every span in found {
+      (old found).has(span)
+        or (span.close == run.at and any was in old openers { was.at == span.open })
+    }
+
+    invariant openers.size <= (old openers).size
+      and every i, left in openers { left.at == (old openers)[i].at }
+
     edit opener = openers.last() else break
     if not can_pair(opener, run) { break }
 

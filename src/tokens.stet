@@ -31,6 +31,12 @@ pub fn Token.is_number(self) -> Bool { @kind is :word and @text.bytes.all(c => c
 
 // Returns "i" for <i class="x">, and "/i" for </i>.
 pub fn Token.tag(self) -> Str? {
+  claim if result is some(name) {
+    @kind is :hidden
+      and @text.starts_with("<" + name)
+      and @text.get(1 + name.size) is none | some('>' | ' ' | '\t' | '\r' | '\n')
+  }
+
   if @kind is not :hidden { return none }
   (try @text.strip_prefix("<")).cut_in(tag_name_ends).0
 }
