@@ -10,13 +10,57 @@ pub data Mark { token: Size, name: Name }
 // Everything that stops the manuscript from being written.
 pub data Mistakes { findings: List<Finding> }
 
+pub spec fn marks_name(token: Token) -> Bool { token.kind is :mark and token.literal() is none }
+
+// There's one of the marks for each token that marks a name, and they're in order.
+pub spec fn are_all_in(marks: [Mark], tokens: [Token]) -> Bool {
+  every mark in marks { mark.token < tokens.size and marks_name(tokens[mark.token]) }
+    and every at, token in tokens {
+      if marks_name(token) {
+        any mark in marks { mark.token == at }
+      }
+    }
+    and every b, later in marks {
+      every a in 0..b { marks[a].token < later.token }
+    }
+}
+
+fn words_in(mark: Token) -> Str {
+  claim if mark.text.bytes is ['{', '{', .., '}', '}'] { mark.text == `{{` + result + `}}` }
+
+  mark.text.trim_prefix(`{{`).trim_suffix(`}}`)
+}
+
 pub fn identify(tokens: [Token], list: SpeciesList) -> List<Mark> {
+  claim if succeeds { are_all_in(result, tokens) }
+  claim if succeeds {
+    every mark in result {
+      if list.identify(words_in(tokens[mark.token])) returns listed { mark.name == listed }
+    }
+  }
+
+  claim succeeds == every token in tokens {
+    token.kind is not :unclosed
+      and (not marks_name(token) or list.identify(words_in(token)) succeeds)
+  }
+
   var marks = List<Mark>(), mistakes = List<Remark>()
   for at, token in tokens {
+    invariant if mistakes.is_empty() { are_all_in(marks, tokens[..at]) }
+    invariant every mark in marks {
+      mark.token < at
+        and if list.identify(words_in(tokens[mark.token])) returns listed { mark.name == listed }
+    }
+
+    invariant mistakes.is_empty() == every done in tokens[..at] {
+      done.kind is not :unclosed
+        and (not marks_name(done) or list.identify(words_in(done)) succeeds)
+    }
+
     if token.kind is :unclosed {
       mistakes.push(Remark { token: at, message: "this {construct(token.text[0])} isn't closed" })
     } else if token.kind is :mark and token.literal() is none {
-      written = token.text.trim_prefix(`{{`).trim_suffix(`}}`)
+      written = words_in(token)
       name = list.identify(written) catch reason {
         mistakes.push(Remark { token: at, message: explain(written, reason) })
         continue

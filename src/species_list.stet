@@ -7,6 +7,20 @@ pub type SpeciesList {
   genera: Set<Text> = Set(),
   by_epithet: Map<Text, List<Name>> = Map(),  // By the first word of the species part.
 }
+  claim every epithet, namesakes in @by_epithet {
+    every name in namesakes {
+      name.species is some(species) and species.cut(' ').0 == epithet
+    }
+  }
+
+spec fn SpeciesList.has(self, name: Name) -> Bool {
+  any _, namesakes in @by_epithet { namesakes.has(name) }
+}
+
+// `written` is the whole genus, or its first letters and a full stop.
+spec fn stands_for(written: [u8], genus: [u8]) -> Bool {
+  written == genus or (written is [_, .., '.'] and genus.starts_with(written[..written.size - 1]))
+}
 
 pub data ListError { line: Int, message: Text }
 
@@ -90,6 +104,14 @@ pub fn SpeciesList.genus(self, word: Str) -> Genus? {
 // Returns the listed species and subspecies that begin with these two words. `genus` is in full, or
 // is cut short with a full stop.
 pub fn SpeciesList.matches(self, genus: Str, epithet: Str) -> List<Name> {
+  claim every name: Name {
+    result.has(name)
+      == (@has(name)
+        and stands_for(genus, name.genus)
+        and name.species is some(species)
+        and species.cut(' ').0 == epithet)
+  }
+
   namesakes = @by_epithet.get(epithet) else return []
   if genus.strip_suffix(".") is some(letters) and not letters.is_empty() {
     namesakes.filter(name => name.genus.starts_with(letters))
@@ -100,6 +122,23 @@ pub fn SpeciesList.matches(self, genus: Str, epithet: Str) -> List<Name> {
 
 // Returns the one listed species or genus that the words in a mark stand for.
 pub fn SpeciesList.identify(self, written: Str) -> Name {
+  // A mark is never guessed at: the result is listed and fits it, and no other listed name does.
+  claim if succeeds {
+    match single_spaced(written).cut(' ') {
+      (genus, none) => @genera.has(result.genus)
+        and result.genus == genus
+        and result.species is none
+        and result.authority is none
+      (genus, some(species)) => every name: Name {
+        (name == result)
+          == (@has(name)
+            and stands_for(genus, name.genus)
+            and name.species is some(own)
+            and own == species)
+      }
+    }
+  }
+
   words = single_spaced(written)
   (genus, some(species)) = words.cut(' ')
     else return Name { genus: @genus(words) else fail Unidentified.unlisted }
