@@ -174,8 +174,3 @@ fn read_run(block: [Token], at: Size) -> Run {
     can_close: not is_literal and before is not :blank and before.weight >= after.weight,
   }
 }
-
-// Returns what's left of a token that wraps another, once its italics are taken away.
-pub fn without_italics(delimiter: Str) -> Text {
-  if delimiter.starts_with("<") { "" } else { delimiter[1..] }
-}

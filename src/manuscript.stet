@@ -1,60 +1,102 @@
 // Turns a marked manuscript into a finished one.
 import ./authority
 import ./blocks
-import ./by_part
+import ./by_part { Marked, Unmarked }
 import ./findings { Finding, Remark }
-import ./forms { Form, Mention }
+import ./forms { Mention }
 import ./italics { Slant }
 import ./marks { Mark }
-import ./parts { Part, Place }
+import ./output
+import ./parts { Place }
 import ./species_list { SpeciesList }
 import ./tokens { Token, split }
-import ./typeset
-import ./unmarked
+import ./unmarked { Sighting }
 
 pub data Finished { text: Text, warnings: List<Finding> }
 
 // Each token has a place and a slant, at its own position in those lists.
-type Manuscript { tokens: List<Token>, places: List<Place>, slants: List<Slant> }
-
-// The new text of each token that changes, by its position.
-type Edits = Map<Int, Text>
+type Manuscript {
+  tokens: List<Token>,
+  places: List<Place>,
+  slants: List<Slant>,
+  marked: List<Mark>,
+  sightings: List<Sighting>,
+}
+  claim marks.are_all_in(@marked, @tokens)
+  claim italics.are_wrapped_by_delimiters(@slants, @tokens)
 
 pub fn finish(source: Str, list: SpeciesList) -> Finished {
-  manuscript = Manuscript.new(source)
-  marked = marks.identify(manuscript.tokens, list)
-  sightings = unmarked.find(manuscript.tokens, manuscript.slants, list)
-  chosen = by_part.choose(
-    marked.map(mark => by_part.Marked {
-      part: manuscript.places[mark.token].part,
-      mention: manuscript.mention(mark),
-    }),
-    sightings.map(sighting => by_part.Unmarked {
-      part: manuscript.places[sighting.token].part,
-      genera: sighting.genera,
-    }),
-  )
-  var edits: Edits = Map()
-  for at, mark in marked { manuscript.write(mark, chosen[at], edit edits) }
+  // Nothing changes the forms that were chosen, or the text that's written from them.
+  claim if succeeds {
+    Manuscript.new(source, list) returns parsed
+      and result.text == output.pieces(
+        parsed.tokens,
+        parsed.slants,
+        parsed.marked,
+        by_part.choose(parsed.mentions(), parsed.unmarked_genera()),
+      )
+  }
 
-  var remarks = sightings.filter_map(sighting => sighting.remark())
-  remarks += marked.filter_map(mark => manuscript.slanted_authority(mark))
-  remarks.sort_by(remark => remark.token)
+  // A manuscript with no marks comes out as it went in.
+  claim if succeeds and every token in split(source) { token.kind is not :mark } {
+    result.text == source
+  }
+
+  claim succeeds == (Manuscript.new(source, list) succeeds)
+
+  manuscript = Manuscript.new(source, list)
+  chosen = by_part.choose(manuscript.mentions(), manuscript.unmarked_genera())
   Finished {
-    text: manuscript.with_edits(edits),
-    warnings: findings.locate(manuscript.tokens, remarks),
+    text: output.write(manuscript.tokens, manuscript.slants, manuscript.marked, chosen),
+    warnings: manuscript.warnings(),
   }
 }
 
-fn Manuscript.new(source: Str) -> Manuscript {
+fn Manuscript.new(source: Str, list: SpeciesList) -> Manuscript {
+  claim if succeeds {
+    result.tokens == split(source) and result.marked == marks.identify(result.tokens, list)
+  }
+
   tokens = split(source)
+  marked = marks.identify(tokens, list)
   layout = blocks.split(tokens)
   places = parts.locate(tokens, layout)
   slants = italics.find(tokens, layout)
-  Manuscript { tokens, places, slants }
+  sightings = unmarked.find(tokens, slants, list)
+  Manuscript { tokens, places, slants, marked, sightings }
+}
+
+fn Manuscript.mentions(self) -> List<Marked> {
+  claim result.size == @marked.size
+  claim every at, mark in @marked {
+    result[at].part == @places[mark.token].part and result[at].mention == @mention(mark)
+  }
+
+  @marked.map(mark => Marked { part: @places[mark.token].part, mention: @mention(mark) })
+}
+
+fn Manuscript.unmarked_genera(self) -> List<Unmarked> {
+  claim result.size == @sightings.size
+  claim every at, sighting in @sightings {
+    result[at].part == @places[sighting.token].part and result[at].genera == sighting.genera
+  }
+
+  @sightings.map(sighting => Unmarked {
+    part: @places[sighting.token].part,
+    genera: sighting.genera,
+  })
 }
 
 fn Manuscript.mention(self, mark: Mark) -> Mention {
+  claim result.name == mark.name and result.position == @places[mark.token].position
+
+  // An authority is never added beside a typed one, in a passage in italics or out of the flow.
+  claim if result.has_room_for_authority and not result.has_typed_author {
+    @typed_authority(mark) is :nothing
+      and @slants[mark.token] is not :in_passage
+      and result.position is not :out_of_flow
+  }
+
   position = @places[mark.token].position
 
   // A typed author takes the authority's one turn, unless the year is in the italics with it.
@@ -89,31 +131,9 @@ fn Manuscript.slanted_authority(self, mark: Mark) -> Remark? {
   Remark { token: author, message: "the naming author and year shouldn't be in italics" }
 }
 
-fn Manuscript.write(self, mark: Mark, form: Form, edit edits: Edits) {
-  at = mark.token
-  edits[at] = match @slants[at] {
-    :upright | :wrapped =>
-      typeset.in_italics(mark.name, form, authority.meets_full_stop(@tokens[at + 1..]))
-    :in_passage => typeset.bare(mark.name, form)
-  }
-
-  if @slants[at] is :wrapped {
-    for side in [at - 1, at + 1] {
-      edit delimiter = edits.get_or_insert(side, @tokens[side].text)
-      delimiter = italics.without_italics(delimiter)
-    }
-  }
-}
-
-fn Manuscript.with_edits(self, edits: Edits) -> Text {
-  var text = ""
-  for at, token in @tokens {
-    if edits.get(at) is some(edited) {
-      text.add(edited)
-    } else {
-      text.add(token.literal() else token.text)
-    }
-  }
-
-  text
+fn Manuscript.warnings(self) -> List<Finding> {
+  var remarks = @sightings.filter_map(sighting => sighting.remark())
+  remarks += @marked.filter_map(mark => @slanted_authority(mark))
+  remarks.sort_by(remark => remark.token)
+  findings.locate(@tokens, remarks)
 }

@@ -10,13 +10,11 @@ pub data Mark { token: Size, name: Name }
 // Everything that stops the manuscript from being written.
 pub data Mistakes { findings: List<Finding> }
 
-pub spec fn marks_name(token: Token) -> Bool { token.kind is :mark and token.literal() is none }
-
 // There's one of the marks for each token that marks a name, and they're in order.
 pub spec fn are_all_in(marks: [Mark], tokens: [Token]) -> Bool {
-  every mark in marks { mark.token < tokens.size and marks_name(tokens[mark.token]) }
+  every mark in marks { mark.token < tokens.size and tokens[mark.token].marks_name() }
     and every at, token in tokens {
-      if marks_name(token) {
+      if token.marks_name() {
         any mark in marks { mark.token == at }
       }
     }
@@ -41,7 +39,7 @@ pub fn identify(tokens: [Token], list: SpeciesList) -> List<Mark> {
 
   claim succeeds == every token in tokens {
     token.kind is not :unclosed
-      and (not marks_name(token) or list.identify(words_in(token)) succeeds)
+      and (not token.marks_name() or list.identify(words_in(token)) succeeds)
   }
 
   var marks = List<Mark>(), mistakes = List<Remark>()
@@ -54,12 +52,12 @@ pub fn identify(tokens: [Token], list: SpeciesList) -> List<Mark> {
 
     invariant mistakes.is_empty() == every done in tokens[..at] {
       done.kind is not :unclosed
-        and (not marks_name(done) or list.identify(words_in(done)) succeeds)
+        and (not done.marks_name() or list.identify(words_in(done)) succeeds)
     }
 
     if token.kind is :unclosed {
       mistakes.push(Remark { token: at, message: "this {construct(token.text[0])} isn't closed" })
-    } else if token.kind is :mark and token.literal() is none {
+    } else if token.marks_name() {
       written = words_in(token)
       name = list.identify(written) catch reason {
         mistakes.push(Remark { token: at, message: explain(written, reason) })

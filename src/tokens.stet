@@ -43,9 +43,16 @@ pub fn Token.tag(self) -> Str? {
 
 // Returns "Vanessa" for {{!Vanessa}}, which the author wants just as it's written.
 pub fn Token.literal(self) -> Str? {
-  claim if result is some(inside) { @text == `{{!` + inside + `}}` }
+  claim if result is some(inside) { @kind is :mark and @text == `{{!` + inside + `}}` }
 
+  if @kind is not :mark { return none }
   (try @text.strip_prefix(`{{!`)).strip_suffix(`}}`)
+}
+
+pub fn Token.marks_name(self) -> Bool {
+  claim result == (@kind is :mark and @text.bytes is not ['{', '{', '!', .., '}', '}'])
+
+  @kind is :mark and @literal() is none
 }
 
 pub fn text_of(tokens: [Token]) -> Text { tokens.map(token => token.text).join("") }
