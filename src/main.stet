@@ -20,6 +20,15 @@ Options is cli.Cli {
   manuscript as "MANUSCRIPT", species as "-s --species LIST", out as "-o --out FILE"
 }
 
+// Only a finished manuscript is written, and only once each input has been compared with `out`.
+claim before write(out, text) {
+  last manuscript.finish returned finished
+    and text == finished.text
+    and every read_input(_, compared) returned _ { compared == out }
+}
+
+claim never uses files except [files.read, write]
+
 const exit_warned: u8 = 1
 const exit_failed: u8 = 2
 
@@ -45,11 +54,15 @@ fn protect(input: io.File, out: Path?) {
 
 // Reads a file, or standard input if there's no path.
 fn read_input(path: Path?, out: Path?) -> List<u8> {
+  claim before io.File.into_reader(_) { last protect(_, compared) returned _ and compared == out }
+
   opened: io.File? = if path is some(named) { io.open(named) } else { io.open_stdin() }
   file = take opened else return io.read_stdin()
   protect(file, out)
   (take file).into_reader().read_all()
 }
+
+fn write(out: Path?, text: Str) { io.save_or_print(out, add => add(text)) }
 
 fn run(options: Options) -> u8 {
   out = options.out?.path()
@@ -58,7 +71,7 @@ fn run(options: Options) -> u8 {
   source =
     read_input(options.manuscript?.path(), out).into_text() else fail Refusal.manuscript_not_text
   finished = manuscript.finish(source, list)
-  io.save_or_print(out, add => add(finished.text))
+  write(out, finished.text)
   report(options, "warning", finished.warnings)
   if finished.warnings.is_empty() { 0 } else { exit_warned }
 }

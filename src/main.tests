@@ -44,6 +44,9 @@ test "an input that can't be read is named" with scenarios {
     expect run_command("-s x in.md") == failure("species-names: x: no such file or folder")
     expect run_command("-s list.csv", input: [0xff])
       == failure("species-names: the manuscript isn't UTF-8 text")
+    write_file("latin1.csv", [0xfc])
+    expect run_command("-s latin1.csv in.md")
+      == failure("species-names: the species list isn't UTF-8 text")
     expect run_command("-s in.md list.csv")
       == failure("in.md:1: error: the first row has to name the columns genus and species")
     expect run_command("in.md").exit_code == 2
