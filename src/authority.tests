@@ -59,6 +59,9 @@ expect typed_in(each("", " Drury's wing", " Drury-Li", " Druryi", " drury", " [@
   == :nothing
 
 expect typed_in(each(" (Drury & Li, 2015)", " (Drury, Li and Wu 2015)")) == :nothing
+expect typed_in(" (Drury, De Geer & Li, 2015)") == :nothing
+expect typed_in(" Drury and Li (2015) kept") == :author
+expect typed_in(`, {{Anax}} Drury, 1773`) == :nothing
 expect typed_in("</td><td>Drury") == :nothing
 expect typed_in(" Drury<sup>12</sup>") == :author
 expect typed_in(", Drury, 1773") == :author_and_year

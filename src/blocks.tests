@@ -22,6 +22,7 @@ test "a footnote includes its indented paragraphs" {
   expect kinds("a[^1]\n[^1]: b\n\n    c\n\nd") == [:paragraph, :footnote, :footnote, :paragraph]
 }
 
+expect kinds("[^1] a\n###### b\n####### c") == [:paragraph, :heading(6, "b"), :paragraph]
 expect kinds("::: \{#a .Caption}\nb\n:::") == [:div_start(["#a", "caption"]), :paragraph, :div_end]
 
 test "each entry of the metadata is a block" {

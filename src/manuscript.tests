@@ -89,6 +89,7 @@ test "the author and year don't split a word" {
   ending = each("'s", "’s", "-like")
   expect written(each("@moth", "*@moth*") + "{ending} flight, in @moth")
     == "*Manduca sexta*{ending} flight, in *M. sexta* (Linnaeus, 1763)"
+  expect written("In @moth–@bee pairs") == "In *Manduca sexta*–*Apis dorsata* pairs"
   expect written("'@moth' flew") == "'{credited}' flew"
 }
 
@@ -104,6 +105,7 @@ test "an authority shares the full stop past anything that doesn't show" {
   fly = `{{Musca domestica}}`
   expect written("In {each("*{fly}*", "_{fly}_", "<i>{fly}</i>")}.") == "In *Musca domestica* L."
   expect written("In **{fly}**.") == "In ***Musca domestica* L**."
+  expect written("In {fly}") == "In *Musca domestica* L."
   gap = each(" ", ")", `\cite{a}`, "</td>")
   expect written("In {fly}{gap}.") == "In *Musca domestica* L.{gap}."
 }
@@ -151,6 +153,7 @@ test "an unmarked subspecies is flagged even if its species isn't listed" {
 test "other text isn't flagged" {
   expect flagged(each("@bee", "`Apis`", "<!-- Apis -->", "APIs", "Apistogramma", "B. mellifera"))
     == []
+  expect flagged(each("Plan A.\n\nmellifera", "*cf. supra*")) == []
   expect flagged(each("*In vivo*", "*Ad libitum*", "*Wing kinematics*", "*Flight data here*")) == []
 }
 

@@ -22,6 +22,7 @@ test "an abstract runs through its own subheadings, up to the next section" {
 
 test "a summary is only the abstract if it comes first" {
   expect parts_of("# Summary\nX\n# Introduction\nX\n# Summary\nX") == "1 0 0"
+  expect parts_of("# Abstract\nX\n# Methods\nX\n# Summary\nX") == "1 0 0"
 }
 
 test "an abstract can be in the metadata or in a div" {
@@ -48,6 +49,9 @@ test "a label in a heading or on its own makes the next paragraph a caption" {
   expect parts_of("X\n\n**Figure 7** (A–C)\n\nOn X.\n\nX") == "0 2 0"
   expect parts_of("**Figure 7.**\n![](a.png)" + each("", `{width=50%}`) + "\n\nOn X.\n\nX") == "3 0"
 }
+
+expect parts_of("Figure 1. \{\{Apis}}\n\nX") == "0"
+expect parts_of("Key: X") == "0"
 
 test "a sentence that mentions a figure stays in its part" {
   expect parts_of(each("Figure 1 shows X", "It flew, as in\nFigure 2. Then X")) == "0"

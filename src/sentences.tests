@@ -57,6 +57,7 @@ test "an image's attributes neither hide a start nor make one" {
 
 expect not starts_after(each(`[a](b){width=50%}`, `![](a.png){{Apis}}`, `![](a.png){in`) + "\n")
 
+expect starts_after(each("We saw <figcaption>", `**{{Aedes}}** `, "Wasps on a fig. b, "))
 expect not starts_after("We saw <figcaption>Wing</figcaption> ")
 
 test "a sentence follows a label, a panel's letter or a run-in heading" {
