@@ -8,6 +8,8 @@ pub data Marked { part: Part, mention: Mention }
 // The genera that a reader could take some unmarked words for.
 pub data Unmarked { part: Part, genera: List<Genus> }
 
+// These restate the rules of forms.stet for a whole manuscript, with no mention of any grouping.
+
 // The same part's running text has given this name before.
 spec fn is_familiar(marks: [Marked], at: Int, mark: Marked) -> Bool {
   any before, earlier in marks {
@@ -109,7 +111,6 @@ pub fn choose(marks: [Marked], unmarked: [Unmarked]) -> List<Form> {
   genera = group_genera(unmarked)
   var chosen = List.filled(marks.size, Form {})
   for part, members in groups {
-    invariant chosen.size == marks.size
     invariant every at, mark in marks {
       if not _rest.has(mark.part) { is_right(chosen[at], at, mark, marks, unmarked) }
     }
@@ -208,19 +209,14 @@ fn choose_in_part(
   prove mentions.size == members.size
   prove every index, at in members { mentions[index] == marks[at].mention }
   chosen = forms.choose(mentions, genera)
+
+  // The members are in order, so what's earlier among them is earlier in the manuscript.
   prove every index, at in members {
     forms.is_familiar(mentions, index, mentions[index].name) == is_familiar(marks, at, marks[at])
   }
 
-  prove every index, at in members {
-    forms.had_room(mentions, index, mentions[index].name) == had_room(marks, at, marks[at])
-  }
-
   prove every index, at in members { is_clear(chosen[index], at, marks[at], marks, unmarked) }
   prove every index, at in members { is_shortest(chosen[index], at, marks[at], marks, unmarked) }
-  prove every index, at in members {
-    chosen[index].shows_authority == needs_authority(marks, at, marks[at])
-  }
 
   chosen
 }

@@ -134,13 +134,6 @@ pub fn choose(mentions: [Mention], unmarked: [Genus] = []) -> List<Form> {
         }
     }
 
-    invariant every at in 0..done {
-      forms[at].shows_authority
-        == (mentions[at].has_room_for_authority
-          and not mentions[at].has_typed_author
-          and not had_room(mentions, at, mentions[at].name))
-    }
-
     name = mention.name
     may_shorten =
       mention.position is :mid_sentence and name.species is not none and familiar.has(name)

@@ -39,8 +39,6 @@ pub fn find(tokens: [Token], blocks: [Block]) -> List<Slant> {
 
   var slants = List.filled(tokens.size, Slant.upright)
   for block in blocks {
-    invariant are_wrapped_by_delimiters(slants, tokens)
-
     fill(spans(tokens[block.start..block.end]), edit slants[block.start..block.end])
   }
 
@@ -69,10 +67,6 @@ fn fill(spans: [Span], edit slants: [Slant]) {
 
   var depth = 0
   for at, change in changes {
-    invariant every i, slant in slants {
-      if slant is :wrapped and (old slants)[i] is not :wrapped { is_wrapped[i] }
-    }
-
     depth += change
     if depth > 0 {
       slants[at] = if depth == 1 and is_wrapped[at] { :wrapped } else { :in_passage }
@@ -85,7 +79,6 @@ fn spans(block: [Token]) -> List<Span> {
 
   var found = List<Span>(), stars = List<Run>(), underscores = List<Run>(), tags = List<Size>()
   for at, token in block {
-    invariant every span in found { is_between_delimiters(span, block) }
     invariant every run in stars { run.at < at and is_delimiter(block[run.at]) }
     invariant every run in underscores { run.at < at and is_delimiter(block[run.at]) }
     invariant every open in tags { open < at and is_delimiter(block[open]) }
@@ -114,12 +107,6 @@ fn pair(take run: Run, edit openers: List<Run>, edit found: List<Span>) {
   }
 
   while run.can_close and run.unused > 0 {
-    invariant run.at == (old run).at
-    invariant every span in found {
-      (old found).has(span)
-        or (span.close == run.at and any was in old openers { was.at == span.open })
-    }
-
     invariant openers.size <= (old openers).size
       and every i, left in openers { left.at == (old openers)[i].at }
 

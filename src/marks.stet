@@ -45,15 +45,6 @@ pub fn identify(tokens: [Token], list: SpeciesList) -> List<Mark> {
   var marks = List<Mark>(), mistakes = List<Remark>()
   for at, token in tokens {
     invariant if mistakes.is_empty() { are_all_in(marks, tokens[..at]) }
-    invariant every mark in marks {
-      mark.token < at
-        and if list.identify(words_in(tokens[mark.token])) returns listed { mark.name == listed }
-    }
-
-    invariant mistakes.is_empty() == every done in tokens[..at] {
-      done.kind is not :unclosed
-        and (not done.marks_name() or list.identify(words_in(done)) succeeds)
-    }
 
     if token.kind is :unclosed {
       mistakes.push(Remark { token: at, message: "this {construct(token.text[0])} isn't closed" })

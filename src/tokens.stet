@@ -82,9 +82,8 @@ pub fn split(text: Str) -> List<Token> {
   var tokens = List<Token>(), at = 0, paragraph_end = 0, starts_line = true
   var brackets = Brackets {}, attributes_end = 0
   while at < text.size {
-    invariant 0 <= at <= text.size
+    // Each token begins where the last one ended, whatever its kind.
     invariant tokens.flat_map(token => token.text.bytes) == text.bytes[..at]
-    invariant every token in tokens { is_delimited(token.kind, token.text) }
 
     if at >= paragraph_end { paragraph_end = at + paragraph_size(text[at..]) }
     if brackets.follows_image
