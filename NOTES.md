@@ -22,7 +22,7 @@ Forms:
 - A genus stays whole if its abbreviation would be no shorter, as with *Bombus* beside *Bombyx*.
 - A genus takes an initial away from another wherever it is in the part, even if it's later or unmarked. One that's only in the list doesn't.
 - In a heading, a footnote, a line of keywords, a running title and metadata other than the abstract, a name is in full, has no author, and doesn't count as a first mention.
-- Where a sentence may be starting, the name is in full. That includes after a colon, "etc." or a panel's letter, and at the start of a list's item or a table's cell.
+- Where a sentence may be starting, the name is in full. That includes after a colon, "etc." or a panel's letter, and at the start of a list's item or a table's cell. An HTML paragraph, heading or div starts a sentence, and so does the text after it.
 
 Italics and authors:
 - Italics around just a mark are absorbed, so `*{{Apis mellifera}}*` comes out like the bare mark. In a longer passage in italics, the name stays in italics with the rest.
@@ -30,7 +30,7 @@ Italics and authors:
 - They aren't added, there or later in the part, if the listed ones are typed after that mark. The same goes for the author alone, if only spacing or an opening bracket shows between the two, in one paragraph, item or cell. If they're typed in italics, there's a warning. One that's typed in a heading or a footnote doesn't count for the running text.
 - L. and Linnaeus are the same author, as are F. and Fabricius, and "&" is the same as "and". Other spellings aren't recognized.
 - The author followed by "et al." or by another year, from 1700 to 2099, is a citation, so the listed author and year are still added. So they are before `(Drury & Li, 2015)` and `Drury's`. If the list gives no year, any typed year is taken as the name's own.
-- An authority that ends in a full stop shares it with its sentence.
+- An authority that ends in a full stop shares it with its sentence, even if italics or bold close in between.
 
 Parts:
 - An abstract ends at the next heading of its level or above, or at "Introduction". "Summary" is the abstract if it comes before any abstract or introduction.
@@ -42,6 +42,7 @@ Parts:
 
 Reading:
 - Fenced and inline code, math, comments, tags and addresses are copied unread. Indented code is read as prose. A mark, a comment or a code fence that's never closed is an error.
+- An entity such as `&ldquo;` isn't a word. Only the spaces and `&amp;` are understood, so `&rsquo;s` isn't a possessive and `&ndash;` doesn't end a label.
 - Flagged names are the listed species, in full or abbreviated, the listed genera, and any two words in italics that look like a Latin name. A subspecies is flagged by its first two words. The reference list is checked too. An unlisted genus in plain type isn't found.
 - The list may be separated by commas, semicolons or tabs. Other columns are ignored, and a row with no species lists just its genus. Names use the letters A to Z, and a species may have a hyphen. A name that's listed with two different authorities is an error.
 - Both files are UTF-8.
