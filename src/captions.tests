@@ -85,3 +85,8 @@ test "a sentence starts after a figcaption that has no full stop" {
   caption = "<figcaption>" + each("Wing", "Figure 1. Wing", "\n\nWing\n\n") + "</figcaption>"
   expect written("{caption}\n{moth} flies.") == "{caption}\n*Manduca sexta* flies."
 }
+
+test "a tag may be in capitals" {
+  expect written("<FIGCAPTION>Wing of <I>{moth}</I></FIGCAPTION>")
+    == "<FIGCAPTION>Wing of {full_moth}</FIGCAPTION>"
+}
