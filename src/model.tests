@@ -255,14 +255,33 @@ fn expected_text(paragraphs: [Paragraph]) -> Text {
   read_draft(written.join("\n\n")).text
 }
 
-fn check_against_model(paragraphs: [Paragraph]) {
-  source = read_draft(paragraphs.map(paragraph => paragraph.draft()).join("\n\n"))
+// Another way to type a manuscript, which a reader of the page couldn't tell from the usual one.
+type Spelling = usual | capital_tags
+
+fn Spelling.apply(self, text: Str) -> Text {
+  match self {
+    :usual => text
+    :capital_tags => text.split('<').map(piece => with_capital_tag(piece)).join("<")
+  }
+}
+
+fn with_capital_tag(piece: Str) -> Text {
+  (tag, some(rest)) = piece.cut('>') else return piece
+  "{tag.upper_ascii()}>{rest}"
+}
+
+fn check_against_model(paragraphs: [Paragraph], spelling: Spelling = :usual) {
+  source = read_draft(spelling.apply(paragraphs.map(paragraph => paragraph.draft()).join("\n\n")))
   expect manuscript.finish(source.text, list())
-    == Finished { text: expected_text(paragraphs), warnings: source.warnings }
+    == Finished { text: spelling.apply(expected_text(paragraphs)), warnings: source.warnings }
 }
 
 test "a generated manuscript follows the rules" (paragraphs: List<Paragraph>) {
   check_against_model(paragraphs)
+}
+
+test "the rules hold however the same page is typed" (paragraph: Paragraph, spelling: Spelling) {
+  check_against_model([paragraph, Paragraph { ..paragraph, passage: :body }], spelling)
 }
 
 test "every way of writing a name has the right effect on its next mention" {
