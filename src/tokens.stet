@@ -29,16 +29,17 @@ pub fn Token.is_comment(self) -> Bool { @text.starts_with("<!--") }
 pub fn Token.is_citation(self) -> Bool { @text.starts_with(`\cite`) }
 pub fn Token.is_number(self) -> Bool { @kind is :word and @text.bytes.all(c => c.is_digit()) }
 
-// Returns "i" for <i class="x">, and "/i" for </i>.
-pub fn Token.tag(self) -> Str? {
+// Returns "i" for <i class="x">, and "/i" for </i> or </I>.
+pub fn Token.tag(self) -> Text? {
   claim if result is some(name) {
     @kind is :hidden
-      and @text.starts_with("<" + name)
-      and @text.get(1 + name.size) is none | some('>' | ' ' | '\t' | '\r' | '\n')
+      and @text.lower_ascii().starts_with("<" + name)
+      and @text.lower_ascii().get(1 + name.size) is none | some('>' | ' ' | '\t' | '\r' | '\n')
   }
 
   if @kind is not :hidden { return none }
-  (try @text.strip_prefix("<")).cut_in(tag_name_ends).0
+  lowered = @text.lower_ascii()
+  (try lowered.strip_prefix("<")).cut_in(tag_name_ends).0
 }
 
 // Returns "Vanessa" for {{!Vanessa}}, which the author wants just as it's written.
