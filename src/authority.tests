@@ -150,3 +150,5 @@ test "the listed authority is added unless it's typed as the name's own" (
   expect manuscript.finish("We kept \{\{Anax junius}}{typed} \{\{Anax junius}}.", list)
     == Finished { text: "We kept *Anax junius*{added}{typed} *A. junius*.", warnings: [] }
 }
+
+expect typed_in(" M&uuml;ller, 1775", listed: "Müller, 1775") == :author_and_year

@@ -187,3 +187,12 @@ test "the names in an image's attributes are written and flagged" {
     == "In {credited}.\n![](a.png)\{alt=\"On *M. sexta* and Apis\"}\nFigure 1. On {credited}."
   expect flagged(text) == [`"Apis" isn't marked`]
 }
+
+test "an entity, an escape or a typed dash is read as the character that it shows" {
+  ending = each("&rsquo;s", "&#8217;s", `\'s`, "--plant")
+  expect written("@moth{ending} flight, in @moth")
+    == "*Manduca sexta*{ending} flight, in *M. sexta* (Linnaeus, 1763)"
+  lead = each(". &#x201C;", "&hellip; ", ".\n\nFigure&#160;1 &ndash; Wing of ")
+  expect written("In @bee{lead}@bee") == "In *Apis dorsata*{lead}*Apis dorsata*"
+  expect flagged("A.&#160;mellifera") == [`"A. mellifera" isn't marked`]
+}
