@@ -256,13 +256,25 @@ fn expected_text(paragraphs: [Paragraph]) -> Text {
 }
 
 // Another way to type a manuscript, which a reader of the page couldn't tell from the usual one.
-type Spelling = usual | capital_tags
+table Spelling | apostrophe: Str | dash: Str  | quote: Str               | question: Str | space: Str | y: Str {
+  usual        | "’"             | "–"        | "&ldquo;"                | "?"           | " "        | "y"
+  capital_tags | "’"             | "–"        | "“"                      | "?"           | "\u{a0}"   | "y"
+  named        | "&rsquo;"       | "&ndash;"  | "&OpenCurlyDoubleQuote;" | "&quest;"     | "&nbsp;"   | "y"
+  decimal      | "&#8217;"       | "&#8211;"  | "&#8220;"                | "&#63;"       | "&#160;"   | "&#121;"
+  hexadecimal  | "&#x2019;"      | "&#x2013;" | "&#x201C;"               | "&#x3f;"      | "&#xA0;"   | "&#x79;"
+  pandoc       | `\'`            | "--"       | `\"`                     | `\?`          | `\ `       | "y"
+}
 
 fn Spelling.apply(self, text: Str) -> Text {
-  match self {
-    :usual => text
-    :capital_tags => text.split('<').map(piece => with_capital_tag(piece)).join("<")
-  }
+  respelled = text
+    .replace("’", @apostrophe)
+    .replace("–", @dash)
+    .replace("&ldquo;", @quote)
+    .replace("?", @question)
+    .replace("Figure ", "Figure{@space}")
+    .replace(" Drury", "{@space}Drur{@y}")
+  if self is not :capital_tags { return respelled }
+  respelled.split('<').map(piece => with_capital_tag(piece)).join("<")
 }
 
 fn with_capital_tag(piece: Str) -> Text {
