@@ -8,15 +8,15 @@ pub type Typed = nothing | author | author_and_year
 // These two are usually cut to their initials.
 const initialed: List<Text> = ["Linnaeus", "Fabricius"]
 
-const openers: List<Text> = ["(", "[", `\[`]
-const author_joiners: List<Text> = [",", "&", `\&`, "&amp;", "and"]
+const openers: List<Text> = ["(", "["]
+const author_joiners: List<Text> = [",", "&", "and"]
 
 // There's no room in "{{Apis mellifera}}'s wings" or "{{Apis mellifera}}-like".
 pub fn fits_before(following: [Token]) -> Bool {
   start =
     following.find_where(token => token.is_visible() or token.is_whitespace()) else return true
   match following[start..] {
-    [joiner, next, ..] if joiner.text is "'" | "’" | "-" | "‐" | "‑" | "–" =>
+    [joiner, next, ..] if joiner.shown() is "'" | "’" | "-" | "‐" | "‑" | "–" =>
       next.kind is not :word | :mark
     [next, ..] => next.kind is not :word
     [] => true
@@ -26,7 +26,7 @@ pub fn fits_before(following: [Token]) -> Bool {
 // Returns true if the next thing that shows is a full stop, as in "*{{Musca domestica}}*."
 pub fn meets_full_stop(following: [Token]) -> Bool {
   next = following.first_where(token => token.is_whitespace() or is_shown(token)) else return false
-  next.text == "."
+  next.shown() == "."
 }
 
 pub fn find_typed(authority: Str, following: [Token]) -> Typed {
@@ -94,7 +94,7 @@ fn Cursor.next_where(edit self, is_wanted: fn(Token) -> Bool) -> Token? {
 }
 
 fn Cursor.accept(edit self, choices: [Text]) -> Bool {
-  @next_where(token => choices.has(token.text)) is not none
+  @next_where(token => choices.has(token.shown())) is not none
 }
 
 fn Cursor.is_at(self, first: Str, second: Str) -> Bool {
@@ -110,7 +110,7 @@ fn Cursor.accept_author(edit self, author: [Token]) -> Bool {
     while has_begun and (@accept(author_joiners) or @accept(["'", "’", ")"])) {}
     has_begun = true
     if @accept(initialed.filter(name => name[..1] == word.text)) { continue }
-    if not @accept([word.text]) { return false }
+    if not @accept([word.shown()]) { return false }
 
     // Without its full stop, an initial is just a letter, as in "(L = 5 mm)".
     lacks_stop = author.get(at + 1)?.text == "." and not @accept(["."])
@@ -126,7 +126,7 @@ fn Cursor.skip_coauthors(edit self) {
 }
 
 fn is_surname(token: Token) -> Bool {
-  token.kind is :word and token.text.char_list().any(c => unicode.is_upper(c))
+  token.kind is :word and token.shown().char_list().any(c => unicode.is_upper(c))
 }
 
 // Returns true if all of the authority's words come next, however they're punctuated.
@@ -135,8 +135,8 @@ fn has_every_word(authority: [Token], following: [Token]) -> Bool {
   var rest = following
   for wanted in words {
     gap = rest.find_where(token => token.kind is :word | :mark) else return false
-    is_new_sentence = rest.size == following.size and rest[..gap].any(token => token.text == ".")
-    if rest[gap].text != wanted.text or is_new_sentence { return false }
+    is_new_sentence = rest.size == following.size and rest[..gap].any(token => token.shown() == ".")
+    if rest[gap].shown() != wanted.shown() or is_new_sentence { return false }
     rest = rest[gap + 1..]
   }
 

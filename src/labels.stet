@@ -31,7 +31,7 @@ fn Cursor.accept_where(edit self, is_wanted: fn(Token) -> Bool) -> Bool {
 }
 
 fn Cursor.accept(edit self, choices: [Text]) -> Bool {
-  @accept_where(token => choices.any(choice => token.text.equals_no_case_ascii(choice)))
+  @accept_where(token => choices.any(choice => token.shown().equals_no_case_ascii(choice)))
 }
 
 // "Figure 1 shows" and "Abstract models" go on as sentences, so they aren't labels.
@@ -39,9 +39,10 @@ fn Cursor.ends_label(self) -> Bool {
   next = @next_visible() else return true
   token = @tokens[next]
   match token.kind {
-    :punctuation if token.text is "-" | "–" => next > @at  // With no gap it's a range, as in 1A–C.
-    :punctuation => token.text is "." | ":" | "|" | `\|` | "—"
-    :word => token.text.char_list().any(c => unicode.is_upper(c) or c.is_digit())
+    // With no gap it's a range, as in 1A–C.
+    :punctuation if token.shown() is "-" | "–" => next > @at
+    :punctuation => token.shown() is "." | ":" | "|" | "—"
+    :word => token.shown().char_list().any(c => unicode.is_upper(c) or c.is_digit())
     else => true
   }
 }
@@ -121,9 +122,9 @@ fn Cursor.accept_panels(edit self) -> Bool {
 }
 
 fn Cursor.accept_bracketed_panels(edit self) -> Bool {
-  if not @accept(["(", "[", `\[`]) { return false }
+  if not @accept(["(", "["]) { return false }
   while @accept_where(is_panel) {
-    if not @accept_joiners() { return @accept([")", "]", `\]`]) }
+    if not @accept_joiners() { return @accept([")", "]"]) }
   }
 
   false

@@ -272,7 +272,7 @@ fn Spelling.apply(self, text: Str) -> Text {
     .replace("&ldquo;", @quote)
     .replace("?", @question)
     .replace("Figure ", "Figure{@space}")
-    .replace(" Drury", "{@space}Drur{@y}")
+    .replace("Drury ", "Drur{@y}{@space}")  // The one that the command adds has a comma after it.
   if self is not :capital_tags { return respelled }
   respelled.split('<').map(piece => with_capital_tag(piece)).join("<")
 }

@@ -60,7 +60,7 @@ fn Reader.pass(edit self, before: [Token], token: Token, after: [Token]) {
     :verbatim => @is_starting = token.text.starts_with("$$")
     :hidden => if token.tag() is some(tag) { @pass_tag(tag) }
     :emphasis => @pass_emphasis(token.text.size, after)
-    :punctuation => @pass_punctuation(before, token.text, after)
+    :punctuation => @pass_punctuation(before, token.shown(), after)
     :space | :newline => {}
   }
 }
@@ -68,7 +68,8 @@ fn Reader.pass(edit self, before: [Token], token: Token, after: [Token]) {
 // A number or a letter before a sentence may be a citation, an item's number or a figure's panel.
 fn is_reference(word: Token, after: [Token]) -> Bool {
   is_article = word.text == "A" and after.first() is some(next) and next.is_whitespace()
-  not is_article and word.text.split('-').all(piece => piece.size == 1 or piece[0].is_digit())
+  not is_article
+    and word.shown().split('-').all(piece => piece.char_count() == 1 or piece[0].is_digit())
 }
 
 fn Reader.pass_tag(edit self, tag: Str) {
@@ -101,16 +102,16 @@ fn Reader.pass_emphasis(edit self, size: Int, after: [Token]) {
 fn Reader.pass_punctuation(edit self, before: [Token], symbol: Str, after: [Token]) {
   match symbol {
     "." => if is_full_stop(before, after) { @is_starting = true }
-    "?" | "!" | "…" | ":" | "|" | `\.` | `\|` | `\` => @is_starting = true
+    "?" | "!" | "…" | ":" | "|" | `\` => @is_starting = true
     "\"" | "'" | "“" | "‘" | "«" => if before is [.., comma, _] and comma.text == "," {
       @is_starting = true
     }
-    "(" | "[" | `\[` => @brackets.push(@is_starting)
+    "(" | "[" => @brackets.push(@is_starting)
     "![" | "^[" => {
       @brackets.push(@is_starting)
       @is_starting = true
     }
-    else => if (symbol is ")" | `\]` or symbol.starts_with("]")) and @brackets.pop() == true {
+    else => if (symbol == ")" or symbol.starts_with("]")) and @brackets.pop() == true {
       @is_starting = true
     }
   }

@@ -1,11 +1,12 @@
 // Splits a Markdown manuscript into tokens, which together are the whole text.
+import html
 import unicode
 
 pub type Kind =
   | word  // Letters and digits, with any hyphens between them.
   | space
   | newline
-  | punctuation  // One character, an escape, an entity, "![", "^[", or "]" with its link's target.
+  | punctuation  // One character, however it's typed, "![", "^[", or "]" with its link's target.
   | emphasis     // A run of * or _.
   | mark         // {{…}}
   | verbatim     // Code, math or a URL, which a reader sees, but which isn't prose.
@@ -24,6 +25,18 @@ pub fn Token.is_whitespace(self) -> Bool { @kind is :space | :newline }
 
 // Returns true if the token puts ink on the page.
 pub fn Token.is_visible(self) -> Bool { @kind is not :space | :newline | :emphasis | :hidden }
+
+// Returns a word or punctuation as a reader sees it, such as "–" for &ndash; or --. Rules about the
+// prose go by this, and rules about Markdown's syntax go by `text`.
+pub fn Token.shown(self) -> Text {
+  match (@kind, @text.bytes) {
+    (:punctuation, ['\\', _]) => @text[1..]
+    (:punctuation, ['-', '-']) => "–"
+    (:punctuation, ['-', '-', ..]) => "—"
+    (:punctuation | :word, _) => html.unescape(@text)
+    else => @text
+  }
+}
 
 pub fn Token.is_comment(self) -> Bool { @text.starts_with("<!--") }
 pub fn Token.is_citation(self) -> Bool { @text.starts_with(`\cite`) }
@@ -59,7 +72,6 @@ pub fn Token.marks_name(self) -> Bool {
 pub fn text_of(tokens: [Token]) -> Text { tokens.map(token => token.text).join("") }
 
 const tag_name_ends = ascii_set("> \t\r\n")
-const space_entities: List<Text> = ["&nbsp;", "&ensp;", "&emsp;", "&thinsp;"]
 const braces = ascii_set("\{}")
 const tag_ends = ascii_set("<>\{")
 const url_ends = ascii_set(" \t\r\n<>[]\{|\"")
@@ -193,9 +205,11 @@ fn inline_token(rest: Str) -> (Kind, Int) {
     '\\' if rest.get(1) == ' ' => return (:space, 2)
     '\\' if rest.get(1) is some(c) and is_escapable(c) => return (:punctuation, 2)
     '\\' if citation_size(rest) is some(size) => return (:hidden, size)
-    '&' if space_entities.first_where(each => rest.starts_with(each)) is some(entity) =>
-      return (:space, entity.size)
-    '&' if entity_size(rest) is some(size) => return (:punctuation, size)
+    '-' => return (:punctuation, run_size(rest))
+    '&' if entity(rest) is some((shown, size)) => {
+      if is_word_char(shown) { return (:word, word_size(rest)) }
+      return (if shown.is_space() { :space } else { :punctuation }, size)
+    }
     else => {}
   }
 
@@ -219,11 +233,21 @@ fn is_word_char(c: Char) -> Bool {
 fn run_size(text: Str) -> Int { text.bytes.find_where(c => c != text[0]) else text.size }
 
 fn word_size(rest: Str) -> Int {
-  var end = unicode.split_prefix_where(rest, is_word_char).0.size
+  var end = letters_size(rest)
   while rest.get(end) == '-' {
-    (piece, _) = unicode.split_prefix_where(rest[end + 1..], is_word_char)
-    if piece.is_empty() { break }
-    end += 1 + piece.size
+    piece = letters_size(rest[end + 1..])
+    if piece == 0 { break }
+    end += 1 + piece
+  }
+
+  end
+}
+
+fn letters_size(rest: Str) -> Int {
+  var end = 0
+  while (entity(rest[end..]) else rest.bytes.decode_char(end)) is some((c, size))
+      and is_word_char(c) {
+    end += size
   }
 
   end
@@ -274,10 +298,13 @@ fn citation_size(rest: Str) -> Int? {
   if rest[end] == '}' { end + 1 } else { none }
 }
 
-// Reads &ldquo; and the like, whose letters aren't a word of the sentence.
-fn entity_size(rest: Str) -> Int? {
-  letters = try rest[1..].bytes.find_where(c => c is not 'a'..='z')
-  if letters > 0 and rest[1 + letters] == ';' { letters + 2 } else { none }
+// Reads &ldquo;, &#8220; and the like. Returns the character that it shows, and the entity's size.
+fn entity(rest: Str) -> (Char, Int)? {
+  body = try rest.strip_prefix("&")
+  end = try body.bytes.find_where(c => not (c.is_letter() or c.is_digit() or c == '#'))
+  if body[end] != ';' { return none }
+  [shown] = html.unescape(rest[..end + 2]).char_list() else return none
+  (shown, end + 2)
 }
 
 fn url_size(rest: Str) -> Int? {
