@@ -196,3 +196,9 @@ test "an entity, an escape or a typed dash is read as the character that it show
   expect written("In @bee{lead}@bee") == "In *Apis dorsata*{lead}*Apis dorsata*"
   expect flagged("A.&#160;mellifera") == [`"A. mellifera" isn't marked`]
 }
+
+test "a name between two comparisons is flagged, and takes the initial away" {
+  text = each("a<b in Aedes aegypti, and c>d", "Re<Rc in Aedes aegypti but Re>Rc")
+  expect flagged(text) == [`"Aedes aegypti" isn't marked`]
+  expect written("In @bee, @bee, {text}") == "In *Apis dorsata*, *Ap. dorsata*, {text}"
+}
