@@ -66,3 +66,31 @@ test "the tokens are the whole text" (picks: List<u8>, ending: Text) {
   expect text_of(split(text)) == text
   expect split(text).all(token => not token.text.is_empty())
 }
+
+table Prose | text: Str {
+  word      | " in"
+  clause    | ", but"
+  sentence  | ". So"
+  equation  | " for n=5"
+  aside     | " (n = 5)"
+  quotation | ` the "wild"`
+  line      | "\nand"
+}
+
+test "prose is never a tag, whatever it's between" (before: List<Prose>, after: List<Prose>) {
+  prose = [before, after].map(pieces => pieces.map(piece => piece.text).join("")).join(" Apis")
+  expect texts("a<{each("b", "Rc", "i")}{prose} c>d", :word).has("Apis")
+}
+
+test "a tag is hidden, whatever its attributes" {
+  attributes = each(
+    "",
+    " nowrap",
+    " controls loop",
+    ` alt="An Apis, wild"`,
+    "\n  id = 'a b'",
+    " a=1",
+  ) + each("", " data-x=Apis", " hidden", "/", " /")
+  tag = each("<td{attributes}>", "<https://example.org/Apis>", "</td >")
+  expect texts(tag, :hidden) == [tag]
+}
