@@ -72,6 +72,7 @@ pub fn Token.marks_name(self) -> Bool {
 pub fn text_of(tokens: [Token]) -> Text { tokens.map(token => token.text).join("") }
 
 const tag_name_ends = ascii_set("> \t\r\n")
+const name_characters = ascii_set_where(c => c.is_letter() or c.is_digit() or c is '-' | '_' | ':')
 const braces = ascii_set("\{}")
 const tag_ends = ascii_set("<>\{")
 const url_ends = ascii_set(" \t\r\n<>[]\{|\"")
@@ -315,7 +316,23 @@ fn url_size(rest: Str) -> Int? {
 fn tag_size(rest: Str) -> Int? {
   first = try rest.get(1)
   end = 1 + (try rest[1..].find_in(tag_ends))
-  if (first.is_letter() or first == '/') and rest[end] == '>' { end + 1 } else { none }
+  is_tag = (first.is_letter() or first == '/') and rest[end] == '>' and not is_prose(rest[1..end])
+  if is_tag { end + 1 } else { none }
+}
+
+// Tells "Re<Rc in bees, but Re>Rc" from a tag, whose name is followed by attributes or by nothing.
+fn is_prose(inside: Str) -> Bool {
+  (before, value) = inside.trim_suffix("/").cut('=')
+  words = before.words().list()
+  if words.size <= 1 { return false }
+  with_value = if value is none { 0 } else { 1 }
+  words.any(word => not word.trim_chars(name_characters).is_empty())
+    or words[1..words.size - with_value].any(word => not needs_no_value(word))
+}
+
+fn needs_no_value(attribute: Str) -> Bool {
+  attribute.lower_ascii() is "allowfullscreen" | "autoplay" | "border" | "controls" | "download"
+    | "hidden" | "loop" | "markdown" | "muted" | "nowrap" | "open" | "playsinline" | "reversed"
 }
 
 fn link_target_size(rest: Str) -> Int? {
