@@ -202,3 +202,8 @@ test "a name between two comparisons is flagged, and takes the initial away" {
   expect flagged(text) == [`"Aedes aegypti" isn't marked`]
   expect written("In @bee, @bee, {text}") == "In *Apis dorsata*, *Ap. dorsata*, {text}"
 }
+
+test "a name in an image's description isn't the first mention" {
+  expect written("![](a.png)\{fig-alt=\"On @moth\"}\n\nWe saw @moth.")
+    == "![](a.png)\{fig-alt=\"On *Manduca sexta*\"}\n\nWe saw {credited}."
+}
