@@ -296,6 +296,25 @@ test "the rules hold however the same page is typed" (paragraph: Paragraph, spel
   check_against_model([paragraph, Paragraph { ..paragraph, passage: :body }], spelling)
 }
 
+// Text in markup, which isn't on the page.
+table Markup      | open: Str                | close: Str {
+  image_attribute | `![](a.png){fig-alt="`   | `"}`
+  image_title     | `![](a.png "`            | `")`
+  link_title      | `[Wings](a.html '`       | `')`
+  tag             | `<img src="a.png" alt="` | `">`
+}
+
+test "a name in markup is in full, and introduces nothing" (
+  markup: Markup,
+  insect: Insect,
+  paragraph: Paragraph,
+) {
+  name = insect.with_genus(insect.genus)
+  text = "\n\nWe saw \{\{{name}}}.\n\n{read_draft(paragraph.draft()).text}"
+  expect manuscript.finish("{markup.open}On \{\{{name}}}{markup.close}{text}", list()).text
+    == "{markup.open}On *{name}*{markup.close}{manuscript.finish(text, list()).text}"
+}
+
 test "every way of writing a name has the right effect on its next mention" {
   plain = Item {
     lead: :conjunction,
