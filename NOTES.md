@@ -37,7 +37,7 @@ Parts:
 - A paragraph that's one line in bold, with no final full stop, is a heading.
 - If a caption's label is in a heading, or is a paragraph on its own, the next paragraph is the caption.
 - Labels, images and headings inside a `<figcaption>` are all in that one caption, and the text after it belongs to the part that it interrupted. One that's never closed ends with its paragraph. A table's `<caption>` is read in the same way.
-- Attributes in braces after an image make no difference to the text below it. A mark inside them belongs to the text around the image.
+- Attributes in braces after an image make no difference to the text below it. A name inside them, in a link's title or in a tag is written as in a heading, and isn't a first mention.
 - A table's cells belong to the text around them.
 
 Reading:

@@ -184,7 +184,7 @@ test "an author and year that are typed in italics are flagged" {
 test "the names in an image's attributes are written and flagged" {
   text = "In @moth.\n![](a.png)\{alt=\"On @moth and Apis\"}\nFigure 1. On @moth."
   expect written(text)
-    == "In {credited}.\n![](a.png)\{alt=\"On *M. sexta* and Apis\"}\nFigure 1. On {credited}."
+    == "In {credited}.\n![](a.png)\{alt=\"On *Manduca sexta* and Apis\"}\nFigure 1. On {credited}."
   expect flagged(text) == [`"Apis" isn't marked`]
 }
 

@@ -137,7 +137,8 @@ fn Outline.place(edit self, block: [Token], kind: Kind, is_tagged: [Bool], edit 
       scope = previous
     }
 
-    places[at] = Place { part: scope.part, position: position(scope.is_in_flow, starts[at]) }
+    is_in_flow = scope.is_in_flow and not token.is_attribute
+    places[at] = Place { part: scope.part, position: position(is_in_flow, starts[at]) }
   }
 
   @expects_caption = not is_block_tagged and announces_caption(block, kind)

@@ -17,7 +17,8 @@ pub type Kind =
 pub data Token {
   kind: Kind,
   text: Str,
-  // It's in the braces after an image, which may hold names but aren't part of any sentence.
+  // It's in the braces after an image, a link's title or a tag. Those may hold names, but aren't
+  // part of any sentence.
   is_attribute: Bool,
 }
 
@@ -74,6 +75,7 @@ pub fn text_of(tokens: [Token]) -> Text { tokens.map(token => token.text).join("
 const tag_name_ends = ascii_set("> \t\r\n")
 const name_characters = ascii_set_where(c => c.is_letter() or c.is_digit() or c is '-' | '_' | ':')
 const braces = ascii_set("\{}")
+const angle_brackets = ascii_set("<>")
 const tag_ends = ascii_set("<>\{")
 const url_ends = ascii_set(" \t\r\n<>[]\{|\"")
 const url_trailers = ascii_set(".,;:!?)*_")
@@ -100,9 +102,7 @@ pub fn split(text: Str) -> List<Token> {
     invariant tokens.flat_map(token => token.text.bytes) == text.bytes[..at]
 
     if at >= paragraph_end { paragraph_end = at + paragraph_size(text[at..]) }
-    if brackets.follows_image
-        and at >= attributes_end
-        and attributes_size(text[at..paragraph_end]) is some(attributes) {
+    if at >= attributes_end and markup_size(text[at..paragraph_end], brackets) is some(attributes) {
       attributes_end = at + attributes
     }
 
@@ -124,12 +124,39 @@ pub fn split(text: Str) -> List<Token> {
 type Brackets {
   open: List<Bool> = [],  // For each open bracket, whether it's an image's.
   follows_image: Bool = false,
+  follows_bracket: Bool = false,
 }
 
 fn Brackets.pass(edit self, token: Token) {
+  @follows_bracket = token.text == "]"
   if token.is_attribute or token.kind is :space { return }
   if token.text is "![" | "[" { @open.push(token.text == "![" or @follows_image) }
   @follows_image = token.text.starts_with("]") and (@open.pop() == true or @follows_image)
+}
+
+// Reads markup that's split into tokens, since it may hold marks.
+fn markup_size(rest: Str, brackets: Brackets) -> Int? {
+  match try rest.get(0) {
+    '{' if brackets.follows_image => attributes_size(rest)
+    '(' if brackets.follows_bracket => titled_target_size(rest)
+    '<' => marked_tag_size(rest)
+    else => none
+  }
+}
+
+// Reads (a.png "On {{Apis}}").
+fn titled_target_size(rest: Str) -> Int? {
+  target = rest.cut(']').0
+  title = try target.cut(' ').1
+  quote = title.first_bytes(1)
+  if quote is not "\"" | "'" { return none }
+  target.size - title.size + (try title.find_bytes("{quote})")) + 2
+}
+
+// Reads <img alt="On {{Apis}}">.
+fn marked_tag_size(rest: Str) -> Int? {
+  size = try tag_size(rest, angle_brackets)
+  if rest[..size].cut('{') is (before, some(_)) and before.has('=') { size } else { none }
 }
 
 // Reads an image's attributes, such as {width=50%}, which may hold marks and other braces.
@@ -200,7 +227,7 @@ fn inline_token(rest: Str) -> (Kind, Int) {
     '{' => return braced(rest)
     '$' if math_size(rest) is some(size) => return (:verbatim, size)
     'h' if url_size(rest) is some(size) => return (:verbatim, size)
-    '<' if tag_size(rest) is some(size) => return (:hidden, size)
+    '<' if tag_size(rest, tag_ends) is some(size) => return (:hidden, size)
     ']' => return (:punctuation, 1 + (link_target_size(rest[1..]) else 0))
     '!' | '^' if rest.get(1) == '[' => return (:punctuation, 2)
     '\\' if rest.get(1) == ' ' => return (:space, 2)
@@ -313,9 +340,9 @@ fn url_size(rest: Str) -> Int? {
   rest.cut_in(url_ends).0.trim_end_chars(url_trailers).size
 }
 
-fn tag_size(rest: Str) -> Int? {
+fn tag_size(rest: Str, ends: AsciiSet) -> Int? {
   first = try rest.get(1)
-  end = 1 + (try rest[1..].find_in(tag_ends))
+  end = 1 + (try rest[1..].find_in(ends))
   is_tag = (first.is_letter() or first == '/') and rest[end] == '>' and not is_prose(rest[1..end])
   if is_tag { end + 1 } else { none }
 }
