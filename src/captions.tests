@@ -90,3 +90,9 @@ test "a tag may be in capitals" {
   expect written("<FIGCAPTION>Wing of <I>{moth}</I></FIGCAPTION>")
     == "<FIGCAPTION>Wing of {full_moth}</FIGCAPTION>"
 }
+
+test "captions may be in a list or a quotation" {
+  lead = each("- ", "1. ", "> ")
+  expect written("{lead}**Figure 1.** Wing of {moth}.\n{lead}**Figure 2.** Wake of {moth}.")
+    == "{lead}**Figure 1.** Wing of {full_moth}.\n{lead}**Figure 2.** Wake of {full_moth}."
+}

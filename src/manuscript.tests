@@ -207,3 +207,9 @@ test "a name in an image's description isn't the first mention" {
   expect written("![](a.png)\{fig-alt=\"On @moth\"}\n\nWe saw @moth.")
     == "![](a.png)\{fig-alt=\"On *Manduca sexta*\"}\n\nWe saw {credited}."
 }
+
+test "nothing runs on into the next item, cell or quotation" {
+  before = each("a | b\n--|--\nx | wing\n", "We quote\n> ", "| 0.06(*) |\n|-|\n| ")
+  expect written("In @bee.\n\n{before}@bee | 0.07(*)")
+    == "In *Apis dorsata*.\n\n{before}*Apis dorsata* | 0.07(*)"
+}
