@@ -1,5 +1,6 @@
 // Tries captions in whole manuscripts, whose main text has already named the moth.
 import ./fixtures { credited_insects }
+import ./layouts { Container, Opening }
 import ./manuscript
 import ./species_list
 
@@ -95,4 +96,11 @@ test "captions may be in a list or a quotation" {
   lead = each("- ", "1. ", "> ")
   expect written("{lead}**Figure 1.** Wing of {moth}.\n{lead}**Figure 2.** Wake of {moth}.")
     == "{lead}**Figure 1.** Wing of {full_moth}.\n{lead}**Figure 2.** Wake of {full_moth}."
+}
+
+test "each item reads its label as a paragraph would" (container: Container, opening: Opening) {
+  is_caption = opening.is_caption() and container is not :cells  // A cell holds no caption.
+  name = if is_caption { full_moth } else { "*M. sexta*" }
+  expect written(container.around(["Wings", "{opening.source()} of {moth}"]))
+    == container.around(["Wings", "{opening.source()} of {name}"])
 }

@@ -150,3 +150,18 @@ pub fn Element.around(self, text: Str) -> Text {
   after = @after.map(filler => filler.text).join("")
   "<{@tag.name}>{@gap.text}{before}{text}{after}{@gap.text}</{@tag.name}>"
 }
+
+// What comes before, between and after the texts in a list, a quotation or a table.
+pub table Container | open: Str         | between: Str | close: Str {
+  bullets           | "- "              | "\n- "       | ""
+  nested            | "We used\n+ "     | "\n  * "     | ""
+  numbers           | "1. "             | "\n12. "     | ""
+  letters           | "(a) "            | "\r\n(b) "   | ""
+  quotation         | "We quote\n> "    | "\n>\n> "    | ""
+  quoted_list       | "> 1) "           | "\n> 2) "    | ""
+  ruled             | ""                | "\n* * *\n"  | ""
+  cells             | "| a |\n|:-|\n| " | " | "        | " |"
+  rows              | "a | b\n--|--\n"  | " | wing\n"  | " | wing"
+}
+
+pub fn Container.around(self, texts: [Text]) -> Text { "{@open}{texts.join(@between)}{@close}" }
