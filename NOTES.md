@@ -22,7 +22,7 @@ Forms:
 - A genus stays whole if its abbreviation would be no shorter, as with *Bombus* beside *Bombyx*.
 - A genus takes an initial away from another wherever it is in the part, even if it's later or unmarked. One that's only in the list doesn't.
 - In a heading, a footnote, a line of keywords, a running title and metadata other than the abstract, a name is in full, has no author, and doesn't count as a first mention.
-- Where a sentence may be starting, the name is in full. That includes after a colon, "etc." or a panel's letter, and at the start of a list's item or a table's cell. An HTML paragraph, heading or div starts a sentence, and so does the text after it.
+- Where a sentence may be starting, the name is in full. That includes after a colon, "etc." or a panel's letter, and at the start of a list's item, a quotation or a table's cell. An HTML paragraph, heading or div starts a sentence, and so does the text after it.
 
 Italics and authors:
 - Italics around just a mark are absorbed, so `*{{Apis mellifera}}*` comes out like the bare mark. In a longer passage in italics, the name stays in italics with the rest.
@@ -38,6 +38,7 @@ Parts:
 - If a caption's label is in a heading, or is a paragraph on its own, the next paragraph is the caption.
 - Labels, images and headings inside a `<figcaption>` are all in that one caption, and the text after it belongs to the part that it interrupted. One that's never closed ends with its paragraph. A table's `<caption>` is read in the same way.
 - Attributes in braces after an image make no difference to the text below it. A name inside them, in a link's title or in a tag is written as in a heading, and isn't a first mention.
+- A caption may be in a list or a quotation. It lasts until the next label or blank line.
 - A table's cells belong to the text around them.
 
 Reading:

@@ -1,6 +1,7 @@
 // Finds the author's own italics, since a second pair of asterisks inside them would turn a name
 // bold, and its author and year would slant too. Emphasis is paired up as in CommonMark.
 import ./blocks { Block }
+import ./items
 import ./tokens { Token }
 
 pub type Slant =
@@ -77,11 +78,17 @@ fn fill(spans: [Span], edit slants: [Slant]) {
 fn spans(block: [Token]) -> List<Span> {
   claim every span in result { is_between_delimiters(span, block) }
 
+  starts_item = items.find_starts(block)
   var found = List<Span>(), stars = List<Run>(), underscores = List<Run>(), tags = List<Size>()
   for at, token in block {
     invariant every run in stars { run.at < at and is_delimiter(block[run.at]) }
     invariant every run in underscores { run.at < at and is_delimiter(block[run.at]) }
     invariant every open in tags { open < at and is_delimiter(block[open]) }
+
+    if starts_item[at] {
+      stars.clear()
+      underscores.clear()
+    }
 
     if token.kind is :emphasis {
       edit openers = if token.text[0] == '*' { stars } else { underscores }

@@ -1,5 +1,6 @@
 // Recognizes the labels that open a caption, an abstract or a list of keywords.
 import unicode
+import ./items
 import ./tokens { Token }
 
 pub type Kind = caption | abstract | aside
@@ -150,13 +151,17 @@ fn Cursor.accept_joiners(edit self) -> Bool {
 
 // Returns the label that these tokens begin with.
 pub fn read(tokens: [Token]) -> Label? {
-  var cursor = Cursor { tokens }
+  margin = items.margin(tokens)
+  var cursor = Cursor { tokens, at: margin.size }
+  if cursor.accept_caption() { return Label { kind: :caption, size: cursor.at } }
 
   // Pandoc's table captions have no number.
+  cursor.at = margin.quoted_size
   _ = cursor.accept(["table"])
   if cursor.accept([":"]) { return Label { kind: :caption, size: cursor.at } }
 
-  cursor.at = 0
+  // In a list, these words are entries, as in "- Abstract: 250 words".
+  cursor.at = margin.quoted_size
   kind: Kind = if cursor.accept(["abstract"]) {
     :abstract
   } else if cursor.accept(["key", "running", "short"]) {
@@ -164,8 +169,6 @@ pub fn read(tokens: [Token]) -> Label? {
     :aside
   } else if cursor.accept(["keywords", "title"]) {
     :aside
-  } else if cursor.accept_caption() {
-    return Label { kind: :caption, size: cursor.at }
   } else {
     return none
   }

@@ -1,5 +1,6 @@
 // Finds where sentences start. Punctuation doesn't always tell, and then this says that one does,
 // since a name in full is never wrong.
+import ./items
 import ./labels
 import ./tokens { Token, text_of }
 
@@ -23,8 +24,9 @@ type Reader {
 // Returns, for each token of a block, whether no word of its sentence comes before it.
 pub fn find_starts(block: [Token]) -> List<Bool> {
   var starts = List<Bool>(), prose = Reader {}, attributes = Reader {}, lead_end = 0
-  for at in 0..block.size {
+  for at, starts_item in items.find_starts(block) {
     edit reader = if block[at].is_attribute { attributes } else { prose }
+    if starts_item { reader = Reader {} }
     if at == 0 or block[at - 1].kind is :newline {
       lead_end = at + lead_size(block[at..], reader.is_starting)
       if lead_end > at { reader = Reader {} }
@@ -40,15 +42,8 @@ pub fn find_starts(block: [Token]) -> List<Bool> {
 // Counts the tokens of a label or a list's marker at the start of a line.
 fn lead_size(line: [Token], is_starting: Bool) -> Int {
   if is_starting and labels.read(line) is some(label) { return label.size }
-  indent = line.find_where(token => token.kind is not :space and token.text != ">") else return 0
-  size = line[indent..].find_where(token => token.is_whitespace()) else return 0
-  if is_list_marker(text_of(line[indent..indent + size])) { indent + size } else { 0 }
-}
-
-fn is_list_marker(text: Str) -> Bool {
-  if text is "-" | "+" | "*" | "•" { return true }
-  label = text.trim_prefix("(").strip_suffix(")") else return false
-  label.size == 1 or label.bytes.all(c => c.is_digit() or "ivx".has(c))
+  margin = items.margin(line)
+  if margin.size > margin.quoted_size { margin.size } else { 0 }
 }
 
 fn Reader.pass(edit self, before: [Token], token: Token, after: [Token]) {

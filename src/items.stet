@@ -1,0 +1,62 @@
+// Finds the items, quotations and cells in a block. No sentence or emphasis runs on from one of
+// them into the next.
+import ./tokens { Token, text_of }
+
+// What a line has before its text. Each size counts tokens from the start of the line.
+pub data Margin {
+  quoted_size: Size,  // Spaces, and the > of any quotation.
+  size: Size,         // Those, and any marker of a list's item.
+}
+
+pub fn margin(line: [Token]) -> Margin {
+  quoted_size =
+    line.find_where(token => token.kind is not :space and token.text != ">") else line.size
+  rest = line[quoted_size..]
+  if rest.find_where(token => token.is_whitespace()) is some(size)
+      and is_marker(text_of(rest[..size])) {
+    return Margin { quoted_size, size: quoted_size + size }
+  }
+
+  Margin { quoted_size, size: quoted_size }
+}
+
+fn is_marker(text: Str) -> Bool {
+  if may_start_list(text) { return true }
+  if text.strip_suffix(".") is some(number) { return number.parse_digits(10) is not none }
+  label = text.trim_prefix("(").strip_suffix(")") else return false
+  label.size == 1 or label.bytes.all(c => c.is_digit() or "ivx".has(c))
+}
+
+// Any other marker may just be where a line of prose was wrapped, as "2020." or "(b)" may.
+fn may_start_list(marker: Str) -> Bool { marker is "-" | "+" | "*" | "•" | "1." | "1)" }
+
+const ruling = ascii_set(" \t\r\n>*_-:|")
+
+// Returns true for a rule, the line under a table's header, or a quotation's blank line.
+fn is_divider(line: [Token]) -> Bool { line.all(token => token.text.trim_chars(ruling).is_empty()) }
+
+// Returns, for each token of a block, whether an item, a quotation or a cell begins with it.
+pub fn find_starts(block: [Token]) -> List<Bool> {
+  lines = block.split_where(token => token.kind is :newline)
+  is_table = lines.any(line => is_divider(line) and line.any(token => token.text == "|"))
+  var starts = List<Bool>(), is_list = false, follows_divider = true, last_depth = 0
+  for line in lines {
+    Margin { quoted_size, size } = margin(line)
+    depth = line[..quoted_size].count(token => token.text == ">")
+    is_fresh = follows_divider or depth > last_depth
+    is_item = size > quoted_size
+      and (is_list or is_fresh or may_start_list(text_of(line[quoted_size..size])))
+    for at, token in line {
+      starts.push(
+        if at == 0 { is_table or is_fresh or is_item } else { is_table and token.text == "|" }
+      )
+    }
+
+    if starts.size < block.size { starts.push(false) }  // This is for the line break.
+    is_list = is_list or is_item
+    follows_divider = is_divider(line)
+    last_depth = depth
+  }
+
+  starts
+}
