@@ -232,3 +232,8 @@ test "each item or cell is written as it would be alone" (
   expect written("In @bee.\n\n" + container.around(entries.map(entry => "{entry.source}")))
     == "In *Apis dorsata*.\n\n" + container.around(entries.map(entry => "{entry.text}"))
 }
+
+test "math, LaTeX or an address doesn't hide the start of a sentence" {
+  before = each(`.$^{12}$`, " at $x = 3.$", `.\citep[see][]{li}`, ": “See https://example.org/a.”")
+  expect written("In @bee{before} @bee flies.") == "In *Apis dorsata*{before} *Apis dorsata* flies."
+}
