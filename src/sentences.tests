@@ -86,3 +86,47 @@ test "the middle of a sentence isn't its start" {
   expect not starts_after(each("In Fig. 2, ", "In Smith et al. (2020), ", "In Smith et al., "))
   expect not starts_after(each("As in\nFigure 2 ", "The *wild* ", "The \"", "> We flew\n> "))
 }
+
+table Ending | text: Str {
+  full_stop  | "flew."
+  math       | "has $x = 3.$"
+  displayed  | "has $$x = 3$$"
+  address    | "is at https://example.org/a."
+}
+
+table Closer | text: Str {
+  absent     | ""
+  straight   | "'"
+  double     | "”"
+  single     | "’"
+  guillemet  | "»"
+  entity     | "&rdquo;"
+}
+
+// None of these is a word of the next sentence.
+table Interlude | text: Str {
+  math          | `$^{12,13}$`
+  options       | `\citep[see][p.~3]{li}`
+  biblatex      | ` \autocite{li}`
+  note          | `\footnote{So it did}`
+  anchor        | ` \label{wings}`
+  command       | ` \noindent`
+  letters       | "<sup>ab</sup>"
+  roman         | " ii)"
+  greek         | " β)"
+  run_in        | " **(ii) Wild insects**"
+}
+
+test "a sentence starts at its first word, whatever comes before that" (
+  ending: Ending,
+  closer: Closer,
+  interludes: List<Interlude>,
+) {
+  text = "It {ending.text}{closer.text}{interludes.map(interlude => interlude.text).join("")} "
+  expect starts_after(text)
+  expect not starts_after("{text}So did ")
+}
+
+expect not starts_after(
+  "In bees " + each(`$^{12}$`, "$x = 3.5$", `\autocite{li}`, "<sup>a</sup>") + " "
+)
