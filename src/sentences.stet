@@ -48,11 +48,12 @@ fn lead_size(line: [Token], is_starting: Bool) -> Int {
 
 fn Reader.pass(edit self, before: [Token], token: Token, after: [Token]) {
   match token.kind {
-    :word => if not is_reference(token, after) { @is_starting = false }
+    :word => {
+      is_latex_command = before.last()?.text == `\`
+      if not is_latex_command and not is_reference(token, after) { @is_starting = false }
+    }
     :mark | :unclosed | :code_block => @is_starting = false
-
-    // A displayed equation may hold its sentence's full stop.
-    :verbatim => @is_starting = token.text.starts_with("$$")
+    :verbatim => @pass_verbatim(token.text)
     :hidden => if token.tag() is some(tag) { @pass_tag(tag) }
     :emphasis => @pass_emphasis(token.text.size, after)
     :punctuation => @pass_punctuation(before, token.shown(), after)
@@ -60,11 +61,23 @@ fn Reader.pass(edit self, before: [Token], token: Token, after: [Token]) {
   }
 }
 
+// An equation may hold its sentence's full stop, and a superscript on its own is a citation.
+fn Reader.pass_verbatim(edit self, text: Str) {
+  if text.starts_with("$^") { return }
+  @is_starting = text.starts_with("$$") or text.ends_with(".$")
+}
+
 // A number or a letter before a sentence may be a citation, an item's number or a figure's panel.
 fn is_reference(word: Token, after: [Token]) -> Bool {
   is_article = word.text == "A" and after.first() is some(next) and next.is_whitespace()
   not is_article
-    and word.shown().split('-').all(piece => piece.char_count() == 1 or piece[0].is_digit())
+    and word.shown()
+      .split('-')
+      .all(
+        piece => piece.char_count() == 1
+          or piece[0].is_digit()
+          or piece.bytes.all(c => "ivx".has(c))
+      )
 }
 
 fn Reader.pass_tag(edit self, tag: Str) {
@@ -76,6 +89,8 @@ fn Reader.pass_tag(edit self, tag: Str) {
 
     // A caption needs no full stop, so a sentence follows unless the caption is known to split one.
     "/caption" | "/figcaption" => if @brackets.pop() != false { @is_starting = true }
+    "sup" => @brackets.push(@is_starting)
+    "/sup" => @close_bracket()
     else => if breaks_line(tag.trim_prefix("/")) { @is_starting = true }
   }
 }
@@ -86,7 +101,8 @@ fn breaks_line(element: Str) -> Bool {
 }
 
 fn Reader.pass_emphasis(edit self, size: Int, after: [Token]) {
-  if after.first() is some(next) and next.kind is :word | :mark {
+  if after.first() is some(next)
+      and (next.kind is :word | :mark or (next.text == "(" and @run_in == 0)) {
     if @is_starting or @run_in > 0 { @run_in += size }
   } else if @run_in > 0 {
     @run_in -= min(size, @run_in)
@@ -97,19 +113,26 @@ fn Reader.pass_emphasis(edit self, size: Int, after: [Token]) {
 fn Reader.pass_punctuation(edit self, before: [Token], symbol: Str, after: [Token]) {
   match symbol {
     "." => if is_full_stop(before, after) { @is_starting = true }
-    "?" | "!" | "…" | ":" | "|" | `\` => @is_starting = true
+    "?" | "!" | "…" | ":" | "|" => @is_starting = true
+    `\` => if after.first()?.kind != :word { @is_starting = true }
     "\"" | "'" | "“" | "‘" | "«" => if before is [.., comma, _] and comma.text == "," {
       @is_starting = true
     }
     "(" | "[" => @brackets.push(@is_starting)
+    `{` => {
+      is_latex_argument = before.last() is some(last) and (last.kind is :word or last.text == "]")
+      @brackets.push(@is_starting and is_latex_argument)
+    }
     "![" | "^[" => {
       @brackets.push(@is_starting)
       @is_starting = true
     }
-    else => if (symbol == ")" or symbol.starts_with("]")) and @brackets.pop() == true {
-      @is_starting = true
-    }
+    else => if symbol is ")" | "}" or symbol.starts_with("]") { @close_bracket() }
   }
+}
+
+fn Reader.close_bracket(edit self) {
+  if @brackets.pop() == true { @is_starting = true }
 }
 
 // Returns true if a dot between these tokens may end a sentence.

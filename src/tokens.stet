@@ -77,8 +77,7 @@ const name_characters = ascii_set_where(c => c.is_letter() or c.is_digit() or c 
 const braces = ascii_set("\{}")
 const angle_brackets = ascii_set("<>")
 const tag_ends = ascii_set("<>\{")
-const url_ends = ascii_set(" \t\r\n<>[]\{|\"")
-const url_trailers = ascii_set(".,;:!?)*_")
+const url_trailers = ascii_set(".,;:!?)*_'")
 
 // The only tokens that the command changes are marks and the italics around them, so those can't
 // take in any other text.
@@ -273,10 +272,7 @@ fn word_size(rest: Str) -> Int {
 
 fn letters_size(rest: Str) -> Int {
   var end = 0
-  while (entity(rest[end..]) else rest.bytes.decode_char(end)) is some((c, size))
-      and is_word_char(c) {
-    end += size
-  }
+  while next_char(rest[end..]) is some((c, size)) and is_word_char(c) { end += size }
 
   end
 }
@@ -326,6 +322,8 @@ fn citation_size(rest: Str) -> Int? {
   if rest[end] == '}' { end + 1 } else { none }
 }
 
+fn next_char(rest: Str) -> (Char, Int)? { entity(rest) else rest.bytes.decode_char(0) }
+
 // Reads &ldquo;, &#8220; and the like. Returns the character that it shows, and the entity's size.
 fn entity(rest: Str) -> (Char, Int)? {
   body = try rest.strip_prefix("&")
@@ -337,7 +335,18 @@ fn entity(rest: Str) -> (Char, Int)? {
 
 fn url_size(rest: Str) -> Int? {
   if not rest.starts_with("http://") and not rest.starts_with("https://") { return none }
-  rest.cut_in(url_ends).0.trim_end_chars(url_trailers).size
+  var end = 0
+  while next_char(rest[end..]) is some((c, size))
+      and not ends_url(c)
+      and not rest[end..].starts_with("$^") {
+    end += size
+  }
+
+  rest[..end].trim_end_chars(url_trailers).size
+}
+
+fn ends_url(c: Char) -> Bool {
+  c.is_space() or c is '<' | '>' | '[' | ']' | '{' | '|' | '\\' | '"' | '”' | '’' | '»'
 }
 
 fn tag_size(rest: Str, ends: AsciiSet) -> Int? {
