@@ -104,3 +104,13 @@ test "each item reads its label as a paragraph would" (container: Container, ope
   expect written(container.around(["Wings", "{opening.source()} of {moth}"]))
     == container.around(["Wings", "{opening.source()} of {name}"])
 }
+
+test "a label may have a dash with no space, or cover several figures" {
+  label = each("Figure 1–", "Figure 1- ", "Figs 1–4. ")
+  expect written("{label}Wing of {moth}.") == "{label}Wing of {full_moth}."
+}
+
+test "a reference that's wrapped onto the next line isn't a label" {
+  expect written("See Suppl.\nFig. 1. It shows {moth}.")
+    == "See Suppl.\nFig. 1. It shows *M. sexta*."
+}
