@@ -65,3 +65,7 @@ expect kind_of("Figure 1 " + each("a – A wing", "b – a wing", "(A) – A win
 
 expect kind_of(each("Abstract", "**Abstract.** We", "ABSTRACT—We")) == :abstract
 expect kind_of(each("Keywords: flight", "KEY WORDS: flight", "Running title: Bees")) == :aside
+
+expect kind_of(
+  each("Figure 1–3", "Figure 2A–left", "Figure 2–S1", "Figs 1–4", "Figure 1-like") + " show"
+) is none

@@ -63,12 +63,20 @@ table Label | text: Str {
   fig       | "Fig. 2.1"
   extended  | "Extended Data Fig. S3"
   plate     | "Plate IV"
+  range     | "Figs 1–4"
+  pair      | "Figures 5 and 6"
+  listed    | "Figs. S1, S2"
+  unspaced  | "Fig1"
+  tab       | "Tab. 1"
 }
 
 table Sequel | text: Str      | looks_like_caption: Bool {
   capital    | " Wings"       | true
   full_stop  | ". Wings"      | true
   dash       | " – a wing"    | true
+  tight_dash | "–Wings"       | true
+  hyphen     | "- Wings"      | true
+  joined     | "-Wings"       | true
   comma      | ", Wings"      | false
   verb       | " shows wings" | false
 }
