@@ -8,7 +8,7 @@ pub type Kind = caption | abstract | aside
 // `size` counts the tokens from the start of the line to the end of the label.
 pub data Label { kind: Kind, size: Size }
 
-const captioned: List<Text> = words("figure fig table plate movie video box scheme")
+const captioned: List<Text> = words("figure fig table tab plate movie video box scheme")
 
 const qualifiers: List<Text> =
   words("supplementary supplemental suppl supporting extended data appendix")
@@ -35,22 +35,38 @@ fn Cursor.accept(edit self, choices: [Text]) -> Bool {
   @accept_where(token => choices.any(choice => token.shown().equals_no_case_ascii(choice)))
 }
 
+// Returns "1" for "1-Wings", which is one token.
+fn without_joined_word(text: Str) -> Str {
+  if text.cut_last('-') is (before, some(word)) and is_capitalized(word) { before } else { text }
+}
+
 // "Figure 1 shows" and "Abstract models" go on as sentences, so they aren't labels.
 fn Cursor.ends_label(self) -> Bool {
+  last = @tokens[@at - 1].text
+  if without_joined_word(last) != last { return true }
   next = @next_visible() else return true
   token = @tokens[next]
   match token.kind {
-    // With no gap it's a range, as in 1A–C.
-    :punctuation if token.shown() is "-" | "–" => next > @at
+    :punctuation if token.shown() is "-" | "–" =>
+      next > @at or not continues_number(@tokens[next + 1..])
     :punctuation => token.shown() is "." | ":" | "|" | "—"
     :word => token.shown().char_list().any(c => unicode.is_upper(c) or c.is_digit())
     else => true
   }
 }
 
+// Returns true for what follows the dash in "1A–C" or "2A–left", but not in "1–Wings".
+fn continues_number(after_dash: [Token]) -> Bool {
+  next =
+    after_dash.first_where(token => token.is_visible() or token.is_whitespace()) else return false
+  next.kind is :word and not is_capitalized(next.text)
+}
+
+fn is_capitalized(word: Str) -> Bool { word.bytes is ['A'..='Z', 'a'..='z', ..] }
+
 // Returns true for 1, S2, 3b, A and IV.
 fn is_figure_number(token: Token) -> Bool {
-  letters = token.text.bytes
+  letters = without_joined_word(token.text).bytes
   token.kind is :word
     and (letters.any(c => c.is_digit()) or letters is ['A'..='Z'] or letters.all(c => "IVX".has(c)))
 }
@@ -73,12 +89,7 @@ fn Cursor.accept_caption(edit self) -> Bool {
   }
 
   while @accept(qualifiers) { _ = @accept(["."]) }
-  if not @accept(captioned) { return false }
-  _ = @accept(["."])
-  if not @accept_where(is_figure_number) { return false }
-  while @tokens[@at..] is [dot, number, ..] and dot.text == "." and number.text[0].is_digit() {
-    @at += 2
-  }
+  if not @accept_numbered() { return false }
 
   // A bare capital ends the label here, whether it's a panel or the start of "A wing".
   if @ends_label() { return true }
@@ -87,6 +98,31 @@ fn Cursor.accept_caption(edit self) -> Bool {
   if @accept_panels() { return is_bold or @ends_label() }
   @skip_detail()
   @ends_label()
+}
+
+const digits = ascii_set("0123456789")
+
+// Accepts "Figure 1", "Fig1" or "Figs. 1–4".
+fn Cursor.accept_numbered(edit self) -> Bool {
+  if not @accept_where(token => token.kind is :word) { return false }
+  word = without_joined_word(@tokens[@at - 1].text).lower_ascii()
+  noun = word.trim_end_chars(digits)
+  if not captioned.has(noun.trim_suffix("s")) { return false }
+  if noun != word { return true }
+  _ = @accept(["."])
+  if not @accept_number() { return false }
+  var ahead = copy self
+  while noun.ends_with("s") and ahead.accept_joiners() and ahead.accept_number() { @at = ahead.at }
+  true
+}
+
+fn Cursor.accept_number(edit self) -> Bool {
+  if not @accept_where(is_figure_number) { return false }
+  while @tokens[@at..] is [dot, number, ..] and dot.text == "." and number.text[0].is_digit() {
+    @at += 2
+  }
+
+  true
 }
 
 // Skips the rest of "2A,B", or a word such as "(left)". Even in bold, a sentence may have those.
@@ -101,7 +137,7 @@ const panel_joiners: List<Text> = words(", ; and & / to - ‐ ‑ – — −")
 
 // Returns true for "a", and for "A-C", which is one token.
 fn is_panel(token: Token) -> Bool {
-  token.text.split('-').all(piece => piece.size == 1 and piece[0].is_letter())
+  without_joined_word(token.text).split('-').all(piece => piece.size == 1 and piece[0].is_letter())
 }
 
 // Accepts one letter, a range or a list, such as "a", "a–c", "(A, B)" or "(A) and (B)".

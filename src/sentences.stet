@@ -148,6 +148,12 @@ fn is_full_stop(before: [Token], after: [Token]) -> Bool {
     return not (number.kind is :word and number.text.bytes.any(c => c.is_digit()))
   }
 
+  if previous.text is "Suppl" | "suppl" {
+    noun = after.first_where(token => token.is_visible()) else return true
+    return noun.text is not "Fig" | "Figs" | "Figure" | "Figures" | "Tab" | "Table" | "Tables"
+      | "Movie" | "Video"
+  }
+
   if leads_on("{previous.text}.{next.text}") { return false }
   not [1, 3].any(count => leads_on(text_of(before.last_items(count))))
 }
