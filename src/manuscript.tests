@@ -237,3 +237,14 @@ test "math, LaTeX or an address doesn't hide the start of a sentence" {
   before = each(`.$^{12}$`, " at $x = 3.$", `.\citep[see][]{li}`, ": “See https://example.org/a.”")
   expect written("In @bee{before} @bee flies.") == "In *Apis dorsata*{before} *Apis dorsata* flies."
 }
+
+test "the main text introduces a name again after the abstract" {
+  (first, second) = each(
+    ("**Abstract**\n", "**Introduction**\n"),
+    ("<h2>Abstract</h2>\n\n", "<h2>Methods</h2>\n\n"),
+    ("# Abstract (250 words)\n", "# Methods\n"),
+    ("**Abstract**\n\n**Background**\n\n", "**Introduction**\n\n"),
+  )
+  expect written("{first}In @bee.\n\n{second}In @bee.")
+    == "{first}In *Apis dorsata*.\n\n{second}In *Apis dorsata*."
+}
