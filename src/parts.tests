@@ -89,3 +89,57 @@ expect parts_of("<caption>Veins.\n\nX</caption> X") == "1 0"
 test "footnotes and keywords are out of the flow" {
   expect parts_of("Keywords: X\n\nSo^[X] X\n\n[^1]: X") == "(0) (0) 0 (0)"
 }
+
+table Heading | open: Str     | close: Str  | is_bold: Bool {
+  hashes      | "## "         | ""          | false
+  underlined  | ""            | "\n---"     | false
+  tagged      | `<h2 id="a">` | "</h2>"     | false
+  stars       | "**"          | "**"        | true
+  underscores | "__"          | "__"        | true
+  strong      | "<strong>"    | "</strong>" | true
+}
+
+table AbstractTitle | text: Str {
+  plain             | "Abstract"
+  summary           | "SUMMARY"
+  counted           | "Abstract (250 words)"
+  classed           | `Abstract { .unnumbered }`
+  labeled           | `Abstract \label{abstract}`
+}
+
+table SectionTitle | text: Str         | is_introduction: Bool {
+  introduction     | "Introduction"    | true
+  numbered         | "1. Introduction" | true
+  roman            | "I. INTRODUCTION" | true
+  background       | "Background"      | false
+}
+
+test "the abstract is a part of its own in every style of heading" (
+  style: Heading,
+  has_blank_line: Bool,
+  title: AbstractTitle,
+  subheading: SectionTitle?,
+  next: SectionTitle,
+) {
+  gap = if has_blank_line { "\n\n" } else { "\n" }
+  var text = "{style.open}{title.text}{style.close}{gap}", section = next
+  if subheading is some(first) {
+    text.add("**{first.text}**{gap}On X.\n\n**Results**{gap}On X.\n\n")
+
+    // Where they all look alike, only its title tells the next section from a subheading.
+    if style.is_bold and not next.is_introduction { section = first }
+  } else {
+    text.add("On X.\n\nOn X.\n\n")
+  }
+
+  for later in [section.text, "Summary"] {
+    text.add("{style.open}{later}{style.close}{gap}On X.\n\n")
+  }
+
+  expect parts_of(text) == "1 1 0 0"
+}
+
+test "a summary is main text after an abstract that has no heading" {
+  abstract = each("---\nabstract: Bees fly.\n---\n", "::: abstract\nBees fly.\n:::\n")
+  expect parts_of("{abstract}X\n# Summary\nX") == "0 0"
+}
