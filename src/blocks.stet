@@ -13,8 +13,10 @@ pub type Kind =
 // Titles, keys and classes are in lower case.
 pub data Block { kind: Kind, start: Size, end: Size }
 
-// A line that's only set in bold ranks below the six levels of real headings.
+// A line that's only set in bold ranks below the six levels of real headings, and lower still if
+// its text is directly under it.
 pub const informal_level = 7
+pub const attached_level = 8
 
 data Line {
   start: Size,
@@ -63,9 +65,10 @@ pub fn split(tokens: [Token]) -> List<Block> {
 // Returns the block that the lines begin with, and how many of them it takes.
 fn next_block(tokens: [Token], lines: [Line], follows_footnote: Bool) -> (Kind, Int) {
   first = lines[0]
-  title = title_of(tokens[first.start..first.end])
+  opening = tokens[first.start..first.end]
+  title = title_of(opening)
   if first.text.starts_with(":::") { return (div_fence(first.text), 1) }
-  if hashes(first.text) is some(level) { return (:heading(level, title), 1) }
+  if heading_level(first.text) is some(level) { return (:heading(level, title), 1) }
   if lines.get(1) is some(second) and underline(second.text) is some(level) {
     return (:heading(level, title), 2)
   }
@@ -73,22 +76,30 @@ fn next_block(tokens: [Token], lines: [Line], follows_footnote: Bool) -> (Kind, 
   size = 1 + (lines[1..].find_where(line => ends_paragraph(line.text)) else (lines.size - 1))
   if defines_footnote(first.text) or (follows_footnote and first.text[0].is_space()) {
     (:footnote, size)
-  } else if size == 1 and is_informal_heading(tokens[first.start..first.end], first.text, title) {
-    (:heading(informal_level, title), 1)
+  } else if is_informal_heading(opening, first.text, title) {
+    (:heading(if size == 1 { informal_level } else { attached_level }, title), 1)
   } else {
     (:paragraph, size)
   }
 }
 
 fn ends_paragraph(line: Str) -> Bool {
-  line.is_empty() or line.starts_with(":::") or hashes(line) is not none or defines_footnote(line)
+  line.is_empty()
+    or line.starts_with(":::")
+    or heading_level(line) is not none
+    or defines_footnote(line)
 }
 
 fn defines_footnote(line: Str) -> Bool {
   line.starts_with("[^") and line.cut(']') is (_, some(after)) and after.starts_with(":")
 }
 
-fn hashes(line: Str) -> Int? {
+fn heading_level(line: Str) -> Int? {
+  if line.trim().bytes is ['<', 'h' | 'H', level, .., '/', 'h' | 'H', _, '>']
+      and level is '1'..='6' {
+    return Int(level - '0')
+  }
+
   first = try line.words().first()
   if first.size <= 6 and first.trim_chars("#").is_empty() { first.size } else { none }
 }
@@ -104,16 +115,39 @@ fn underline(line: Str) -> Int? {
   }
 }
 
-// Leaves out a section's number, so that "1. **Introduction**" is "introduction".
+// Leaves out a section's number and a note at its end, so that "I. **Introduction** (900 words)" is
+// "introduction".
 fn title_of(line: [Token]) -> Text {
-  words = line.filter(token => token.kind is :word and not token.is_number())
-  words.map(word => word.text).join(" ").lower_ascii()
+  words = without_note(line).filter(token => token.kind is :word | :mark and not token.is_number())
+  start = if words is [first, ..] and is_roman(first.text) { 1 } else { 0 }
+  words[start..].map(word => word.text).join(" ").lower_ascii()
 }
+
+fn is_roman(word: Str) -> Bool { word.bytes.all(c => "IVX".has(c)) }
+
+fn without_note(line: [Token]) -> [Token] {
+  start = line.find_where(token => token.text is "(" | `{` | `\`) else return line
+  size = line[start..].find_where(token => token.text is ")" | "}") else return line
+  if line[start + size..].any(token => token.kind is :word | :mark) { line } else { line[..start] }
+}
+
+const bold_pairs: List<(Text, Text)> = [
+  ("**", "**"),
+  ("__", "__"),
+  ("<b>", "</b>"),
+  ("<strong>", "</strong>"),
+]
 
 fn is_informal_heading(line: [Token], text: Str, title: Str) -> Bool {
   if title is "abstract" | "summary" | "introduction" { return true }
-  is_bold = text.starts_with("**") and text.ends_with("**") and text.count("**") == 2
-  is_bold and not text.ends_with(".**") and labels.read(line) is none
+  lowered = text.lower_ascii()
+  for (open, close) in bold_pairs {
+    rest = lowered.strip_prefix(open) else continue
+    inside = rest.strip_suffix(close) else continue
+    return not inside.contains(close) and not inside.ends_with(".") and labels.read(line) is none
+  }
+
+  false
 }
 
 const class_separators = ascii_set(" \t:.\{}")

@@ -1,5 +1,5 @@
 // Divides a manuscript into its standalone parts: the main text, the abstract and each caption.
-import ./blocks { Block, Kind, informal_level }
+import ./blocks { Block, Kind, attached_level, informal_level }
 import ./forms { Position }
 import ./labels
 import ./sentences
@@ -14,8 +14,8 @@ pub data Place { part: Part, position: Position }
 
 data Scope { part: Part, is_in_flow: Bool = true }
 
-// An abstract lasts until a heading of its own level or above.
-data Abstract { part: Part, level: Int }
+// An abstract lasts until a heading of this level or above, or one like its first subheading.
+data Abstract { part: Part, level: Int, is_empty: Bool, first_subheading: Text? = none }
 
 data Div { part: Part, is_caption: Bool }
 
@@ -76,11 +76,16 @@ fn Outline.current(self) -> Part {
 }
 
 fn Outline.enter(edit self, kind: Kind, is_tagged: Bool) -> Scope {
+  if kind is :paragraph and edit @abstract is some(open) { open.is_empty = false }
   match kind {
-    :metadata(key) => return Scope { part: @new_part(), is_in_flow: key == "abstract" }
+    :metadata(key) => {
+      if key == "abstract" { @expects_abstract = false }
+      return Scope { part: @new_part(), is_in_flow: key == "abstract" }
+    }
     :heading(level, title) => if not is_tagged { @enter_section(level, title) }
     :div_start(classes) => {
       is_caption = classes.has("caption")
+      if classes.has("abstract") { @expects_abstract = false }
       stands_alone = is_caption or classes.has("abstract")
       @divs.push(if stands_alone { Div { part: @new_part(), is_caption } } else { @div() })
     }
@@ -93,15 +98,35 @@ fn Outline.enter(edit self, kind: Kind, is_tagged: Bool) -> Scope {
 }
 
 fn Outline.enter_section(edit self, level: Int, title: Str) {
+  // An abstract may open with a subheading, which in bold looks just like its own heading.
+  if edit @abstract is some(open)
+      and open.is_empty
+      and (level > open.level or level >= informal_level) {
+    open = Abstract {
+      part: open.part,
+      level: min(open.level, level - 1),
+      is_empty: false,
+      first_subheading: title,
+    }
+
+    return
+  }
+
   is_introduction = title == "introduction"
-  if @abstract is some(open) and (level <= open.level or is_introduction) { @abstract = none }
+  if @abstract is some(open)
+      and (level <= open.level or is_introduction or open.first_subheading == title) {
+    @abstract = none
+  }
+
   if is_introduction { @expects_abstract = false }
-  if title == "abstract" or (title == "summary" and @expects_abstract) { @open_abstract(level) }
+  if title == "abstract" or (title == "summary" and @expects_abstract) {
+    @open_abstract(level, is_empty: true)
+  }
 }
 
-fn Outline.open_abstract(edit self, level: Int) {
+fn Outline.open_abstract(edit self, level: Int, is_empty: Bool) {
   @expects_abstract = false
-  if @current() == main_text { @abstract = Abstract { part: @new_part(), level } }
+  if @current() == main_text { @abstract = Abstract { part: @new_part(), level, is_empty } }
 }
 
 // Places a block's tokens. A label, an image or an inline footnote changes the scope within it.
@@ -141,6 +166,8 @@ fn Outline.place(edit self, block: [Token], kind: Kind, is_tagged: [Bool], edit 
     places[at] = Place { part: scope.part, position: position(is_in_flow, starts[at]) }
   }
 
+  // The caption that was announced may begin with a line in bold.
+  if kind is :heading(level, _) and level == attached_level { return }
   @expects_caption = not is_block_tagged and announces_caption(block, kind)
 }
 
@@ -160,7 +187,7 @@ fn Outline.labeled(edit self, label: labels.Kind) -> Scope {
     :caption => Scope { part: @new_part() }
     :aside => Scope { part: @current(), is_in_flow: false }
     :abstract => {
-      @open_abstract(informal_level)
+      @open_abstract(informal_level, is_empty: false)
       Scope { part: @current() }
     }
   }
