@@ -114,3 +114,8 @@ test "a reference that's wrapped onto the next line isn't a label" {
   expect written("See Suppl.\nFig. 1. It shows {moth}.")
     == "See Suppl.\nFig. 1. It shows *M. sexta*."
 }
+
+test "a genus in a caption's heading takes the initial away in that caption" {
+  expect written("### Figure 1. On \{\{Musca}}\n\nWing of {moth}, and wake of {moth}.")
+    == "### Figure 1. On *Musca*\n\nWing of {full_moth}, and wake of *Ma. sexta*."
+}
