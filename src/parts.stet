@@ -26,8 +26,8 @@ type Outline {
   last_part: Part = main_text,
   abstract: Abstract? = none,
   expects_abstract: Bool = true,
-  expects_caption: Bool = false,
-  divs: List<Div?> = [],  // For each open div, the standalone div that it is, or is inside.
+  announced: Part? = none,  // The caption that the next paragraph belongs to.
+  divs: List<Div?> = [],    // For each open div, the standalone div that it is, or is inside.
   tagged: TaggedCaption? = none,
 }
 
@@ -90,11 +90,10 @@ fn Outline.enter(edit self, kind: Kind, is_tagged: Bool) -> Scope {
       @divs.push(if stands_alone { Div { part: @new_part(), is_caption } } else { @div() })
     }
     :div_end => _ = @divs.pop()
-    :paragraph if @expects_caption => return @labeled(:caption)
     :paragraph | :footnote => {}
   }
 
-  Scope { part: @current(), is_in_flow: kind is :paragraph }
+  Scope { part: @tagged?.part else @announced else @current(), is_in_flow: kind is :paragraph }
 }
 
 fn Outline.enter_section(edit self, level: Int, title: Str) {
@@ -133,6 +132,9 @@ fn Outline.open_abstract(edit self, level: Int, is_empty: Bool) {
 fn Outline.place(edit self, block: [Token], kind: Kind, is_tagged: [Bool], edit places: [Place]) {
   starts = sentences.find_starts(block)
   is_block_tagged = begins_tagged(block, is_tagged)
+  announces = not is_block_tagged and announces_caption(block, kind)
+  if not continues_caption(kind) { @announced = none }
+  if announces and kind is :heading(_, _) { @announced = @labeled(:caption).part }
   var scope = @enter(kind, is_block_tagged), enclosing = List<Scope>()
   for at, token in block {
     ended: TaggedCaption? = if is_tagged[at] { none } else { @tagged.take() }
@@ -166,9 +168,14 @@ fn Outline.place(edit self, block: [Token], kind: Kind, is_tagged: [Bool], edit 
     places[at] = Place { part: scope.part, position: position(is_in_flow, starts[at]) }
   }
 
-  // The caption that was announced may begin with a line in bold.
-  if kind is :heading(level, _) and level == attached_level { return }
-  @expects_caption = not is_block_tagged and announces_caption(block, kind)
+  if kind is :paragraph {
+    @announced = if announces { @labeled(:caption).part } else { none }
+  }
+}
+
+// The caption that was announced may begin with a line in bold.
+fn continues_caption(kind: Kind) -> Bool {
+  kind is :paragraph or (kind is :heading(level, _) and level == attached_level)
 }
 
 // A caption's label may be in a heading, or on its own, with the text in the next paragraph.
