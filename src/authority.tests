@@ -152,3 +152,17 @@ test "the listed authority is added unless it's typed as the name's own" (
 }
 
 expect typed_in(" M&uuml;ller, 1775", listed: "Müller, 1775") == :author_and_year
+
+test "the authority isn't lost to text that only looks like it" {
+  following = each(" (L. Smith, pers. comm.)", "\n\nLinnaeus (1763) saw it.", "</td><td>wild")
+  expect finished("In \{\{Manduca sexta}}{following}").text
+    == "In *Manduca sexta* (Linnaeus, 1763){following}"
+}
+
+test "an authority with initials or in capitals isn't doubled" {
+  typed = each("(D. Drury, 1773)", "(DRURY, 1773)")
+  expect finished("In \{\{Anax junius}} {typed}").text == "In *Anax junius* {typed}"
+}
+
+expect finished(`In {{Anax junius}} (Drury, *1773*)`).warnings.map(warning => warning.column)
+  == [29]
