@@ -89,6 +89,7 @@ table Author  | listed: Str                      | typed: Str {
   many        | "Smith et al., 1775"             | "Smith et al."
   shortened   | "Fabr., 1775"                    | "Fabr."
   spelled_out | "L., 1775"                       | "Linnaeus"
+  capitals    | "Müller, 1775"                   | "MÜLLER"
 }
 
 // What's between the mark and the author.
@@ -166,3 +167,41 @@ test "an authority with initials or in capitals isn't doubled" {
 
 expect finished(`In {{Anax junius}} (Drury, *1773*)`).warnings.map(warning => warning.column)
   == [29]
+
+fn finished_with(author: Author, source: Str) -> Finished {
+  manuscript.finish(
+    source,
+    species_list.parse("genus,species,authority\nAnax,junius,\"{author.listed}\""),
+  )
+}
+
+test "nothing past the end of a paragraph, an item or a caption is the name's authority" (
+  author: Author,
+  date: Date,
+) {
+  end = each("\n\n", "\n- ", "\n* ", "\n# ", "</p><p>", "</li><li>", "</figcaption>")
+  following = "{end}{author.typed}{date.text}"
+  expect finished_with(author, "In \{\{Anax junius}}{following}").text
+    == "In *Anax junius* {author.listed}{following}"
+}
+
+test "a typed authority is flagged wherever its italics begin" (
+  author: Author,
+  is_author_slanted: Bool,
+  is_year_slanted: Bool,
+) {
+  name = if is_author_slanted { "*{author.typed}*" } else { "{author.typed}" }
+  typed = " ({each("", "D. ", "J.C. ")}{name}, {if is_year_slanted { "_1775_" } else { "1775" }})"
+  result = finished_with(author, "In \{\{Anax junius}}{typed} *in vivo*")
+  expect result.text == "In *Anax junius*{typed} *in vivo*"
+  expect result.warnings.size == if is_author_slanted or is_year_slanted { 1 } else { 0 }
+}
+
+test "an initial that begins someone's name in brackets isn't the author" {
+  listed = each("Linnaeus, 1758", "L.", "L., 1758")
+  expect typed_in(each(" (L. Smith, unpublished)", " (L. M. Li)", " [L.M. Li]"), listed) == :nothing
+  expect typed_in(each(" (L.) Smith", " L. Smith found", " (L.; Diptera)"), listed) == :author
+}
+
+expect finished_with(:many, `In {{Anax junius}} Smith *et al.*, 1775`).warnings == []
+expect finished(`In {{Musca domestica}} L., *1758*`).warnings.size == 1
