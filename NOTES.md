@@ -27,8 +27,8 @@ Forms:
 Italics and authors:
 - Italics around just a mark are absorbed, so `*{{Apis mellifera}}*` comes out like the bare mark. In a longer passage in italics, the name stays in italics with the rest.
 - The author and year skip a mention that's in such a passage, or is joined to "'s" or "-like", and go with the part's next one, if there is one.
-- They aren't added, there or later in the part, if the listed ones are typed after that mark. The same goes for the author alone, if only spacing or an opening bracket shows between the two, in one paragraph, item or cell. If they're typed in italics, there's a warning. One that's typed in a heading or a footnote doesn't count for the running text.
-- L. and Linnaeus are the same author, as are F. and Fabricius, and "&" is the same as "and". Other spellings aren't recognized.
+- They aren't added, there or later in the part, if the listed ones are typed after that mark, in its paragraph or item, or in a table's next cell. The same goes for the author alone, if only spacing or an opening bracket shows between the two, in one paragraph, item or cell. If they're typed in italics, there's a warning. One that's typed in a heading or a footnote doesn't count for the running text.
+- L. and Linnaeus are the same author, as are F. and Fabricius, and "&" is the same as "and". An author may be in capitals, and may have initials if the year is typed too. Other spellings aren't recognized, and `(L. Smith` is someone else.
 - The author followed by "et al." or by another year, from 1700 to 2099, is a citation, so the listed author and year are still added. So they are before `(Drury & Li, 2015)` and `Drury's`. If the list gives no year, any typed year is taken as the name's own.
 - An authority that ends in a full stop shares it with its sentence, even if italics or bold close in between.
 

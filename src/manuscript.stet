@@ -125,10 +125,20 @@ fn Manuscript.typed_authority(self, mark: Mark) -> authority.Typed {
 
 // The command changes nothing but marks, so it can only point this out.
 fn Manuscript.slanted_authority(self, mark: Mark) -> Remark? {
-  if @typed_authority(mark) is :nothing { return none }
-  author = mark.token + (try @tokens[mark.token..].find_where(token => token.kind is :word))
-  if @slants[author] is :upright { return none }
-  Remark { token: author, message: "the naming author and year shouldn't be in italics" }
+  start = mark.token + 1
+  for offset, token in authority.typed_tokens(try mark.name.authority, @tokens[start..]) {
+    // Many journals set "et al." in italics.
+    if token.kind is not :word or token.text is "et" | "al" or @slants[start + offset] is :upright {
+      continue
+    }
+
+    return Remark {
+      token: start + offset,
+      message: "the naming author and year shouldn't be in italics",
+    }
+  }
+
+  none
 }
 
 fn Manuscript.warnings(self) -> List<Finding> {
