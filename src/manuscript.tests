@@ -248,3 +248,15 @@ test "the main text introduces a name again after the abstract" {
   expect written("{first}In @bee.\n\n{second}In @bee.")
     == "{first}In *Apis dorsata*.\n\n{second}In *Apis dorsata*."
 }
+
+test "a name is flagged if it's half marked, cut twice, or joined to what follows" {
+  (text, name) = each(
+    (`{{Apis}} mellifera`, "Apis mellifera"),
+    (`{{Apis mellifera}} carnica`, "Apis mellifera carnica"),
+  )
+  expect flagged(text) == ["\"{name}\" is only partly marked"]
+  expect flagged("*A. m. carnica*, M. sexta12")
+    == [`"A. m. carnica" isn't marked`, `"M. sexta12" isn't marked`]
+  expect written("In @bee, @bee, *Acheta domesticus.*")
+    == "In *Apis dorsata*, *Ap. dorsata*, *Acheta domesticus.*"
+}
