@@ -45,6 +45,6 @@ Parts:
 Reading:
 - Fenced and inline code, math, comments, tags and addresses are copied unread. Indented code is read as prose. A mark, a comment or a code fence that's never closed is an error.
 - An entity, an escape, `--` or `---` is read as the character that it shows.
-- Flagged names are the listed species, in full or abbreviated, the listed genera, and any two words in italics that look like a Latin name. A subspecies is flagged by its first two words. The reference list is checked too. An unlisted genus in plain type isn't found.
+- Flagged names are the listed species, in full or abbreviated, the listed genera, and any two words in italics that look like a Latin name. A subspecies is flagged by its first two words, or as in `A. m. carnica`. So is a listed name that's only partly marked, as in `{{Apis}} mellifera`. The reference list is checked too. An unlisted genus in plain type isn't found.
 - The list may be separated by commas, semicolons or tabs. Other columns are ignored, and a row with no species lists just its genus. Names use the letters A to Z, and a species may have a hyphen. A name that's listed with two different authorities is an error.
 - Both files are UTF-8.

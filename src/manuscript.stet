@@ -63,6 +63,7 @@ fn Manuscript.new(source: Str, list: SpeciesList) -> Manuscript {
   places = parts.locate(tokens, layout)
   slants = italics.find(tokens, layout)
   sightings = unmarked.find(tokens, slants, list)
+    + marked.filter_map(mark => unmarked.find_rest(mark, tokens, list))
   Manuscript { tokens, places, slants, marked, sightings }
 }
 

@@ -120,6 +120,17 @@ pub fn SpeciesList.matches(self, genus: Str, epithet: Str) -> List<Name> {
   }
 }
 
+// Returns the listed subspecies that fit "A. m. carnica", whose species is cut to `letters`.
+pub fn SpeciesList.subspecies(self, genus: Str, letters: Str, last: Str) -> List<Name> {
+  var found = List<Name>()
+  for epithet, _ in @by_epithet {
+    if not epithet.starts_with(letters) { continue }
+    found += @matches(genus, epithet).filter(name => name.species == "{epithet} {last}")
+  }
+
+  found
+}
+
 // Returns the one listed species or genus that the words in a mark stand for.
 pub fn SpeciesList.identify(self, written: Str) -> Name {
   // A mark is never guessed at: the result is listed and fits it, and no other listed name does.

@@ -1,11 +1,12 @@
 // Finds the names that the author forgot to mark.
 import ./findings { Remark }
 import ./italics { Slant }
+import ./marks { Mark }
 import ./name { Genus, is_epithet, is_genus }
 import ./species_list { SpeciesList }
 import ./tokens { Token, split }
 
-pub type Kind = listed | unlisted | intended
+pub type Kind = listed | partly_marked | unlisted | intended
 
 pub data Sighting {
   token: Size,
@@ -17,6 +18,7 @@ pub data Sighting {
 pub fn Sighting.remark(self) -> Remark? {
   complaint = match @kind {
     :listed => "isn't marked"
+    :partly_marked => "is only partly marked"
     :unlisted => "looks like a name, but isn't marked or in the species list"
     :intended => return none
   }
@@ -38,7 +40,7 @@ pub fn find(tokens: [Token], slants: [Slant], list: SpeciesList) -> List<Sightin
 
     if token.kind is not :word { continue }
     pair = read_pair(tokens, at)
-    species = listed_species(pair, list)
+    species = listed_species(pair, list) else listed_subspecies(pair, tokens, list)
 
     // A species may have another genus as its prefix, as in "Aedes-Musca domestica".
     if species is not none
@@ -47,11 +49,24 @@ pub fn find(tokens: [Token], slants: [Slant], list: SpeciesList) -> List<Sightin
       sightings.push(genus)
     }
 
-    sighting = species else listed_genus(token.text, at, list) else unlisted_species(pair, slants)
+    sighting =
+      species else listed_genus(token.text, at, list) else unlisted_species(pair, tokens, slants)
     if sighting is some(found) { sightings.push(found) }
   }
 
   sightings
+}
+
+// Flags "{{Apis}} mellifera", where the next word makes a longer listed name.
+pub fn find_rest(mark: Mark, tokens: [Token], list: SpeciesList) -> Sighting? {
+  next = try next_word(tokens, mark.token + 1)
+  for stem in stems(tokens[next].text) {
+    written = "{mark.name.spelled_out()} {stem}"
+    _ = list.identify(written) catch _ { continue }
+    return Sighting { token: mark.token, written, genera: [mark.name.genus], kind: :partly_marked }
+  }
+
+  none
 }
 
 fn genera_in(literal: Str, list: SpeciesList) -> List<Genus> {
@@ -64,14 +79,30 @@ data Pair { first: Size, last: Size, genus: Text, species: Text }
 
 fn read_pair(tokens: [Token], first: Size) -> Pair? {
   dot = if tokens.get(first + 1)?.text == "." { "." } else { "" }
-  start = first + 1 + dot.size
-  last = start + (try tokens[start..].find_where(token => token.is_visible() and token.text != ">"))
-  line_breaks = tokens[start..last].count(token => token.kind is :newline)
-  if tokens[last].kind is not :word or line_breaks > 1 { return none }
+  last = try next_word(tokens, first + 1 + dot.size)
 
   // This drops a prefix such as "non-".
   (word, after_hyphen) = tokens[first].text.cut_last('-')
   Pair { first, last, genus: "{after_hyphen else word}{dot}", species: tokens[last].text }
+}
+
+// Returns the position of the next thing that shows, if that's a word in the same paragraph.
+fn next_word(tokens: [Token], start: Size) -> Size? {
+  next = start + (try tokens[start..].find_where(token => token.is_visible() and token.text != ">"))
+  line_breaks = tokens[start..next].count(token => token.kind is :newline)
+  if tokens[next].kind is :word and line_breaks <= 1 { next } else { none }
+}
+
+// Returns what the word may be without a citation's number or a suffix such as "-like", longest
+// first.
+fn stems(word: Str) -> List<Str> {
+  end = word.bytes.find_where(c => c.is_digit()) else word.size
+  var found: List<Str> = [word[..end]]
+  for at in reverse 0..end {
+    if word[at] == '-' { found.push(word[..at]) }
+  }
+
+  found
 }
 
 fn listed_species(words: Pair?, list: SpeciesList) -> Sighting? {
@@ -79,14 +110,26 @@ fn listed_species(words: Pair?, list: SpeciesList) -> Sighting? {
   initial = pair.genus.first_chars(1)
   genus = initial.upper_ascii() + pair.genus[initial.size..].lower_ascii()
   species = pair.species.lower_ascii()
-
-  // The second try drops a suffix such as "-like".
-  var names = list.matches(genus, species)
-  if names.is_empty() { names = list.matches(genus, species.cut_last('-').0) }
-  if names.is_empty() { return none }
+  names = try stems(species)
+    .map(stem => list.matches(genus, stem))
+    .first_where(found => not found.is_empty())
   Sighting {
     token: pair.first,
     written: "{pair.genus} {pair.species}",
+    genera: names.map(name => name.genus),
+  }
+}
+
+// Finds "A. m. carnica".
+fn listed_subspecies(words: Pair?, tokens: [Token], list: SpeciesList) -> Sighting? {
+  pair = try words
+  if pair.genus[0] is not 'A'..='Z' or tokens.get(pair.last + 1)?.text != "." { return none }
+  last = tokens[try next_word(tokens, pair.last + 2)].text
+  names = stems(last).flat_map(stem => list.subspecies(pair.genus, pair.species, stem))
+  if names.is_empty() { return none }
+  Sighting {
+    token: pair.first,
+    written: "{pair.genus} {pair.species}. {last}",
     genera: names.map(name => name.genus),
   }
 }
@@ -99,11 +142,14 @@ fn listed_genus(word: Str, token: Size, list: SpeciesList) -> Sighting? {
 const latin_endings: List<Text> = ["a", "ae", "i", "is", "us", "um", "ens", "ans", "or", "x"]
 
 // Guesses from the look of the words: just these two are in italics, and they seem to be Latin.
-fn unlisted_species(words: Pair?, slants: [Slant]) -> Sighting? {
+fn unlisted_species(words: Pair?, tokens: [Token], slants: [Slant]) -> Sighting? {
   pair = try words
-  is_set_apart = slants[pair.first..=pair.last].all(slant => slant is :in_passage)
-    and slants.get(pair.first - 1) == :upright
-    and slants.get(pair.last + 1) == :upright
+  if slants[pair.first..=pair.last].any(slant => slant is not :in_passage) { return none }
+  before =
+    tokens[..pair.first].find_last_where(token => token.kind is not :punctuation) else return none
+  after =
+    tokens[pair.last + 1..].find_where(token => token.kind is not :punctuation) else return none
+  is_set_apart = slants[before] is :upright and slants[pair.last + 1 + after] is :upright
   if not is_set_apart or not is_epithet(pair.species) { return none }
 
   var genera = List<Genus>()
