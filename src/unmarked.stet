@@ -123,9 +123,12 @@ fn listed_species(words: Pair?, list: SpeciesList) -> Sighting? {
 // Finds "A. m. carnica".
 fn listed_subspecies(words: Pair?, tokens: [Token], list: SpeciesList) -> Sighting? {
   pair = try words
-  if pair.genus[0] is not 'A'..='Z' or tokens.get(pair.last + 1)?.text != "." { return none }
+  if pair.genus[0] is not 'A'..='Z' or not is_epithet(pair.species) { return none }
+  if tokens.get(pair.last + 1)?.text != "." { return none }
   last = tokens[try next_word(tokens, pair.last + 2)].text
-  names = stems(last).flat_map(stem => list.subspecies(pair.genus, pair.species, stem))
+  names = stems(last)
+    .filter(stem => is_epithet(stem))
+    .flat_map(stem => list.subspecies(pair.genus, pair.species, stem))
   if names.is_empty() { return none }
   Sighting {
     token: pair.first,
@@ -151,6 +154,9 @@ fn unlisted_species(words: Pair?, tokens: [Token], slants: [Slant]) -> Sighting?
     tokens[pair.last + 1..].find_where(token => token.kind is not :punctuation) else return none
   is_set_apart = slants[before] is :upright and slants[pair.last + 1 + after] is :upright
   if not is_set_apart or not is_epithet(pair.species) { return none }
+
+  // "*Data analysis.*" at the start of a line is a run-in heading.
+  if after > 0 and (before == 0 or tokens[before - 1].kind is :newline) { return none }
 
   var genera = List<Genus>()
   if pair.genus.strip_suffix(".") is some(letters) {

@@ -51,3 +51,8 @@ test "other words after a mark or an initial aren't flagged" {
   )
   expect manuscript.finish(text, species_list.parse(insects)).warnings == []
 }
+
+test "a run-in heading in italics isn't taken for a name" {
+  text = each("", "It flew.\n\n") + each("*Data analysis.*", "<i>Visual stimuli:</i>") + " We used"
+  expect manuscript.finish(text, species_list.parse(insects)).warnings == []
+}
