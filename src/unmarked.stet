@@ -97,6 +97,7 @@ fn next_word(tokens: [Token], start: Size) -> Size? {
 // first.
 fn stems(word: Str) -> List<Str> {
   end = word.bytes.find_where(c => c.is_digit()) else word.size
+  if end == 0 { return [] }
   var found: List<Str> = [word[..end]]
   for at in reverse 0..end {
     if word[at] == '-' { found.push(word[..at]) }

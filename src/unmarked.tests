@@ -43,6 +43,8 @@ test "an unlisted name is flagged whatever punctuation is in its italics" {
 test "other words after a mark or an initial aren't flagged" {
   text = each(
     `{{Apis}} sexta`,
+    `{{Apis mellifera}}<sup>1</sup>`,
+    `{{Apis}} 20 times`,
     `{{Apis}}. Mellifera`,
     `{{Apis dorsata}} carnica`,
     `{{Apis mellifera}} mellifera`,
