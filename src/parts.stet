@@ -26,6 +26,7 @@ type Outline {
   last_part: Part = main_text,
   abstract: Abstract? = none,
   expects_abstract: Bool = true,
+  awaits_introduction: Bool,
   announced: Part? = none,  // The caption that the next paragraph belongs to.
   divs: List<Div?> = [],    // For each open div, the standalone div that it is, or is inside.
   tagged: TaggedCaption? = none,
@@ -34,7 +35,10 @@ type Outline {
 // Returns the place of each token.
 pub fn locate(tokens: [Token], blocks: [Block]) -> List<Place> {
   var places = List.filled(tokens.size, Place { part: main_text, position: :out_of_flow })
-  var outline = Outline {}
+  var outline = Outline {
+    awaits_introduction: blocks.any(block => block.kind is :heading(_, "introduction")),
+  }
+
   is_tagged = find_tagged(tokens)
   for Block { kind, start, end } in blocks {
     outline.place(tokens[start..end], kind, is_tagged[start..end], edit places[start..end])
@@ -111,16 +115,21 @@ fn Outline.enter_section(edit self, level: Int, title: Str) {
     return
   }
 
-  is_introduction = title == "introduction"
-  if @abstract is some(open)
-      and (level <= open.level or is_introduction or open.first_subheading == title) {
-    @abstract = none
+  if @ends_abstract(level, title) { @abstract = none }
+  if title == "introduction" {
+    @expects_abstract = false
+    @awaits_introduction = false
   }
 
-  if is_introduction { @expects_abstract = false }
   if title == "abstract" or (title == "summary" and @expects_abstract) {
     @open_abstract(level, is_empty: true)
   }
+}
+
+fn Outline.ends_abstract(self, level: Int, title: Str) -> Bool {
+  open = @abstract else return false
+  if title == "introduction" or open.first_subheading == title { return true }
+  level <= open.level and not (level == attached_level and @awaits_introduction)
 }
 
 fn Outline.open_abstract(edit self, level: Int, is_empty: Bool) {

@@ -143,3 +143,7 @@ test "a summary is main text after an abstract that has no heading" {
   abstract = each("---\nabstract: Bees fly.\n---\n", "::: abstract\nBees fly.\n:::\n")
   expect parts_of("{abstract}X\n# Summary\nX") == "0 0"
 }
+
+test "a bold line with text under it doesn't end an abstract before the introduction" {
+  expect parts_of("**Abstract**\nOn X.\n\n**Results**\nOn X.\n\n# Introduction\nOn X.") == "1 1 0"
+}
