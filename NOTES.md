@@ -39,7 +39,7 @@ Parts:
 - If a caption's label is in a heading, or is a paragraph on its own, the next paragraph is the caption. Such a heading is part of the caption.
 - Labels, images and headings inside a `<figcaption>` are all in that one caption, and the text after it belongs to the part that it interrupted. One that's never closed ends with its paragraph. A table's `<caption>` is read in the same way.
 - Attributes in braces after an image make no difference to the text below it. A name inside them, in a link's title or in a tag is written as in a heading, and isn't a first mention.
-- A caption may be in a list or a quotation. It lasts until the next label or blank line.
+- A caption may be a list's item, and then ends with it. In a quotation, it lasts until the next label or the quotation's end.
 - A table's cells belong to the text around them.
 
 Reading:

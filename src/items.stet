@@ -20,6 +20,12 @@ pub fn margin(line: [Token]) -> Margin {
   Margin { quoted_size, size: quoted_size }
 }
 
+// Returns how far the line's marker is indented, if it's a list's item.
+pub fn indent(line: [Token]) -> Int? {
+  Margin { quoted_size, size } = margin(line)
+  if size > quoted_size { text_of(line[..quoted_size]).size } else { none }
+}
+
 fn is_marker(text: Str) -> Bool {
   if may_start_list(text) { return true }
   if text.strip_suffix(".") is some(number) { return number.parse_digits(10) is not none }

@@ -1,6 +1,7 @@
 // Divides a manuscript into its standalone parts: the main text, the abstract and each caption.
 import ./blocks { Block, Kind, attached_level, informal_level }
 import ./forms { Position }
+import ./items
 import ./labels
 import ./sentences
 import ./tokens { Token }
@@ -21,6 +22,9 @@ data Div { part: Part, is_caption: Bool }
 
 // A caption between two HTML tags, with the scopes to go back to after it.
 data TaggedCaption { part: Part, interrupted: Scope, enclosing: List<Scope> }
+
+// A caption that's a list's item, with the scope that the next item goes back to.
+data LabeledItem { indent: Int, interrupted: Scope }
 
 type Outline {
   last_part: Part = main_text,
@@ -145,6 +149,7 @@ fn Outline.place(edit self, block: [Token], kind: Kind, is_tagged: [Bool], edit 
   if not continues_caption(kind) { @announced = none }
   if announces and kind is :heading(_, _) { @announced = @labeled(:caption).part }
   var scope = @enter(kind, is_block_tagged), enclosing = List<Scope>()
+  var labeled_item: LabeledItem? = none
   for at, token in block {
     ended: TaggedCaption? = if is_tagged[at] { none } else { @tagged.take() }
     if ended is some(caption) {
@@ -153,11 +158,21 @@ fn Outline.place(edit self, block: [Token], kind: Kind, is_tagged: [Bool], edit 
     }
 
     starts_line = at == 0 or block[at - 1].kind is :newline
+    indent: Int? = if starts_line and not is_tagged[at] { items.indent(block[at..]) } else { none }
+    if labeled_item is some(item) and indent is some(own) and own <= item.indent {
+      scope = item.interrupted
+      labeled_item = none
+    }
+
     if kind is :paragraph
         and starts_line
         and starts[at]
         and labels.read(block[at..]) is some(label)
         and not begins_tagged(block[at..], is_tagged[at..]) {
+      if indent is some(own) and labeled_item is none {
+        labeled_item = LabeledItem { indent: own, interrupted: scope }
+      }
+
       scope = @labeled(label.kind)
     }
 

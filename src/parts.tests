@@ -147,3 +147,8 @@ test "a summary is main text after an abstract that has no heading" {
 test "a bold line with text under it doesn't end an abstract before the introduction" {
   expect parts_of("**Abstract**\nOn X.\n\n**Results**\nOn X.\n\n# Introduction\nOn X.") == "1 1 0"
 }
+
+test "a caption in a list ends with its item" {
+  expect parts_of("- On X\n- Figure 1: On X\n  - a, On X\n- On X\n- Figure 2: On X\nand X")
+    == "0 1 1 0 2 2"
+}
