@@ -260,3 +260,56 @@ test "a name is flagged if it's half marked, cut twice, or joined to what follow
   expect written("In @bee, @bee, *Acheta domesticus.*")
     == "In *Apis dorsata*, *Ap. dorsata*, *Acheta domesticus.*"
 }
+
+const honeybee = `{{Apis mellifera}}`
+const credited_honeybee = "*Apis mellifera* Linnaeus, 1758"
+
+test "the last paragraph of a Quarto figure or table is a caption" {
+  source = """
+    We saw @moth fly.
+
+    ::: \{#fig-wing}
+    ![](a.png)
+
+    Wings of @moth and {honeybee}, and the wake of @moth.
+    :::
+
+    ::: \{.column-page #tbl-mass}
+    | Animal | Mass |
+    |-|-|
+    | male @moth | 1.6 |
+
+    Mass of @moth.
+    :::
+
+    ::: \{#note-a}
+    We fed @moth.
+    :::
+
+    We also saw {honeybee}.
+    """
+  text = """
+    We saw {credited} fly.
+
+    ::: \{#fig-wing}
+    ![](a.png)
+
+    Wings of {credited} and {credited_honeybee}, and the wake of *M. sexta*.
+    :::
+
+    ::: \{.column-page #tbl-mass}
+    | Animal | Mass |
+    |-|-|
+    | male *M. sexta* | 1.6 |
+
+    Mass of {credited}.
+    :::
+
+    ::: \{#note-a}
+    We fed *M. sexta*.
+    :::
+
+    We also saw {credited_honeybee}.
+    """
+  expect finish_shorthand(source) == Finished { text, warnings: [] }
+}
