@@ -159,6 +159,44 @@ pub fn Element.around(self, text: Str) -> Text {
   "<{@tag.name}>{@gap.text}{before}{text}{after}{@gap.text}</{@tag.name}>"
 }
 
+table Fence  | text: Str {
+  figure     | `::: {#fig-wing}`
+  tight      | `:::{#tbl-mass}`
+  long       | `::::: { #fig-2.1 } :::::`
+  classed    | `::: {.column-page #tbl-mass .striped}`
+  keyed      | `::: {layout="[[1, 1], [1]]" fig-pos='h' #fig-wing}`
+  described  | `::: {#fig-wing fig-alt="A bee's wing, with no caption on it"}`
+  spelled_id | `::: {id="fig-wing"}`
+}
+
+table Content | text: Str {
+  nothing     | ""
+  image       | "![](a.png)\n\n"
+  tight_image | "![](a.png)\n"
+  rows        | "| a |\n|-|\n| 1 |\n\n"
+  tight_rows  | "a | b\n-|-\n1 | 2\n"
+  code        | "```r\nplot(a)\n:::\n```\n"
+  prose       | "Veins.\n\n"
+  label       | "**Figure 1.**\n\n"
+  bold_line   | "**Veins**\n"
+  inner_div   | "::: note\nVeins.\n:::\n"
+  subfigure   | "::: \{#fig-a}\n![](a.png)\n\nVeins.\n:::\n\n"
+}
+
+table Closing | text: Str {
+  tight       | "\n:::"
+  spaced      | "\r\n\r\n::::: "
+  commented   | "\n\n<!-- a -->\n:::"
+  footnote    | "\n\n[^2]: Veins.\n:::"
+}
+
+// A figure or a table in Quarto's div.
+pub data Figure { fence: Fence, content: Content, closing: Closing }
+
+pub fn Figure.around(self, caption: Str, above: Str = "") -> Text {
+  "{@fence.text}\n{above}{@content.text}{caption}{@closing.text}"
+}
+
 // What comes before, between and after the texts in a list, a quotation or a table.
 pub table Container | open: Str         | between: Str | close: Str {
   bullets           | "- "              | "\n- "       | ""

@@ -1,7 +1,7 @@
 // Builds manuscripts from generated pieces, and compares the whole output with what the rules ask
 // for. The model knows each name's part and position because it put the name there.
 import ./findings { Finding }
-import ./layouts { Element, Opening, Picture }
+import ./layouts { Element, Figure, Opening, Picture }
 import ./manuscript { Finished }
 import ./marks
 import ./species_list
@@ -124,6 +124,7 @@ type Passage =
   | labeled(above: List<Picture>, Opening)
   | tagged(Element)
   | div
+  | figure(Figure)
   | heading
   | footnote
   | keywords
@@ -133,7 +134,7 @@ fn Passage.is_in_flow(self) -> Bool { self is not :heading | :footnote | :keywor
 fn Passage.stands_alone(self) -> Bool {
   match self {
     :body | :heading | :footnote | :keywords => false
-    :abstract | :caption | :image | :tagged(_) | :div => true
+    :abstract | :caption | :image | :tagged(_) | :div | :figure(_) => true
     :labeled(_, opening) => opening.is_caption()
   }
 }
@@ -148,6 +149,7 @@ fn Passage.around(self, names: Str) -> Text {
       "{above.map(picture => picture.source()).join(" ")}\n{opening.source()}{names}."
     :tagged(element) => element.around(" Wings{names}.")
     :div => "::: caption\nVeins.\n\nWings{names}.\n:::"
+    :figure(figure) => figure.around("Wings{names}.")
     :heading => "## Wings{names.replace("\n", " ")}"
     :footnote => "[^1]: We saw wings{names}."
     :keywords => "Keywords: wings{names}"
@@ -303,6 +305,8 @@ table Titled     | before: Str                         | between: Str | after: S
   bold_line      | "**Figure 1.**\n\n**On "            | " wings**\n" | ""
   run_in         | "**Figure 1. On "                   | " wings.** " | ""
   div            | "::: caption\n### Figure 1. On "    | "\n\n"       | "\n:::"
+  quarto         | "::: \{#fig-a}\n**On "              | " wings**\n" | "\n:::"
+  quarto_heading | "::: \{#fig-a}\n### Figure 1. On "  | "\n\n"       | "\n:::"
   tagged         | "<figcaption>\n\n### Figure 1. On " | "\n\n"       | "</figcaption>"
 }
 

@@ -1,4 +1,4 @@
-import ./layouts { Element }
+import ./layouts { Element, Figure }
 import ./tokens { split }
 
 // Lists the part of each X, in brackets if it's out of the flow.
@@ -151,4 +151,13 @@ test "a bold line with text under it doesn't end an abstract before the introduc
 test "a caption in a list ends with its item" {
   expect parts_of("- On X\n- Figure 1: On X\n  - a, On X\n- On X\n- Figure 2: On X\nand X")
     == "0 1 1 0 2 2"
+}
+
+test "a figure's caption stands apart from the rest of its div" (figure: Figure) {
+  interrupted = each("", "# Abstract\n", "::: abstract\n", "::: \{#fig-outer}\n")
+  div = figure.around("On X.\nTitle: X", above: "On X.\n\n")
+  parts = parts_of("{interrupted}On X.\n\n{div}\n\nOn X.")
+  [before, _, inside, ..] = parts.words().list() else panic("there are five parts")
+  expect inside != before
+  expect parts == "{before} {before} {inside} {inside} {before}"
 }
