@@ -5,7 +5,7 @@
 - **Where do the naming author and year appear?** The spec only keeps them out of the italics. They come from the species list, and are added once in each standalone part, captions included. Some journals want them in the main text alone.
 - **What replaces an initial that two genera share?** The shortest start of the genus that no other genus in the part has, as in *Ae.* and *An.* Customary forms that skip letters, such as *Cx.*, aren't used.
 - **Does an authority that's typed inside a passage in italics settle the whole part?** An author with no year does, and so does L. or F., so nothing is added later. If the author and year are both typed there, they're still added, upright, at the part's next mention.
-- **Should more layouts be read as captions or abstracts?** These could as well be something else, so they aren't, and need `::: caption` or `::: abstract`: text under an image with no label, as in Quarto's `::: {#fig-a}`; text that an image's paragraph parts from its label; `Summary:` before its text; and `<div class="abstract">`. A label directly under a line with no full stop is read as part of that sentence, and a run-in `**Introduction.**` doesn't end an abstract.
+- **Should more layouts be read as captions or abstracts?** These could as well be something else, so they aren't, and need `::: caption` or `::: abstract`: text under an image with no label; text that an image's paragraph parts from its label; `Summary:` before its text; and `<div class="abstract">`. A label directly under a line with no full stop is read as part of that sentence, and a run-in `**Introduction.**` doesn't end an abstract.
 - **Which part does a footnote belong to?** The one where it's defined. So a genus in a caption's footnote takes no initial away in that caption. It could go with the place that refers to it.
 - **Should a mark in code or math get a warning?** It's copied with its braces, silently. That includes one between two stray dollar signs, as in `5$, for {{Apis}} and 6$`, which Pandoc reads as math too.
 - **Should two marks with nothing between them be an error?** They give `*Apis**Aedes*`, whose middle stars show on the page.
@@ -45,6 +45,7 @@ Parts:
 - A paragraph's first line is a heading if it's all in bold, with no final full stop. It ranks below real headings, and lowest if there's no blank line under it. Then it doesn't end an abstract if "Introduction" is still to come. A line that's an HTML heading is a real one.
 - If a caption's label is in a heading, or is a paragraph on its own, the next paragraph is the caption. Such a heading is part of the caption.
 - Labels, images and headings inside a `<figcaption>` are all in that one caption, and the text after it belongs to the part that it interrupted. One that's never closed ends with its paragraph. A table's `<caption>` is read in the same way.
+- In a `:::` div whose id begins `fig-` or `tbl-`, the paragraph just before the closing `:::` is one caption, with any first line in bold. Only comments and footnotes may come between. If the div ends in code, a table, a list or a quotation, or is never closed, it has no such caption.
 - Attributes in braces after an image make no difference to the text below it. A name inside them, in a link's title or in a tag is written as in a heading, and isn't a first mention.
 - A caption may be a list's item, and then ends with it. In a quotation, it lasts until the next label or the quotation's end.
 - A table's cells belong to the text around them.

@@ -1,4 +1,5 @@
 // Groups a manuscript's tokens into headings, paragraphs and Markdown's other blocks.
+import ./figures
 import ./labels
 import ./tokens { Token, text_of }
 
@@ -7,11 +8,16 @@ pub type Kind =
   | heading(level: Int, title: Text)
   | footnote
   | metadata(key: Text)  // One entry of the YAML at the top of the file.
-  | div_start(classes: List<Text>)
+  | div_start(classes: List<Text>, is_figure: Bool)
   | div_end
 
 // Titles, keys and classes are in lower case.
-pub data Block { kind: Kind, start: Size, end: Size }
+pub data Block {
+  kind: Kind,
+  start: Size,
+  end: Size,
+  is_caption: Bool = false,  // It ends a Quarto figure, so it needs no label.
+}
 
 // A line that's only set in bold ranks below the six levels of real headings, and lower still if
 // its text is directly under it.
@@ -47,6 +53,7 @@ pub fn split(tokens: [Token]) -> List<Block> {
   lines = split_lines(tokens)
   var at = metadata_size(lines)
   var blocks = metadata(lines[..at])
+  var divs = List<Bool>()  // For each open div, whether it's a figure.
   while at < lines.size {
     if lines[at].text.is_empty() {
       at += 1
@@ -55,6 +62,11 @@ pub fn split(tokens: [Token]) -> List<Block> {
 
     (kind, size) =
       next_block(tokens, lines[at..], follows_footnote: blocks.last()?.kind == :footnote)
+    if kind is :div_start(_, is_figure) { divs.push(is_figure) }
+    if kind is :div_end and divs.pop() == true {
+      figures.mark_caption(tokens[..lines[at].start], edit blocks)
+    }
+
     blocks.push(Block { kind, start: lines[at].start, end: lines[at + size - 1].end })
     at += size
   }
@@ -153,8 +165,39 @@ fn is_informal_heading(line: [Token], text: Str, title: Str) -> Bool {
 const class_separators = ascii_set(" \t:.\{}")
 
 fn div_fence(line: Str) -> Kind {
-  classes = line.split_in(class_separators).filter(class => not class.is_empty())
-  if classes.is_empty() { :div_end } else { :div_start(classes.map(class => class.lower_ascii())) }
+  attributes = split_attributes(line)
+  is_figure = attributes.any(attribute => figures.is_id(attribute))
+
+  // A figure's description may have the word "caption", which isn't a class.
+  names: Text = if is_figure {
+    attributes.filter(each => not each.has('=')).join(" ")
+  } else {
+    line
+  }
+
+  classes = names.split_in(class_separators).filter(class => not class.is_empty())
+  if classes.is_empty() and not is_figure { return :div_end }
+  :div_start(classes.map(class => class.lower_ascii()), is_figure)
+}
+
+// A value in quotes stays in one piece, without its quotes.
+fn split_attributes(line: Str) -> List<Text> {
+  var attributes = List<Text>(), attribute = "", quote: Char? = none, is_escaped = false
+  for c in line.chars {
+    if quote == c and not is_escaped {
+      quote = none
+    } else if quote is none and c is '"' | '\'' and attribute.ends_with("=") {
+      quote = c
+    } else if quote is none and c is ' ' | '\t' | '{' | '}' {
+      attributes.push(replace(edit attribute, ""))
+    } else {
+      attribute.push_char(c)
+    }
+
+    is_escaped = c == '\\' and not is_escaped
+  }
+
+  attributes + [attribute]
 }
 
 // Returns how many lines the YAML takes, with its fences.

@@ -23,7 +23,9 @@ test "a footnote includes its indented paragraphs" {
 }
 
 expect kinds("[^1] a\n###### b\n####### c") == [:paragraph, :heading(6, "b"), :paragraph]
-expect kinds("::: \{#a .Caption}\nb\n:::") == [:div_start(["#a", "caption"]), :paragraph, :div_end]
+
+expect kinds("::: \{#a .Caption}\nb\n:::")
+  == [:div_start(["#a", "caption"], false), :paragraph, :div_end]
 
 test "each entry of the metadata is a block" {
   expect kinds("---\ntitle: a\nabstract: |\n  b\n\n  c\n---\nd")[1..]

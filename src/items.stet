@@ -41,10 +41,34 @@ const ruling = ascii_set(" \t\r\n>*_-:|")
 // Returns true for a rule, the line under a table's header, or a quotation's blank line.
 fn is_divider(line: [Token]) -> Bool { line.all(token => token.text.trim_chars(ruling).is_empty()) }
 
+fn has_pipe_table(lines: [[Token]]) -> Bool {
+  lines.any(line => is_divider(line) and line.any(token => token.text == "|"))
+}
+
+// Returns where the line after a table's last row starts, or 0 if the block has no table.
+pub fn table_end(block: [Token]) -> Size {
+  lines = block.split_where(token => token.kind is :newline)
+  has_pipes = has_pipe_table(lines)
+  last = lines.find_last_where(line => may_end_table(line, has_pipes)) else return 0
+  min(block.size, lines[..=last].sum(line => line.size + 1))
+}
+
+fn may_end_table(line: [Token], has_pipes: Bool) -> Bool {
+  text_of(line).starts_with("+--")
+    or line.any(token => (has_pipes and token.text == "|") or token.tag() is some("/table"))
+}
+
+// "(a) Wing" isn't counted, since that's also how a caption's first panel begins.
+pub fn is_list_or_quotation(block: [Token]) -> Bool {
+  Margin { quoted_size, size } = margin(block)
+  block[..quoted_size].any(token => token.text == ">")
+    or may_start_list(text_of(block[quoted_size..size]))
+}
+
 // Returns, for each token of a block, whether an item, a quotation or a cell begins with it.
 pub fn find_starts(block: [Token]) -> List<Bool> {
   lines = block.split_where(token => token.kind is :newline)
-  is_table = lines.any(line => is_divider(line) and line.any(token => token.text == "|"))
+  is_table = has_pipe_table(lines)
   var starts = List<Bool>(), is_list = false, follows_divider = true, last_depth = 0
   for line in lines {
     Margin { quoted_size, size } = margin(line)

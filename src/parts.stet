@@ -44,8 +44,14 @@ pub fn locate(tokens: [Token], blocks: [Block]) -> List<Place> {
   }
 
   is_tagged = find_tagged(tokens)
-  for Block { kind, start, end } in blocks {
-    outline.place(tokens[start..end], kind, is_tagged[start..end], edit places[start..end])
+  for Block { kind, start, end, is_caption } in blocks {
+    outline.place(
+      tokens[start..end],
+      kind,
+      is_caption,
+      is_tagged[start..end],
+      edit places[start..end],
+    )
   }
 
   places
@@ -83,15 +89,15 @@ fn Outline.current(self) -> Part {
   @tagged?.part else @div()?.part else @abstract?.part else main_text
 }
 
-fn Outline.enter(edit self, kind: Kind, is_tagged: Bool) -> Scope {
+fn Outline.enter(edit self, kind: Kind, is_in_caption: Bool) -> Scope {
   if kind is :paragraph and edit @abstract is some(open) { open.is_empty = false }
   match kind {
     :metadata(key) => {
       if key == "abstract" { @expects_abstract = false }
       return Scope { part: @new_part(), is_in_flow: key == "abstract" }
     }
-    :heading(level, title) => if not is_tagged { @enter_section(level, title) }
-    :div_start(classes) => {
+    :heading(level, title) => if not is_in_caption { @enter_section(level, title) }
+    :div_start(classes, _) => {
       is_caption = classes.has("caption")
       if classes.has("abstract") { @expects_abstract = false }
       stands_alone = is_caption or classes.has("abstract")
@@ -142,13 +148,21 @@ fn Outline.open_abstract(edit self, level: Int, is_empty: Bool) {
 }
 
 // Places a block's tokens. A label, an image or an inline footnote changes the scope within it.
-fn Outline.place(edit self, block: [Token], kind: Kind, is_tagged: [Bool], edit places: [Place]) {
+fn Outline.place(
+  edit self,
+  block: [Token],
+  kind: Kind,
+  is_caption: Bool,
+  is_tagged: [Bool],
+  edit places: [Place],
+) {
   starts = sentences.find_starts(block)
   is_block_tagged = begins_tagged(block, is_tagged)
   announces = not is_block_tagged and announces_caption(block, kind)
   if not continues_caption(kind) { @announced = none }
   if announces and kind is :heading(_, _) { @announced = @labeled(:caption).part }
-  var scope = @enter(kind, is_block_tagged), enclosing = List<Scope>()
+  if is_caption and @announced is none { @announced = @labeled(:caption).part }
+  var scope = @enter(kind, is_block_tagged or is_caption), enclosing = List<Scope>()
   var labeled_item: LabeledItem? = none
   for at, token in block {
     ended: TaggedCaption? = if is_tagged[at] { none } else { @tagged.take() }
@@ -165,6 +179,7 @@ fn Outline.place(edit self, block: [Token], kind: Kind, is_tagged: [Bool], edit 
     }
 
     if kind is :paragraph
+        and not is_caption
         and starts_line
         and starts[at]
         and labels.read(block[at..]) is some(label)

@@ -161,3 +161,30 @@ test "a figure's caption stands apart from the rest of its div" (figure: Figure)
   expect inside != before
   expect parts == "{before} {before} {inside} {inside} {before}"
 }
+
+test "only its id makes a div a figure" {
+  attributes = each("#figure-a", "#fig:a", ".fig-a", "#sec-fig-a", "href=#fig-a", `a="b\" #fig-a"`)
+  expect parts_of("::: \{{attributes}}\nOn X.\n:::") == "0"
+}
+
+test "a figure has no caption unless a paragraph is just before its end" {
+  content = each(
+    "On X.\n```\nplot(a)\n```\n:::",
+    "On X.\n\n## Veins\n:::",
+    "::: note\nOn X.\n:::\n:::",
+    "| a |\n|-|\n| X |\n:::",
+    "+---+\n| X |\n+---+\n:::",
+    "<table><td>X</td></table>\n:::",
+    "- On X\n:::",
+    "> On X\n:::",
+    ":::\nOn X.\n:::",
+    "On X.",
+  )
+  expect parts_of("On X.\n::: \{#fig-a}\n{content}") == "0 0"
+}
+
+expect parts_of("::: \{#tbl-a}\n| a |\n|-|\n| X |\nOn X.\n:::") == "0 1"
+expect parts_of("::: \{#fig-a}\n![X](a.png)\n![X](b.png)\nOn X.\n:::") == "2 3 1"
+expect parts_of("::: \{#fig-a}\n(a) On X, with |a| < 1.\n:::") == "1"
+expect parts_of("**Abstract**\n\nX\n::: \{#fig-a}\n**On X**\n:::\nX") == "1 (2) 1"
+expect parts_of("::: \{#fig-a .caption}\nOn X.\n\nOn X.\n:::") == "1 1"
