@@ -313,3 +313,19 @@ test "the last paragraph of a Quarto figure or table is a caption" {
     """
   expect finish_shorthand(source) == Finished { text, warnings: [] }
 }
+
+test "a run-in Introduction ends the abstract" {
+  source = "**Abstract.** We saw @moth.\n\n**Introduction.** We saw @moth.\n\n"
+    + "*Methods.* We filmed @moth.\n"
+  text = "**Abstract.** We saw {credited}.\n\n**Introduction.** We saw {credited}.\n\n"
+    + "*Methods.* We filmed *M. sexta*.\n"
+  expect finish_shorthand(source) == Finished { text, warnings: [] }
+}
+
+test "a run-in Introduction may open a structured abstract" {
+  source = "## Abstract\n\n**Introduction:** We saw @moth.\n\n**Methods:** We filmed @moth.\n\n"
+    + "## Background\n\nWe saw @moth.\n"
+  text = "## Abstract\n\n**Introduction:** We saw {credited}.\n\n"
+    + "**Methods:** We filmed *M. sexta*.\n\n## Background\n\nWe saw {credited}.\n"
+  expect finish_shorthand(source) == Finished { text, warnings: [] }
+}
