@@ -188,3 +188,73 @@ expect parts_of("::: \{#fig-a}\n![X](a.png)\n![X](b.png)\nOn X.\n:::") == "2 3 1
 expect parts_of("::: \{#fig-a}\n(a) On X, with |a| < 1.\n:::") == "1"
 expect parts_of("**Abstract**\n\nX\n::: \{#fig-a}\n**On X**\n:::\nX") == "1 (2) 1"
 expect parts_of("::: \{#fig-a .caption}\nOn X.\n\nOn X.\n:::") == "1 1"
+
+table Emphasis | open: Str      | close: Str {
+  bold         | "**"           | "**"
+  italic       | "*"            | "*"
+  underscores  | "__"           | "__"
+  both         | "**_"          | "_**"
+  tag          | "<I>"          | "</I>"
+  tags         | "<strong><em>" | "</em></strong>"
+}
+
+data RunIn { emphasis: Emphasis, is_upper_case: Bool, has_colon: Bool, has_stop_inside: Bool }
+
+fn RunIn.source(self) -> Text {
+  stop = if @has_colon { ":" } else { "." }
+  ending = if @has_stop_inside { stop + @emphasis.close } else { @emphasis.close + stop }
+  "{@emphasis.open}{if @is_upper_case { "INTRODUCTION" } else { "Introduction" }}{ending}"
+}
+
+// The ways that an abstract begins, up to its first paragraph.
+table AbstractStart | text: Str {
+  heading           | "## Abstract\n"
+  bold              | "**Summary**\n\n"
+  subheading        | "## Abstract\n\n### Background\n\n"
+  introduction      | "## Abstract\n\n### Introduction\n\n"
+  picture           | "## Abstract\n\n![A wing](a.png)\n\n"
+}
+
+test "the main text begins at a run-in Introduction, unless its heading is to come" (
+  start: AbstractStart?,
+  run_in: RunIn,
+) {
+  opening = run_in.source() + each(" ", "\n", "—")
+  text = "{start?.text else "**Abstract.** "}On X.\n\n{opening}On X.\n\nOn X.\n\n"
+  expect parts_of(text) == "1 0 0"
+  expect parts_of("{text}<figcaption>\n# Introduction\n</figcaption>") == parts_of(text)
+  expect parts_of(text + each("# 1. Introduction\nX", "**Introduction**\nX")) == "1 1 1 0"
+}
+
+test "a run-in Introduction ends nothing at the abstract's start, or within set bounds" (
+  start: AbstractStart,
+  run_in: RunIn,
+) {
+  paragraph = "{run_in.source()} On X."
+  expect parts_of("{start.text}{paragraph}\n\nOn X.\n\n{paragraph}") == "1 1 0"
+  (open, close) = each(
+    ("::: abstract", ":::"),
+    ("::: caption", ":::"),
+    (`::: {#fig-a}`, ":::"),
+    ("<figcaption>", "</figcaption>"),
+  )
+  expect parts_of("# Abstract\nOn X.\n\n{open}\nWings.\n\n{paragraph}\n{close}\n\nOn X.") == "1 2 1"
+}
+
+test "nothing else is a run-in Introduction" {
+  opening = each(
+    "Introduction.",
+    "**Introduction**",
+    "**Introduction**,",
+    "**Introduction** .",
+    "**Introduction of bees.**",
+    "**Introduction: bees.**",
+    "*Introduction. **Bees** fly.*",
+    "**1. Introduction.**",
+    "<span>Introduction.</span>",
+    "* **Introduction.**",
+    "> **Introduction.**",
+    "Bees fly.\n**Introduction.**",
+  )
+  expect parts_of("**Abstract.** On X.\n\n{opening} On X.") == "1 1"
+}
