@@ -5,7 +5,7 @@
 - **Where do the naming author and year appear?** The spec only keeps them out of the italics. They come from the species list, and are added once in each standalone part, captions included. Some journals want them in the main text alone.
 - **What replaces an initial that two genera share?** The shortest start of the genus that no other genus in the part has, as in *Ae.* and *An.* Customary forms that skip letters, such as *Cx.*, aren't used.
 - **Does an authority that's typed inside a passage in italics settle the whole part?** An author with no year does, and so does L. or F., so nothing is added later. If the author and year are both typed there, they're still added, upright, at the part's next mention.
-- **Should more layouts be read as captions or abstracts?** These could as well be something else, so they aren't, and need `::: caption` or `::: abstract`: text under an image with no label; text that an image's paragraph parts from its label; `Summary:` before its text; and `<div class="abstract">`. A label directly under a line with no full stop is read as part of that sentence, and a run-in `**Introduction.**` doesn't end an abstract.
+- **Should more layouts be read as captions or abstracts?** These could as well be something else, so they aren't, and need `::: caption` or `::: abstract`: text under an image with no label; text that an image's paragraph parts from its label; `Summary:` before its text; and `<div class="abstract">`. A label directly under a line with no full stop is read as part of that sentence.
 - **Which part does a footnote belong to?** The one where it's defined. So a genus in a caption's footnote takes no initial away in that caption. It could go with the place that refers to it.
 - **Should a mark in code or math get a warning?** It's copied with its braces, silently. That includes one between two stray dollar signs, as in `5$, for {{Apis}} and 6$`, which Pandoc reads as math too.
 - **Should two marks with nothing between them be an error?** They give `*Apis**Aedes*`, whose middle stars show on the page.
@@ -41,6 +41,7 @@ Italics and authors:
 
 Parts:
 - An abstract ends at the next heading of its level or above, or at "Introduction". "Summary" is the abstract if it comes before any abstract or introduction.
+- A paragraph that opens with just "Introduction" in bold or italics, with a full stop or colon inside or directly after them, ends the abstract, and is running main text. It ends nothing if it's the abstract's first paragraph, if a heading "Introduction" is still to come, or inside `::: abstract`, `::: caption`, a `<figcaption>` or a Quarto caption. With text after it on its line, it doesn't stop a later "Summary" from being the abstract.
 - A bold or lower heading that comes before any of the abstract's text is its first subheading. The abstract then ends at a higher heading, at "Introduction", or where that first title comes again.
 - A paragraph's first line is a heading if it's all in bold, with no final full stop. It ranks below real headings, and lowest if there's no blank line under it. Then it doesn't end an abstract if "Introduction" is still to come. A line that's an HTML heading is a real one.
 - If a caption's label is in a heading, or is a paragraph on its own, the next paragraph is the caption. Such a heading is part of the caption.

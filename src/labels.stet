@@ -211,3 +211,31 @@ pub fn read(tokens: [Token]) -> Label? {
 
   if cursor.ends_label() { Label { kind, size: cursor.at } } else { none }
 }
+
+// Returns true if the paragraph opens with a run-in heading such as **Introduction.** or
+// <i>Introduction</i>:, which has just that word in its bold or italics.
+pub fn opens_introduction(paragraph: [Token]) -> Bool {
+  var cursor = Cursor { tokens: paragraph }
+  if not cursor.accept(["introduction"]) or items.is_list_or_quotation(paragraph) { return false }
+  word = cursor.at - 1
+  if not cursor.accept([".", ":"]) { return false }
+  between = paragraph[word + 1..cursor.at - 1]
+  is_closed = if between.any(token => token.kind is :emphasis or is_emphasis_tag(token)) {
+    not between.any(token => token.is_whitespace())
+  } else {
+    meets_emphasis(paragraph[cursor.at..])
+  }
+
+  is_closed and meets_emphasis(paragraph[..word].reversed())
+}
+
+// A tag may have a space on its inner side, but a * or _ may not.
+fn meets_emphasis(outward: [Token]) -> Bool {
+  outward.first()?.kind == :emphasis
+    or (outward.first_where(token => token.kind is not :space) is some(next)
+      and is_emphasis_tag(next))
+}
+
+fn is_emphasis_tag(token: Token) -> Bool {
+  token.tag() is some(tag) and tag.trim_prefix("/") is "b" | "strong" | "i" | "em"
+}

@@ -16,7 +16,13 @@ pub data Place { part: Part, position: Position }
 data Scope { part: Part, is_in_flow: Bool = true }
 
 // An abstract lasts until a heading of this level or above, or one like its first subheading.
-data Abstract { part: Part, level: Int, is_empty: Bool, first_subheading: Text? = none }
+data Abstract {
+  part: Part,
+  level: Int,
+  is_empty: Bool,
+  has_paragraph: Bool = false,  // It has more than subheadings and captions.
+  first_subheading: Text? = none,
+}
 
 data Div { part: Part, is_caption: Bool }
 
@@ -30,21 +36,24 @@ type Outline {
   last_part: Part = main_text,
   abstract: Abstract? = none,
   expects_abstract: Bool = true,
-  awaits_introduction: Bool,
+  awaits_introduction: Bool = false,  // A heading "Introduction" is still to come.
   announced: Part? = none,  // The caption that the next paragraph belongs to.
-  divs: List<Div?> = [],    // For each open div, the standalone div that it is, or is inside.
+  divs: List<Div?> = [],  // For each open div, the standalone div that it is, or is inside.
   tagged: TaggedCaption? = none,
 }
 
 // Returns the place of each token.
 pub fn locate(tokens: [Token], blocks: [Block]) -> List<Place> {
   var places = List.filled(tokens.size, Place { part: main_text, position: :out_of_flow })
-  var outline = Outline {
-    awaits_introduction: blocks.any(block => block.kind is :heading(_, "introduction")),
-  }
-
+  var outline = Outline {}
   is_tagged = find_tagged(tokens)
+  last_introduction = blocks.last_where(
+    block => block.kind is :heading(_, "introduction")
+      and not block.is_caption
+      and not begins_tagged(tokens[block.start..], is_tagged[block.start..])
+  )
   for Block { kind, start, end, is_caption } in blocks {
+    outline.awaits_introduction = last_introduction is some(heading) and start < heading.start
     outline.place(
       tokens[start..end],
       kind,
@@ -89,14 +98,14 @@ fn Outline.current(self) -> Part {
   @tagged?.part else @div()?.part else @abstract?.part else main_text
 }
 
-fn Outline.enter(edit self, kind: Kind, is_in_caption: Bool) -> Scope {
+fn Outline.enter(edit self, kind: Kind, may_start_section: Bool) -> Scope {
   if kind is :paragraph and edit @abstract is some(open) { open.is_empty = false }
   match kind {
     :metadata(key) => {
       if key == "abstract" { @expects_abstract = false }
       return Scope { part: @new_part(), is_in_flow: key == "abstract" }
     }
-    :heading(level, title) => if not is_in_caption { @enter_section(level, title) }
+    :heading(level, title) => if may_start_section { @enter_section(level, title) }
     :div_start(classes, _) => {
       is_caption = classes.has("caption")
       if classes.has("abstract") { @expects_abstract = false }
@@ -126,11 +135,7 @@ fn Outline.enter_section(edit self, level: Int, title: Str) {
   }
 
   if @ends_abstract(level, title) { @abstract = none }
-  if title == "introduction" {
-    @expects_abstract = false
-    @awaits_introduction = false
-  }
-
+  if title == "introduction" { @expects_abstract = false }
   if title == "abstract" or (title == "summary" and @expects_abstract) {
     @open_abstract(level, is_empty: true)
   }
@@ -140,6 +145,10 @@ fn Outline.ends_abstract(self, level: Int, title: Str) -> Bool {
   open = @abstract else return false
   if title == "introduction" or open.first_subheading == title { return true }
   level <= open.level and not (level == attached_level and @awaits_introduction)
+}
+
+fn Outline.ends_abstract_at_run_in(self) -> Bool {
+  @abstract?.has_paragraph == true and not @awaits_introduction and @div() is none
 }
 
 fn Outline.open_abstract(edit self, level: Int, is_empty: Bool) {
@@ -159,10 +168,17 @@ fn Outline.place(
   starts = sentences.find_starts(block)
   is_block_tagged = begins_tagged(block, is_tagged)
   announces = not is_block_tagged and announces_caption(block, kind)
-  if not continues_caption(kind) { @announced = none }
+  is_in_caption = is_block_tagged or is_caption
+  is_run_in = starts_paragraph(kind) and not is_in_caption and labels.opens_introduction(block)
+  ends_abstract = is_run_in and @ends_abstract_at_run_in()
+  if ends_abstract { @abstract = none }
+  if ends_abstract or not starts_paragraph(kind) { @announced = none }
   if announces and kind is :heading(_, _) { @announced = @labeled(:caption).part }
   if is_caption and @announced is none { @announced = @labeled(:caption).part }
-  var scope = @enter(kind, is_block_tagged or is_caption), enclosing = List<Scope>()
+
+  // A run-in that has its line to itself is read as a heading, but ends no more than any other.
+  may_start_section = not is_in_caption and not (is_run_in and @abstract?.is_empty == false)
+  var scope = @enter(kind, may_start_section), enclosing = List<Scope>()
   var labeled_item: LabeledItem? = none
   for at, token in block {
     ended: TaggedCaption? = if is_tagged[at] { none } else { @tagged.take() }
@@ -207,13 +223,25 @@ fn Outline.place(
     places[at] = Place { part: scope.part, position: position(is_in_flow, starts[at]) }
   }
 
-  if kind is :paragraph {
-    @announced = if announces { @labeled(:caption).part } else { none }
+  if kind is not :paragraph { return }
+  @announced = if announces { @labeled(:caption).part } else { none }
+  if edit @abstract is some(open) and has_words_in(open.part, block, places) {
+    open.has_paragraph = true
   }
 }
 
-// The caption that was announced may begin with a line in bold.
-fn continues_caption(kind: Kind) -> Bool {
+fn has_words_in(part: Part, block: [Token], places: [Place]) -> Bool {
+  for at, token in block {
+    if token.kind is :word | :mark and not token.is_attribute and places[at].part == part {
+      return true
+    }
+  }
+
+  false
+}
+
+// A paragraph may begin with a line in bold.
+fn starts_paragraph(kind: Kind) -> Bool {
   kind is :paragraph or (kind is :heading(level, _) and level == attached_level)
 }
 
