@@ -95,3 +95,17 @@ test "two runs with one output act as if one ran after the other" with scenarios
     check_concurrent("-s list.csv in.md -o out.md", "-s list.csv other.md -o out.md")
   })
 }
+
+test "a name that keeps its braces in code or math is reported" with scenarios {
+  (kept, place) = each(
+    ("```\{r}\n#| fig-cap: \"Lift of \{\{Apis mellifera}}\"\nplot(lift)\n```\n", "4:22"),
+    (`5$, for {{Apis mellifera}} and 6$`, "3:9"),
+  )
+  with_tool(() => {
+    expect run_command("-s list.csv", input: "{marked}\n\n{kept}") == CommandResult {
+      exit_code: 1,
+      stdout: "{finished_text}\n\n{kept}",
+      stderr: "-:{place}: warning: \"Apis mellifera\" keeps its braces in code or math\n",
+    }
+  })
+}
