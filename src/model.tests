@@ -361,6 +361,53 @@ test "every way of writing a name has the right effect on its next mention" {
   }
 }
 
+// Text that's copied unread.
+table Verbatim   | open: Str                       | close: Str    | is_on_page: Bool {
+  code           | "So `f"                         | "`"           | true
+  long_code      | "So `` ` "                      | " ``"         | true
+  fenced         | "```\{r}\n#| fig-cap: Müller’s" | "\n```"       | true
+  tildes         | "  ~~~\r\n\r\n<!-- "            | " -->\r\n~~~" | true
+  math           | "At 5$, for"                    | " and 6$"     | true
+  display        | "$$\n"                          | "\n$$"        | true
+  attribute      | "![](a.png)\{alt=\"`f"          | "`\"}"        | true
+  comment        | "<!-- "                         | " -->"        | false
+  commented_code | "<!--\n```\nf"                  | "\n```\n-->"  | false
+}
+
+// `name` is empty if it wouldn't mark a listed name.
+table Braces | before: Str | text: Str                       | name: Str {
+  species    | " é "       | `{{Apis cerana}}`               | "Apis cerana"
+  genus      | ""          | `{{Aedes}}`                     | "Aedes"
+  short      | "\nf "      | `{{ A.  junius }}`              | "A. junius"
+  wrapped    | " "         | "\{\{Apis mellifera\ncarnica}}" | "Apis mellifera carnica"
+  tripled    | ` \text{`   | `{{Anax}}}`                     | "Anax"
+  nested     | ` {{a `     | `{{Anax}} b}}`                  | "Anax"
+  variable   | " "         | `{{ mass }}`                    | ""
+  unlisted   | " "         | `{{Apis florea}}`               | ""
+  literal    | " "         | `{{!Anax}}`                     | ""
+  fraction   | ` \frac`    | `{{Anax}{b}}`                   | ""
+  empty      | " "         | `{{}}`                          | ""
+}
+
+fn Braces.draft(self, is_on_page: Bool) -> Text {
+  if not is_on_page or @name == "" { return @before + @text }
+  "{@before}‹\"{@name}\" keeps its braces in code or math›{@text}"
+}
+
+test "each listed name that keeps its braces is flagged in order, and changes no other" (
+  passages: List<(Verbatim, List<Braces>)>,
+) {
+  var draft = ""
+  for (verbatim, contents) in passages {
+    inside = contents.map(braces => braces.draft(verbatim.is_on_page)).join("")
+    draft.add("{verbatim.open}{inside}{verbatim.close}\n‹\"Bibio\" isn't marked›Bibio\n\n")
+  }
+
+  copied = read_draft(draft)
+  expect manuscript.finish(copied.text + `In {{Apis cerana}} and {{Apis cerana}}`, list())
+    == Finished { ..copied, text: "{copied.text}In *Apis cerana* Fabricius, 1793 and *A. cerana*" }
+}
+
 const fragments = """
   ~ ~\n~\n\n~\r\n~# ~---\n~:::~ caption~Abstract~Figure 1~Fig~.~:~,~-~|~*~**~_~<i>~</i>~![~^[~[^1]~[~]
   ~(~)~`~$~\\~<!-- a -->~é~—~\u{feff}~Apis~A.~mellifera~e.g~al~2020~'s~>~\n```
@@ -391,6 +438,10 @@ test "jumbled Markdown comes out as it went in, apart from its mark" (
   expect finished.text == source.replace(`{{Anax}}`, "*Anax*")
     or (may_be_in_italics and finished.text == source.replace(`{{Anax}}`, "Anax"))
     or (may_be_code and finished.text == source)
+
+  // Whatever it was that hid the mark, its braces never reach the paper silently.
+  expect finished.warnings.count(warning => warning.message.contains("keeps its braces"))
+    == finished.text.count(`{{Anax}}`)
 }
 
 table Decoration | text: Str {
