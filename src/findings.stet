@@ -1,27 +1,37 @@
 // What the command tells the author about a place in the manuscript.
 import ./tokens { Token }
 
-pub data Remark { token: Size, message: Text }
+// `offset` counts bytes from the start of the token.
+pub data Remark { token: Size, offset: Size = 0, message: Text }
 
 // Lines and columns count from 1, and columns count characters.
 pub data Finding { line: Int, column: Int, message: Text }
 
-// The remarks have to be in the order of their tokens.
+// The remarks have to be in order of position.
 pub fn locate(tokens: [Token], remarks: [Remark]) -> List<Finding> {
-  var findings = List<Finding>(), line = 1, column = 1, passed = 0
+  var findings = List<Finding>(), point = Point {}, passed = 0, offset = 0
   for remark in remarks {
     for token in tokens[passed..remark.token] {
-      if token.text.cut_last('\n') is (_, some(last_line)) {
-        line += token.text.count("\n")
-        column = 1 + last_line.char_count()
-      } else {
-        column += token.text.char_count()
-      }
+      point.pass(token.text[offset..])
+      offset = 0
     }
 
+    point.pass(tokens[remark.token].text[offset..remark.offset])
     passed = remark.token
-    findings.push(Finding { line, column, message: remark.message })
+    offset = remark.offset
+    findings.push(Finding { line: point.line, column: point.column, message: remark.message })
   }
 
   findings
+}
+
+type Point { line: Int = 1, column: Int = 1 }
+
+fn Point.pass(edit self, text: Str) {
+  if text.cut_last('\n') is (_, some(last_line)) {
+    @line += text.count("\n")
+    @column = 1 + last_line.char_count()
+  } else {
+    @column += text.char_count()
+  }
 }

@@ -48,7 +48,7 @@ pub fn finish(source: Str, list: SpeciesList) -> Finished {
   chosen = by_part.choose(manuscript.mentions(), manuscript.unmarked_genera())
   Finished {
     text: output.write(manuscript.tokens, manuscript.slants, manuscript.marked, chosen),
-    warnings: manuscript.warnings(),
+    warnings: manuscript.warnings(list),
   }
 }
 
@@ -142,9 +142,10 @@ fn Manuscript.slanted_authority(self, mark: Mark) -> Remark? {
   none
 }
 
-fn Manuscript.warnings(self) -> List<Finding> {
+fn Manuscript.warnings(self, list: SpeciesList) -> List<Finding> {
   var remarks = @sightings.filter_map(sighting => sighting.remark())
   remarks += @marked.filter_map(mark => @slanted_authority(mark))
-  remarks.sort_by(remark => remark.token)
+  remarks += marks.find_kept(@tokens, list)
+  remarks.sort_by(remark => (remark.token, remark.offset))
   findings.locate(@tokens, remarks)
 }

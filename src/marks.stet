@@ -3,7 +3,7 @@ import unicode
 import ./findings { Finding, Remark }
 import ./name { Name }
 import ./species_list { SpeciesList, Unidentified }
-import ./tokens { Token }
+import ./tokens { Token, leading_mark }
 
 pub data Mark { token: Size, name: Name }
 
@@ -66,16 +66,43 @@ pub fn identify(tokens: [Token], list: SpeciesList) -> List<Mark> {
   marks
 }
 
+// Finds the names that are marked in code or math, which is copied with its braces.
+pub fn find_kept(tokens: [Token], list: SpeciesList) -> List<Remark> {
+  var remarks = List<Remark>()
+  for at, token in tokens {
+    if token.kind is not :verbatim | :code_block { continue }
+    var start = 0
+    while token.text[start..].find_bytes(`{{`) is some(gap) {
+      offset = start + gap
+      start = offset + 1
+      written = words_in(leading_mark(token.text[offset..]) else continue)
+      _ = list.identify(written) catch reason {
+        if reason is :unlisted { continue }
+      }
+
+      remarks.push(Remark {
+        token: at,
+        offset,
+        message: "{quoted(written)} keeps its braces in code or math",
+      })
+    }
+  }
+
+  remarks
+}
+
 table construct(first_byte: u8) -> Str {
   '{'  => "mark"
   '<'  => "comment"
   else => "code block"
 }
 
+fn quoted(written: Str) -> Text { "\"{unicode.words(written).join(" ")}\"" }
+
 fn explain(written: Str, reason: Unidentified) -> Text {
-  words = unicode.words(written).join(" ")
+  words = quoted(written)
   match reason {
-    :unlisted => "\"{words}\" isn't in the species list"
-    :ambiguous(names) => "\"{words}\" could be {names.map(name => name.spelled_out()).join(" or ")}"
+    :unlisted => "{words} isn't in the species list"
+    :ambiguous(names) => "{words} could be {names.map(name => name.spelled_out()).join(" or ")}"
   }
 }

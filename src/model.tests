@@ -368,7 +368,7 @@ table Verbatim   | open: Str                       | close: Str    | is_on_page:
   fenced         | "```\{r}\n#| fig-cap: Müller’s" | "\n```"       | true
   tildes         | "  ~~~\r\n\r\n<!-- "            | " -->\r\n~~~" | true
   math           | "At 5$, for"                    | " and 6$"     | true
-  display        | "$$\n"                          | "\n$$"        | true
+  display        | "$$\nf"                         | "\n$$"        | true
   attribute      | "![](a.png)\{alt=\"`f"          | "`\"}"        | true
   comment        | "<!-- "                         | " -->"        | false
   commented_code | "<!--\n```\nf"                  | "\n```\n-->"  | false

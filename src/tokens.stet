@@ -289,6 +289,13 @@ fn code_span(rest: Str) -> (Kind, Int) {
   (:punctuation, opening)
 }
 
+// Returns the mark that the text would begin with, if it were prose.
+pub fn leading_mark(text: Str) -> Token? {
+  if not text.starts_with(`{{`) { return none }
+  (:mark, size) = braced(text) else return none
+  Token { kind: :mark, text: text[..size], is_attribute: false }
+}
+
 // Reads a mark, or Pandoc's attributes, such as {#fig:wing}.
 fn braced(rest: Str) -> (Kind, Int) {
   claim result.0 is not :emphasis
