@@ -109,3 +109,50 @@ test "a name that keeps its braces in code or math is reported" with scenarios {
     }
   })
 }
+
+const honeybee = `{{Apis mellifera}}`
+
+test "a name that makes the metadata invalid is reported" with scenarios {
+  source = "---\ntitle: Flight of {honeybee}\nkeywords: [flight, {honeybee}]\n---\n\n"
+    + "We saw {honeybee}.\n"
+  with_tool(() => {
+    expect run_command("-s list.csv", input: source) == CommandResult {
+      exit_code: 1,
+      stdout: "---\ntitle: Flight of *Apis mellifera*\nkeywords: [flight, *Apis mellifera*]\n---\n\n"
+        + "We saw *Apis mellifera* Linnaeus, 1758.\n",
+      stderr: "-:3:20: warning: put this value in quotes\n",
+    }
+  })
+}
+
+test "valid metadata, other braces and comments aren't reported" with scenarios {
+  source = """
+    ---
+    title: "{honeybee} in flight"
+    subtitle: The honey bee, {honeybee}
+    project: \{\{!Vanessa}} tunnel
+    abstract: |
+      {honeybee} hovers.
+    ---
+
+    We ran `mean(\{\{ mass }})` for {honeybee}.
+
+    <!-- \{\{Manduca sexta}} -->
+    """
+  stdout = """
+    ---
+    title: "*Apis mellifera* in flight"
+    subtitle: The honey bee, *Apis mellifera*
+    project: Vanessa tunnel
+    abstract: |
+      *Apis mellifera* Linnaeus, 1758 hovers.
+    ---
+
+    We ran `mean(\{\{ mass }})` for *Apis mellifera* Linnaeus, 1758.
+
+    <!-- \{\{Manduca sexta}} -->
+    """
+  with_tool(() => {
+    expect run_command("-s list.csv", input: source) == CommandResult { stdout }
+  })
+}
