@@ -1,0 +1,80 @@
+// Draws YAML metadata in which each mark is known to begin a value, or not to.
+import ./findings { Finding }
+import ./fixtures { insects }
+import ./manuscript
+import ./species_list
+
+table Entry        | before: Str                                    | after: Str             | begins_value: Bool {
+  value            | "title: "                                      | " in flight"           | true
+  abstract         | "abstract:\t"                                  | " hovers,\n\n  \"wild" | true
+  next_line        | "title: # It's [new\n\n  "                     | ""                     | true
+  quoted_key       | `"a: b": `                                     | ""                     | true
+  anchored         | "title: &a !!str "                             | ""                     | true
+  item             | "keywords:\n- bees' wings\n- "                 | ""                     | true
+  inner_item       | "keywords:\n  - - "                            | ""                     | true
+  nested           | "author:\n  - name: Li\n    note: "            | ""                     | true
+  after_block      | "author:\n  - bio: >-\n      \"Li\n    note: " | ""                     | true
+  item_after_block | "notes:\n  - |\n    [a\n  - "                  | ""                     | true
+  first_in_list    | "keywords: ["                                  | ", flight]"            | true
+  later_in_list    | "keywords: [Li's, \"]\", [a], # b\n  "         | "]"                    | true
+  in_map           | `taxon: {rank: 1, name: `                      | "}"                    | true
+  later            | "title: The bee, "                             | ""                     | false
+  after_dash       | "title: Bees - "                               | ""                     | false
+  after_colon      | "title: Bees: "                                | ""                     | false
+  after_quotes     | `title: "Wild" `                               | ""                     | false
+  bracketed        | "title: Bees ["                                | "]"                    | false
+  wrapped          | "title: Flight of\n  "                         | ""                     | false
+  wrapped_item     | "keywords:\n  - bees\n    - "                  | ""                     | false
+  wrapped_below    | "title:\n  Flight of\n  "                      | ""                     | false
+  later_in_item    | "keywords: [flight, wild\n  "                  | "]"                    | false
+  double_quoted    | `title: "`                                     | `"`                    | false
+  escaped          | "title: \"A \\\"bee\n  note: "                 | `\\"`                  | false
+  single_quoted    | "title: 'Li''s\n  - "                          | `\'`                   | false
+  quoted_item      | `keywords: ["bees, `                           | `"]`                   | false
+  literal_block    | "abstract: |\n  "                              | ""                     | false
+  folded_block     | "abstract: >+\n  Bees.\n\n  Results: "         | ""                     | false
+  comment          | "# title: "                                    | ""                     | false
+}
+
+// Italics around just the mark become the name's own, which are written with stars.
+table Mark            | open: Str | rest: Str            | begins_with_star: Bool {
+  bare                | ""        | `{{Apis mellifera}}` | true
+  genus               | ""        | `{{ Apis }}`         | true
+  stars               | "*"       | `{{Apis}}*`          | true
+  underscores         | "_"       | `{{Apis}}_`          | true
+  tags                | "<i>"     | `{{Apis}}</i>`       | true
+  bold                | "**"      | `{{Apis}}**`         | true
+  bold_tags           | "**<i>"   | `{{Apis}}</i>**`     | true
+  passage             | "*"       | `{{Apis}} wings*`    | true
+  later               | "*wild "  | `{{Apis}}*`          | false
+  underscored_bold    | "___"     | `{{Apis}}___`        | false
+  underscored_passage | "_"       | `{{Apis}} wings_`    | false
+  tagged_bold         | "<b>"     | `{{Apis}}</b>`       | false
+  literal             | ""        | `{{!Vanessa}}`       | false
+}
+
+fn check(entries: [(Entry, Mark)], ending: Str = "\n") {
+  var source = "---\n", warnings = List<Finding>()
+  for (entry, mark) in entries {
+    source.add(entry.before + mark.open)
+    if entry.begins_value and mark.begins_with_star {
+      lines = source.split('\n').list()
+      column = lines[lines.size - 1].size + 1
+      warnings.push(Finding { line: lines.size, column, message: "put this value in quotes" })
+    }
+
+    source.add("{mark.rest}{entry.after}\n")
+  }
+
+  // The same lines are just prose below the metadata.
+  finished = manuscript.finish(source.repeat(2).replace("\n", ending), species_list.parse(insects))
+  expect finished.warnings == warnings
+}
+
+test "a name is flagged just where its star begins an unquoted value" {
+  check([(each(Entry.all), each(Mark.all))])
+}
+
+test "an entry is read the same whatever comes before it" (entries: List<(Entry, Mark)>) {
+  check(entries, each("\n", "\r\n"))
+}
