@@ -8,7 +8,6 @@
 - **Should more layouts be read as captions or abstracts?** These could as well be something else, so they aren't, and need `::: caption` or `::: abstract`: text under an image with no label; text that an image's paragraph parts from its label; `Summary:` before its text; and `<div class="abstract">`. A label directly under a line with no full stop is read as part of that sentence.
 - **Which part does a footnote belong to?** The one where it's defined. So a genus in a caption's footnote takes no initial away in that caption. It could go with the place that refers to it.
 - **Should two marks with nothing between them be an error?** They give `*Apis**Aedes*`, whose middle stars show on the page.
-- **Should the command add quotes in YAML?** `title: {{Apis}} flight` gives a value that begins with `*`, which isn't valid YAML. Only marks are changed, so you have to type the quotes.
 - **How far from its name may a typed authority be?** Only punctuation may come between. So in `{{Manduca sexta}} (Sphingidae) (Linnaeus, 1763)` it's taken for a citation, and the listed one is added too.
 - **Should more unlisted names be guessed at?** One word or three in italics isn't flagged, nor is a species with an unusual ending, as in *Aglais io*. Such a genus takes no initial away, and nor does an unlisted one in `{{!…}}`. Guessing more would flag ordinary italics.
 
@@ -54,6 +53,7 @@ Parts:
 Reading:
 - Fenced and inline code, math, comments, tags and addresses are copied unread. Indented code is read as prose, and a fence counts only at the start of a line, not after `-` or `>`. A mark, a comment or a code fence that's never closed is an error.
 - Double braces in code or math get a warning if, as a mark, they'd fit one or more listed names. They're no mention, and take no initial away. Math includes what's between two stray dollar signs, as in `5$, for {{Apis}} and 6$`. Nothing in a comment gets a warning, but `<!--` inside code is just code.
+- No quotes are added in the metadata. There's a warning at each name whose `*` begins an unquoted value, list item or key, even if I typed that star, as in `**{{Apis}}**` or `*{{Apis}} in flight*`. There's none inside quotes, in a `|` or `>` block, in a `#` comment, later in a value, or for `{{!…}}`.
 - An entity, an escape, `--` or `---` is read as the character that it shows.
 - Flagged names are the listed species, in full or abbreviated, the listed genera, and any two words in italics that look like a Latin name. A subspecies is flagged by its first two words, or as in `A. m. carnica`. So is a listed name that's only partly marked, as in `{{Apis}} mellifera`. The reference list is checked too. An unlisted genus in plain type isn't found.
 - The list may be separated by commas, semicolons or tabs. Other columns are ignored, and a row with no species lists just its genus. Names use the letters A to Z, and a species may have a hyphen. A name that's listed with two different authorities is an error.

@@ -1,11 +1,12 @@
 // Turns a marked manuscript into a finished one.
 import ./authority
-import ./blocks
+import ./blocks { Block }
 import ./by_part { Marked, Unmarked }
 import ./findings { Finding, Remark }
 import ./forms { Mention }
 import ./italics { Slant }
 import ./marks { Mark }
+import ./metadata
 import ./output
 import ./parts { Place }
 import ./species_list { SpeciesList }
@@ -17,6 +18,7 @@ pub data Finished { text: Text, warnings: List<Finding> }
 // Each token has a place and a slant, at its own position in those lists.
 type Manuscript {
   tokens: List<Token>,
+  layout: List<Block>,
   places: List<Place>,
   slants: List<Slant>,
   marked: List<Mark>,
@@ -64,7 +66,7 @@ fn Manuscript.new(source: Str, list: SpeciesList) -> Manuscript {
   slants = italics.find(tokens, layout)
   sightings = unmarked.find(tokens, slants, list)
     + marked.filter_map(mark => unmarked.find_rest(mark, tokens, list))
-  Manuscript { tokens, places, slants, marked, sightings }
+  Manuscript { tokens, layout, places, slants, marked, sightings }
 }
 
 fn Manuscript.mentions(self) -> List<Marked> {
@@ -146,6 +148,7 @@ fn Manuscript.warnings(self, list: SpeciesList) -> List<Finding> {
   var remarks = @sightings.filter_map(sighting => sighting.remark())
   remarks += @marked.filter_map(mark => @slanted_authority(mark))
   remarks += marks.find_kept(@tokens, list)
+  remarks += metadata.find_unquoted(@tokens, @slants, @layout)
   remarks.sort_by(remark => (remark.token, remark.offset))
   findings.locate(@tokens, remarks)
 }

@@ -78,3 +78,9 @@ test "a name is flagged just where its star begins an unquoted value" {
 test "an entry is read the same whatever comes before it" (entries: List<(Entry, Mark)>) {
   check(entries, each("\n", "\r\n"))
 }
+
+test "text that isn't YAML is still read to its end" (picks: List<u8>) {
+  symbols = " \t\r\n\u{c}-:,[]\{}#&!*|>'\"\\a"
+  yaml = "---\n" + picks.map(pick => "{Char(symbols[Int(pick) % symbols.size])}").join("")
+  expect unquoted_starts(yaml).all(start => start < yaml.size)
+}

@@ -83,7 +83,8 @@ fn write_name(tokens: [Token], slants: [Slant], mark: Mark, form: Form) -> Text 
   }
 }
 
-fn kept_text(tokens: [Token], slants: [Slant], at: Size) -> Str {
+// Returns what's written for a token that doesn't mark a name.
+pub fn kept_text(tokens: [Token], slants: [Slant], at: Size) -> Str {
   token = tokens[at]
   absorbed =
     [at - 1, at + 1].count(side => slants.get(side) == :wrapped and tokens[side].marks_name())
