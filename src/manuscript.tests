@@ -314,6 +314,15 @@ test "the last paragraph of a Quarto figure or table is a caption" {
   expect finish_shorthand(source) == Finished { text, warnings: [] }
 }
 
+test "an author and year that are typed in a passage in italics aren't added later" {
+  source = "*We saw {honeybee} Linnaeus, 1758 fly.* Then {honeybee} fed.\n\n"
+    + "Figure 1. Wing of {honeybee}.\n"
+  expect written(source)
+    == "*We saw Apis mellifera Linnaeus, 1758 fly.* Then *A. mellifera* fed.\n\n"
+      + "Figure 1. Wing of {credited_honeybee}.\n"
+  expect flagged(source) == ["the naming author and year shouldn't be in italics"]
+}
+
 test "a run-in Introduction ends the abstract" {
   source = "**Abstract.** We saw @moth.\n\n**Introduction.** We saw @moth.\n\n"
     + "*Methods.* We filmed @moth.\n"
