@@ -205,3 +205,9 @@ test "an initial that begins someone's name in brackets isn't the author" {
 
 expect finished_with(:many, `In {{Anax junius}} Smith *et al.*, 1775`).warnings == []
 expect finished(`In {{Musca domestica}} L., *1758*`).warnings.size == 1
+
+test "an authority that's joined to its mark isn't added later" {
+  typed = each("Drury", "Drury, 1773", "–Drury, 1773")
+  expect finished("In \{\{Anax junius}}{typed} and \{\{Anax junius}}").text
+    == "In *Anax junius*{typed} and *A. junius*"
+}

@@ -75,6 +75,19 @@ fn Manuscript.mentions(self) -> List<Marked> {
     result[at].part == @places[mark.token].part and result[at].mention == @mention(mark)
   }
 
+  // Once a name's author is typed in running text, none is added there or later in the part.
+  claim every b, later in @marked {
+    every a, typed in @marked {
+      if a <= b
+          and typed.name == later.name
+          and result[a].part == result[b].part
+          and result[a].mention.position is not :out_of_flow
+          and @typed_authority(typed) is not :nothing {
+        not by_part.choose(result, @unmarked_genera())[b].shows_authority
+      }
+    }
+  }
+
   @marked.map(mark => Marked { part: @places[mark.token].part, mention: @mention(mark) })
 }
 

@@ -216,8 +216,7 @@ fn short_genus(genus: Str, genera: [Text]) -> Text {
 
 // After this mark in running text, the part needs no author and year for its name.
 fn Item.settles_authority(self) -> Bool {
-  if @has_typed_author() { return @sequel is :author or not @has_slanted_author() }
-  not @setting.is_passage and @sequel is not :possessive
+  @has_typed_author() or (not @setting.is_passage and @sequel is not :possessive)
 }
 
 // `earlier` has the marks that come before this item in its part's running text.
