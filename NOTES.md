@@ -4,7 +4,6 @@
 - **Which format are manuscripts in, and how is a name marked?** The spec doesn't say. The command reads and writes Markdown, and a mark is `{{Apis mellifera}}`.
 - **Where do the naming author and year appear?** The spec only keeps them out of the italics. They come from the species list, and are added once in each standalone part, captions included. Some journals want them in the main text alone.
 - **What replaces an initial that two genera share?** The shortest start of the genus that no other genus in the part has, as in *Ae.* and *An.* Customary forms that skip letters, such as *Cx.*, aren't used.
-- **Does an authority that's typed inside a passage in italics settle the whole part?** An author with no year does, and so does L. or F., so nothing is added later. If the author and year are both typed there, they're still added, upright, at the part's next mention.
 - **Should more layouts be read as captions or abstracts?** These could as well be something else, so they aren't, and need `::: caption` or `::: abstract`: text under an image with no label; text that an image's paragraph parts from its label; `Summary:` before its text; and `<div class="abstract">`. A label directly under a line with no full stop is read as part of that sentence.
 - **Which part does a footnote belong to?** The one where it's defined. So a genus in a caption's footnote takes no initial away in that caption. It could go with the place that refers to it.
 - **Should two marks with nothing between them be an error?** They give `*Apis**Aedes*`, whose middle stars show on the page.
@@ -33,7 +32,7 @@ Forms:
 Italics and authors:
 - Italics around just a mark are absorbed, so `*{{Apis mellifera}}*` comes out like the bare mark. In a longer passage in italics, the name stays in italics with the rest.
 - The author and year skip a mention that's in such a passage, or is joined to "'s" or "-like", and go with the part's next one, if there is one.
-- They aren't added, there or later in the part, if the listed ones are typed after that mark, in its paragraph or item, or in a table's next cell. The same goes for the author alone, if only spacing or an opening bracket shows between the two, in one paragraph, item or cell. If they're typed in italics, there's a warning. One that's typed in a heading or a footnote doesn't count for the running text.
+- They aren't added, there or later in the part, if the listed ones are typed after that mark, in its paragraph or item, or in a table's next cell. The same goes for the author alone, if only spacing or an opening bracket shows between the two, in one paragraph, item or cell. If they're typed in italics, they still count, and there's a warning. One that's typed in a heading or a footnote doesn't count for the running text.
 - L. and Linnaeus are the same author, as are F. and Fabricius, and "&" is the same as "and". An author may be in capitals, and may have initials if the year is typed too. Other spellings aren't recognized, and `(L. Smith` is someone else.
 - The author followed by "et al." or by another year, from 1700 to 2099, is a citation, so the listed author and year are still added. So they are before `(Drury & Li, 2015)` and `Drury's`. If the list gives no year, any typed year is taken as the name's own.
 - An authority that ends in a full stop shares it with its sentence, even if italics or bold close in between.

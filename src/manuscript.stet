@@ -76,14 +76,15 @@ fn Manuscript.mentions(self) -> List<Marked> {
   }
 
   // Once a name's author is typed in running text, none is added there or later in the part.
-  claim every b, later in @marked {
+  claim if by_part.choose(result, @unmarked_genera()) returns chosen {
     every a, typed in @marked {
-      if a <= b
-          and typed.name == later.name
-          and result[a].part == result[b].part
-          and result[a].mention.position is not :out_of_flow
-          and @typed_authority(typed) is not :nothing {
-        not by_part.choose(result, @unmarked_genera())[b].shows_authority
+      every b in a..result.size {
+        if @typed_authority(typed) is not :nothing
+            and result[a].mention.position is not :out_of_flow
+            and result[a].mention.name == result[b].mention.name
+            and result[a].part == result[b].part {
+          not chosen[b].shows_authority
+        }
       }
     }
   }
@@ -115,23 +116,11 @@ fn Manuscript.mention(self, mark: Mark) -> Mention {
 
   position = @places[mark.token].position
 
-  // A typed author takes the authority's one turn, unless the year is in the italics with it.
-  typed = @typed_authority(mark)
-  is_settled = match typed {
-    :nothing => false
-    :author => true
-    :author_and_year => @slanted_authority(mark) is none
-  }
-
-  has_room_for_authority = position is not :out_of_flow
-    and (@slants[mark.token] is not :in_passage or is_settled)
-    and authority.fits_before(@tokens[mark.token + 1..])
-  Mention {
-    name: mark.name,
-    position,
-    has_room_for_authority,
-    has_typed_author: typed is not :nothing,
-  }
+  // A typed author takes the authority's one turn, even where none could have been added.
+  has_typed_author = @typed_authority(mark) is not :nothing
+  fits = @slants[mark.token] is not :in_passage and authority.fits_before(@tokens[mark.token + 1..])
+  has_room_for_authority = position is not :out_of_flow and (has_typed_author or fits)
+  Mention { name: mark.name, position, has_room_for_authority, has_typed_author }
 }
 
 fn Manuscript.typed_authority(self, mark: Mark) -> authority.Typed {
