@@ -24,8 +24,17 @@ pub fn fits_before(following: [Token]) -> Bool {
   }
 }
 
+spec fn takes_room(token: Token) -> Bool { token.is_whitespace() or is_shown(token) }
+
 // Returns true if the next thing that shows is a full stop, as in "*{{Musca domestica}}*."
 pub fn meets_full_stop(following: [Token]) -> Bool {
+  // An authority such as "L." gives up its own stop here, so no other punctuation may count.
+  claim result == any at, stop in following {
+    stop.shown() == "."
+      and takes_room(stop)
+      and every earlier in 0..at { not takes_room(following[earlier]) }
+  }
+
   next = following.first_where(token => token.is_whitespace() or is_shown(token)) else return false
   next.shown() == "."
 }

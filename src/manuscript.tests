@@ -111,6 +111,21 @@ test "an authority shares the full stop past anything that doesn't show" {
   expect written("In {fly}{gap}.") == "In *Musca domestica* L.{gap}."
 }
 
+test "an authority keeps its full stop before a comma, a semicolon or a bracket" {
+  source = "We kept @fly, a fly.\n\nFigure 1. Wing of @fly; from above.\n\n"
+    + "Figure 2. A fly (@fly) at rest.\n\nFigure 3. Wake of @fly"
+  expect finish_shorthand(source.replace("@fly", `{{Musca domestica}}`) + ".\n")
+    == Finished { text: source.replace("@fly", "*Musca domestica* L.") + "\n", warnings: [] }
+}
+
+test "an authority shares its full stop with no other punctuation, however that's typed" {
+  symbol = each("!\"#$%&'()*+,-./:;<=>?@[\\]^_`\{|}~¡¿«»·§†‡‐‑–—−‘’“”…′，。".char_list())
+  escaped = if Int(symbol) < 128 { "\\{symbol}" } else { "{symbol}" }
+  typed = each("", "<!-- a -->") + each("{symbol}", escaped, "&#{Int(symbol)};")
+  stop = if symbol == '.' { "" } else { "." }
+  expect written("In \{\{Musca domestica}}{typed} So.") == "In *Musca domestica* L{stop}{typed} So."
+}
+
 fn flagged(text: Str) -> List<Text> {
   finish_shorthand(text).warnings.map(finding => finding.message)
 }
