@@ -1,15 +1,5 @@
 # Notes
 
-## Open questions
-- **Which format are manuscripts in, and how is a name marked?** The spec doesn't say. The command reads and writes Markdown, and a mark is `{{Apis mellifera}}`.
-- **Where do the naming author and year appear?** The spec only keeps them out of the italics. They come from the species list, and are added once in each standalone part, captions included. Some journals want them in the main text alone.
-- **What replaces an initial that two genera share?** The shortest start of the genus that no other genus in the part has, as in *Ae.* and *An.* Customary forms that skip letters, such as *Cx.*, aren't used.
-- **Should more layouts be read as captions or abstracts?** These could as well be something else, so they aren't, and need `::: caption` or `::: abstract`: text under an image with no label; text that an image's paragraph parts from its label; `Summary:` before its text; and `<div class="abstract">`. A label directly under a line with no full stop is read as part of that sentence.
-- **Which part does a footnote belong to?** The one where it's defined. So a genus in a caption's footnote takes no initial away in that caption. It could go with the place that refers to it.
-- **Should two marks with nothing between them be an error?** They give `*Apis**Aedes*`, whose middle stars show on the page.
-- **How far from its name may a typed authority be?** Only punctuation may come between. So in `{{Manduca sexta}} (Sphingidae) (Linnaeus, 1763)` it's taken for a citation, and the listed one is added too.
-- **Should more unlisted names be guessed at?** One word or three in italics isn't flagged, nor is a species with an unusual ending, as in *Aglais io*. Such a genus takes no initial away, and nor does an unlisted one in `{{!…}}`. Guessing more would flag ordinary italics.
-
 ## Rules that must always hold
 1. A name is written in full the first time I meet it in the main text, in the abstract and in each caption. A mention in a caption never counts for the main text.
 2. No sentence starts with an abbreviated name.
@@ -24,6 +14,7 @@
 ## Other rules
 Forms:
 - A new species is in full even if its genus has already appeared. A subspecies counts as a name of its own.
+- An initial that two genera share is replaced by the shortest start of the genus that no other genus in the part has, as in *Ae.* and *An.* Customary forms that skip letters, such as *Cx.*, aren't used.
 - A genus stays whole if its abbreviation would be no shorter, as with *Bombus* beside *Bombyx*.
 - A genus takes an initial away from another wherever it is in the part, even if it's later or unmarked. One that's only in the list doesn't.
 - In a heading, a footnote, a line of keywords, a running title and metadata other than the abstract, a name is in full, has no author, and doesn't count as a first mention.
@@ -31,8 +22,11 @@ Forms:
 
 Italics and authors:
 - Italics around just a mark are absorbed, so `*{{Apis mellifera}}*` comes out like the bare mark. In a longer passage in italics, the name stays in italics with the rest.
+- Two marks with nothing between them aren't an error. They give `*Apis**Aedes*`, whose middle stars show on the page.
+- The author and year come from the species list, and are added once in each standalone part, captions included.
 - The author and year skip a mention that's in such a passage, or is joined to "'s" or "-like", and go with the part's next one, if there is one.
 - They aren't added, there or later in the part, if the listed ones are typed after that mark, in its paragraph or item, or in a table's next cell. The same goes for the author alone, if only spacing or an opening bracket shows between the two, in one paragraph, item or cell. If they're typed in italics, they still count, and there's a warning. One that's typed in a heading or a footnote doesn't count for the running text.
+- Only punctuation may come between a name and its typed author and year. So in `{{Manduca sexta}} (Sphingidae) (Linnaeus, 1763)` they're taken for a citation, and the listed ones are added too.
 - L. and Linnaeus are the same author, as are F. and Fabricius, and "&" is the same as "and". An author may be in capitals, and may have initials if the year is typed too. Other spellings aren't recognized, and `(L. Smith` is someone else.
 - The author followed by "et al." or by another year, from 1700 to 2099, is a citation, so the listed author and year are still added. So they are before `(Drury & Li, 2015)` and `Drury's`. If the list gives no year, any typed year is taken as the name's own.
 - An authority that ends in a full stop shares it with its sentence, even if italics or bold close in between.
@@ -48,12 +42,16 @@ Parts:
 - Attributes in braces after an image make no difference to the text below it. A name inside them, in a link's title or in a tag is written as in a heading, and isn't a first mention.
 - A caption may be a list's item, and then ends with it. In a quotation, it lasts until the next label or the quotation's end.
 - A table's cells belong to the text around them.
+- A footnote belongs to the part where it's defined. So a genus in a caption's footnote takes no initial away in that caption.
+- These need `::: caption`: text under an image with no label, unless it's a Quarto caption, and text that an image's paragraph parts from its label. A label directly under a line with no full stop is read as part of that sentence.
 
 Reading:
+- Manuscripts are read and written as Markdown, and a mark is `{{Apis mellifera}}`.
 - Fenced and inline code, math, comments, tags and addresses are copied unread. Indented code is read as prose, and a fence counts only at the start of a line, not after `-` or `>`. A mark, a comment or a code fence that's never closed is an error.
 - Double braces in code or math get a warning if, as a mark, they'd fit one or more listed names. They're no mention, and take no initial away. Math includes what's between two stray dollar signs, as in `5$, for {{Apis}} and 6$`. Nothing in a comment gets a warning, but `<!--` inside code is just code.
 - No quotes are added in the metadata. There's a warning at each name whose `*` begins an unquoted value, list item or key, even if I typed that star, as in `**{{Apis}}**` or `*{{Apis}} in flight*`. There's none inside quotes, in a `|` or `>` block, in a `#` comment, later in a value, or for `{{!…}}`.
 - An entity, an escape, `--` or `---` is read as the character that it shows.
 - Flagged names are the listed species, in full or abbreviated, the listed genera, and any two words in italics that look like a Latin name. A subspecies is flagged by its first two words, or as in `A. m. carnica`. So is a listed name that's only partly marked, as in `{{Apis}} mellifera`. The reference list is checked too. An unlisted genus in plain type isn't found.
+- An unlisted name of one word or three in italics isn't flagged, nor is one whose species has an unusual ending, as in *Aglais io*. Such a genus takes no initial away, and nor does an unlisted one in `{{!…}}`.
 - The list may be separated by commas, semicolons or tabs. Other columns are ignored, and a row with no species lists just its genus. Names use the letters A to Z, and a species may have a hyphen. A name that's listed with two different authorities is an error.
 - Both files are UTF-8. A manuscript's lines end in LF or CR LF.
