@@ -38,7 +38,7 @@ Parts:
 - A paragraph's first line is a heading if it's all in bold, with no final full stop. It ranks below real headings, and lowest if there's no blank line under it. Then it doesn't end an abstract if "Introduction" is still to come. A line that's an HTML heading is a real one.
 - If a caption's label is in a heading, or is a paragraph on its own, the next paragraph is the caption. Such a heading is part of the caption.
 - Labels, images and headings inside a `<figcaption>` are all in that one caption, and the text after it belongs to the part that it interrupted. One that's never closed ends with its paragraph. A table's `<caption>` is read in the same way.
-- In a `:::` div whose id begins `fig-` or `tbl-`, the paragraph just before the closing `:::` is one caption, with any first line in bold. Only comments and footnotes may come between. If the div ends in code, a table, a list or a quotation, or is never closed, it has no such caption.
+- In a `:::` div whose id begins `fig-` or `tbl-`, the paragraph just before the closing `:::` is one caption, with any first line in bold. Only comments and footnotes may come between. If the div ends in code, a pipe, grid or HTML table, a bulleted or numbered list or a quotation, or is never closed, it has no such caption. A `:::` counts only at the start of a line.
 - Attributes in braces after an image make no difference to the text below it. A name inside them, in a link's title or in a tag is written as in a heading, and isn't a first mention.
 - A caption may be a list's item, and then ends with it. In a quotation, it lasts until the next label or the quotation's end.
 - A table's cells belong to the text around them.
