@@ -1,15 +1,20 @@
 # Notes
 
+## Open questions
+- If the list has no authority for a species, should an author that I type after it still count? It can't be told from a citation, so for now it doesn't. The family then goes before it, and a style that asks for the author warns that it's lacking.
+
 ## Rules that must always hold
 1. A name is written in full the first time I meet it in the main text, in the abstract and in each caption. A mention in a caption never counts for the main text.
 2. No sentence starts with an abbreviated name.
 3. Within one part, no abbreviation could stand for two genera.
 4. A name that I've already met is abbreviated, where that's safe.
-5. The name is in italics, and its author and year are not.
+5. The name is in italics, and an added author, year, order or family never is.
 6. Apart from its marks, my manuscript comes out exactly as I wrote it, and my marked copy is never overwritten.
 7. I'm told of every listed name that I forgot to mark, and a mark that can't be identified is never guessed at.
 8. The command never adds a naming author beside the same one that I typed as the name's author.
 9. I'm told of every listed name that keeps its braces in code or math.
+10. With a style, each species in a part's running text has the author and family that it asks for, typed or added once, or I'm told.
+11. A style changes only what's added after a name, never the name's form or a word that I typed.
 
 ## Other rules
 Forms:
@@ -23,13 +28,24 @@ Forms:
 Italics and authors:
 - Italics around just a mark are absorbed, so `*{{Apis mellifera}}*` comes out like the bare mark. In a longer passage in italics, the name stays in italics with the rest.
 - Two marks with nothing between them aren't an error. They give `*Apis**Aedes*`, whose middle stars show on the page.
-- The author and year come from the species list, and are added once in each standalone part, captions included.
+- The author and year come from the species list, and are added once in each standalone part, captions included, unless a style says otherwise.
 - The author and year skip a mention that's in such a passage, or is joined to "'s" or "-like", and go with the part's next one, if there is one.
 - They aren't added, there or later in the part, if the listed ones are typed after that mark, in its paragraph or item, or in a table's next cell. The same goes for the author alone, if only spacing or an opening bracket shows between the two, in one paragraph, item or cell. If they're typed in italics, they still count, and there's a warning. One that's typed in a heading or a footnote doesn't count for the running text.
 - Only punctuation may come between a name and its typed author and year. So in `{{Manduca sexta}} (Sphingidae) (Linnaeus, 1763)` they're taken for a citation, and the listed ones are added too.
 - L. and Linnaeus are the same author, as are F. and Fabricius, and "&" is the same as "and". An author may be in capitals, and may have initials if the year is typed too. Other spellings aren't recognized, and `(L. Smith` is someone else.
 - The author followed by "et al." or by another year, from 1700 to 2099, is a citation, so the listed author and year are still added. So they are before `(Drury & Li, 2015)` and `Drury's`. If the list gives no year, any typed year is taken as the name's own.
-- An authority that ends in a full stop shares it with its sentence, even if italics or bold close in between.
+- An authority that ends in a full stop shares it with its sentence, even if italics or bold close in between, unless an added family comes between.
+
+Styles:
+- A style's kinds and words are in lower case, and a word that's given twice on a line is an error. Spaces at a line's start or round its colon don't matter.
+- Without `year`, an authority loses every year or range of years that it has, with any brackets that hold nothing else. One that's only a year is then no author.
+- `initial` leaves "O. Fabricius" and "Linnaeus & Smith" as they are.
+- The family skips a mention that has no room for an author, or that has a typed one, even in a table's next cell. It goes with the part's next mention, if there is one.
+- A typed family is the listed one as a whole word, as it's listed or in capitals. One that's typed at a later mention doesn't stop it from being added at an earlier one.
+- In counting the eight words, a number is a word, and so is each of "bee's", "e.g." and "well-fed". Code, math, addresses, comments, attributes, footnotes and another part's text, such as an image's, are passed over, and a family there isn't typed. `{{!…}}` ends the search as any mark does.
+- The list's `order` and `family` are only read if the style uses `family`. They then can't hold `*`, `_` or `<`, which could put them in italics. A name that's listed twice needs the same ones both times, and a blank differs from any other. A species doesn't take them from its genus's row.
+- A kind with no line asks for the author, so it's warned of too. Without `--style`, nothing is said to be lacking.
+- At one mark, the warnings of what's lacking come before `put this value in quotes`.
 
 Parts:
 - An abstract ends at the next heading of its level or above, or at "Introduction". "Summary" is the abstract if it comes before any abstract or introduction.
@@ -49,9 +65,9 @@ Reading:
 - Manuscripts are read and written as Markdown, and a mark is `{{Apis mellifera}}`.
 - Fenced and inline code, math, comments, tags and addresses are copied unread. Indented code is read as prose, and a fence counts only at the start of a line, not after `-` or `>`. A mark, a comment or a code fence that's never closed is an error.
 - Double braces in code or math get a warning if, as a mark, they'd fit one or more listed names. They're no mention, and take no initial away. Math includes what's between two stray dollar signs, as in `5$, for {{Apis}} and 6$`. Nothing in a comment gets a warning, but `<!--` inside code is just code.
-- No quotes are added in the metadata. There's a warning at each name whose `*` begins an unquoted value, list item or key, even if I typed that star, as in `**{{Apis}}**` or `*{{Apis}} in flight*`. There's none inside quotes, in a `|` or `>` block, in a `#` comment, later in a value, or for `{{!…}}`.
+- No quotes are added in the metadata. There's a warning at each name whose `*` begins an unquoted value, list item or key, even if I typed that star, as in `**{{Apis}}**` or `*{{Apis}} in flight*`. There's none inside quotes, in a `|` or `>` block, in a `#` comment, later in a value, or for `{{!…}}`. With a style, there's also one at a name that gets a colon anywhere in an unquoted value, from its order or from its authority.
 - An entity, an escape, `--` or `---` is read as the character that it shows.
 - Flagged names are the listed species, in full or abbreviated, the listed genera, and any two words in italics that look like a Latin name. A subspecies is flagged by its first two words, or as in `A. m. carnica`. So is a listed name that's only partly marked, as in `{{Apis}} mellifera`. The reference list is checked too. An unlisted genus in plain type isn't found.
 - An unlisted name of one word or three in italics isn't flagged, nor is one whose species has an unusual ending, as in *Aglais io*. Such a genus takes no initial away, and nor does an unlisted one in `{{!…}}`.
 - The list may be separated by commas, semicolons or tabs. Other columns are ignored, and a row with no species lists just its genus. Names use the letters A to Z, and a species may have a hyphen. A name that's listed with two different authorities is an error.
-- Both files are UTF-8. A manuscript's lines end in LF or CR LF.
+- All the files are UTF-8. A manuscript's lines end in LF or CR LF.
