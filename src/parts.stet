@@ -11,7 +11,10 @@ pub type Part = Size
 
 const main_text: Part = 0
 
-pub data Place { part: Part, position: Position }
+// Metadata other than the abstract counts as text, though none of it is in the flow.
+pub type Role = text | abstract | caption
+
+pub data Place { part: Part, role: Role, position: Position }
 
 data Scope { part: Part, is_in_flow: Bool = true }
 
@@ -33,7 +36,7 @@ data TaggedCaption { part: Part, interrupted: Scope, enclosing: List<Scope> }
 data LabeledItem { indent: Int, interrupted: Scope }
 
 type Outline {
-  last_part: Part = main_text,
+  roles: List<Role> = [:text],  // One for each part so far.
   abstract: Abstract? = none,
   expects_abstract: Bool = true,
   awaits_introduction: Bool = false,  // A heading "Introduction" is still to come.
@@ -44,7 +47,8 @@ type Outline {
 
 // Returns the place of each token.
 pub fn locate(tokens: [Token], blocks: [Block]) -> List<Place> {
-  var places = List.filled(tokens.size, Place { part: main_text, position: :out_of_flow })
+  var places =
+    List.filled(tokens.size, Place { part: main_text, role: :text, position: :out_of_flow })
   var outline = Outline {}
   is_tagged = find_tagged(tokens)
   last_introduction = blocks.last_where(
@@ -87,9 +91,9 @@ fn begins_tagged(tokens: [Token], is_tagged: [Bool]) -> Bool {
   tokens.find_where(token => token.is_visible()) is some(first) and is_tagged[first]
 }
 
-fn Outline.new_part(edit self) -> Part {
-  @last_part += 1
-  @last_part
+fn Outline.new_part(edit self, role: Role) -> Part {
+  @roles.push(role)
+  @roles.size - 1
 }
 
 fn Outline.div(self) -> Div? { try @divs.last() }
@@ -102,15 +106,17 @@ fn Outline.enter(edit self, kind: Kind, may_start_section: Bool) -> Scope {
   if kind is :paragraph and edit @abstract is some(open) { open.is_empty = false }
   match kind {
     :metadata(key) => {
-      if key == "abstract" { @expects_abstract = false }
-      return Scope { part: @new_part(), is_in_flow: key == "abstract" }
+      if key != "abstract" { return Scope { part: @new_part(:text), is_in_flow: false } }
+      @expects_abstract = false
+      return Scope { part: @new_part(:abstract) }
     }
     :heading(level, title) => if may_start_section { @enter_section(level, title) }
     :div_start(classes, _) => {
       is_caption = classes.has("caption")
       if classes.has("abstract") { @expects_abstract = false }
       stands_alone = is_caption or classes.has("abstract")
-      @divs.push(if stands_alone { Div { part: @new_part(), is_caption } } else { @div() })
+      role: Role = if is_caption { :caption } else { :abstract }
+      @divs.push(if stands_alone { Div { part: @new_part(role), is_caption } } else { @div() })
     }
     :div_end => _ = @divs.pop()
     :paragraph | :footnote => {}
@@ -153,7 +159,9 @@ fn Outline.ends_abstract_at_run_in(self) -> Bool {
 
 fn Outline.open_abstract(edit self, level: Int, is_empty: Bool) {
   @expects_abstract = false
-  if @current() == main_text { @abstract = Abstract { part: @new_part(), level, is_empty } }
+  if @current() == main_text {
+    @abstract = Abstract { part: @new_part(:abstract), level, is_empty }
+  }
 }
 
 // Places a block's tokens. A label, an image or an inline footnote changes the scope within it.
@@ -220,7 +228,11 @@ fn Outline.place(
     }
 
     is_in_flow = scope.is_in_flow and not token.is_attribute
-    places[at] = Place { part: scope.part, position: position(is_in_flow, starts[at]) }
+    places[at] = Place {
+      part: scope.part,
+      role: @roles[scope.part],
+      position: position(is_in_flow, starts[at]),
+    }
   }
 
   if kind is not :paragraph { return }
@@ -258,7 +270,7 @@ fn Outline.labeled(edit self, label: labels.Kind) -> Scope {
   match label {
     :caption if @tagged is some(tagged) => Scope { part: tagged.part }
     :caption if @div() is some(div) and div.is_caption => Scope { part: div.part }
-    :caption => Scope { part: @new_part() }
+    :caption => Scope { part: @new_part(:caption) }
     :aside => Scope { part: @current(), is_in_flow: false }
     :abstract => {
       @open_abstract(informal_level, is_empty: false)

@@ -258,3 +258,34 @@ test "nothing else is a run-in Introduction" {
   )
   expect parts_of("**Abstract.** On X.\n\n{opening} On X.") == "1 1"
 }
+
+// Lists the role of each X's part.
+fn roles_of(text: Str) -> Text {
+  tokens = split(text)
+  var shown = List<Text>()
+  for at, place in locate(tokens, blocks.split(tokens)) {
+    if tokens[at].text == "X" { shown.push(place.role.name) }
+  }
+
+  shown.join(" ")
+}
+
+test "a part is the text, an abstract or a caption, however it begins" {
+  (source, role) = each(
+    ("---\nabstract: In X.\n---", "abstract"),
+    ("# Abstract\nIn X.\n# Methods", "abstract"),
+    ("# Summary\nIn X.\n# Methods", "abstract"),
+    ("Abstract: In X.\n\n**Introduction.** Bees fly.", "abstract"),
+    ("::: abstract\nIn X.\n:::", "abstract"),
+    ("Figure 1. In X.", "caption"),
+    ("### Figure 1\n\nIn X.", "caption"),
+    ("![In X](a.png)", "caption"),
+    ("<figcaption>In X.</figcaption>", "caption"),
+    ("::: caption\nIn X.\n:::", "caption"),
+    ("::: \{#fig-a}\nIn X.\n:::", "caption"),
+    ("::: note\nIn X.\n:::", "text"),
+  )
+  expect roles_of("{source}\n\nIn X.") == "{role} text"
+}
+
+expect roles_of("# Abstract\nIn X ![X](a.png) and X.") == "abstract caption abstract"
