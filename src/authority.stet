@@ -6,7 +6,7 @@ import ./tokens { Token, split }
 pub type Typed = nothing | author | author_and_year
 
 // These two are usually cut to their initials.
-const initialed: List<Text> = ["Linnaeus", "Fabricius"]
+pub const initialed: List<Text> = ["Linnaeus", "Fabricius"]
 
 const openers: List<Text> = ["(", "["]
 const author_joiners: List<Text> = [",", "&", "and"]

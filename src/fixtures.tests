@@ -23,3 +23,14 @@ pub const credited_insects = """
   Drosophila,hydei,"Sturtevant, 1921"
   Episyrphus,balteatus,"(De Geer, 1776)"
   """
+
+pub const classified_insects = """
+  genus,species,authority,order,family
+  Manduca,sexta,"(Linnaeus, 1763)",Lepidoptera,Sphingidae
+  Apis,mellifera,"Linnaeus, 1758",Hymenoptera,Apidae
+  Apis,cerana,"Fabricius, 1793",,Apidae
+  Drosophila,melanogaster,"Meigen, 1830",Diptera,Drosophilidae
+  Eristalis,tenax,"(Linnaeus, 1758)",Diptera,Syrphidae
+  Spodoptera,exigua,"(Hübner, [1808])",Lepidoptera,Noctuidae
+  Macroglossum,stellatarum,,Lepidoptera,
+  """

@@ -1,4 +1,4 @@
-// species-names --species LIST [--out FILE] [MANUSCRIPT]
+// species-names --species LIST [--style FILE] [--out FILE] [MANUSCRIPT]
 //
 // Reads the files, and reports the outcome. No other module uses a port.
 import cli
@@ -8,16 +8,21 @@ import ./findings { Finding }
 import ./manuscript
 import ./marks
 import ./species_list
+import ./style { Style }
 
 // Spells out or abbreviates the names marked as {{Apis mellifera}} in a Markdown manuscript.
 data Options {
   manuscript: cli.FileOrDash?,  // the marked manuscript, or else standard input
   species: cli.File,            // a CSV file with the columns genus, species and authority
+  style: cli.File?,             // a file that says what the journal wants after a name
   out: cli.File?,               // write the finished manuscript here, and not to standard output
 }
 
 Options is cli.Cli {
-  manuscript as "MANUSCRIPT", species as "-s --species LIST", out as "-o --out FILE"
+  manuscript as "MANUSCRIPT",
+  species as "-s --species LIST",
+  style as "--style FILE",
+  out as "-o --out FILE"
 }
 
 // Only a finished manuscript is written, and only once each input has been compared with `out`.
@@ -66,11 +71,17 @@ fn write(out: Path?, text: Str) { io.save_or_print(out, add => add(text)) }
 
 fn run(options: Options) -> u8 {
   out = options.out?.path()
+  journal: Style? = if options.style is some(file) {
+    style.parse(read_input(file.path(), out))
+  } else {
+    none
+  }
+
   rows = read_input(options.species.path(), out).into_text() else fail Refusal.list_not_text
   list = species_list.parse(rows)
   source =
     read_input(options.manuscript?.path(), out).into_text() else fail Refusal.manuscript_not_text
-  finished = manuscript.finish(source, list)
+  finished = manuscript.finish(source, list, journal)
   write(out, finished.text)
   report(options, "warning", finished.warnings)
   if finished.warnings.is_empty() { 0 } else { exit_warned }
@@ -82,6 +93,10 @@ fn main() -> u8 {
     match failure {
       species_list.ListError(e) =>
         io.print_error("{options.species.text()}:{e.line}: error: {e.message}")
+      style.StyleError(e) => {
+        file = options.style else panic("only a style file has such an error")
+        io.print_error("{file.text()}:{e.line}: error: {e.message}")
+      }
       marks.Mistakes(mistakes) => report(options, "error", mistakes.findings)
       Refusal(refusal) => io.print_error("species-names: {refusal.message}")
       io.Error(e) => io.print_error("species-names: {e.unquoted()}")

@@ -2,7 +2,7 @@
 import server/scenarios {
   CommandResult, check_all_or_nothing, check_concurrent, read_file, run_command, write_file,
 }
-import ./fixtures { insects }
+import ./fixtures { classified_insects, insects }
 
 const marked = `We flew {{Aedes aegypti}}, and filmed {{Aedes aegypti}}.`
 const finished_text = "We flew *Aedes aegypti*, and filmed *A. aegypti*."
@@ -154,5 +154,52 @@ test "valid metadata, other braces and comments aren't reported" with scenarios 
     """
   with_tool(() => {
     expect run_command("-s list.csv", input: source) == CommandResult { stdout }
+  })
+}
+
+fn expect_styled(journal: Str, input: Str, expected: CommandResult) {
+  with_tool(() => {
+    write_file("list.csv", classified_insects)
+    write_file("style.txt", journal)
+    expect run_command("--species list.csv --style style.txt", input: input) == expected
+  })
+}
+
+test "a style words the author for each kind of part" with scenarios {
+  input = `Abstract: We saw {{Manduca sexta}} and {{Apis cerana}}.`
+    + "\n\n# Results\n\n"
+    + `We saw {{Spodoptera exigua}} and {{Apis mellifera}}.`
+    + "\n\n"
+    + `Figure 1. Wings of {{Spodoptera exigua}}, {{Apis cerana}}, and {{Apis mellifera}}.`
+  stdout = """
+    Abstract: We saw *Manduca sexta* (L., 1763) and *Apis cerana* F., 1793.
+
+    # Results
+
+    We saw *Spodoptera exigua* (Hübner, [1808]) and *Apis mellifera* Linnaeus, 1758.
+
+    Figure 1. Wings of *Spodoptera exigua* (Hübner), *Apis cerana* F., and *Apis mellifera* L.
+    """
+  expect_styled("captions: initial author\nabstract: year initial author\n", input, CommandResult {
+    stdout,
+  })
+}
+
+test "a mistake in the style is reported with its line, and nothing is written" with scenarios {
+  expect_styled(
+    "text: author\ncaptions: year\n",
+    honeybee,
+    failure(`style.txt:2: error: "year" needs "author"`),
+  )
+}
+
+test "the style is an input, which has to exist and is never overwritten" with scenarios {
+  with_tool(() => {
+    expect run_command("-s list.csv in.md --style style.txt")
+      == failure("species-names: style.txt: no such file or folder")
+    write_file("style.txt", "text: author\n")
+    expect run_command("-s list.csv in.md --style style.txt --out ./style.txt")
+      == failure("species-names: --out would overwrite an input")
+    expect read_file("style.txt") == "text: author\n"
   })
 }

@@ -10,6 +10,7 @@ import ./metadata
 import ./output
 import ./parts { Place }
 import ./species_list { SpeciesList }
+import ./style { Style }
 import ./tokens { Token, split }
 import ./unmarked { Sighting }
 
@@ -27,14 +28,15 @@ type Manuscript {
   claim marks.are_all_in(@marked, @tokens)
   claim italics.are_wrapped_by_delimiters(@slants, @tokens)
 
-pub fn finish(source: Str, list: SpeciesList) -> Finished {
-  // Nothing changes the forms that were chosen, or the text that's written from them.
+pub fn finish(source: Str, list: SpeciesList, journal: Style? = none) -> Finished {
+  // Nothing changes the forms that were chosen, or the text that's written from them. The style has
+  // no say in those forms.
   claim if succeeds {
     Manuscript.new(source, list) returns parsed
       and result.text == output.pieces(
         parsed.tokens,
         parsed.slants,
-        parsed.marked,
+        parsed.styled(journal else Style {}),
         by_part.choose(parsed.mentions(), parsed.unmarked_genera()),
       )
   }
@@ -48,8 +50,9 @@ pub fn finish(source: Str, list: SpeciesList) -> Finished {
 
   manuscript = Manuscript.new(source, list)
   chosen = by_part.choose(manuscript.mentions(), manuscript.unmarked_genera())
+  styled = manuscript.styled(journal else Style {})
   Finished {
-    text: output.write(manuscript.tokens, manuscript.slants, manuscript.marked, chosen),
+    text: output.write(manuscript.tokens, manuscript.slants, styled, chosen),
     warnings: manuscript.warnings(list),
   }
 }
@@ -90,6 +93,20 @@ fn Manuscript.mentions(self) -> List<Marked> {
   }
 
   @marked.map(mark => Marked { part: @places[mark.token].part, mention: @mention(mark) })
+}
+
+// Returns the marks, each with just what the style adds after a name in its part.
+fn Manuscript.styled(self, journal: Style) -> List<Mark> {
+  claim result.size == @marked.size and marks.are_all_in(result, @tokens)
+  claim every at, mark in @marked {
+    result[at].token == mark.token
+      and result[at].name == journal.additions(@places[mark.token].role).apply(mark.name)
+  }
+
+  @marked.map(mark => Mark {
+    token: mark.token,
+    name: journal.additions(@places[mark.token].role).apply(mark.name),
+  })
 }
 
 fn Manuscript.unmarked_genera(self) -> List<Unmarked> {

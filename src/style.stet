@@ -1,5 +1,7 @@
 // Reads a journal's style, which says what's added after a name in each kind of part.
+import ./name { Name }
 import ./parts { Role }
+import ./wording
 
 pub data Additions {
   author: Bool = false,
@@ -20,6 +22,22 @@ pub fn Style.additions(self, role: Role) -> Additions {
     :abstract => @abstract
     :caption => @captions
   }
+}
+
+// Returns the name with just what may be added after it, in the words that the journal wants.
+pub fn Additions.apply(self, name: Name) -> Name {
+  claim result.genus == name.genus and result.species == name.species
+  claim if not @author or name.authority is none { result.authority is none }
+  claim if @year and not @initial { result.authority == name.authority }
+
+  Name { genus: name.genus, species: name.species, authority: @reworded(name.authority) }
+}
+
+fn Additions.reworded(self, authority: Text?) -> Text? {
+  if not @author { return none }
+  listed = try authority
+  dated: Text = if @year { listed } else { try wording.without_year(listed) }
+  if @initial { wording.with_initial(dated) } else { dated }
 }
 
 // Reads lines such as "text: author initial family".
