@@ -13,9 +13,9 @@ import ./style { Style }
 // Spells out or abbreviates the names marked as {{Apis mellifera}} in a Markdown manuscript.
 data Options {
   manuscript: cli.FileOrDash?,  // the marked manuscript, or else standard input
-  species: cli.File,            // a CSV file with the columns genus, species and authority
-  style: cli.File?,             // a file that says what the journal wants after a name
-  out: cli.File?,               // write the finished manuscript here, and not to standard output
+  species: cli.File,  // a CSV file with the columns genus, species, authority, order and family
+  style: cli.File?,  // a file that says what the journal wants after a name
+  out: cli.File?,  // write the finished manuscript here, and not to standard output
 }
 
 Options is cli.Cli {
@@ -78,7 +78,7 @@ fn run(options: Options) -> u8 {
   }
 
   rows = read_input(options.species.path(), out).into_text() else fail Refusal.list_not_text
-  list = species_list.parse(rows)
+  list = species_list.parse(rows, with_families: journal?.uses_family() == true)
   source =
     read_input(options.manuscript?.path(), out).into_text() else fail Refusal.manuscript_not_text
   finished = manuscript.finish(source, list, journal)

@@ -203,3 +203,18 @@ test "the style is an input, which has to exist and is never overwritten" with s
     expect read_file("style.txt") == "text: author\n"
   })
 }
+
+test "a name with two families is only an error if the style uses the family" with scenarios {
+  with_tool(() => {
+    write_file("list.csv", "genus,species,family\nAedes,aegypti,Culicidae\nAedes,aegypti,Muscidae")
+    write_file("style.txt", "text: none")
+    expect run_command("-s list.csv in.md") == CommandResult { stdout: finished_text }
+    expect run_command("-s list.csv in.md --style style.txt")
+      == CommandResult { stdout: finished_text }
+    for kind in ["text", "abstract", "captions"] {
+      write_file("style.txt", "{kind}: family")
+      expect run_command("-s list.csv in.md --style style.txt")
+        == failure("list.csv:3: error: Aedes aegypti is already listed with a different family")
+    }
+  })
+}

@@ -7,6 +7,8 @@ pub data Name {
   genus: Genus,
   species: Text? = none,    // This is none for a genus on its own, and may include a subspecies.
   authority: Text? = none,  // The naming author and year, with any parentheses.
+  order: Text? = none,
+  family: Text? = none,
 }
 
 pub fn is_genus(word: Str) -> Bool {

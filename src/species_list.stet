@@ -31,15 +31,16 @@ fn single_spaced(text: Str) -> Text { unicode.words(text).join(" ") }
 
 fn epithet_of(species: Str) -> Str { species.cut(' ').0 }
 
-// Reads a CSV file with the columns genus and species, and optionally authority.
-pub fn parse(text: Str) -> SpeciesList {
-  read_rows(text) catch csv.ParseError(e) {
+// Reads a CSV file with the columns genus and species, and optionally authority. Unless
+// `with_families` is true, the columns order and family are ignored as any other is.
+pub fn parse(text: Str, with_families: Bool = false) -> SpeciesList {
+  read_rows(text, with_families) catch csv.ParseError(e) {
     hint = if e.kind is :wrong_cell_count { " (a cell with a comma needs quotes)" } else { "" }
     fail ListError { line: e.line, message: "{e.kind.message()}{hint}" }
   }
 }
 
-fn read_rows(text: Str) -> SpeciesList {
+fn read_rows(text: Str, with_families: Bool) -> SpeciesList {
   var rows = csv.named_reader(text, csv.guess_separator(text)), list = SpeciesList {}
   rows.rename_columns(column => column.trim().lower_ascii())
   if not rows.names.has("genus") or not rows.names.has("species") {
@@ -48,9 +49,14 @@ fn read_rows(text: Str) -> SpeciesList {
 
   while rows.next() {
     if rows.row.all(cell => cell.is_blank()) { continue }
-    name = read_name(rows)
-    if not list.add(name) {
-      message = "{name.spelled_out()} is already listed with a different authority"
+    var name = read_name(rows)
+    if with_families {
+      name.order = read_taxon(rows, "order")
+      name.family = read_taxon(rows, "family")
+    }
+
+    if list.add(name) is some(column) {
+      message = "{name.spelled_out()} is already listed with a different {column}"
       fail ListError { line: rows.line, message }
     }
   }
@@ -76,25 +82,37 @@ fn read_name(row: csv.Reader) -> Name {
   Name { genus, species: unless_empty(species), authority: unless_empty(authority) }
 }
 
-// A list with no authority column reads as if that column were empty.
+fn read_taxon(row: csv.Reader, column: Str) -> Text? {
+  taxon = cell(row, column)
+  if taxon.has('*') or taxon.has('_') or taxon.has('<') {
+    message = "the {column} is never in italics, so it can't hold *, _ or <"
+    fail ListError { line: row.line, message }
+  }
+
+  unless_empty(taxon)
+}
+
+// A list that lacks a column reads as if that column were empty.
 fn cell(row: csv.Reader, column: Str) -> Text { single_spaced(row.get(column) else "") }
 
 fn unless_empty(text: Str) -> Text? {
   if text.is_empty() { none } else { text }
 }
 
-// Returns false if the name is already there with another authority.
-fn SpeciesList.add(edit self, name: Name) -> Bool {
+// Returns the column that differs, if the name is already there with other details.
+fn SpeciesList.add(edit self, name: Name) -> Text? {
   @genera.add(name.genus)
-  species = name.species else return true
+  species = name.species else return none
   edit namesakes = @by_epithet.get_or_insert(epithet_of(species), [])
   if namesakes.first_where(other => other.genus == name.genus and other.species == name.species)
       is some(listed) {
-    return listed == name
+    if listed.authority != name.authority { return "authority" }
+    if listed.order != name.order { return "order" }
+    return if listed.family != name.family { "family" } else { none }
   }
 
   namesakes.push(name)
-  true
+  none
 }
 
 pub fn SpeciesList.genus(self, word: Str) -> Genus? {
@@ -140,6 +158,7 @@ pub fn SpeciesList.identify(self, written: Str) -> Name {
         and result.genus == genus
         and result.species is none
         and result.authority is none
+        and result.family is none
       (genus, some(species)) => every name: Name {
         (name == result)
           == (@has(name)

@@ -1,7 +1,7 @@
 import ./fixtures { insects }
 
-fn refusal(text: Str) -> Text {
-  _ = parse(text) catch e { return "{e.line}: {e.message}" }
+fn refusal(text: Str, with_families: Bool = false) -> Text {
+  _ = parse(text, with_families) catch e { return "{e.line}: {e.message}" }
   "accepted"
 }
 
@@ -53,4 +53,32 @@ test "a mistake in the list is reported with its line" {
     == "3: Apis cerana is already listed with a different authority"
   expect refusal(header + "Apis,cerana,Fabricius, 1793")
     == "2: a row has a different number of cells than the header (a cell with a comma needs quotes)"
+}
+
+const classified = "genus,species,Order,Family\nApis,cerana,Hymenoptera, Apidae\n"
+
+test "the order and family are read for a species, if they're wanted" {
+  bee = Name { genus: "Apis", species: "cerana" }
+  list = parse(
+    classified + "Apis,cerana,Hymenoptera,Apidae\nApis,,,Apidae\nApis,florea,,",
+    with_families: true,
+  )
+  expect list.identify("A. cerana") == Name { ..bee, order: "Hymenoptera", family: "Apidae" }
+  expect list.identify("A. florea").family is none
+  expect list.identify("Apis").family is none
+  expect parse(classified).identify("A. cerana") == bee
+  expect parse(insects, with_families: true).identify("A. mellifera").family is none
+}
+
+test "a mistake in an order or a family only matters if they're wanted" {
+  (row, message) = each(
+    ("Apis,cerana,Diptera,Apidae", "Apis cerana is already listed with a different order"),
+    ("Apis,cerana,Hymenoptera,Vespidae", "Apis cerana is already listed with a different family"),
+    ("Apis,cerana,Hymenoptera,", "Apis cerana is already listed with a different family"),
+    ("Apis,florea,_Hymenoptera_,", "the order is never in italics, so it can't hold *, _ or <"),
+    ("Apis,florea,,*Apidae*", "the family is never in italics, so it can't hold *, _ or <"),
+    ("Apis,florea,,<i>Apidae</i>", "the family is never in italics, so it can't hold *, _ or <"),
+  )
+  expect refusal(classified + row, with_families: true) == "3: {message}"
+  expect refusal(classified + row) == "accepted"
 }

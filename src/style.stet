@@ -24,6 +24,8 @@ pub fn Style.additions(self, role: Role) -> Additions {
   }
 }
 
+pub fn Style.uses_family(self) -> Bool { @text.family or @abstract.family or @captions.family }
+
 // Returns the name with just what may be added after it, in the words that the journal wants.
 pub fn Additions.apply(self, name: Name) -> Name {
   claim result.genus == name.genus and result.species == name.species
