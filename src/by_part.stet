@@ -87,6 +87,16 @@ spec fn needs_authority(marks: [Marked], at: Int, mark: Marked) -> Bool {
     and not had_room(marks, at, mark)
 }
 
+// It's the name's first mention in its part that has room for the family.
+spec fn needs_family(marks: [Marked], at: Int, mark: Marked) -> Bool {
+  mark.mention.has_room_for_family() and not any before, earlier in marks {
+    before < at
+      and earlier.part == mark.part
+      and earlier.mention.name == mark.mention.name
+      and earlier.mention.has_room_for_family()
+  }
+}
+
 // Returns a form for each of the marks, which are in reading order.
 pub fn choose(marks: [Marked], unmarked: [Unmarked]) -> List<Form> {
   claim result.size == marks.size
@@ -95,6 +105,8 @@ pub fn choose(marks: [Marked], unmarked: [Unmarked]) -> List<Form> {
   claim every at, mark in marks {
     result[at].shows_authority == needs_authority(marks, at, mark)
   }
+
+  claim every at, mark in marks { result[at].shows_family == needs_family(marks, at, mark) }
 
   // Two genera never share an abbreviation within one part.
   claim every a, first in marks {
@@ -127,6 +139,7 @@ spec fn is_right(form: Form, at: Int, mark: Marked, marks: [Marked], unmarked: [
   is_clear(form, at, mark, marks, unmarked)
     and is_shortest(form, at, mark, marks, unmarked)
     and form.shows_authority == needs_authority(marks, at, mark)
+    and form.shows_family == needs_family(marks, at, mark)
 }
 
 spec fn is_rising(positions: [Size]) -> Bool {

@@ -14,9 +14,16 @@ pub data Mention {
   has_typed_author: Bool = false,
 }
 
+// The family never comes between a name and its typed author.
+pub fn Mention.has_room_for_family(self) -> Bool {
+  @has_room_for_authority and not @has_typed_author
+}
+
+// It shows the authority and the family only if the name has them.
 pub data Form {
   abbreviation: Text? = none,  // The letters that stand for the genus, without the full stop.
   shows_authority: Bool = false,
+  shows_family: Bool = false,
 }
 
 // The mention at `at` is of a species that the running text has given before, and is mid-sentence.
@@ -35,6 +42,12 @@ pub spec fn is_familiar(mentions: [Mention], at: Int, name: Name) -> Bool {
 pub spec fn had_room(mentions: [Mention], at: Int, name: Name) -> Bool {
   any before, earlier in mentions {
     before < at and earlier.name == name and earlier.has_room_for_authority
+  }
+}
+
+pub spec fn is_classified(mentions: [Mention], at: Int, name: Name) -> Bool {
+  any before, earlier in mentions {
+    before < at and earlier.name == name and earlier.has_room_for_family()
   }
 }
 
@@ -120,11 +133,21 @@ pub fn choose(mentions: [Mention], unmarked: [Genus] = []) -> List<Form> {
         and not had_room(mentions, at, mention.name))
   }
 
+  // So does the family, with the first that has room for it.
+  claim every at, mention in mentions {
+    result[at].shows_family
+      == (mention.has_room_for_family() and not is_classified(mentions, at, mention.name))
+  }
+
   genera = distinct_genera(mentions, unmarked)
-  var forms = List<Form>(), familiar = Set<Name>(), credited = Set<Name>()
+  var forms = List<Form>(), familiar = Set<Name>(), credited = Set<Name>(), classified = Set<Name>()
   for done, mention in mentions {
     invariant every known: Name { familiar.has(known) == is_familiar(mentions, done, known) }
     invariant every known: Name { credited.has(known) == had_room(mentions, done, known) }
+    invariant every known: Name {
+      classified.has(known) == is_classified(mentions, done, known)
+    }
+
     invariant every at in 0..done {
       forms[at].abbreviation
         == if may_be_shortened(mentions, at, mentions[at]) {
@@ -142,10 +165,12 @@ pub fn choose(mentions: [Mention], unmarked: [Genus] = []) -> List<Form> {
       shows_authority: mention.has_room_for_authority
         and not mention.has_typed_author
         and not credited.has(name),
+      shows_family: mention.has_room_for_family() and not classified.has(name),
     })
 
     if mention.position is not :out_of_flow { familiar.add(name) }
     if mention.has_room_for_authority { credited.add(name) }
+    if mention.has_room_for_family() { classified.add(name) }
   }
 
   forms

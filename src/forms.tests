@@ -41,3 +41,10 @@ test "a typed author takes their turn" {
   typed = Mention { ..bee, has_typed_author: true }
   expect choose([typed, bee]).map(form => form.shows_authority) == [false, false]
 }
+
+test "the family waits for a mention that has room, and no typed author" {
+  cramped = Mention { ..bee, has_room_for_authority: false }
+  typed = Mention { ..bee, has_typed_author: true }
+  expect choose([cramped, typed, bee, bee]).map(form => form.shows_family)
+    == [false, false, true, false]
+}

@@ -218,3 +218,37 @@ test "a name with two families is only an error if the style uses the family" wi
     }
   })
 }
+
+test "a style adds the family in just the parts that it names" with scenarios {
+  journal =
+    "# An entomology journal\ntext: author initial family\nabstract: author\n\ncaptions: none\n"
+  (moth, fly) = (`{{Manduca sexta}}`, `{{Drosophila melanogaster}}`)
+  input = """
+    ## Abstract
+
+    We filmed {moth} and {fly}.
+
+    ## Flight of {moth}
+
+    {moth} is heavier than {fly}, and {moth} hovers like \{\{Apis}}.
+
+    Figure 1. Wing of {moth}, and the wake of {moth}.
+    """
+  stdout = "## Abstract\n\n"
+    + "We filmed *Manduca sexta* (Linnaeus) and *Drosophila melanogaster* Meigen.\n\n"
+    + "## Flight of *Manduca sexta*\n\n"
+    + "*Manduca sexta* (L.) (Lepidoptera: Sphingidae) is heavier than *Drosophila melanogaster* "
+    + "Meigen (Diptera: Drosophilidae), and *M. sexta* hovers like *Apis*.\n\n"
+    + "Figure 1. Wing of *Manduca sexta*, and the wake of *M. sexta*."
+  expect_styled(journal, input, CommandResult { stdout })
+}
+
+test "the family parts an initial from the full stop, and waits for room" with scenarios {
+  input = "We kept {honeybee}. We also kept \{\{Apis cerana}}.\n\n"
+    + "Figure 1. The {honeybee}-like wing of \{\{Eristalis tenax}}, beside {honeybee}.\n"
+  stdout =
+    "We kept *Apis mellifera* L. (Hymenoptera: Apidae). We also kept *Apis cerana* F. (Apidae).\n\n"
+      + "Figure 1. The *Apis mellifera*-like wing of *Eristalis tenax* (Diptera: Syrphidae), "
+      + "beside *A. mellifera* (Hymenoptera: Apidae).\n"
+  expect_styled("text: author initial family\ncaptions: family\n", input, CommandResult { stdout })
+}

@@ -31,8 +31,13 @@ pub fn Additions.apply(self, name: Name) -> Name {
   claim result.genus == name.genus and result.species == name.species
   claim if not @author or name.authority is none { result.authority is none }
   claim if @year and not @initial { result.authority == name.authority }
+  claim result.order == name.order and result.family == if @family { name.family } else { none }
 
-  Name { genus: name.genus, species: name.species, authority: @reworded(name.authority) }
+  Name {
+    ..name,
+    authority: @reworded(name.authority),
+    family: if @family { name.family } else { none },
+  }
 }
 
 fn Additions.reworded(self, authority: Text?) -> Text? {

@@ -19,25 +19,50 @@ pub fn bare(name: Name, form: Form) -> Text {
   if name.species is some(species) { "{genus} {species}" } else { genus }
 }
 
-// The italics cover the name, and close before its author and year. An authority such as "L."
-// shares the full stop that it meets.
+// The italics cover the name, and close before its author, year, order and family. An authority
+// such as "L." shares the full stop that it meets, unless the family comes between.
 pub spec fn italicized(name: Name, form: Form, meets_full_stop: Bool) -> [u8] {
-  italics = "*" + spelling(name, form) + "*"
-  authority = name.authority else return italics
-  if not form.shows_authority { return italics }
+  family = bracketed_family(name, form)
+  "*"
+    + spelling(name, form)
+    + "*"
+    + credit(name, form, meets_full_stop and family.size == 0)
+    + family
+}
+
+spec fn credit(name: Name, form: Form, meets_full_stop: Bool) -> [u8] {
+  authority = name.authority else return []
+  if not form.shows_authority { return [] }
   is_shared = meets_full_stop and authority.bytes.last() == '.'
-  italics + " " + authority.bytes[..if is_shared { authority.size - 1 } else { authority.size }]
+  " " + authority.bytes[..if is_shared { authority.size - 1 } else { authority.size }]
+}
+
+spec fn bracketed_family(name: Name, form: Form) -> [u8] {
+  match (form.shows_family, name.order, name.family) {
+    (true, some(order), some(family)) => " (" + order.bytes + ": " + family.bytes + ")"
+    (true, none, some(family)) => " (" + family.bytes + ")"
+    else => []
+  }
 }
 
 pub fn in_italics(name: Name, form: Form, meets_full_stop: Bool = false) -> Text {
   claim result == italicized(name, form, meets_full_stop)
 
-  var text = "*{bare(name, form)}*"
-  if form.shows_authority and name.authority is some(authority) {
-    text += " {if meets_full_stop { authority.trim_suffix(".") } else { authority }}"
+  "*{bare(name, form)}*{added(name, form, meets_full_stop)}"
+}
+
+fn added(name: Name, form: Form, meets_full_stop: Bool) -> Text {
+  var text = ""
+  if form.shows_authority and name.authority is some(authority) { text += " {authority}" }
+  if form.shows_family and name.family is some(family) {
+    return if name.order is some(order) {
+      "{text} ({order}: {family})"
+    } else {
+      "{text} ({family})"
+    }
   }
 
-  text
+  if meets_full_stop { text.trim_suffix(".") } else { text }
 }
 
 test "the italics cover the name, and end before its author and year" {
@@ -46,4 +71,19 @@ test "the italics cover the name, and end before its author and year" {
   expect in_italics(moth, Form { abbreviation: "M" }) == "*M. sexta*"
   expect in_italics(moth, Form { shows_authority: true }) == "*Manduca sexta* (Linnaeus, 1763)"
   expect in_italics(Name { genus: "Apis" }, Form { shows_authority: true }) == "*Apis*"
+}
+
+test "the family follows any authority, which then keeps its full stop" {
+  bee = Name {
+    genus: "Apis",
+    species: "cerana",
+    authority: "F.",
+    order: "Hymenoptera",
+    family: "Apidae",
+  }
+
+  both = Form { shows_authority: true, shows_family: true }
+  expect added(bee, both, meets_full_stop: true) == " F. (Hymenoptera: Apidae)"
+  expect added(Name { ..bee, order: none }, Form { shows_family: true }, false) == " (Apidae)"
+  expect added(Name { ..bee, family: none }, both, meets_full_stop: true) == " F"
 }
