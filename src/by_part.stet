@@ -87,14 +87,17 @@ spec fn needs_authority(marks: [Marked], at: Int, mark: Marked) -> Bool {
     and not had_room(marks, at, mark)
 }
 
-// It's the name's first mention in its part that has room for the family.
+// It's the name's first mention in its part that has room for the family, which isn't typed there
+// or earlier.
 spec fn needs_family(marks: [Marked], at: Int, mark: Marked) -> Bool {
-  mark.mention.has_room_for_family() and not any before, earlier in marks {
-    before < at
-      and earlier.part == mark.part
-      and earlier.mention.name == mark.mention.name
-      and earlier.mention.has_room_for_family()
-  }
+  mark.mention.has_room_for_family()
+    and not mark.mention.has_typed_family
+    and not any before, earlier in marks {
+      before < at
+        and earlier.part == mark.part
+        and earlier.mention.name == mark.mention.name
+        and (earlier.mention.has_typed_family or earlier.mention.has_room_for_family())
+    }
 }
 
 // Returns a form for each of the marks, which are in reading order.

@@ -12,12 +12,15 @@ pub data Mention {
   position: Position = :mid_sentence,
   has_room_for_authority: Bool = true,
   has_typed_author: Bool = false,
+  has_typed_family: Bool = false,
 }
 
 // The family never comes between a name and its typed author.
 pub fn Mention.has_room_for_family(self) -> Bool {
   @has_room_for_authority and not @has_typed_author
 }
+
+pub fn Mention.settles_family(self) -> Bool { @has_typed_family or @has_room_for_family() }
 
 // It shows the authority and the family only if the name has them.
 pub data Form {
@@ -47,7 +50,7 @@ pub spec fn had_room(mentions: [Mention], at: Int, name: Name) -> Bool {
 
 pub spec fn is_classified(mentions: [Mention], at: Int, name: Name) -> Bool {
   any before, earlier in mentions {
-    before < at and earlier.name == name and earlier.has_room_for_family()
+    before < at and earlier.name == name and earlier.settles_family()
   }
 }
 
@@ -133,10 +136,12 @@ pub fn choose(mentions: [Mention], unmarked: [Genus] = []) -> List<Form> {
         and not had_room(mentions, at, mention.name))
   }
 
-  // So does the family, with the first that has room for it.
+  // So does the family, with the first that has room for it, unless it's typed there or earlier.
   claim every at, mention in mentions {
     result[at].shows_family
-      == (mention.has_room_for_family() and not is_classified(mentions, at, mention.name))
+      == (mention.has_room_for_family()
+        and not mention.has_typed_family
+        and not is_classified(mentions, at, mention.name))
   }
 
   genera = distinct_genera(mentions, unmarked)
@@ -165,12 +170,14 @@ pub fn choose(mentions: [Mention], unmarked: [Genus] = []) -> List<Form> {
       shows_authority: mention.has_room_for_authority
         and not mention.has_typed_author
         and not credited.has(name),
-      shows_family: mention.has_room_for_family() and not classified.has(name),
+      shows_family: mention.has_room_for_family()
+        and not mention.has_typed_family
+        and not classified.has(name),
     })
 
     if mention.position is not :out_of_flow { familiar.add(name) }
     if mention.has_room_for_authority { credited.add(name) }
-    if mention.has_room_for_family() { classified.add(name) }
+    if mention.settles_family() { classified.add(name) }
   }
 
   forms

@@ -252,3 +252,25 @@ test "the family parts an initial from the full stop, and waits for room" with s
       + "beside *A. mellifera* (Hymenoptera: Apidae).\n"
   expect_styled("text: author initial family\ncaptions: family\n", input, CommandResult { stdout })
 }
+
+test "a typed author or family stays, and isn't added again" with scenarios {
+  (hoverfly, moth) = (`{{Eristalis tenax}}`, `{{Manduca sexta}}`)
+  input = """
+    We caught {hoverfly} (Diptera, Syrphidae) and fed {hoverfly}.
+
+    We kept {honeybee} L. in hives, and {honeybee} flew.
+
+    We reared {moth} (Linnaeus, 1763) (Sphingidae) and fed {moth}.
+
+    We bred \{\{Drosophila melanogaster}} in vials for ten days, as is usual for Drosophilidae.
+
+    Figure 1. Wing of {moth} (Linnaeus, 1763).
+    """
+  stdout = "We caught *Eristalis tenax* (Linnaeus) (Diptera, Syrphidae) and fed *E. tenax*.\n\n"
+    + "We kept *Apis mellifera* L. in hives, and *A. mellifera* (Hymenoptera: Apidae) flew.\n\n"
+    + "We reared *Manduca sexta* (Linnaeus, 1763) (Sphingidae) and fed *M. sexta*.\n\n"
+    + "We bred *Drosophila melanogaster* Meigen (Diptera: Drosophilidae) in vials for ten days, "
+    + "as is usual for Drosophilidae.\n\n"
+    + "Figure 1. Wing of *Manduca sexta* (Linnaeus, 1763)."
+  expect_styled("text: author family\ncaptions: none\n", input, CommandResult { stdout })
+}

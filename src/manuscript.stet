@@ -2,6 +2,7 @@
 import ./authority
 import ./blocks { Block }
 import ./by_part { Marked, Unmarked }
+import ./family
 import ./findings { Finding, Remark }
 import ./forms { Mention }
 import ./italics { Slant }
@@ -24,6 +25,7 @@ type Manuscript {
   slants: List<Slant>,
   marked: List<Mark>,
   sightings: List<Sighting>,
+  typed_families: Set<Size>,  // The tokens of the marks whose family is typed.
 }
   claim marks.are_all_in(@marked, @tokens)
   claim italics.are_wrapped_by_delimiters(@slants, @tokens)
@@ -69,7 +71,8 @@ fn Manuscript.new(source: Str, list: SpeciesList) -> Manuscript {
   slants = italics.find(tokens, layout)
   sightings = unmarked.find(tokens, slants, list)
     + marked.filter_map(mark => unmarked.find_rest(mark, tokens, list))
-  Manuscript { tokens, layout, places, slants, marked, sightings }
+  typed_families = family.find_typed(marked, tokens, layout, places)
+  Manuscript { tokens, layout, places, slants, marked, sightings, typed_families }
 }
 
 fn Manuscript.mentions(self) -> List<Marked> {
@@ -137,7 +140,8 @@ fn Manuscript.mention(self, mark: Mark) -> Mention {
   has_typed_author = @typed_authority(mark) is not :nothing
   fits = @slants[mark.token] is not :in_passage and authority.fits_before(@tokens[mark.token + 1..])
   has_room_for_authority = position is not :out_of_flow and (has_typed_author or fits)
-  Mention { name: mark.name, position, has_room_for_authority, has_typed_author }
+  has_typed_family = @typed_families.has(mark.token)
+  Mention { name: mark.name, position, has_room_for_authority, has_typed_author, has_typed_family }
 }
 
 fn Manuscript.typed_authority(self, mark: Mark) -> authority.Typed {
