@@ -274,3 +274,18 @@ test "a typed author or family stays, and isn't added again" with scenarios {
     + "Figure 1. Wing of *Manduca sexta* (Linnaeus, 1763)."
   expect_styled("text: author family\ncaptions: none\n", input, CommandResult { stdout })
 }
+
+test "a species that lacks what the style asks for is reported" with scenarios {
+  input = "We saw {honeybee}'s wing and \{\{Macroglossum stellatarum}}.\n"
+  expect_styled("text: author family\n", input, CommandResult {
+    exit_code: 1,
+    stdout: "We saw *Apis mellifera*'s wing and *Macroglossum stellatarum*.\n",
+    stderr: """
+      -:1:8: warning: "Apis mellifera" lacks its author
+      -:1:8: warning: "Apis mellifera" lacks its family
+      -:1:38: warning: "Macroglossum stellatarum" lacks its author
+      -:1:38: warning: "Macroglossum stellatarum" lacks its family
+
+      """,
+  })
+}

@@ -4,10 +4,12 @@ import ./blocks { Block }
 import ./by_part { Marked, Unmarked }
 import ./family
 import ./findings { Finding, Remark }
-import ./forms { Mention }
+import ./forms { Form, Mention }
 import ./italics { Slant }
 import ./marks { Mark }
 import ./metadata
+import ./name { Name }
+import ./omissions { Detail, Need }
 import ./output
 import ./parts { Place }
 import ./species_list { SpeciesList }
@@ -51,11 +53,19 @@ pub fn finish(source: Str, list: SpeciesList, journal: Style? = none) -> Finishe
   claim succeeds == (Manuscript.new(source, list) succeeds)
 
   manuscript = Manuscript.new(source, list)
-  chosen = by_part.choose(manuscript.mentions(), manuscript.unmarked_genera())
+  mentions = manuscript.mentions()
+  chosen = by_part.choose(mentions, manuscript.unmarked_genera())
   styled = manuscript.styled(journal else Style {})
+  var lacking = List<Remark>()
+  if journal is some(asked) {
+    for detail in Detail.all {
+      lacking += manuscript.lacking(detail, asked, mentions, styled, chosen)
+    }
+  }
+
   Finished {
     text: output.write(manuscript.tokens, manuscript.slants, styled, chosen),
-    warnings: manuscript.warnings(list),
+    warnings: manuscript.warnings(list, lacking),
   }
 }
 
@@ -167,10 +177,43 @@ fn Manuscript.slanted_authority(self, mark: Mark) -> Remark? {
   none
 }
 
-fn Manuscript.warnings(self, list: SpeciesList) -> List<Finding> {
+// The three lists have an item for each mark.
+fn Manuscript.lacking(
+  self,
+  detail: Detail,
+  journal: Style,
+  mentions: [Marked],
+  styled: [Mark],
+  chosen: [Form],
+) -> List<Remark> {
+  needs = List.filled_by(@marked.size, at => Need {
+    part: mentions[at].part,
+    name: mentions[at].mention.name,
+    is_asked: mentions[at].mention.name.species is not none
+      and mentions[at].mention.position is not :out_of_flow
+      and journal.additions(@places[@marked[at].token].role).asks_for(detail),
+    is_met: has_detail(detail, mentions[at].mention, styled[at].name, chosen[at]),
+  })
+
+  omissions.find(needs).map(at => Remark {
+    token: @marked[at].token,
+    message: "\"{needs[at].name.spelled_out()}\" lacks its {detail.name}",
+  })
+}
+
+// Returns true if the detail is typed at the mention, or is added when `styled` is written there.
+fn has_detail(detail: Detail, mention: Mention, styled: Name, form: Form) -> Bool {
+  match detail {
+    :author => mention.has_typed_author or (form.shows_authority and styled.authority is not none)
+    :family => mention.has_typed_family or (form.shows_family and styled.family is not none)
+  }
+}
+
+fn Manuscript.warnings(self, list: SpeciesList, lacking: [Remark]) -> List<Finding> {
   var remarks = @sightings.filter_map(sighting => sighting.remark())
   remarks += @marked.filter_map(mark => @slanted_authority(mark))
   remarks += marks.find_kept(@tokens, list)
+  remarks.extend(lacking)
   remarks += metadata.find_unquoted(@tokens, @slants, @layout)
   remarks.sort_by(remark => (remark.token, remark.offset))
   findings.locate(@tokens, remarks)

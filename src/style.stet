@@ -1,5 +1,6 @@
 // Reads a journal's style, which says what's added after a name in each kind of part.
 import ./name { Name }
+import ./omissions { Detail }
 import ./parts { Role }
 import ./wording
 
@@ -25,6 +26,13 @@ pub fn Style.additions(self, role: Role) -> Additions {
 }
 
 pub fn Style.uses_family(self) -> Bool { @text.family or @abstract.family or @captions.family }
+
+pub fn Additions.asks_for(self, detail: Detail) -> Bool {
+  match detail {
+    :author => @author
+    :family => @family
+  }
+}
 
 // Returns the name with just what may be added after it, in the words that the journal wants.
 pub fn Additions.apply(self, name: Name) -> Name {
