@@ -289,3 +289,14 @@ test "a species that lacks what the style asks for is reported" with scenarios {
       """,
   })
 }
+
+test "an added colon that breaks the metadata is written, and reported" with scenarios {
+  input =
+    "---\nabstract: We filmed \{\{Manduca sexta}} in flight.\n---\n\nWe saw \{\{Manduca sexta}}.\n"
+  expect_styled("abstract: family\ntext: none\n", input, CommandResult {
+    exit_code: 1,
+    stdout: "---\nabstract: We filmed *Manduca sexta* (Lepidoptera: Sphingidae) in flight.\n---\n\n"
+      + "We saw *Manduca sexta*.\n",
+    stderr: "-:2:21: warning: put this value in quotes\n",
+  })
+}

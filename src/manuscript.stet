@@ -15,6 +15,7 @@ import ./parts { Place }
 import ./species_list { SpeciesList }
 import ./style { Style }
 import ./tokens { Token, split }
+import ./typeset
 import ./unmarked { Sighting }
 
 pub data Finished { text: Text, warnings: List<Finding> }
@@ -56,16 +57,20 @@ pub fn finish(source: Str, list: SpeciesList, journal: Style? = none) -> Finishe
   mentions = manuscript.mentions()
   chosen = by_part.choose(mentions, manuscript.unmarked_genera())
   styled = manuscript.styled(journal else Style {})
-  var lacking = List<Remark>()
+  var lacking = List<Remark>(), gains_colon = Set<Size>()
   if journal is some(asked) {
     for detail in Detail.all {
       lacking += manuscript.lacking(detail, asked, mentions, styled, chosen)
+    }
+
+    for at, mark in styled {
+      if typeset.added(mark.name, chosen[at]).contains(": ") { gains_colon.add(mark.token) }
     }
   }
 
   Finished {
     text: output.write(manuscript.tokens, manuscript.slants, styled, chosen),
-    warnings: manuscript.warnings(list, lacking),
+    warnings: manuscript.warnings(list, lacking, gains_colon),
   }
 }
 
@@ -209,12 +214,17 @@ fn has_detail(detail: Detail, mention: Mention, styled: Name, form: Form) -> Boo
   }
 }
 
-fn Manuscript.warnings(self, list: SpeciesList, lacking: [Remark]) -> List<Finding> {
+fn Manuscript.warnings(
+  self,
+  list: SpeciesList,
+  lacking: [Remark],
+  gains_colon: Set<Size>,
+) -> List<Finding> {
   var remarks = @sightings.filter_map(sighting => sighting.remark())
   remarks += @marked.filter_map(mark => @slanted_authority(mark))
   remarks += marks.find_kept(@tokens, list)
   remarks.extend(lacking)
-  remarks += metadata.find_unquoted(@tokens, @slants, @layout)
+  remarks += metadata.find_unquoted(@tokens, @slants, @layout, gains_colon)
   remarks.sort_by(remark => (remark.token, remark.offset))
   findings.locate(@tokens, remarks)
 }

@@ -1,5 +1,5 @@
 // Finds the names that make the finished metadata invalid. In YAML, a value that begins with * is
-// an alias unless it's in quotes.
+// an alias unless it's in quotes, and one that holds a colon and a space is taken for a key.
 import ./blocks { Block }
 import ./findings { Remark }
 import ./italics { Slant }
@@ -9,7 +9,13 @@ import ./tokens { Token }
 const emphasis = ascii_set("*_")
 const blanks = ascii_set(" \t\r")
 
-pub fn find_unquoted(tokens: [Token], slants: [Slant], layout: [Block]) -> List<Remark> {
+// `gains_colon` has the tokens of the marks that a colon is added after.
+pub fn find_unquoted(
+  tokens: [Token],
+  slants: [Slant],
+  layout: [Block],
+  gains_colon: Set<Size>,
+) -> List<Remark> {
   last = layout.last_where(block => block.kind is :metadata(_)) else return []
 
   // This is the metadata as it's written out, with a letter in place of each name's words.
@@ -24,26 +30,38 @@ pub fn find_unquoted(tokens: [Token], slants: [Slant], layout: [Block]) -> List<
     }
   }
 
-  unquoted_starts(yaml)
-    .filter(start => yaml[start] == '*')
-    .filter_map(start => marks_by_offset.get(yaml.bytes.skip(start, emphasis)))
-    .map(token => Remark { token, message: "put this value in quotes" })
+  Unquoted { starts, is_inside } = read_yaml(yaml)
+  after_stars = Set.of(
+    starts.filter(start => yaml[start] == '*').map(start => yaml.bytes.skip(start, emphasis))
+  )
+  marks_by_offset
+    .filter(
+      (offset, token) => after_stars.has(offset) or (is_inside[offset] and gains_colon.has(token))
+    )
+    .map((_, token) => Remark { token, message: "put this value in quotes" })
 }
 
-// Returns where each key, value or list item begins, if it has no quotes.
-fn unquoted_starts(yaml: [u8]) -> List<Int> {
-  var reader = Reader { yaml }
+// The keys, values and list items that have no quotes.
+data Unquoted {
+  starts: List<Int> = [],
+  is_inside: List<Bool>,  // For each byte, whether it's in one of them.
+}
+
+fn read_yaml(yaml: [u8]) -> Unquoted {
+  var reader = Reader { yaml, unquoted: Unquoted { is_inside: List.filled(yaml.size, false) } }
   reader.skip_line()  // That's the opening fence.
   while reader.at < yaml.size { reader.read_line() }
-  reader.starts
+  reader.unquoted
 }
 
 type Reader {
   yaml: [u8],
   at: Int = 0,
   owner_indent: Int = 0,  // How far the latest key or dash is indented.
-  starts: List<Int> = [],
+  unquoted: Unquoted,
 }
+
+type Node = absent | unquoted | delimited
 
 // Reads a line's dashes, its key and its value, with any deeper lines that the value goes on over.
 fn Reader.read_line(edit self) {
@@ -56,15 +74,23 @@ fn Reader.read_line(edit self) {
   }
 
   indent = @at - line_start
-  var has_value = @read_node()
+  var value = @read_node()
   if @is_at_indicator(':') {
     @owner_indent = indent
     @at += 1
-    has_value = @read_node()
+    value = @read_node()
+  }
+
+  @finish_line(value)
+  while value is not :absent and @continues_value() { @finish_line(value) }
+}
+
+fn Reader.finish_line(edit self, value: Node) {
+  while value is :unquoted and @yaml.get(@at) is some(c) and c != '\n' and not @is_at_comment() {
+    @pass_unquoted()
   }
 
   @skip_line()
-  while has_value and @continues_value() { @skip_line() }
 }
 
 fn Reader.continues_value(self) -> Bool {
@@ -72,19 +98,23 @@ fn Reader.continues_value(self) -> Bool {
   @yaml.get(first) == '\n' or first - @at > @owner_indent
 }
 
-// Reads a key or a value, if the line has one. The | or > of a block passes for an unquoted value.
-fn Reader.read_node(edit self) -> Bool {
+// Reads a key or a value, if the line has one. Of a | or > block, it reads just the header.
+fn Reader.read_node(edit self) -> Node {
   @skip_blanks()
   while @yaml.get(@at) is some('&' | '!') { @skip_anchor_or_tag() }
   match @yaml.get(@at) {
-    none | some('\n' | '#') => return false
+    none | some('\n' | '#') => return :absent
+    some('|' | '>') => @read_unquoted(ends: "\n")
     some('"' | '\'') => @skip_quoted()
     some('[' | '{') => @read_bracketed()
-    else => @read_unquoted(ends: "\n")
+    else => {
+      @read_unquoted(ends: "\n")
+      return :unquoted
+    }
   }
 
   @skip_blanks()
-  true
+  :delimited
 }
 
 fn Reader.read_bracketed(edit self) {
@@ -105,12 +135,19 @@ fn Reader.read_bracketed(edit self) {
 }
 
 fn Reader.read_unquoted(edit self, ends: [u8]) {
-  @starts.push(@at)
+  @unquoted.starts.push(@at)
   while @yaml.get(@at) is some(c) and not ends.has(c) and not @is_at_indicator(':') {
-    @at += 1
-    if c.is_space() and @yaml.get(@at) == '#' { return }
+    @pass_unquoted()
+    if @is_at_comment() { return }
   }
 }
+
+fn Reader.pass_unquoted(edit self) {
+  @unquoted.is_inside[@at] = true
+  @at += 1
+}
+
+fn Reader.is_at_comment(self) -> Bool { @yaml[@at - 1..] is [space, '#', ..] and space.is_space() }
 
 fn Reader.skip_quoted(edit self) {
   quote = @yaml[@at]

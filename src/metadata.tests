@@ -1,8 +1,9 @@
 // Draws YAML metadata in which each mark is known to begin a value, or not to.
 import ./findings { Finding }
-import ./fixtures { insects }
+import ./fixtures { classified_insects, insects }
 import ./manuscript
 import ./species_list
+import ./style { Style }
 
 table Entry        | before: Str                                    | after: Str             | begins_value: Bool {
   value            | "title: "                                      | " in flight"           | true
@@ -82,5 +83,49 @@ test "an entry is read the same whatever comes before it" (entries: List<(Entry,
 test "text that isn't YAML is still read to its end" (picks: List<u8>) {
   symbols = " \t\r\n\u{c}-:,[]\{}#&!*|>'\"\\a"
   yaml = "---\n" + picks.map(pick => "{Char(symbols[Int(pick) % symbols.size])}").join("")
-  expect unquoted_starts(yaml).all(start => start < yaml.size)
+  expect read_yaml(yaml).starts.all(start => start < yaml.size)
+}
+
+fn flagged(abstract: Str, journal: Style?, list: Str = classified_insects) -> List<Text> {
+  source = "---\nabstract: {abstract}\n---\n"
+  finished = manuscript.finish(source, species_list.parse(list, with_families: true), journal)
+  finished.warnings.map(warning => warning.message)
+}
+
+table Abstract  | before: Str                               | after: Str | is_unquoted: Bool {
+  plain         | "We saw "                                 | " fly"     | true
+  first         | ""                                        | " flies"   | true
+  next_line     | "# It's\n  We saw "                       | ""         | true
+  wrapped       | "We saw \"it\n\n  \"fly, as "             | " does"    | true
+  after_sign    | "At Re\n  > 100, C# "                     | ""         | true
+  nested        | "\n  aims: |\n    To\n  results: We saw " | ""         | true
+  item          | "\n- We saw\n  wild "                     | ""         | true
+  in_list       | "[flight, wild\n  "                       | "]"        | true
+  double_quoted | "\"We saw\n  "                            | `"`        | false
+  single_quoted | "'Li''s "                                 | "'"        | false
+  quoted_item   | `[flight, "wild `                         | `"]`       | false
+  literal_block | "|\n  We saw "                            | ""         | false
+  folded_block  | ">-\n  Bees.\n\n  Results: "              | ""         | false
+  comment       | "Bees fly # as does "                     | ""         | false
+  later_comment | "Bees\n  fly\n# as does "                 | ""         | false
+}
+
+test "an added colon is flagged once, just where its value has no quotes" {
+  abstract = each(Abstract.all)
+  text = "{abstract.before}\{\{Manduca sexta}}{abstract.after}".replace("\n", each("\n", "\r\n"))
+  expected: List<Text> = if abstract.is_unquoted { ["put this value in quotes"] } else { [] }
+  expect flagged(text, style.parse("abstract: author family")) == expected
+}
+
+test "a name that gets no colon isn't flagged" {
+  text = each(`In {{Apis cerana}}`, `In {{Manduca sexta}} (Sphingidae) and {{Manduca sexta}}`)
+  expect flagged(text, style.parse("abstract: family")) == []
+  expect flagged(`In {{Manduca sexta}}`, style.parse("text: family")) == []
+}
+
+test "an authority's colon is flagged with a style, and after what's lacking" {
+  list = "genus,species,authority\nApis,cerana,\"Fabricius, 1793: 327\""
+  expect flagged(`In {{Apis cerana}}`, style.parse("abstract: author year family"), list)
+    == [`"Apis cerana" lacks its family`, "put this value in quotes"]
+  expect flagged(`In {{Apis cerana}}`, none, list) == []
 }

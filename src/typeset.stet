@@ -51,7 +51,8 @@ pub fn in_italics(name: Name, form: Form, meets_full_stop: Bool = false) -> Text
   "*{bare(name, form)}*{added(name, form, meets_full_stop)}"
 }
 
-fn added(name: Name, form: Form, meets_full_stop: Bool) -> Text {
+// Returns what follows the name's italics.
+pub fn added(name: Name, form: Form, meets_full_stop: Bool = false) -> Text {
   var text = ""
   if form.shows_authority and name.authority is some(authority) { text += " {authority}" }
   if form.shows_family and name.family is some(family) {
@@ -84,6 +85,6 @@ test "the family follows any authority, which then keeps its full stop" {
 
   both = Form { shows_authority: true, shows_family: true }
   expect added(bee, both, meets_full_stop: true) == " F. (Hymenoptera: Apidae)"
-  expect added(Name { ..bee, order: none }, Form { shows_family: true }, false) == " (Apidae)"
+  expect added(Name { ..bee, order: none }, Form { shows_family: true }) == " (Apidae)"
   expect added(Name { ..bee, family: none }, both, meets_full_stop: true) == " F"
 }
