@@ -5,27 +5,95 @@ import ./layouts { Element, Figure, Opening, Picture }
 import ./manuscript { Finished }
 import ./marks
 import ./species_list
+import ./style { Style }
 
 // An empty cell is one that the species list leaves blank.
-table Insect   | genus: Str  | species: Str        | authority: Str {
-  honeybee     | "Apis"      | "mellifera"         | "Linnaeus, 1758"
-  eastern_bee  | "Apis"      | "cerana"            | "Fabricius, 1793"
-  carniolan    | "Apis"      | "mellifera carnica" | "Pollmann, 1879"
-  march_fly    | "Bibio"     | "marci major"       | ""
-  any_honeybee | "Apis"      | ""                  | ""
-  any_aedes    | "Aedes"     | ""                  | ""
-  mosquito     | "Anopheles" | "gambiae"           | "Giles, 1902"
-  dragonfly    | "Anax"      | "junius"            | "(Drury, 1773)"
-  moth         | "Manduca"   | "sexta"             | "(Linnaeus, 1763)"
-  bumblebee    | "Bombus"    | "impatiens"         | "Cresson, 1863"
-  silk_moth    | "Bombyx"    | "mori"              | ""
+table Insect   | genus: Str  | species: Str        | authority: Str     | order: Str    | family: Str {
+  honeybee     | "Apis"      | "mellifera"         | "Linnaeus, 1758"   | "Hymenoptera" | "Apidae"
+  eastern_bee  | "Apis"      | "cerana"            | "Fabricius, 1793"  | ""            | "Apidae"
+  carniolan    | "Apis"      | "mellifera carnica" | "Pollmann, 1879"   | "Hymenoptera" | "Apidae"
+  march_fly    | "Bibio"     | "marci major"       | ""                 | "Diptera"     | "Bibionidae"
+  any_honeybee | "Apis"      | ""                  | ""                 | "Hymenoptera" | "Apidae"
+  any_aedes    | "Aedes"     | ""                  | ""                 | ""            | ""
+  mosquito     | "Anopheles" | "gambiae"           | "Giles, 1902"      | "Diptera"     | ""
+  dragonfly    | "Anax"      | "junius"            | "(Drury, 1773)"    | "Odonata"     | "Aeshnidae"
+  moth         | "Manduca"   | "sexta"             | "(Linnaeus, 1763)" | "Lepidoptera" | "Sphingidae"
+  bumblebee    | "Bombus"    | "impatiens"         | "Cresson, 1863"    | "Hymenoptera" | "Apidae"
+  silk_moth    | "Bombyx"    | "mori"              | ""                 | ""            | ""
 }
 
 fn Insect.with_genus(self, genus: Str) -> Text { "{genus} {@species}".trim_end() }
 
 fn list() -> species_list.SpeciesList {
-  rows = Insect.all.map(insect => "{insect.genus}\t{insect.species}\t{insect.authority}\n")
-  species_list.parse("genus\tspecies\tauthority\n" + rows.join(""))
+  rows = Insect.all.map(
+    insect => "{insect.genus}\t{insect.species}\t{insect.authority}\t{insect.order}\t{insect.family}\n"
+  )
+  species_list.parse(
+    "genus\tspecies\tauthority\torder\tfamily\n" + rows.join(""),
+    with_families: true,
+  )
+}
+
+table Credit    | words: Str            | has_year: Bool | has_initial: Bool {
+  omitted       | ""                    | false          | false
+  surname       | "author"              | false          | false
+  dated         | "year author"         | true           | false
+  initial       | "author initial"      | false          | true
+  dated_initial | "initial author year" | true           | true
+}
+
+// One line of a style.
+data Wanted { credit: Credit = :dated, has_family: Bool = false }
+
+fn Wanted.words(self) -> Text {
+  if @has_family {
+    "family {@credit.words}"
+  } else if @credit is :omitted {
+    "none"
+  } else {
+    @credit.words
+  }
+}
+
+// An initial's full stop is written as ·, until it's known what follows.
+fn Wanted.author(self, insect: Insect) -> Text {
+  (before, some(_)) = insect.authority.cut(',') else return ""
+  if @credit is :omitted { return "" }
+  undated = "{before}{if before.starts_with("(") { ")" } else { "" }}"
+  author = " {if @credit.has_year { insect.authority } else { undated[..] }}"
+  if @credit.has_initial {
+    author.replace("Linnaeus", "L·").replace("Fabricius", "F·")
+  } else {
+    author
+  }
+}
+
+fn Wanted.family(self, insect: Insect) -> Text {
+  if not @has_family or insect.family == "" or insect.species == "" { return "" }
+  if insect.order == "" { " ({insect.family})" } else { " ({insect.order}: {insect.family})" }
+}
+
+data Journal { text: Wanted?, abstract: Wanted?, captions: Wanted? }
+
+fn Journal.style(self) -> Style {
+  var file = ""
+  for (kind, line) in [("text", @text), ("abstract", @abstract), ("captions", @captions)] {
+    if line is some(wanted) { file.add("{kind}: {wanted.words()}\n") }
+  }
+
+  style.parse(file)
+}
+
+fn Journal.wanted_in(self, passage: Passage) -> Wanted {
+  line = if passage is :abstract {
+    @abstract
+  } else if passage.stands_alone() {
+    @captions
+  } else {
+    @text
+  }
+
+  line else Wanted {}
 }
 
 table Lead    | text: Str        | starts_sentence: Bool {
@@ -58,7 +126,15 @@ table Setting   | open: Str  | close: Str | end: Str   | is_passage: Bool | is_b
 }
 
 // What's typed right after a name.
-type Sequel = nothing | comma | possessive | author | author_and_year | citation
+type Sequel =
+  | nothing
+  | comma
+  | possessive
+  | author
+  | author_and_year
+  | citation
+  | family
+  | author_and_family
 
 // One name in a paragraph, with the words around it.
 data Item {
@@ -81,6 +157,7 @@ fn Item.starts_sentence(self) -> Bool {
 
 fn Item.ending(self) -> Text {
   author = @insect.authority.trim_prefix("(").cut(',').0
+  family: Text = if @has_typed_family() { " ({@insect.family})" } else { "" }
   sequel: Text = match @sequel {
     :nothing => ""
     :comma => ","
@@ -88,20 +165,27 @@ fn Item.ending(self) -> Text {
     :author => " {author}"
     :author_and_year => " {@insect.authority}"
     :citation => " ({author} et al., 2015)"
+    :family => family
+    :author_and_family => " {author}{family}"
   }
 
   "{sequel}{@setting.end}"
 }
 
 fn Item.has_typed_author(self) -> Bool {
-  @sequel is :author | :author_and_year and @insect.authority != ""
+  @sequel is :author | :author_and_year | :author_and_family and @insect.authority != ""
+}
+
+// After a name with no mark, it could count for the mark before. family.tests counts those words.
+fn Item.has_typed_family(self) -> Bool {
+  @sequel is :family | :author_and_family and @insect.family != "" and @marking.is_mark
 }
 
 fn Item.has_slanted_author(self) -> Bool { @has_typed_author() and @setting.end != "" }
 
 // A draft is the source, with each warning written ‹like this› at the place that it points to.
-fn Item.draft(self) -> Text {
-  var name = "{@marking.open}{@typed_name()}{@marking.close}", ending = @ending()
+fn Item.draft(self, lacking: Str = "") -> Text {
+  var name = "{lacking}{@marking.open}{@typed_name()}{@marking.close}", ending = @ending()
   if @marking is :forgotten {
     name = "‹\"{name.words().list().first_items(2).join(" ")}\" isn't marked›{name}"
   }
@@ -215,12 +299,22 @@ fn short_genus(genus: Str, genera: [Text]) -> Text {
 }
 
 // After this mark in running text, the part needs no author and year for its name.
-fn Item.settles_authority(self) -> Bool {
-  @has_typed_author() or (not @setting.is_passage and @sequel is not :possessive)
+fn Item.settles_authority(self) -> Bool { @has_typed_author() or @has_room() }
+
+fn Item.has_room(self) -> Bool { not @setting.is_passage and @sequel is not :possessive }
+
+fn Item.settles_family(self) -> Bool {
+  @has_typed_family() or (@has_room() and not @has_typed_author())
 }
 
 // `earlier` has the marks that come before this item in its part's running text.
-fn expected_name(item: Item, is_in_flow: Bool, earlier: [Item], genera: [Text]) -> Text {
+fn expected_name(
+  item: Item,
+  is_in_flow: Bool,
+  earlier: [Item],
+  genera: [Text],
+  wanted: Wanted,
+) -> Text {
   Item { insect, setting, .. } = item
   if not item.marking.is_mark { return "{setting.open}{item.typed_name()}{setting.close}" }
   namesakes = earlier.filter(other => other.insect == insect)
@@ -229,31 +323,82 @@ fn expected_name(item: Item, is_in_flow: Bool, earlier: [Item], genera: [Text]) 
     insect.with_genus(if is_full { "{insect.genus}" } else { short_genus(insect.genus, genera) })
   if setting.is_passage { return "{setting.open}{name}{setting.close}" }
 
-  is_credited = is_in_flow
-    and insect.authority != ""
-    and item.sequel is :nothing | :comma | :citation
-    and not namesakes.any(other => other.settles_authority())
-  credit = if is_credited { " {insect.authority}" } else { "" }
+  var credit = ""
+  if is_in_flow and item.has_room() and not item.has_typed_author() {
+    if not namesakes.any(other => other.settles_authority()) { credit.add(wanted.author(insect)) }
+    if not item.has_typed_family() and not namesakes.any(other => other.settles_family()) {
+      credit.add(wanted.family(insect))
+    }
+  }
+
   if setting.is_bold { "***{name}*{credit}**" } else { "*{name}*{credit}" }
 }
 
-fn expected_text(paragraphs: [Paragraph]) -> Text {
+fn expected_text(paragraphs: [Paragraph], journal: Journal?) -> Text {
   var written = List<Text>(), marks_by_part = Map<Int, List<Item>>()
   for at, paragraph in paragraphs {
     part = part_of(paragraphs, at)
     genera = genera_in(paragraphs, part)
     is_in_flow = paragraph.passage.is_in_flow()
+    wanted = journal?.wanted_in(paragraph.passage) else Wanted {}
     edit earlier = marks_by_part.get_or_insert(part, [])
     var names = ""
     for item in paragraph.items() {
-      names.add("{item.lead.text}{expected_name(item, is_in_flow, earlier, genera)}{item.ending()}")
+      name = expected_name(item, is_in_flow, earlier, genera, wanted)
+      names.add("{item.lead.text}{name}{item.ending()}")
       if is_in_flow and item.marking.is_mark { earlier.push(item) }
     }
 
     written.push(paragraph.around(names))
   }
 
-  read_draft(written.join("\n\n")).text
+  read_draft(written.join("\n\n")).text.replace("·.", ".").replace("·**.", "**.").replace("·", ".")
+}
+
+// Returns the warnings for a species, as they're written in a draft.
+fn lacking_in(paragraphs: [Paragraph], part: Int, insect: Insect, wanted: Wanted) -> Text {
+  var has_author = false, has_family = false
+  for at, paragraph in paragraphs {
+    if part_of(paragraphs, at) != part or not paragraph.passage.is_in_flow() { continue }
+    for item in paragraph.drawn.filter(item => item.marking.is_mark and item.insect == insect) {
+      if insect.authority != "" and item.settles_authority() { has_author = true }
+      if insect.family != "" and item.settles_family() { has_family = true }
+    }
+  }
+
+  var warnings = ""
+  name = insect.with_genus(insect.genus)
+  if wanted.credit is not :omitted and not has_author {
+    warnings.add("‹\"{name}\" lacks its author›")
+  }
+
+  if wanted.has_family and not has_family { warnings.add("‹\"{name}\" lacks its family›") }
+  warnings
+}
+
+fn draft_of(paragraphs: [Paragraph], journal: Journal?) -> Text {
+  var drafts = List<Text>(), met = Set<(Int, Insect)>()
+  for at, paragraph in paragraphs {
+    part = part_of(paragraphs, at)
+    var names = ""
+    for item in paragraph.items() {
+      var lacking = ""
+      if journal?.wanted_in(paragraph.passage) is some(wanted)
+          and paragraph.passage.is_in_flow()
+          and item.marking.is_mark
+          and item.insect.species != ""
+          and not met.has((part, item.insect)) {
+        met.add((part, item.insect))
+        lacking = lacking_in(paragraphs, part, item.insect, wanted)
+      }
+
+      names.add(item.draft(lacking))
+    }
+
+    drafts.push(paragraph.around(names))
+  }
+
+  drafts.join("\n\n")
 }
 
 // Another way to type a manuscript, which a reader of the page couldn't tell from the usual one.
@@ -283,14 +428,27 @@ fn with_capital_tag(piece: Str) -> Text {
   "{tag.upper_ascii()}>{rest}"
 }
 
-fn check_against_model(paragraphs: [Paragraph], spelling: Spelling = :usual) {
-  source = read_draft(spelling.apply(paragraphs.map(paragraph => paragraph.draft()).join("\n\n")))
-  expect manuscript.finish(source.text, list())
-    == Finished { text: spelling.apply(expected_text(paragraphs)), warnings: source.warnings }
+fn check_against_model(
+  paragraphs: [Paragraph],
+  spelling: Spelling = :usual,
+  journal: Journal? = none,
+) {
+  source = read_draft(spelling.apply(draft_of(paragraphs, journal)))
+  expect manuscript.finish(source.text, list(), journal?.style()) == Finished {
+    text: spelling.apply(expected_text(paragraphs, journal)),
+    warnings: source.warnings,
+  }
 }
 
 test "a generated manuscript follows the rules" (paragraphs: List<Paragraph>) {
   check_against_model(paragraphs)
+}
+
+test "a generated manuscript follows a generated style" (
+  paragraphs: List<Paragraph>,
+  journal: Journal,
+) {
+  check_against_model(paragraphs, journal: journal)
 }
 
 test "the rules hold however the same page is typed" (paragraph: Paragraph, spelling: Spelling) {
@@ -355,8 +513,12 @@ test "every way of writing a name has the right effect on its next mention" {
   }
 
   body = Paragraph { passage: :body, drawn: [plain], is_repeated: false, has_unlisted_name: false }
+  wanted = Wanted { credit: :initial, has_family: true }
+  journal = Journal { text: wanted, abstract: none, captions: wanted }
   for passage in [Passage.body, :caption, :heading, :footnote] {
-    check_against_model([Paragraph { ..body, passage, drawn: [first] }, body])
+    paragraphs = [Paragraph { ..body, passage, drawn: [first] }, body]
+    check_against_model(paragraphs)
+    check_against_model(paragraphs, journal: journal)
   }
 }
 
