@@ -110,6 +110,30 @@ fn Manuscript.mentions(self) -> List<Marked> {
     }
   }
 
+  // A part never gets a name's family twice, or once it's been typed.
+  claim if by_part.choose(result, @unmarked_genera()) returns chosen {
+    every b, later in @marked {
+      every a in 0..=b {
+        if chosen[b].shows_family
+            and @marked[a].name == later.name
+            and result[a].part == result[b].part {
+          not @typed_families.has(@marked[a].token) and (a == b or not chosen[a].shows_family)
+        }
+      }
+    }
+  }
+
+  // Nor does a family come before a typed author, in a passage in italics or out of the flow.
+  claim if by_part.choose(result, @unmarked_genera()) returns chosen {
+    every at, mark in @marked {
+      if chosen[at].shows_family {
+        @typed_authority(mark) is :nothing
+          and @slants[mark.token] is not :in_passage
+          and @places[mark.token].position is not :out_of_flow
+      }
+    }
+  }
+
   @marked.map(mark => Marked { part: @places[mark.token].part, mention: @mention(mark) })
 }
 
@@ -182,7 +206,6 @@ fn Manuscript.slanted_authority(self, mark: Mark) -> Remark? {
   none
 }
 
-// The three lists have an item for each mark.
 fn Manuscript.lacking(
   self,
   detail: Detail,
@@ -191,6 +214,23 @@ fn Manuscript.lacking(
   styled: [Mark],
   chosen: [Form],
 ) -> List<Remark> {
+  require mentions.size == @marked.size, styled.size == @marked.size, chosen.size == @marked.size
+
+  // A species in running text has what the style asks for somewhere in its part, or is reported.
+  claim every at, own in mentions {
+    if own.mention.name.species is not none
+        and own.mention.position is not :out_of_flow
+        and journal.additions(@places[@marked[at].token].role).asks_for(detail) {
+      any index in 0..@marked.size {
+        mentions[index].part == own.part
+          and mentions[index].mention.name == own.mention.name
+          and mentions[index].mention.position is not :out_of_flow
+          and (has_detail(detail, mentions[index].mention, styled[index].name, chosen[index])
+            or any remark in result { remark.token == @marked[index].token })
+      }
+    }
+  }
+
   needs = List.filled_by(@marked.size, at => Need {
     part: mentions[at].part,
     name: mentions[at].mention.name,

@@ -12,6 +12,10 @@ pub data Need {
   is_met: Bool,    // The detail is typed or added at this mark.
 }
 
+fn Need.key(self) -> (Part, Name) { (@part, @name) }
+
+spec fn is_about(need: Need, key: (Part, Name)) -> Bool { need.is_asked and need.key() == key }
+
 spec fn is_same(a: Need, b: Need) -> Bool {
   a.is_asked and b.is_asked and a.part == b.part and a.name == b.name
 }
@@ -32,15 +36,34 @@ pub fn find(needs: [Need]) -> List<Size> {
     }
   }
 
-  var settled = Set<(Part, Name)>(), found = List<Size>()
-  for need in needs {
-    if need.is_asked and need.is_met { settled.add((need.part, need.name)) }
+  var met = Set<(Part, Name)>(), reported = Set<(Part, Name)>(), found = List<Size>()
+  for done, need in needs {
+    invariant every key: (Part, Name) {
+      met.has(key) == any at in 0..done { is_about(needs[at], key) and needs[at].is_met }
+    }
+
+    if need.is_asked and need.is_met { met.add(need.key()) }
   }
 
-  for at, need in needs {
-    if need.is_asked and not settled.has((need.part, need.name)) {
-      settled.add((need.part, need.name))
-      found.push(at)
+  for done, need in needs {
+    invariant every key in reported {
+      any at in found { at < done and is_about(needs[at], key) }
+    }
+
+    invariant every at in 0..done {
+      not needs[at].is_asked or met.has(needs[at].key()) or reported.has(needs[at].key())
+    }
+
+    invariant every at in found {
+      at < done
+        and needs[at].is_asked
+        and not met.has(needs[at].key())
+        and every earlier in 0..at { not is_same(needs[at], needs[earlier]) }
+    }
+
+    if need.is_asked and not met.has(need.key()) and not reported.has(need.key()) {
+      reported.add(need.key())
+      found.push(done)
     }
   }
 
