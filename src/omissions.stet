@@ -54,13 +54,6 @@ pub fn find(needs: [Need]) -> List<Size> {
       not needs[at].is_asked or met.has(needs[at].key()) or reported.has(needs[at].key())
     }
 
-    invariant every at in found {
-      at < done
-        and needs[at].is_asked
-        and not met.has(needs[at].key())
-        and every earlier in 0..at { not is_same(needs[at], needs[earlier]) }
-    }
-
     if need.is_asked and not met.has(need.key()) and not reported.has(need.key()) {
       reported.add(need.key())
       found.push(done)

@@ -57,6 +57,7 @@ pub fn write(tokens: [Token], slants: [Slant], marked: [Mark], chosen: [Form]) -
 
   var text = "", next = 0
   for at, token in tokens {
+    // `next` is the first mark that isn't written yet.
     invariant 0 <= next <= marked.size
     invariant every index, mark in marked { (index < next) == (mark.token < at) }
     invariant text
