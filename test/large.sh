@@ -18,3 +18,14 @@ awk 'BEGIN {
 "$PROGRAM" -s list.csv paper.md -o out.md
 test "$(grep -c '^\*..optera volans\* .* weighed \*[A-Z][a-z]\. volans\*' out.md)" = 20000
 test "$(grep -c 'wing of \*..optera volans\*, .* \*[A-Z]\. volans\*' out.md)" = 20000
+
+# With a style, each part gets each family once, and each species is told of once for its author.
+awk 'NR == 1 { print $0 ",order,family"; next } { print $0 ",Diptera,Muscidae" }' list.csv > full.csv
+printf 'text: author family\ncaptions: family\n' > style.txt
+status=0
+"$PROGRAM" -s full.csv --style style.txt paper.md -o styled.md 2> warnings || status=$?
+test "$status" = 1
+test "$(grep -c 'volans\* (Diptera: Muscidae)' styled.md)" = 20676
+sed 's/ (Diptera: Muscidae)//' styled.md | cmp - out.md
+test "$(grep -c 'lacks its author$' warnings)" = 676
+test "$(wc -l < warnings)" -eq 676
