@@ -1,7 +1,7 @@
 # Notes
 
 ## Open questions
-- If the list has no authority for a species, should an author that I type after it still count? It can't be told from a citation, so for now it doesn't. The family then goes before it, and a style that asks for the author warns that it's lacking.
+None.
 
 ## Rules that must always hold
 1. A name is written in full the first time I meet it in the main text, in the abstract and in each caption. A mention in a caption never counts for the main text.
