@@ -1,7 +1,8 @@
 # Notes
 
 ## Open questions
-None.
+- Should a listed abbreviation be written even where it could stand for another genus in the part, as *An.* could for *Anax* beside *Anopheles*? That would break rule 3, so for now it isn't, and I get *Ano. gambiae* in that part, with no warning.
+- May a genus be cut to the letters that are listed for another genus in the part, as *Adalia* would be beside *Aedeomyia*, listed as *Ad.*? For the same reason it isn't, and I get *Ada. bipunctata*.
 
 ## Rules that must always hold
 1. A name is written in full the first time I meet it in the main text, in the abstract and in each caption. A mention in a caption never counts for the main text.
@@ -15,13 +16,15 @@ None.
 9. I'm told of every listed name that keeps its braces in code or math.
 10. With a style, each species in a part's running text has the author and family that it asks for, typed or added once, or I'm told.
 11. A style changes only what's added after a name, never the name's form or a word that I typed.
+12. Listing an abbreviation changes only how a genus is shortened, never the species part, the italics or what's added after the name.
 
 ## Other rules
 Forms:
 - A new species is in full even if its genus has already appeared. A subspecies counts as a name of its own.
-- An initial that two genera share is replaced by the shortest start of the genus that no other genus in the part has, as in *Ae.* and *An.* Customary forms that skip letters, such as *Cx.*, aren't used.
+- An abbreviation could stand for each genus that starts with its letters, and for each that it's listed for. Two genera may list the same one.
+- A genus is shortened to its listed abbreviation, unless that could stand for another genus in the part. Otherwise it gets the shortest start that couldn't, as in *Ae.* and *Ap.*
 - A genus stays whole if its abbreviation would be no shorter, as with *Bombus* beside *Bombyx*.
-- A genus takes an initial away from another wherever it is in the part, even if it's later or unmarked. One that's only in the list doesn't.
+- A genus takes an initial or a listed abbreviation away from another wherever it is in the part, even if it's later or unmarked. One that's only in the list doesn't.
 - In a heading, a footnote, a line of keywords, a running title and metadata other than the abstract, a name is in full, has no author, and doesn't count as a first mention.
 - Where a sentence may be starting, the name is in full. That includes after a colon, "etc." or a panel's letter, and at the start of a list's item, a quotation or a table's cell. An HTML paragraph, heading or div starts a sentence, and so does the text after it.
 
@@ -63,6 +66,7 @@ Parts:
 
 Reading:
 - Manuscripts are read and written as Markdown, and a mark is `{{Apis mellifera}}`.
+- In a mark, a listed abbreviation doesn't outrank the start of another genus. If *Anopheles* is listed as `An.`, `{{An. junius}}` is still *Anax junius*, and the mark is an error if both genera have that species.
 - Fenced and inline code, math, comments, tags and addresses are copied unread. Indented code is read as prose, and a fence counts only at the start of a line, not after `-` or `>`. A mark, a comment or a code fence that's never closed is an error.
 - Double braces in code or math get a warning if, as a mark, they'd fit one or more listed names. They're no mention, and take no initial away. Math includes what's between two stray dollar signs, as in `5$, for {{Apis}} and 6$`. Nothing in a comment gets a warning, but `<!--` inside code is just code.
 - No quotes are added in the metadata. There's a warning at each name whose `*` begins an unquoted value, list item or key, even if I typed that star, as in `**{{Apis}}**` or `*{{Apis}} in flight*`. There's none inside quotes, in a `|` or `>` block, in a `#` comment, later in a value, or for `{{!…}}`. With a style, there's also one at a name that gets a colon anywhere in an unquoted value, from its order or from its authority.
