@@ -13,7 +13,7 @@ import ./style { Style }
 // Spells out or abbreviates the names marked as {{Apis mellifera}} in a Markdown manuscript.
 data Options {
   manuscript: cli.FileOrDash?,  // the marked manuscript, or else standard input
-  species: cli.File,  // a CSV file with the columns genus, species, authority, order and family
+  species: cli.File,  // a CSV file of genus, species, authority, order, family and abbreviation
   style: cli.File?,  // a file that says what the journal wants after a name
   out: cli.File?,  // write the finished manuscript here, and not to standard output
 }

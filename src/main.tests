@@ -300,3 +300,23 @@ test "an added colon that breaks the metadata is written, and reported" with sce
     stderr: "-:2:21: warning: put this value in quotes\n",
   })
 }
+
+test "a bad abbreviation is reported with its line, and nothing is written" with scenarios {
+  (rows, message) = each(
+    (
+      "Culex,tarsalis,\nCulex,quinquefasciatus,Cu.\n",
+      "list.csv:4: error: Culex is already listed with a different abbreviation, Cx.",
+    ),
+    (
+      "Aedes,aegypti,Aede\n",
+      `list.csv:3: error: "Aede", with its full stop, has to be shorter than Aedes`,
+    ),
+  )
+  with_tool(() => {
+    write_file("list.csv", "genus,species,abbreviation\nCulex,pipiens,Cx.\n{rows}")
+    write_file("in.md", `We kept {{Culex pipiens}}.`)
+    expect run_command("-s list.csv in.md") == failure(message)
+    expect run_command("-s list.csv in.md -o out.md") == failure(message)
+    expect read_file("out.md") is none
+  })
+}

@@ -1,11 +1,13 @@
 // Reads the group's species list, and finds the names that some words could mean.
 import csv
 import unicode
+import ./customary { Customary }
 import ./name { Genus, Name, is_epithet }
 
 pub type SpeciesList {
   genera: Set<Text> = Set(),
   by_epithet: Map<Text, List<Name>> = Map(),  // By the first word of the species part.
+  pub readonly customary: Customary = Customary(),
 }
   claim every epithet, namesakes in @by_epithet {
     every name in namesakes {
@@ -31,8 +33,8 @@ fn single_spaced(text: Str) -> Text { unicode.words(text).join(" ") }
 
 fn epithet_of(species: Str) -> Str { species.cut(' ').0 }
 
-// Reads a CSV file with the columns genus and species, and optionally authority. Unless
-// `with_families` is true, the columns order and family are ignored as any other is.
+// Reads a CSV file with the columns genus and species, and optionally authority and abbreviation.
+// Unless `with_families` is true, the columns order and family are ignored as any other is.
 pub fn parse(text: Str, with_families: Bool = false) -> SpeciesList {
   read_rows(text, with_families) catch csv.ParseError(e) {
     hint = if e.kind is :wrong_cell_count { " (a cell with a comma needs quotes)" } else { "" }
@@ -59,6 +61,8 @@ fn read_rows(text: Str, with_families: Bool) -> SpeciesList {
       message = "{name.spelled_out()} is already listed with a different {column}"
       fail ListError { line: rows.line, message }
     }
+
+    read_abbreviation(rows, name.genus, edit list.customary)
   }
 
   list
@@ -90,6 +94,21 @@ fn read_taxon(row: csv.Reader, column: Str) -> Text? {
   }
 
   unless_empty(taxon)
+}
+
+fn read_abbreviation(row: csv.Reader, genus: Genus, edit customary: Customary) {
+  written = cell(row, "abbreviation")
+  if written.is_empty() { return }
+  customary.add(genus, written) catch reason {
+    message = match reason {
+      :malformed => "expected an abbreviation of {genus}, which is {genus[..1]} and any small "
+        + "letters, not \"{written}\""
+      :too_long => "\"{written}\", with its full stop, has to be shorter than {genus}"
+      :differs(listed) => "{genus} is already listed with a different abbreviation, {listed}."
+    }
+
+    fail ListError { line: row.line, message }
+  }
 }
 
 // A list that lacks a column reads as if that column were empty.

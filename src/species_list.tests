@@ -82,3 +82,38 @@ test "a mistake in an order or a family only matters if they're wanted" {
   expect refusal(classified + row, with_families: true) == "3: {message}"
   expect refusal(classified + row) == "accepted"
 }
+
+const abbreviated = "genus,species,Abbreviation\n"
+
+test "an abbreviation may be on any of its genus's rows, with its full stop or without" {
+  rows = each(
+    "Culex,pipiens,Cx\nCulex,tarsalis,",
+    "Culex,pipiens, \nCulex,tarsalis, Cx. ",
+    "Culex,pipiens,\nCulex,,Cx.",
+    "Culex,pipiens,\nCulex,pipiens,Cx.",
+    "Culex,pipiens,Cx\nCulex,tarsalis,Cx.",
+  )
+  list = parse("{abbreviated}{rows}\nCuliseta,annulata,")
+  expect list.customary.letters("Culex") == "Cx"
+  expect list.customary.letters("Culiseta") is none
+}
+
+test "an abbreviation is the genus's capital and any small letters" {
+  expect refusal("{abbreviated}Culex,,{each("C", "C.", "Cz", "Cul", "Cul.")}") == "accepted"
+  written = each(".", "cx", "CX", "Ax", "Cx..", "C.x", "C x", "Cx .", "C-", "C2", "Cé", "Çx", "*C*")
+  expect refusal("{abbreviated}Culex,pipiens,\nCulex,,{written}")
+    == "3: expected an abbreviation of Culex, which is C and any small letters, not \"{written}\""
+}
+
+test "an abbreviation and its full stop are shorter than the genus" {
+  (genus, written) = each(("Aedes", "Aede"), ("Aedes", "Aede."), ("Aedes", "Aedes"), ("Io", "I"))
+  expect refusal("{abbreviated}{genus},,{written}")
+    == "2: \"{written}\", with its full stop, has to be shorter than {genus}"
+}
+
+test "a genus has one abbreviation, which another genus may have too" {
+  rows = abbreviated + "Aedes,aegypti,Ae\nAedes,vexans,\nAeshna,cyanea,Ae\n"
+  expect refusal(rows) == "accepted"
+  expect refusal("{rows}Aedes,{each("", "aegypti", "cinereus")},{each("A", "Aed.")}")
+    == "5: Aedes is already listed with a different abbreviation, Ae."
+}
