@@ -14,6 +14,18 @@ pub fn Customary.new() -> Customary { Customary { by_genus: Map() } }
 
 pub fn Customary.letters(self, genus: Str) -> read Text? { @by_genus.get(genus) }
 
+// Returns true if a reader could take these letters and a full stop for the genus.
+pub fn Customary.could_mean(self, letters: Str, genus: Str) -> Bool {
+  claim result == @stands_for(letters, genus)
+
+  genus.starts_with(letters) or @letters(genus) == letters
+}
+
+// The letters are the genus's first ones, or those that are listed for it.
+pub spec fn Customary.stands_for(self, letters: [u8], genus: Str) -> Bool {
+  genus.bytes.starts_with(letters) or (@letters(genus) is some(listed) and listed.bytes == letters)
+}
+
 // `written` may have its full stop or not.
 pub fn Customary.add(edit self, genus: Genus, written: Str) {
   letters = written.trim_suffix(".")

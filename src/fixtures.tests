@@ -34,3 +34,14 @@ pub const classified_insects = """
   Spodoptera,exigua,"(Hübner, [1808])",Lepidoptera,Noctuidae
   Macroglossum,stellatarum,,Lepidoptera,
   """
+
+pub const mosquitoes = """
+  genus,species,authority,order,family,abbreviation
+  Culex,quinquefasciatus,"Say, 1823",Diptera,Culicidae,
+  Culex,pipiens,"Linnaeus, 1758",Diptera,Culicidae,Cx.
+  Culex,pipiens molestus,"Forsskål, 1775",Diptera,Culicidae,Cx
+  Aedes,aegypti,"(Linnaeus, 1762)",Diptera,Culicidae,
+  Aedes,,,,,Ae.
+  Anopheles,gambiae,"Giles, 1902",Diptera,Culicidae,An
+  Drosophila,melanogaster,"Meigen, 1830",Diptera,Drosophilidae,
+  """

@@ -2,7 +2,7 @@
 import server/scenarios {
   CommandResult, check_all_or_nothing, check_concurrent, read_file, run_command, write_file,
 }
-import ./fixtures { classified_insects, insects }
+import ./fixtures { classified_insects, insects, mosquitoes }
 
 const marked = `We flew {{Aedes aegypti}}, and filmed {{Aedes aegypti}}.`
 const finished_text = "We flew *Aedes aegypti*, and filmed *A. aegypti*."
@@ -319,4 +319,27 @@ test "a bad abbreviation is reported with its line, and nothing is written" with
     expect run_command("-s list.csv in.md -o out.md") == failure(message)
     expect read_file("out.md") is none
   })
+}
+
+fn expect_of_mosquitoes(input: Str, expected: CommandResult) {
+  with_tool(() => {
+    write_file("list.csv", mosquitoes)
+    expect run_command("--species list.csv", input: input) == expected
+  })
+}
+
+test "a listed abbreviation that's unmarked or in code is reported" with scenarios {
+  (input, stdout, warning) = each(
+    (
+      `We kept {{Culex pipiens}} and fed Cx. pipiens daily.`,
+      "We kept *Culex pipiens* Linnaeus, 1758 and fed Cx. pipiens daily.",
+      `1:35: warning: "Cx. pipiens" isn't marked`,
+    ),
+    (
+      "We ran `\{\{Cx. pipiens}}` once.",
+      "We ran `\{\{Cx. pipiens}}` once.",
+      `1:9: warning: "Cx. pipiens" keeps its braces in code or math`,
+    ),
+  )
+  expect_of_mosquitoes(input, CommandResult { exit_code: 1, stdout, stderr: "-:{warning}\n" })
 }

@@ -19,9 +19,10 @@ spec fn SpeciesList.has(self, name: Name) -> Bool {
   any _, namesakes in @by_epithet { namesakes.has(name) }
 }
 
-// `written` is the whole genus, or its first letters and a full stop.
-spec fn stands_for(written: [u8], genus: [u8]) -> Bool {
-  written == genus or (written is [_, .., '.'] and genus.starts_with(written[..written.size - 1]))
+// `written` is the whole genus, or its first or listed letters and a full stop.
+spec fn SpeciesList.stands_for(self, written: [u8], genus: Str) -> Bool {
+  written == genus.bytes
+    or (written is [_, .., '.'] and @customary.stands_for(written[..written.size - 1], genus))
 }
 
 pub data ListError { line: Int, message: Text }
@@ -144,14 +145,14 @@ pub fn SpeciesList.matches(self, genus: Str, epithet: Str) -> List<Name> {
   claim every name: Name {
     result.has(name)
       == (@has(name)
-        and stands_for(genus, name.genus)
+        and @stands_for(genus, name.genus)
         and name.species is some(species)
         and species.cut(' ').0 == epithet)
   }
 
   namesakes = @by_epithet.get(epithet) else return []
   if genus.strip_suffix(".") is some(letters) and not letters.is_empty() {
-    namesakes.filter(name => name.genus.starts_with(letters))
+    namesakes.filter(name => @customary.could_mean(letters, name.genus))
   } else {
     namesakes.filter(name => name.genus == genus)
   }
@@ -181,7 +182,7 @@ pub fn SpeciesList.identify(self, written: Str) -> Name {
       (genus, some(species)) => every name: Name {
         (name == result)
           == (@has(name)
-            and stands_for(genus, name.genus)
+            and @stands_for(genus, name.genus)
             and name.species is some(own)
             and own == species)
       }

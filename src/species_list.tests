@@ -1,4 +1,4 @@
-import ./fixtures { insects }
+import ./fixtures { insects, mosquitoes }
 
 fn refusal(text: Str, with_families: Bool = false) -> Text {
   _ = parse(text, with_families) catch e { return "{e.line}: {e.message}" }
@@ -116,4 +116,24 @@ test "a genus has one abbreviation, which another genus may have too" {
   expect refusal(rows) == "accepted"
   expect refusal("{rows}Aedes,{each("", "aegypti", "cinereus")},{each("A", "Aed.")}")
     == "5: Aedes is already listed with a different abbreviation, Ae."
+}
+
+test "a mark may have the listed abbreviation, or any start of the genus" {
+  species = each("pipiens", "pipiens molestus", "quinquefasciatus")
+  expect parse(mosquitoes).identify("{each("Cx.", "C.", "Cu.")} {species}").spelled_out()
+    == "Culex {species}"
+}
+
+test "a listed abbreviation needs its full stop and one of its own genus's species" {
+  written = each("Cx pipiens", "Cx.", "Cx", "cx. pipiens", "Cl. pipiens", "Cx. aegypti")
+  expect parse(mosquitoes).identify(written) fails :unlisted
+  expect parse("genus,species\nCulex,pipiens").identify("Cx. pipiens") fails :unlisted
+}
+
+test "a listed abbreviation that fits two species is refused" {
+  list = parse(
+    "{abbreviated}Aedeomyia,alba,Ad\n{each("Adalia,alba,\nAdalia,nigra,", "Aedes,alba,Ad\nAedes,nigra,")}"
+  )
+  expect list.identify("Ad. alba") fails :ambiguous([_, _])
+  expect list.identify("Ad. nigra") == list.identify("A. nigra")
 }

@@ -1,5 +1,5 @@
 // Tries each way of leaving a name unmarked, beside another genus that has its initial.
-import ./fixtures { insects }
+import ./fixtures { insects, mosquitoes }
 import ./manuscript
 
 fn expect_flagged(text: Str) {
@@ -57,4 +57,21 @@ test "other words after a mark or an initial aren't flagged" {
 test "a run-in heading in italics isn't taken for a name" {
   text = each("", "It flew.\n\n") + each("*Data analysis.*", "<i>Visual stimuli:</i>") + " We used"
   expect manuscript.finish(text, species_list.parse(insects)).warnings == []
+}
+
+test "a name with its listed abbreviation is flagged, and takes the initial away" {
+  (typed, name) = each(
+    ("Cx. pipiens", "Cx. pipiens"),
+    ("*Cx.\npipiens*", "Cx. pipiens"),
+    ("non-Cx. pipiens molestus", "Cx. pipiens"),
+    ("CX. PIPIENS", "CX. PIPIENS"),
+    ("Cx. p. molestus", "Cx. p. molestus"),
+  )
+  list = species_list.parse(mosquitoes + "\nChironomus,riparius,,,,")
+  midges = `In {{C. riparius}}, {{C. riparius}}, `
+  finished = manuscript.finish(midges + typed, list)
+  expect finished.text == "In *Chironomus riparius*, *Ch. riparius*, {typed}"
+  expect finished.warnings.map(warning => warning.message) == ["\"{name}\" isn't marked"]
+  expect manuscript.finish("{midges}\{\{!{typed}}}", list)
+    == manuscript.Finished { ..finished, warnings: [] }
 }
