@@ -1,4 +1,5 @@
 // Chooses the form of every mark in a manuscript, one standalone part at a time.
+import ./customary { Customary }
 import ./forms { Form, Mention }
 import ./name { Genus }
 import ./parts { Part }
@@ -26,23 +27,24 @@ spec fn may_be_shortened(marks: [Marked], at: Int, mark: Marked) -> Bool {
     and is_familiar(marks, at, mark)
 }
 
-// In this mark's part, these letters start its own genus and no other.
+// In this mark's part, these letters stand for its own genus and no other.
 spec fn is_unmistakable(
   letters: [u8],
   mark: Marked,
   marks: [Marked],
   unmarked: [Unmarked],
+  customary: Customary,
 ) -> Bool {
   own = mark.mention.name.genus
-  own.starts_with(letters)
+  customary.stands_for(letters, own)
     and every other in marks {
-      if other.part == mark.part and other.mention.name.genus.starts_with(letters) {
+      if other.part == mark.part and customary.stands_for(letters, other.mention.name.genus) {
         other.mention.name.genus == own
       }
     }
     and every other in unmarked {
       every genus in other.genera {
-        if other.part == mark.part and genus.starts_with(letters) { genus == own }
+        if other.part == mark.part and customary.stands_for(letters, genus) { genus == own }
       }
     }
 }
@@ -57,24 +59,39 @@ spec fn had_room(marks: [Marked], at: Int, mark: Marked) -> Bool {
 }
 
 // A name is only abbreviated if it's familiar and mid-sentence, and can't be taken for another.
-spec fn is_clear(form: Form, at: Int, mark: Marked, marks: [Marked], unmarked: [Unmarked]) -> Bool {
-  letters = form.abbreviation else return true
-  may_be_shortened(marks, at, mark)
-    and 1 <= letters.size < mark.mention.name.genus.size - 1
-    and is_unmistakable(letters, mark, marks, unmarked)
-}
-
-// No shorter abbreviation would have been clear too.
-spec fn is_shortest(
+spec fn is_clear(
   form: Form,
   at: Int,
   mark: Marked,
   marks: [Marked],
   unmarked: [Unmarked],
+  customary: Customary,
 ) -> Bool {
+  letters = form.abbreviation else return true
+  may_be_shortened(marks, at, mark)
+    and 1 <= letters.size < mark.mention.name.genus.size - 1
+    and is_unmistakable(letters, mark, marks, unmarked, customary)
+}
+
+// It's the listed abbreviation if that's clear. Otherwise no shorter start would have been clear
+// too.
+spec fn is_preferred(
+  form: Form,
+  at: Int,
+  mark: Marked,
+  marks: [Marked],
+  unmarked: [Unmarked],
+  customary: Customary,
+) -> Bool {
+  if not may_be_shortened(marks, at, mark) { return true }
+  if customary.letters(mark.mention.name.genus) is some(listed)
+      and is_unmistakable(listed, mark, marks, unmarked, customary) {
+    return form.abbreviation == listed
+  }
+
   genus = mark.mention.name.genus.bytes
   every size in 1..genus.size - 1 {
-    if may_be_shortened(marks, at, mark) and is_unmistakable(genus[..size], mark, marks, unmarked) {
+    if is_unmistakable(genus[..size], mark, marks, unmarked, customary) {
       form.abbreviation is some(letters) and letters.size <= size
     }
   }
@@ -101,10 +118,13 @@ spec fn needs_family(marks: [Marked], at: Int, mark: Marked) -> Bool {
 }
 
 // Returns a form for each of the marks, which are in reading order.
-pub fn choose(marks: [Marked], unmarked: [Unmarked]) -> List<Form> {
+pub fn choose(marks: [Marked], unmarked: [Unmarked], customary: Customary) -> List<Form> {
   claim result.size == marks.size
-  claim every at, mark in marks { is_clear(result[at], at, mark, marks, unmarked) }
-  claim every at, mark in marks { is_shortest(result[at], at, mark, marks, unmarked) }
+  claim every at, mark in marks { is_clear(result[at], at, mark, marks, unmarked, customary) }
+  claim every at, mark in marks {
+    is_preferred(result[at], at, mark, marks, unmarked, customary)
+  }
+
   claim every at, mark in marks {
     result[at].shows_authority == needs_authority(marks, at, mark)
   }
@@ -127,20 +147,27 @@ pub fn choose(marks: [Marked], unmarked: [Unmarked]) -> List<Form> {
   var chosen = List.filled(marks.size, Form {})
   for part, members in groups {
     invariant every at, mark in marks {
-      if not _rest.has(mark.part) { is_right(chosen[at], at, mark, marks, unmarked) }
+      if not _rest.has(mark.part) { is_right(chosen[at], at, mark, marks, unmarked, customary) }
     }
 
-    in_part = choose_in_part(marks, unmarked, part, members, genera.get(part) else [])
+    in_part = choose_in_part(marks, unmarked, customary, part, members, genera.get(part) else [])
     put_each(edit chosen, members, in_part)
   }
 
   chosen
 }
 
-spec fn is_right(form: Form, at: Int, mark: Marked, marks: [Marked], unmarked: [Unmarked]) -> Bool {
+spec fn is_right(
+  form: Form,
+  at: Int,
+  mark: Marked,
+  marks: [Marked],
+  unmarked: [Unmarked],
+  customary: Customary,
+) -> Bool {
   opaque
-  is_clear(form, at, mark, marks, unmarked)
-    and is_shortest(form, at, mark, marks, unmarked)
+  is_clear(form, at, mark, marks, unmarked, customary)
+    and is_preferred(form, at, mark, marks, unmarked, customary)
     and form.shows_authority == needs_authority(marks, at, mark)
     and form.shows_family == needs_family(marks, at, mark)
 }
@@ -212,27 +239,35 @@ fn group_genera(unmarked: [Unmarked]) -> Map<Part, List<Genus>> {
 fn choose_in_part(
   marks: [Marked],
   unmarked: [Unmarked],
+  customary: Customary,
   part: Part,
   members: [Size],
   genera: [Genus],
 ) -> List<Form> {
   proved require are_members(members, part, marks), are_unmarked_in(genera, part, unmarked)
   claim result.size == members.size
-  claim every index, at in members { is_right(result[index], at, marks[at], marks, unmarked) }
+  claim every index, at in members {
+    is_right(result[index], at, marks[at], marks, unmarked, customary)
+  }
 
   var mentions = List<Mention>()
   for at in members { mentions.push(marks[at].mention) }
   prove mentions.size == members.size
   prove every index, at in members { mentions[index] == marks[at].mention }
-  chosen = forms.choose(mentions, genera)
+  chosen = forms.choose(mentions, genera, customary)
 
   // The members are in order, so what's earlier among them is earlier in the manuscript.
   prove every index, at in members {
     forms.is_familiar(mentions, index, mentions[index].name) == is_familiar(marks, at, marks[at])
   }
 
-  prove every index, at in members { is_clear(chosen[index], at, marks[at], marks, unmarked) }
-  prove every index, at in members { is_shortest(chosen[index], at, marks[at], marks, unmarked) }
+  prove every index, at in members {
+    is_clear(chosen[index], at, marks[at], marks, unmarked, customary)
+  }
+
+  prove every index, at in members {
+    is_preferred(chosen[index], at, marks[at], marks, unmarked, customary)
+  }
 
   chosen
 }

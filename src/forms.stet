@@ -1,5 +1,6 @@
 // Chooses the form of each name in one standalone part. It knows nothing of Markdown.
 import ./abbreviation
+import ./customary { Customary }
 import ./name { Genus, Name }
 
 pub type Position =
@@ -54,16 +55,32 @@ pub spec fn is_classified(mentions: [Mention], at: Int, name: Name) -> Bool {
   }
 }
 
-pub spec fn wastes_no_letters(
+spec fn is_safe(
+  letters: Str,
+  genus: Genus,
+  mentions: [Mention],
+  unmarked: [Genus],
+  customary: Customary,
+) -> Bool {
+  abbreviation.identifies(letters, genus, unmarked, customary) and every other in mentions {
+    other.name.genus == genus or not customary.stands_for(letters, other.name.genus)
+  }
+}
+
+spec fn is_preferred(
   form: Form,
   genus: Genus,
   mentions: [Mention],
   unmarked: [Genus],
+  customary: Customary,
 ) -> Bool {
+  if customary.letters(genus) is some(listed)
+      and is_safe(listed, genus, mentions, unmarked, customary) {
+    return form.abbreviation == listed
+  }
+
   every size in 1..genus.size - 1 {
-    if abbreviation.identifies(genus[..size], genus, unmarked) and every other in mentions {
-      other.name.genus == genus or not other.name.genus.starts_with(genus[..size])
-    } {
+    if is_safe(genus[..size], genus, mentions, unmarked, customary) {
       form.abbreviation is some(letters) and letters.size <= size
     }
   }
@@ -83,7 +100,11 @@ fn distinct_genera(mentions: [Mention], unmarked: [Genus]) -> List<Genus> {
 
 // Returns a form for each of a part's mentions, which are in reading order. `unmarked` has the
 // genera that the part names without a mark, since a reader sees those too.
-pub fn choose(mentions: [Mention], unmarked: [Genus] = []) -> List<Form> {
+pub fn choose(
+  mentions: [Mention],
+  unmarked: [Genus] = [],
+  customary: Customary = Customary(),
+) -> List<Form> {
   claim result.size == mentions.size
 
   // A name is in full at its first mention, at the start of a sentence and out of the flow.
@@ -103,27 +124,29 @@ pub fn choose(mentions: [Mention], unmarked: [Genus] = []) -> List<Form> {
   // Nor can a reader expand one to the wrong genus, even to one that's never abbreviated.
   claim every at, mention in mentions {
     if result[at].abbreviation is some(letters) {
-      abbreviation.identifies(letters, mention.name.genus, unmarked) and every other in mentions {
-        other.name.genus.starts_with(letters) == (other.name.genus == mention.name.genus)
-      }
+      abbreviation.identifies(letters, mention.name.genus, unmarked, customary)
+        and every other in mentions {
+          customary.stands_for(letters, other.name.genus)
+            == (other.name.genus == mention.name.genus)
+        }
     }
   }
 
-  // Every other mention of a species is as short as it can safely be.
+  // Every other mention of a species is shortened, if it safely can be.
   claim every at, mention in mentions {
     if is_familiar(mentions, at, mention.name)
         and mention.position is :mid_sentence
         and mention.name.species is not none {
       result[at].abbreviation
-        == abbreviation.shortest(mention.name.genus, distinct_genera(mentions, unmarked))
+        == abbreviation.choose(mention.name.genus, distinct_genera(mentions, unmarked), customary)
     }
   }
 
-  // So no letters that would have been safe are passed over for longer ones, or for the whole
-  // genus.
+  // So it gets the listed letters if they're safe. Otherwise no start that would have been safe is
+  // passed over for a longer one, or for the whole genus.
   claim every at, mention in mentions {
     if may_be_shortened(mentions, at, mention) {
-      wastes_no_letters(result[at], mention.name.genus, mentions, unmarked)
+      is_preferred(result[at], mention.name.genus, mentions, unmarked, customary)
     }
   }
 
@@ -156,7 +179,7 @@ pub fn choose(mentions: [Mention], unmarked: [Genus] = []) -> List<Form> {
     invariant every at in 0..done {
       forms[at].abbreviation
         == if may_be_shortened(mentions, at, mentions[at]) {
-          abbreviation.shortest(mentions[at].name.genus, genera)
+          abbreviation.choose(mentions[at].name.genus, genera, customary)
         } else {
           none
         }
@@ -166,7 +189,11 @@ pub fn choose(mentions: [Mention], unmarked: [Genus] = []) -> List<Form> {
     may_shorten =
       mention.position is :mid_sentence and name.species is not none and familiar.has(name)
     forms.push(Form {
-      abbreviation: if may_shorten { abbreviation.shortest(name.genus, genera) } else { none },
+      abbreviation: if may_shorten {
+        abbreviation.choose(name.genus, genera, customary)
+      } else {
+        none
+      },
       shows_authority: mention.has_room_for_authority
         and not mention.has_typed_author
         and not credited.has(name),

@@ -2,6 +2,7 @@
 import ./authority
 import ./blocks { Block }
 import ./by_part { Marked, Unmarked }
+import ./customary { Customary }
 import ./family
 import ./findings { Finding, Remark }
 import ./forms { Form, Mention }
@@ -29,6 +30,7 @@ type Manuscript {
   marked: List<Mark>,
   sightings: List<Sighting>,
   typed_families: Set<Size>,  // The tokens of the marks whose family is typed.
+  customary: Customary,
 }
   claim marks.are_all_in(@marked, @tokens)
   claim italics.are_wrapped_by_delimiters(@slants, @tokens)
@@ -42,7 +44,7 @@ pub fn finish(source: Str, list: SpeciesList, journal: Style? = none) -> Finishe
         parsed.tokens,
         parsed.slants,
         parsed.styled(journal else Style {}),
-        by_part.choose(parsed.mentions(), parsed.unmarked_genera()),
+        by_part.choose(parsed.mentions(), parsed.unmarked_genera(), list.customary),
       )
   }
 
@@ -55,7 +57,7 @@ pub fn finish(source: Str, list: SpeciesList, journal: Style? = none) -> Finishe
 
   manuscript = Manuscript.new(source, list)
   mentions = manuscript.mentions()
-  chosen = by_part.choose(mentions, manuscript.unmarked_genera())
+  chosen = by_part.choose(mentions, manuscript.unmarked_genera(), manuscript.customary)
   styled = manuscript.styled(journal else Style {})
   var lacking = List<Remark>(), gains_colon = Set<Size>()
   if journal is some(asked) {
@@ -87,7 +89,16 @@ fn Manuscript.new(source: Str, list: SpeciesList) -> Manuscript {
   sightings = unmarked.find(tokens, slants, list)
     + marked.filter_map(mark => unmarked.find_rest(mark, tokens, list))
   typed_families = family.find_typed(marked, tokens, layout, places)
-  Manuscript { tokens, layout, places, slants, marked, sightings, typed_families }
+  Manuscript {
+    tokens,
+    layout,
+    places,
+    slants,
+    marked,
+    sightings,
+    typed_families,
+    customary: list.customary,
+  }
 }
 
 fn Manuscript.mentions(self) -> List<Marked> {
@@ -97,7 +108,7 @@ fn Manuscript.mentions(self) -> List<Marked> {
   }
 
   // Once a name's author is typed in running text, none is added there or later in the part.
-  claim if by_part.choose(result, @unmarked_genera()) returns chosen {
+  claim if by_part.choose(result, @unmarked_genera(), @customary) returns chosen {
     every a, typed in @marked {
       every b in a..result.size {
         if @typed_authority(typed) is not :nothing
@@ -111,7 +122,7 @@ fn Manuscript.mentions(self) -> List<Marked> {
   }
 
   // A part never gets a name's family twice, or once it's been typed.
-  claim if by_part.choose(result, @unmarked_genera()) returns chosen {
+  claim if by_part.choose(result, @unmarked_genera(), @customary) returns chosen {
     every b, later in @marked {
       every a in 0..=b {
         if chosen[b].shows_family
@@ -124,7 +135,7 @@ fn Manuscript.mentions(self) -> List<Marked> {
   }
 
   // Nor does a family come before a typed author, in a passage in italics or out of the flow.
-  claim if by_part.choose(result, @unmarked_genera()) returns chosen {
+  claim if by_part.choose(result, @unmarked_genera(), @customary) returns chosen {
     every at, mark in @marked {
       if chosen[at].shows_family {
         @typed_authority(mark) is :nothing
