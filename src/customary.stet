@@ -18,6 +18,8 @@ pub fn Customary.letters(self, genus: Str) -> read Text? { @by_genus.get(genus) 
 pub fn Customary.could_mean(self, letters: Str, genus: Str) -> Bool {
   claim result == @stands_for(letters, genus)
 
+  // Most genera have another capital, which is much quicker to see than what's listed for them.
+  if letters.get(0) is some(capital) and genus.get(0) != capital { return false }
   genus.starts_with(letters) or @letters(genus) == letters
 }
 

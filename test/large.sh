@@ -29,3 +29,9 @@ test "$(grep -c 'volans\* (Diptera: Muscidae)' styled.md)" = 20676
 sed 's/ (Diptera: Muscidae)//' styled.md | cmp - out.md
 test "$(grep -c 'lacks its author$' warnings)" = 676
 test "$(wc -l < warnings)" -eq 676
+
+# Each genus is listed as Axx., Bxx. and so on. A caption has one genus, so it uses that. The main
+# text has 26 genera for each, so it stays as it was.
+awk 'NR == 1 { print $0 ",abbreviation"; next } { print $0 "," substr($0, 1, 1) "xx" }' list.csv > short.csv
+"$PROGRAM" -s short.csv paper.md -o short.md
+sed '/^Figure/s/\. volans/xx. volans/' out.md | cmp - short.md
