@@ -24,12 +24,32 @@ table Insect   | genus: Str  | species: Str        | authority: Str     | order:
 
 fn Insect.with_genus(self, genus: Str) -> Text { "{genus} {@species}".trim_end() }
 
-fn list() -> species_list.SpeciesList {
+// Some of these skip letters, start another genus or are listed for two.
+table Custom    | genus: Str  | letters: Str {
+  apis_a        | "Apis"      | "A"
+  apis_ax       | "Apis"      | "Ax"
+  aedes_ap      | "Aedes"     | "Ap"
+  anopheles_an  | "Anopheles" | "An"
+  anopheles_ant | "Anopheles" | "Ant"
+  anax_ax       | "Anax"      | "Ax"
+  manduca_mand  | "Manduca"   | "Mand"
+  bombus_bb     | "Bombus"    | "Bb"
+  bombyx_bb     | "Bombyx"    | "Bb"
+  bombyx_bi     | "Bombyx"    | "Bi"
+}
+
+// The list has the first abbreviation that's drawn for each genus.
+fn listed_for(genus: Str, customs: [Custom]) -> Text {
+  customs.first_where(custom => custom.genus == genus)?.letters else ""
+}
+
+fn list(customs: [Custom] = []) -> species_list.SpeciesList {
   rows = Insect.all.map(
-    insect => "{insect.genus}\t{insect.species}\t{insect.authority}\t{insect.order}\t{insect.family}\n"
+    insect => "{insect.genus}\t{insect.species}\t{insect.authority}\t{insect.order}\t"
+      + "{insect.family}\t{listed_for(insect.genus, customs)}\n"
   )
   species_list.parse(
-    "genus\tspecies\tauthority\torder\tfamily\n" + rows.join(""),
+    "genus\tspecies\tauthority\torder\tfamily\tabbreviation\n" + rows.join(""),
     with_families: true,
   )
 }
@@ -136,19 +156,25 @@ type Sequel =
   | family
   | author_and_family
 
+// How a genus is typed. One with no listed abbreviation has its initial for that.
+type Typing = full | initial | listed
+
 // One name in a paragraph, with the words around it.
 data Item {
   lead: Lead,
   insect: Insect,
-  is_typed_short: Bool,
+  typing: Typing,
   marking: Marking,
   setting: Setting,
   sequel: Sequel,
 }
 
-fn Item.typed_name(self) -> Text {
-  is_short = @is_typed_short and @insect.species != ""
-  @insect.with_genus(if is_short { "{@insect.genus[..1]}." } else { "{@insect.genus}" })
+fn Item.typed_name(self, customs: [Custom]) -> Text {
+  if @typing is :full or @insect.species == "" { return @insect.with_genus(@insect.genus) }
+  listed = listed_for(@insect.genus, customs)
+  @insect.with_genus(
+    if @typing is :listed and listed != "" { "{listed}." } else { "{@insect.genus[..1]}." }
+  )
 }
 
 fn Item.starts_sentence(self) -> Bool {
@@ -184,8 +210,8 @@ fn Item.has_typed_family(self) -> Bool {
 fn Item.has_slanted_author(self) -> Bool { @has_typed_author() and @setting.end != "" }
 
 // A draft is the source, with each warning written ‹like this› at the place that it points to.
-fn Item.draft(self, lacking: Str = "") -> Text {
-  var name = "{lacking}{@marking.open}{@typed_name()}{@marking.close}", ending = @ending()
+fn Item.draft(self, lacking: Str = "", customs: [Custom] = []) -> Text {
+  var name = "{lacking}{@marking.open}{@typed_name(customs)}{@marking.close}", ending = @ending()
   if @marking is :forgotten {
     name = "‹\"{name.words().list().first_items(2).join(" ")}\" isn't marked›{name}"
   }
@@ -289,12 +315,17 @@ fn genera_in(paragraphs: [Paragraph], part: Int) -> List<Text> {
   genera
 }
 
-fn short_genus(genus: Str, genera: [Text]) -> Text {
-  var letters = 1
-  for other in genera {
-    if other != genus { letters = max(letters, genus.common_prefix(other).size + 1) }
+fn short_genus(genus: Str, genera: [Text], customs: [Custom] = []) -> Text {
+  others = genera.filter(other => other != genus)
+  taken = others.map(other => listed_for(other, customs))
+  listed = listed_for(genus, customs)
+  if listed != "" and not taken.has(listed) and not others.any(other => other.starts_with(listed)) {
+    return "{listed}."
   }
 
+  var letters = 1
+  for other in others { letters = max(letters, genus.common_prefix(other).size + 1) }
+  while taken.has(genus[..letters]) { letters += 1 }
   if letters + 1 < genus.size { "{genus[..letters]}." } else { genus }
 }
 
@@ -314,13 +345,18 @@ fn expected_name(
   earlier: [Item],
   genera: [Text],
   wanted: Wanted,
+  customs: [Custom],
 ) -> Text {
   Item { insect, setting, .. } = item
-  if not item.marking.is_mark { return "{setting.open}{item.typed_name()}{setting.close}" }
+  if not item.marking.is_mark {
+    return "{setting.open}{item.typed_name(customs)}{setting.close}"
+  }
+
   namesakes = earlier.filter(other => other.insect == insect)
   is_full = not is_in_flow or namesakes.is_empty() or item.starts_sentence() or insect.species == ""
-  name =
-    insect.with_genus(if is_full { "{insect.genus}" } else { short_genus(insect.genus, genera) })
+  name = insect.with_genus(
+    if is_full { "{insect.genus}" } else { short_genus(insect.genus, genera, customs) }
+  )
   if setting.is_passage { return "{setting.open}{name}{setting.close}" }
 
   var credit = ""
@@ -334,7 +370,7 @@ fn expected_name(
   if setting.is_bold { "***{name}*{credit}**" } else { "*{name}*{credit}" }
 }
 
-fn expected_text(paragraphs: [Paragraph], journal: Journal?) -> Text {
+fn expected_text(paragraphs: [Paragraph], journal: Journal?, customs: [Custom]) -> Text {
   var written = List<Text>(), marks_by_part = Map<Int, List<Item>>()
   for at, paragraph in paragraphs {
     part = part_of(paragraphs, at)
@@ -344,7 +380,7 @@ fn expected_text(paragraphs: [Paragraph], journal: Journal?) -> Text {
     edit earlier = marks_by_part.get_or_insert(part, [])
     var names = ""
     for item in paragraph.items() {
-      name = expected_name(item, is_in_flow, earlier, genera, wanted)
+      name = expected_name(item, is_in_flow, earlier, genera, wanted, customs)
       names.add("{item.lead.text}{name}{item.ending()}")
       if is_in_flow and item.marking.is_mark { earlier.push(item) }
     }
@@ -376,7 +412,7 @@ fn lacking_in(paragraphs: [Paragraph], part: Int, insect: Insect, wanted: Wanted
   warnings
 }
 
-fn draft_of(paragraphs: [Paragraph], journal: Journal?) -> Text {
+fn draft_of(paragraphs: [Paragraph], journal: Journal?, customs: [Custom]) -> Text {
   var drafts = List<Text>(), met = Set<(Int, Insect)>()
   for at, paragraph in paragraphs {
     part = part_of(paragraphs, at)
@@ -392,7 +428,7 @@ fn draft_of(paragraphs: [Paragraph], journal: Journal?) -> Text {
         lacking = lacking_in(paragraphs, part, item.insect, wanted)
       }
 
-      names.add(item.draft(lacking))
+      names.add(item.draft(lacking, customs))
     }
 
     drafts.push(paragraph.around(names))
@@ -432,10 +468,11 @@ fn check_against_model(
   paragraphs: [Paragraph],
   spelling: Spelling = :usual,
   journal: Journal? = none,
+  customs: [Custom] = [],
 ) {
-  source = read_draft(spelling.apply(draft_of(paragraphs, journal)))
-  expect manuscript.finish(source.text, list(), journal?.style()) == Finished {
-    text: spelling.apply(expected_text(paragraphs, journal)),
+  source = read_draft(spelling.apply(draft_of(paragraphs, journal, customs)))
+  expect manuscript.finish(source.text, list(customs), journal?.style()) == Finished {
+    text: spelling.apply(expected_text(paragraphs, journal, customs)),
     warnings: source.warnings,
   }
 }
@@ -449,6 +486,14 @@ test "a generated manuscript follows a generated style" (
   journal: Journal,
 ) {
   check_against_model(paragraphs, journal: journal)
+}
+
+test "a generated manuscript follows generated abbreviations" (
+  paragraphs: List<Paragraph>,
+  journal: Journal?,
+  customs: List<Custom>,
+) {
+  check_against_model(paragraphs, journal: journal, customs: customs)
 }
 
 test "the rules hold however the same page is typed" (paragraph: Paragraph, spelling: Spelling) {
@@ -499,7 +544,7 @@ test "every way of writing a name has the right effect on its next mention" {
   plain = Item {
     lead: :conjunction,
     insect: :moth,
-    is_typed_short: false,
+    typing: :full,
     marking: :mark,
     setting: :upright,
     sequel: :nothing,
