@@ -63,6 +63,7 @@ pub fn write(tokens: [Token], slants: [Slant], marked: [Mark], chosen: [Form]) -
     invariant text
       == range_list(0, at).flat_map(done => piece(tokens, slants, marked, chosen, done))
 
+    // `piece` searches for the token's mark, and finds `next` or none.
     if token.marks_name() {
       prove marked.find_where(mark => mark.token == at) == next
       text.add(write_name(tokens, slants, marked[next], chosen[next]))
