@@ -45,3 +45,14 @@ pub const mosquitoes = """
   Anopheles,gambiae,"Giles, 1902",Diptera,Culicidae,An
   Drosophila,melanogaster,"Meigen, 1830",Diptera,Drosophilidae,
   """
+
+// Anax starts with the letters that are listed for Anopheles, and Calliphora has Culex's initial.
+pub const rivals = """
+  genus,species,authority,abbreviation
+  Manduca,sexta,"(Linnaeus, 1763)",
+  Apis,mellifera,,
+  Anax,junius,,
+  Anopheles,gambiae,,An.
+  Culex,pipiens,,Cx.
+  Calliphora,vicina,,
+  """

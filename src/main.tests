@@ -2,7 +2,7 @@
 import server/scenarios {
   CommandResult, check_all_or_nothing, check_concurrent, read_file, run_command, write_file,
 }
-import ./fixtures { classified_insects, insects, mosquitoes }
+import ./fixtures { classified_insects, insects, mosquitoes, rivals }
 
 const marked = `We flew {{Aedes aegypti}}, and filmed {{Aedes aegypti}}.`
 const finished_text = "We flew *Aedes aegypti*, and filmed *A. aegypti*."
@@ -79,6 +79,24 @@ test "--out never overwrites an input" with scenarios {
       == failure("species-names: --out would overwrite an input")
     expect read_file("in.md") == marked
     expect read_file("list.csv") == insects
+  })
+}
+
+const refused_marked = "species-names: --out would overwrite a marked manuscript"
+
+test "--out never overwrites a marked manuscript that's piped in, or swapped" with scenarios {
+  paper = "We saw \{\{Manduca sexta}}.\n"
+  earlier = "We fed *Manduca sexta* (Linnaeus, 1763).\n\n<!-- \{\{Manduca sexta}} -->\n\n"
+    + "We ran `\{\{Manduca sexta}}` once.\n"
+  with_tool(() => {
+    write_file("list.csv", rivals)
+    write_file("paper.md", paper)
+    write_file("finished.md", earlier)
+    expect run_command("-s list.csv --out paper.md", input: paper) == failure(refused_marked)
+    expect run_command("-s list.csv finished.md --out paper.md") == failure(refused_marked)
+    expect read_file("paper.md") == paper
+    expect run_command("-s list.csv paper.md --out finished.md") == CommandResult {}
+    expect read_file("finished.md") == "We saw *Manduca sexta* (Linnaeus, 1763).\n"
   })
 }
 
