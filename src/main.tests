@@ -1,6 +1,7 @@
 // These tests run the real main on a simulated machine.
 import server/scenarios {
-  CommandResult, check_all_or_nothing, check_concurrent, read_file, run_command, write_file,
+  CommandResult, check_all_or_nothing, check_concurrent, read_file, read_file_bytes, run_command,
+  write_file,
 }
 import ./fixtures { classified_insects, insects, mosquitoes, rivals }
 
@@ -97,6 +98,62 @@ test "--out never overwrites a marked manuscript that's piped in, or swapped" wi
     expect read_file("paper.md") == paper
     expect run_command("-s list.csv paper.md --out finished.md") == CommandResult {}
     expect read_file("finished.md") == "We saw *Manduca sexta* (Linnaeus, 1763).\n"
+  })
+}
+
+// The paragraphs of a file that's already at --out.
+table Held   | text: Str                       | is_marked: Bool {
+  prose      | "Müller saw *Apis* \{#a}."      | false
+  code       | "So `\{\{Apis}}`"               | false
+  fenced     | "```\n\n\{\{Apis}}\n```"        | false
+  math       | `$\frac{{a}}{b}$`               | false
+  comment    | "<!--\n\n\{\{Apis}} -->"        | false
+  escaped    | `\{{Apis}}`                     | false
+  listed     | `We saw {{Apis mellifera}}.`    | true
+  unlisted   | `# On {{Zeugodacus tau}}`       | true
+  literal    | `We thank {{!Vanessa}}.`        | true
+  wrapped    | "\{\{Apis\r\nmellifera}}"       | true
+  attribute  | `![](a.png){alt="On {{Apis}}"}` | true
+  half_typed | `We saw {{Apis} fly.`           | true
+}
+
+// A comment or a code block that's never closed is a slip, and the marks after it are still marks.
+table Ending     | text: Str              | is_marked: Bool {
+  open_comment   | "<!-- Apis"            | false
+  open_fence     | "~~~\nApis"            | false
+  behind_comment | "<!-- a\n\n\{\{Apis}}" | true
+  behind_fence   | "~~~\na\n\n\{\{Apis}}" | true
+}
+
+type Encoding = utf8 | latin1 | utf16
+
+fn Encoding.apply(self, text: Str) -> List<u8> {
+  latin1 = text.char_list().map(c => u8(Int(c)))
+  match self {
+    :utf8 => copy text.bytes
+    :latin1 => latin1
+    :utf16 => concat([[0xff, 0xfe], latin1.flat_map(c => [c, 0])])
+  }
+}
+
+test "a file is replaced just if it holds no mark, whatever the run reads" (
+  held: List<Held>,
+  ending: Ending?,
+  encoding: Encoding,
+  is_piped: Bool,
+) with scenarios {
+  existing = encoding.apply(held.map(piece => "{piece.text}\n\n").join("") + (ending?.text else ""))
+  with_tool(() => {
+    write_file("out.md", existing)
+    outcome =
+      run_command("-s list.csv {if is_piped { "-" } else { "in.md" }} -o out.md", input: marked)
+    if held.any(piece => piece.is_marked) or ending?.is_marked == true {
+      expect outcome == failure(refused_marked)
+      expect read_file_bytes("out.md") == existing
+    } else {
+      expect outcome == CommandResult {}
+      expect read_file("out.md") == finished_text
+    }
   })
 }
 
