@@ -10,7 +10,7 @@
 3. Within one part, no abbreviation could stand for two genera.
 4. A name that I've already met is abbreviated, where that's safe.
 5. The name is in italics, and an added author, year, order or family never is.
-6. Apart from its marks, my manuscript comes out exactly as I wrote it, and my marked copy is never overwritten.
+6. Apart from its marks, my manuscript comes out exactly as I wrote it, and no run replaces a file that holds my marks.
 7. I'm told of every listed name that I forgot to mark, and a mark that can't be identified is never guessed at.
 8. The command never adds a naming author beside the same one that I typed as the name's author.
 9. I'm told of every listed name that keeps its braces in code or math.
@@ -74,4 +74,5 @@ Reading:
 - Flagged names are the listed species, in full or abbreviated, the listed genera, and any two words in italics that look like a Latin name. A subspecies is flagged by its first two words, or as in `A. m. carnica`. So is a listed name that's only partly marked, as in `{{Apis}} mellifera`. The reference list is checked too. An unlisted genus in plain type isn't found.
 - An unlisted name of one word or three in italics isn't flagged, nor is one whose species has an unusual ending, as in *Aglais io*. Such a genus takes no initial away, and nor does an unlisted one in `{{!…}}`.
 - The list may be separated by commas, semicolons or tabs. Other columns are ignored, and a row with no species lists just its genus. Names use the letters A to Z, and a species may have a hyphen. A name that's listed with two different authorities is an error.
-- All the files are UTF-8. A manuscript's lines end in LF or CR LF.
+- For `--out`, `{{!…}}` is a mark too, and so are a `{{` that's never closed and double braces after a comment or a code fence that's never closed. The file there may be in Latin-1 or UTF-16, and one that can't be read isn't replaced.
+- All the inputs are UTF-8. A manuscript's lines end in LF or CR LF.

@@ -32,6 +32,11 @@ claim before write(out, text) {
     and every read_input(_, compared) returned _ { compared == out }
 }
 
+// Nor does it replace a file that was found to hold a mark.
+claim before write(out, _) {
+  last read_replaced(path) returned existing and path == out and not marks.has_any(existing)
+}
+
 claim never uses files except [files.read, write]
 
 const exit_warned: u8 = 1
@@ -41,6 +46,7 @@ table Refusal         | message: Str {
   list_not_text       | "the species list isn't UTF-8 text"
   manuscript_not_text | "the manuscript isn't UTF-8 text"
   overwrites_input    | "--out would overwrite an input"
+  overwrites_marks    | "--out would overwrite a marked manuscript"
 }
 
 fn report(options: Options, severity: Str, findings: [Finding]) {
@@ -50,7 +56,7 @@ fn report(options: Options, severity: Str, findings: [Finding]) {
   }
 }
 
-// The finished manuscript has no marks, so the marked one couldn't be recovered from it.
+// No input could be recovered from the finished manuscript.
 fn protect(input: io.File, out: Path?) {
   path = out else return
   existing = file_details.metadata(path, true) else return
@@ -65,6 +71,18 @@ fn read_input(path: Path?, out: Path?) -> List<u8> {
   file = take opened else return io.read_stdin()
   protect(file, out)
   (take file).into_reader().read_all()
+}
+
+// Returns the text that saving to `out` would replace. A pipe or a device has none.
+fn read_replaced(out: Path?) -> Text {
+  path = out else return ""
+  existing = io.stat(path) else return ""
+  if existing.kind is not :file or existing.size == 0 { return "" }
+
+  // The file needn't be UTF-8. In UTF-16, each brace has a zero beside it.
+  var bytes = io.read(path)
+  bytes.retain(byte => byte != 0)
+  bytes.utf8_lossy()
 }
 
 fn write(out: Path?, text: Str) { io.save_or_print(out, add => add(text)) }
@@ -82,6 +100,7 @@ fn run(options: Options) -> u8 {
   source =
     read_input(options.manuscript?.path(), out).into_text() else fail Refusal.manuscript_not_text
   finished = manuscript.finish(source, list, journal)
+  if marks.has_any(read_replaced(out)) { fail Refusal.overwrites_marks }
   write(out, finished.text)
   report(options, "warning", finished.warnings)
   if finished.warnings.is_empty() { 0 } else { exit_warned }

@@ -3,7 +3,7 @@ import unicode
 import ./findings { Finding, Remark }
 import ./name { Name }
 import ./species_list { SpeciesList, Unidentified }
-import ./tokens { Token, leading_mark }
+import ./tokens { Token, leading_mark, split }
 
 pub data Mark { token: Size, name: Name }
 
@@ -64,6 +64,13 @@ pub fn identify(tokens: [Token], list: SpeciesList) -> List<Mark> {
   }
 
   marks
+}
+
+// Returns true if the text has a mark, listed or not. One that's never closed counts, and so does
+// one after a comment or a code block that's never closed.
+pub fn has_any(text: Str) -> Bool {
+  text.contains(`{{`)
+    and split(text).any(token => token.kind is :mark | :unclosed and token.text.contains(`{{`))
 }
 
 // Finds the names that are marked in code or math, which is copied with its braces.
