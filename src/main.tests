@@ -459,3 +459,27 @@ test "a listed abbreviation leaves the italics and what a style adds as they wer
     expect run_command("-s list.csv --style style.txt", input: input) == CommandResult { stdout }
   })
 }
+
+fn expect_of_rivals(input: Str, expected: CommandResult) {
+  with_tool(() => {
+    write_file("list.csv", rivals)
+    expect run_command("--species list.csv", input: input) == expected
+  })
+}
+
+test "an unlisted name counts for the genus that lists its abbreviation" with scenarios {
+  (blowfly, dragonfly) = (`{{Calliphora vicina}}`, `{{Anax junius}}`)
+  input = """
+    Figure 2. Wings of {blowfly}, and the wake of {blowfly} and *Cx. modestus*.
+
+    Figure 3. Wings of {dragonfly} and {honeybee}, and the wake of {dragonfly} and *An. stephensi*.
+    """
+  stdout =
+    "Figure 2. Wings of *Calliphora vicina*, and the wake of *Ca. vicina* and *Cx. modestus*.\n\n"
+      + "Figure 3. Wings of *Anax junius* and *Apis mellifera*, and the wake of *Anax junius* and "
+      + "*An. stephensi*."
+  complaint = "looks like a name, but isn't marked or in the species list"
+  stderr = "-:1:86: warning: \"Cx. modestus\" {complaint}\n"
+    + "-:3:97: warning: \"An. stephensi\" {complaint}\n"
+  expect_of_rivals(input, CommandResult { exit_code: 1, stdout, stderr })
+}
