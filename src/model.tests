@@ -267,16 +267,30 @@ fn Passage.around(self, names: Str) -> Text {
 }
 
 // Names that are drawn at random seldom meet again in one caption, unless they're repeated.
-data Paragraph { passage: Passage, drawn: List<Item>, is_repeated: Bool, has_unlisted_name: Bool }
+data Paragraph { passage: Passage, drawn: List<Item>, is_repeated: Bool, unlisted: Unlisted? }
+
+// How a name that isn't in the list begins. The list may or may not give a genus those letters.
+type Unlisted = anthophora | abbreviated(Custom)
+
+fn Unlisted.name(self) -> Text {
+  if self is :abbreviated(custom) { "{custom.letters}. retusa" } else { "Anthophora retusa" }
+}
+
+fn Unlisted.genera(self, customs: [Custom]) -> List<Text> {
+  :abbreviated(custom) = self else return ["Anthophora"]
+  Insect.all
+    .map(insect => "{insect.genus}")
+    .filter(genus => listed_for(genus, customs) == custom.letters)
+}
 
 fn Paragraph.items(self) -> List<Item> {
   if @is_repeated { @drawn + @drawn } else { @drawn }
 }
 
 fn Paragraph.around(self, names: Str) -> Text {
-  warning = `‹"Anthophora retusa" looks like a name, but isn't marked or in the species list›`
-  ending = if @has_unlisted_name { " and Müller’s *{warning}Anthophora retusa*" } else { "" }
-  @passage.around("{names}{ending}")
+  name = @unlisted?.name() else return @passage.around(names)
+  warning = "‹\"{name}\" looks like a name, but isn't marked or in the species list›"
+  @passage.around("{names} and Müller’s *{warning}{name}*")
 }
 
 fn Paragraph.draft(self) -> Text { @around(@items().map(item => item.draft()).join("")) }
@@ -304,12 +318,12 @@ fn part_of(paragraphs: [Paragraph], at: Int) -> Int {
 }
 
 // Every genus that a reader of the part sees, marked or not.
-fn genera_in(paragraphs: [Paragraph], part: Int) -> List<Text> {
+fn genera_in(paragraphs: [Paragraph], part: Int, customs: [Custom]) -> List<Text> {
   var genera = List<Text>()
   for at, paragraph in paragraphs {
     if part_of(paragraphs, at) != part { continue }
     for item in paragraph.drawn { genera.push(item.insect.genus) }
-    if paragraph.has_unlisted_name { genera.push("Anthophora") }
+    if paragraph.unlisted is some(name) { genera += name.genera(customs) }
   }
 
   genera
@@ -374,7 +388,7 @@ fn expected_text(paragraphs: [Paragraph], journal: Journal?, customs: [Custom]) 
   var written = List<Text>(), marks_by_part = Map<Int, List<Item>>()
   for at, paragraph in paragraphs {
     part = part_of(paragraphs, at)
-    genera = genera_in(paragraphs, part)
+    genera = genera_in(paragraphs, part, customs)
     is_in_flow = paragraph.passage.is_in_flow()
     wanted = journal?.wanted_in(paragraph.passage) else Wanted {}
     edit earlier = marks_by_part.get_or_insert(part, [])
@@ -496,6 +510,31 @@ test "a generated manuscript follows generated abbreviations" (
   check_against_model(paragraphs, journal: journal, customs: customs)
 }
 
+test "an unlisted name counts for each genus that lists its abbreviation" (customs: List<Custom>) {
+  item = Item {
+    lead: :conjunction,
+    insect: each(Insect.honeybee, :mosquito, :dragonfly, :bumblebee, :march_fly),
+    typing: :full,
+    marking: :mark,
+    setting: :upright,
+    sequel: :nothing,
+  }
+
+  for custom in Custom.all {
+    body = Paragraph {
+      passage: :body,
+      drawn: [item],
+      is_repeated: true,
+      unlisted: :abbreviated(custom),
+    }
+
+    check_against_model(
+      [body, Paragraph { ..body, passage: :caption, unlisted: none }],
+      customs: customs,
+    )
+  }
+}
+
 test "the rules hold however the same page is typed" (paragraph: Paragraph, spelling: Spelling) {
   check_against_model([paragraph, Paragraph { ..paragraph, passage: :body }], spelling)
 }
@@ -557,7 +596,7 @@ test "every way of writing a name has the right effect on its next mention" {
     sequel: each(Sequel.all),
   }
 
-  body = Paragraph { passage: :body, drawn: [plain], is_repeated: false, has_unlisted_name: false }
+  body = Paragraph { passage: :body, drawn: [plain], is_repeated: false, unlisted: none }
   wanted = Wanted { credit: :initial, has_family: true }
   journal = Journal { text: wanted, abstract: none, captions: wanted }
   for passage in [Passage.body, :caption, :heading, :footnote] {
