@@ -1,9 +1,5 @@
 # Notes
 
-## Open questions
-- Should a listed abbreviation be written even where it could stand for another genus in the part, as *An.* could for *Anax* beside *Anopheles*? That would break rule 3, so for now it isn't, and I get *Ano. gambiae* in that part, with no warning.
-- May a genus be cut to the letters that are listed for another genus in the part, as *Adalia* would be beside *Aedeomyia*, listed as *Ad.*? For the same reason it isn't, and I get *Ada. bipunctata*.
-
 ## Rules that must always hold
 1. A name is written in full the first time I meet it in the main text, in the abstract and in each caption. A mention in a caption never counts for the main text.
 2. No sentence starts with an abbreviated name.
@@ -22,9 +18,10 @@
 Forms:
 - A new species is in full even if its genus has already appeared. A subspecies counts as a name of its own.
 - An abbreviation could stand for each genus that starts with its letters, and for each that it's listed for. Two genera may list the same one.
-- A genus is shortened to its listed abbreviation, unless that could stand for another genus in the part. Otherwise it gets the shortest start that couldn't, as in *Ae.* and *Ap.*
+- A genus is shortened to its listed abbreviation, unless that could stand for another genus in the part. Otherwise it gets the shortest start that couldn't, as in *Ae.* and *Ap.* Being clear outranks a listed abbreviation, with no warning.
 - A genus stays whole if its abbreviation would be no shorter, as with *Bombus* beside *Bombyx*.
 - A genus takes an initial or a listed abbreviation away from another wherever it is in the part, even if it's later or unmarked. One that's only in the list doesn't.
+- A flagged name that's unlisted and abbreviated counts for each genus that lists just those letters, and not for one that merely starts with them.
 - In a heading, a footnote, a line of keywords, a running title and metadata other than the abstract, a name is in full, has no author, and doesn't count as a first mention.
 - Where a sentence may be starting, the name is in full. That includes after a colon, "etc." or a panel's letter, and at the start of a list's item, a quotation or a table's cell. An HTML paragraph, heading or div starts a sentence, and so does the text after it.
 

@@ -14,6 +14,11 @@ pub fn Customary.new() -> Customary { Customary { by_genus: Map() } }
 
 pub fn Customary.letters(self, genus: Str) -> read Text? { @by_genus.get(genus) }
 
+// Returns the genera that these letters are listed for.
+pub fn Customary.genera(self, letters: Str) -> List<Genus> {
+  @by_genus.filter_map((genus, listed) => if listed == letters { Genus.of(genus) } else { none })
+}
+
 // Returns true if a reader could take these letters and a full stop for the genus.
 pub fn Customary.could_mean(self, letters: Str, genus: Str) -> Bool {
   claim result == @stands_for(letters, genus)

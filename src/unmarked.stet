@@ -49,8 +49,9 @@ pub fn find(tokens: [Token], slants: [Slant], list: SpeciesList) -> List<Sightin
       sightings.push(genus)
     }
 
-    sighting =
-      species else listed_genus(token.text, at, list) else unlisted_species(pair, tokens, slants)
+    sighting = species
+      else listed_genus(token.text, at, list)
+      else unlisted_species(pair, tokens, slants, list)
     if sighting is some(found) { sightings.push(found) }
   }
 
@@ -146,7 +147,12 @@ fn listed_genus(word: Str, token: Size, list: SpeciesList) -> Sighting? {
 const latin_endings: List<Text> = ["a", "ae", "i", "is", "us", "um", "ens", "ans", "or", "x"]
 
 // Guesses from the look of the words: just these two are in italics, and they seem to be Latin.
-fn unlisted_species(words: Pair?, tokens: [Token], slants: [Slant]) -> Sighting? {
+fn unlisted_species(
+  words: Pair?,
+  tokens: [Token],
+  slants: [Slant],
+  list: SpeciesList,
+) -> Sighting? {
   pair = try words
   if slants[pair.first..=pair.last].any(slant => slant is not :in_passage) { return none }
   before =
@@ -162,6 +168,7 @@ fn unlisted_species(words: Pair?, tokens: [Token], slants: [Slant]) -> Sighting?
   var genera = List<Genus>()
   if pair.genus.strip_suffix(".") is some(letters) {
     if letters.bytes is not ['A'..='Z'] and not is_genus(letters) { return none }
+    genera = list.customary.genera(letters)
   } else {
     is_phrase = pair.genus is "Ad" | "De" | "Ex" | "In" | "Per" | "Sensu" | "The" | "Vice"
     if is_phrase or not latin_endings.any(ending => pair.species.ends_with(ending)) { return none }
