@@ -483,3 +483,17 @@ test "an unlisted name counts for the genus that lists its abbreviation" with sc
     + "-:3:97: warning: \"An. stephensi\" {complaint}\n"
   expect_of_rivals(input, CommandResult { exit_code: 1, stdout, stderr })
 }
+
+test "an unmarked name is seen if its full stop is outside the italics" with scenarios {
+  input = """
+    Of \{\{Anax junius}}, {honeybee} and \{\{Anax junius}}, unlike *An*. *gambiae*.
+
+    Figure 1. Wings of \{\{Calliphora vicina}}, and the wake of \{\{Calliphora vicina}} and <i>Cx</i>. <i>pipiens</i>.
+    """
+  stdout = "Of *Anax junius*, *Apis mellifera* and *Anax junius*, unlike *An*. *gambiae*.\n\n"
+    + "Figure 1. Wings of *Calliphora vicina*, and the wake of *Ca. vicina* and "
+    + "<i>Cx</i>. <i>pipiens</i>."
+  stderr = "-:1:69: warning: \"An. gambiae\" isn't marked\n"
+    + "-:3:88: warning: \"Cx. pipiens\" isn't marked\n"
+  expect_of_rivals(input, CommandResult { exit_code: 1, stdout, stderr })
+}
