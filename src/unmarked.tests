@@ -1,5 +1,5 @@
 // Tries each way of leaving a name unmarked, beside another genus that has its initial.
-import ./fixtures { insects, mosquitoes }
+import ./fixtures { insects, mosquitoes, rivals }
 import ./manuscript
 
 fn expect_flagged(text: Str) {
@@ -74,4 +74,83 @@ test "a name with its listed abbreviation is flagged, and takes the initial away
   expect finished.warnings.map(warning => warning.message) == ["\"{name}\" isn't marked"]
   expect manuscript.finish("{midges}\{\{!{typed}}}", list)
     == manuscript.Finished { ..finished, warnings: [] }
+}
+
+// Each takes letters from one of the marked names in `expect_seen`. A bar is a place where italics
+// may open or close.
+table Forgotten  | pieces: Str             | is_listed: Bool | later: Str {
+  listed_letters | "An|.| |gambiae"        | true            | "*Anax junius*, *C. vicina*"
+  initial        | "C|.| |pipiens"         | true            | "*An. junius*, *Ca. vicina*"
+  subspecies     | "Cx|.| |p|.| |molestus" | true            | "*An. junius*, *Ca. vicina*"
+  unlisted       | "An|.| |stephensi"      | false           | "*Anax junius*, *C. vicina*"
+  other_unlisted | "Cx|.| |modestus"       | false           | "*An. junius*, *Ca. vicina*"
+  unknown_genus  | "Z|.| |cucurbitae"      | false           | "*An. junius*, *C. vicina*"
+}
+
+fn expect_seen(name: Forgotten, typed: Str) {
+  marks = `{{Anax junius}}, {{Calliphora vicina}}`
+  source = "Of \{\{Apis}}, {marks}, and of {marks}, unlike{each(" ", "\n")}{typed} in flight."
+  finished = manuscript.finish(source, species_list.parse(rivals + "\nCulex,pipiens molestus,,"))
+  complaint = if name.is_listed {
+    "isn't marked"
+  } else {
+    "looks like a name, but isn't marked or in the species list"
+  }
+
+  expect finished.warnings.map(warning => warning.message)
+    == ["\"{name.pieces.replace("|", "")}\" {complaint}"]
+  expect finished.text.contains("and of {name.later}, unlike")
+}
+
+// What becomes of the italics at the start of a piece.
+type Switch = goes_on | opens | closes
+
+test "an abbreviated name is seen wherever its italic tags open and close" (
+  name: Forgotten,
+  switches: [Switch; 7],
+) {
+  var typed = "", is_open = false, has_word_in_italics = false
+  for at, piece in name.pieces.split('|').list() {
+    if switches[at] is not :goes_on {
+      if is_open { typed.add("</i>") }
+      is_open = switches[at] is :opens
+      if is_open { typed.add("<i>") }
+    }
+
+    typed.add(piece)
+    if is_open and piece[0].is_letter() { has_word_in_italics = true }
+  }
+
+  // Only its italics give an unlisted name away.
+  if name.is_listed or has_word_in_italics {
+    expect_seen(name, typed + if is_open { "</i>" } else { "" })
+  }
+}
+
+test "an abbreviated name is seen in each kind of italics" (name: Forgotten) {
+  (open, close) = each(("*", "*"), ("_", "_"), ("***", "***"), ("<em><b>", "</b></em>"))
+  (stop, ending) = each(
+    (". ", close),
+    (". ", ",{close}"),
+    ("{close}. {open}", close),
+    ("{close}.{open}", close),
+    ("{close}.\n{open}", close),
+    (".{close} {open}", close),
+    ("{close}. ", ""),
+  )
+  expect_seen(name, open + name.pieces.replace("|.| |", stop) + ending)
+}
+
+test "italics on either side of a full stop needn't be a name" {
+  text = each(
+    "Li (2020) *Nature*. doi:10.1038/a",
+    "Li, A. *et al.* and Wu, B. *submitted*",
+    "At speed *U*. *t* is the time",
+    "In *An*. and *Cx*. alike",
+    "In An. stephensi",
+    "*Flight of An*. *stephensi*",
+    "*An*. *stephensi in flight*",
+    "*An*.\n\n*gambiae*",
+  )
+  expect manuscript.finish(text, species_list.parse(rivals)).warnings == []
 }
