@@ -79,12 +79,20 @@ fn genera_in(literal: Str, list: SpeciesList) -> List<Genus> {
 data Pair { first: Size, last: Size, genus: Text, species: Text }
 
 fn read_pair(tokens: [Token], first: Size) -> Pair? {
-  dot = if tokens.get(first + 1)?.text == "." { "." } else { "" }
-  last = try next_word(tokens, first + 1 + dot.size)
+  stop = full_stop_after(tokens, first)
+  dot = if stop is none { "" } else { "." }
+  last = try next_word(tokens, (stop else first) + 1)
 
   // This drops a prefix such as "non-".
   (word, after_hyphen) = tokens[first].text.cut_last('-')
   Pair { first, last, genus: "{after_hyphen else word}{dot}", species: tokens[last].text }
+}
+
+// Returns the position of the word's full stop. Italics may open or close between the two.
+fn full_stop_after(tokens: [Token], word: Size) -> Size? {
+  start = word + 1
+  next = start + (try tokens[start..].find_where(token => token.kind is not :emphasis | :hidden))
+  if tokens[next].text == "." { next } else { none }
 }
 
 // Returns the position of the next thing that shows, if that's a word in the same paragraph.
@@ -126,8 +134,8 @@ fn listed_species(words: Pair?, list: SpeciesList) -> Sighting? {
 fn listed_subspecies(words: Pair?, tokens: [Token], list: SpeciesList) -> Sighting? {
   pair = try words
   if pair.genus[0] is not 'A'..='Z' or not is_epithet(pair.species) { return none }
-  if tokens.get(pair.last + 1)?.text != "." { return none }
-  last = tokens[try next_word(tokens, pair.last + 2)].text
+  stop = try full_stop_after(tokens, pair.last)
+  last = tokens[try next_word(tokens, stop + 1)].text
   names = stems(last)
     .filter(stem => is_epithet(stem))
     .flat_map(stem => list.subspecies(pair.genus, pair.species, stem))
@@ -146,6 +154,8 @@ fn listed_genus(word: Str, token: Size, list: SpeciesList) -> Sighting? {
 
 const latin_endings: List<Text> = ["a", "ae", "i", "is", "us", "um", "ens", "ans", "or", "x"]
 
+fn ends_like_latin(word: Str) -> Bool { latin_endings.any(ending => word.ends_with(ending)) }
+
 // Guesses from the look of the words: just these two are in italics, and they seem to be Latin.
 fn unlisted_species(
   words: Pair?,
@@ -154,26 +164,53 @@ fn unlisted_species(
   list: SpeciesList,
 ) -> Sighting? {
   pair = try words
-  if slants[pair.first..=pair.last].any(slant => slant is not :in_passage) { return none }
-  before =
-    tokens[..pair.first].find_last_where(token => token.kind is not :punctuation) else return none
-  after =
-    tokens[pair.last + 1..].find_where(token => token.kind is not :punctuation) else return none
-  is_set_apart = slants[before] is :upright and slants[pair.last + 1 + after] is :upright
-  if not is_set_apart or not is_epithet(pair.species) { return none }
-
-  // "*Data analysis.*" at the start of a line is a run-in heading.
-  if after > 0 and (before == 0 or tokens[before - 1].kind is :newline) { return none }
-
+  if slants[pair.first] is :upright and slants[pair.last] is :upright { return none }
+  if not is_epithet(pair.species) { return none }
   var genera = List<Genus>()
   if pair.genus.strip_suffix(".") is some(letters) {
     if letters.bytes is not ['A'..='Z'] and not is_genus(letters) { return none }
+    if not pair.looks_like_short_name(tokens, slants) { return none }
     genera = list.customary.genera(letters)
   } else {
-    is_phrase = pair.genus is "Ad" | "De" | "Ex" | "In" | "Per" | "Sensu" | "The" | "Vice"
-    if is_phrase or not latin_endings.any(ending => pair.species.ends_with(ending)) { return none }
+    if not pair.looks_like_full_name(tokens, slants) { return none }
     genera.push(try Genus.of(pair.genus))
   }
 
   Sighting { token: pair.first, written: "{pair.genus} {pair.species}", genera, kind: :unlisted }
+}
+
+fn Pair.is_in_one_passage(self, slants: [Slant]) -> Bool {
+  slants[@first..=@last].all(slant => slant is :in_passage)
+}
+
+fn Pair.looks_like_full_name(self, tokens: [Token], slants: [Slant]) -> Bool {
+  if not @is_in_one_passage(slants) { return false }
+  before =
+    tokens[..@first].find_last_where(token => token.kind is not :punctuation) else return false
+  after = tokens[@last + 1..].find_where(token => token.kind is not :punctuation) else return false
+  if slants[before] is not :upright or slants[@last + 1 + after] is not :upright { return false }
+
+  // "*Data analysis.*" at the start of a line is a run-in heading.
+  if after > 0 and (before == 0 or tokens[before - 1].kind is :newline) { return false }
+  is_phrase = @genus is "Ad" | "De" | "Ex" | "In" | "Per" | "Sensu" | "The" | "Vice"
+  not is_phrase and ends_like_latin(@species)
+}
+
+// The italics may fall anywhere round the full stop, as long as they take in no other word.
+fn Pair.looks_like_short_name(self, tokens: [Token], slants: [Slant]) -> Bool {
+  var before = @first - 1, after = @last + 1
+  while is_slanted_filler(tokens, slants, before) { before -= 1 }
+  while is_slanted_filler(tokens, slants, after) { after += 1 }
+  if [before, after].any(at => slants.get(at) is some(:wrapped | :in_passage)) { return false }
+  if @is_in_one_passage(slants) { return true }
+
+  // Italics that are apart may be two symbols, as in "*U*. *t* is", and those of one word may be a
+  // journal's name, as in "*Nature*. doi".
+  if slants[@first] is not :upright and slants[@last] is not :upright { return @species.size > 1 }
+  @species.size > 3 and ends_like_latin(@species)
+}
+
+fn is_slanted_filler(tokens: [Token], slants: [Slant], at: Int) -> Bool {
+  slants.get(at) is some(:wrapped | :in_passage)
+    and tokens[at].kind is not :word | :mark | :verbatim
 }
