@@ -497,3 +497,35 @@ test "an unmarked name is seen if its full stop is outside the italics" with sce
     + "-:3:88: warning: \"Cx. pipiens\" isn't marked\n"
   expect_of_rivals(input, CommandResult { exit_code: 1, stdout, stderr })
 }
+
+test "keywords and running titles under their labels aren't first mentions" with scenarios {
+  draft = """
+    ## Abstract
+
+    We saw @first.
+
+    Key-words: flight, @aside
+
+    **Short title**
+
+    Flight of @aside
+
+    ## Running title
+
+    Flight of @aside
+
+    ## Keywords
+
+    - flight
+    - male @aside
+
+    We saw @first and fed @later.
+    """
+  moth = `{{Manduca sexta}}`
+  input = draft.replace("@first", moth).replace("@aside", moth).replace("@later", moth)
+  stdout = draft
+    .replace("@first", "*Manduca sexta* (Linnaeus, 1763)")
+    .replace("@aside", "*Manduca sexta*")
+    .replace("@later", "*M. sexta*")
+  expect_of_rivals(input, CommandResult { stdout })
+}
