@@ -14,6 +14,7 @@
 11. A style changes only what's added after a name, never the name's form or a word that I typed.
 12. Listing an abbreviation changes only how a genus is shortened, never the species part, the italics or what's added after the name.
 13. An abbreviated name that I forgot to mark gets the same warning, and counts for the same genera, wherever its italics open and close.
+14. Keywords and running titles never take a first mention or an author from the running text.
 
 ## Other rules
 Forms:
@@ -54,6 +55,8 @@ Parts:
 - A bold or lower heading that comes before any of the abstract's text is its first subheading. The abstract then ends at a higher heading, at "Introduction", or where that first title comes again.
 - A paragraph's first line is a heading if it's all in bold, with no final full stop. It ranks below real headings, and lowest if there's no blank line under it. Then it doesn't end an abstract if "Introduction" is still to come. A line that's an HTML heading is a real one.
 - If a caption's label is in a heading, or is a paragraph on its own, the next paragraph is the caption. Such a heading is part of the caption.
+- Under a label of keywords or a running title that's on its own, a list goes on over blank lines until its kind of marker changes. The label takes nothing if a heading, another label, code, a caption or an abstract comes next. "Title" on its own isn't such a label.
+- `**Key-words**` and `**Index Terms**` are bold headings too, so they can end an abstract. The other labels in bold aren't.
 - Labels, images and headings inside a `<figcaption>` are all in that one caption, and the text after it belongs to the part that it interrupted. One that's never closed ends with its paragraph. A table's `<caption>` is read in the same way.
 - In a `:::` div whose id begins `fig-` or `tbl-`, the paragraph just before the closing `:::` is one caption, with any first line in bold. Only comments and footnotes may come between. If the div ends in code, a pipe, grid or HTML table, a bulleted or numbered list or a quotation, or is never closed, it has no such caption. A `:::` counts only at the start of a line.
 - Attributes in braces after an image make no difference to the text below it. A name inside them, in a link's title or in a tag is written as in a heading, and isn't a first mention.

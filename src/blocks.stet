@@ -19,6 +19,17 @@ pub data Block {
   is_caption: Bool = false,  // It ends a Quarto figure, so it needs no label.
 }
 
+pub fn Block.within(self, tokens: [Token]) -> [Token] { tokens[@start..@end] }
+
+// A code block is in none of the blocks, but between two of them.
+pub fn has_code(gap: [Token]) -> Bool { gap.any(token => token.kind is :code_block) }
+
+// A div with these classes is a part of its own.
+pub fn stands_alone(classes: [Text]) -> Bool { classes.has("caption") or classes.has("abstract") }
+
+// These titles are headings however they're set.
+pub fn is_section(title: Str) -> Bool { title is "abstract" | "summary" | "introduction" }
+
 // A line that's only set in bold ranks below the six levels of real headings, and lower still if
 // its text is directly under it.
 pub const informal_level = 7
@@ -151,12 +162,17 @@ const bold_pairs: List<(Text, Text)> = [
 ]
 
 fn is_informal_heading(line: [Token], text: Str, title: Str) -> Bool {
-  if title is "abstract" | "summary" | "introduction" { return true }
+  if is_section(title) { return true }
   lowered = text.lower_ascii()
   for (open, close) in bold_pairs {
     rest = lowered.strip_prefix(open) else continue
     inside = rest.strip_suffix(close) else continue
-    return not inside.contains(close) and not inside.ends_with(".") and labels.read(line) is none
+    if inside.contains(close) or inside.ends_with(".") { return false }
+
+    // These two labels are headings as well, so they can end an abstract.
+    return labels.read(line) is none
+      or title.starts_with("key-words")
+      or title.starts_with("index terms")
   }
 
   false

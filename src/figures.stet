@@ -1,5 +1,5 @@
 // Finds the caption in a Quarto figure or table, which is a div such as ::: {#fig-wing}.
-import ./blocks { Block, attached_level, informal_level }
+import ./blocks { Block, attached_level, has_code, informal_level }
 import ./items
 import ./tokens { Token }
 
@@ -14,7 +14,7 @@ pub fn mark_caption(tokens: [Token], edit blocks: List<Block>) {
   last = blocks.find_last_where(block => block.kind is not :footnote)
     else panic("a figure has an opening fence")
   Block { kind, start, end, .. } = blocks[last]
-  if tokens[end..].any(token => token.kind is :code_block) { return }
+  if has_code(tokens[end..]) { return }
 
   // A line in bold is read as a heading, but to Quarto it's a paragraph, or the start of one.
   if kind is :heading(level, _) { blocks[last].is_caption = level >= informal_level }

@@ -26,6 +26,18 @@ pub fn indent(line: [Token]) -> Int? {
   if size > quoted_size { text_of(line[..quoted_size]).size } else { none }
 }
 
+// Returns true if the first block is a list, and the next is more of it. Another bullet, or another
+// sign after the number, begins a new list.
+pub fn continues_list(first: [Token], next: [Token]) -> Bool {
+  sign = marker_sign(first) else return false
+  next[0].kind is :space or marker_sign(next) == sign
+}
+
+fn marker_sign(line: [Token]) -> Str? {
+  Margin { quoted_size, size } = margin(line)
+  line[quoted_size..size].last()?.text
+}
+
 fn is_marker(text: Str) -> Bool {
   if may_start_list(text) { return true }
   if text.strip_suffix(".") is some(number) { return number.parse_digits(10) is not none }

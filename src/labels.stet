@@ -3,7 +3,8 @@ import unicode
 import ./items
 import ./tokens { Token }
 
-pub type Kind = caption | abstract | aside
+// An aside is a list of keywords or a running title.
+pub type Kind = caption | abstract | aside | title
 
 // `size` counts the tokens from the start of the line to the end of the label.
 pub data Label { kind: Kind, size: Size }
@@ -203,8 +204,13 @@ pub fn read(tokens: [Token]) -> Label? {
   } else if cursor.accept(["key", "running", "short"]) {
     if not cursor.accept(["words", "title", "head"]) { return none }
     :aside
-  } else if cursor.accept(["keywords", "title"]) {
+  } else if cursor.accept(["index"]) {
+    if not cursor.accept(["terms"]) { return none }
     :aside
+  } else if cursor.accept(["keywords", "key-words"]) {
+    :aside
+  } else if cursor.accept(["title"]) {
+    :title
   } else {
     return none
   }

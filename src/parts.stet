@@ -1,5 +1,6 @@
 // Divides a manuscript into its standalone parts: the main text, the abstract and each caption.
-import ./blocks { Block, Kind, attached_level, informal_level }
+import ./asides
+import ./blocks { Block, Kind, attached_level, informal_level, stands_alone }
 import ./forms { Position }
 import ./items
 import ./labels
@@ -49,19 +50,24 @@ type Outline {
 pub fn locate(tokens: [Token], blocks: [Block]) -> List<Place> {
   var places =
     List.filled(tokens.size, Place { part: main_text, role: :text, position: :out_of_flow })
-  var outline = Outline {}
+  var outline = Outline {}, aside_end = 0
   is_tagged = find_tagged(tokens)
   last_introduction = blocks.last_where(
     block => block.kind is :heading(_, "introduction")
       and not block.is_caption
       and not begins_tagged(tokens[block.start..], is_tagged[block.start..])
   )
-  for Block { kind, start, end, is_caption } in blocks {
+  for at, Block { kind, start, end, is_caption } in blocks {
+    if at >= aside_end and not begins_tagged(tokens[start..end], is_tagged[start..end]) {
+      aside_end = at + asides.size(tokens, blocks[at..])
+    }
+
     outline.awaits_introduction = last_introduction is some(heading) and start < heading.start
     outline.place(
       tokens[start..end],
       kind,
       is_caption,
+      is_aside: at < aside_end,
       is_tagged[start..end],
       edit places[start..end],
     )
@@ -114,9 +120,10 @@ fn Outline.enter(edit self, kind: Kind, may_start_section: Bool) -> Scope {
     :div_start(classes, _) => {
       is_caption = classes.has("caption")
       if classes.has("abstract") { @expects_abstract = false }
-      stands_alone = is_caption or classes.has("abstract")
       role: Role = if is_caption { :caption } else { :abstract }
-      @divs.push(if stands_alone { Div { part: @new_part(role), is_caption } } else { @div() })
+      @divs.push(
+        if stands_alone(classes) { Div { part: @new_part(role), is_caption } } else { @div() }
+      )
     }
     :div_end => _ = @divs.pop()
     :paragraph | :footnote => {}
@@ -170,6 +177,7 @@ fn Outline.place(
   block: [Token],
   kind: Kind,
   is_caption: Bool,
+  is_aside: Bool,
   is_tagged: [Bool],
   edit places: [Place],
 ) {
@@ -187,6 +195,7 @@ fn Outline.place(
   // A run-in that has its line to itself is read as a heading, but ends no more than any other.
   may_start_section = not is_in_caption and not (is_run_in and @abstract?.is_empty == false)
   var scope = @enter(kind, may_start_section), enclosing = List<Scope>()
+  if is_aside { scope.is_in_flow = false }
   var labeled_item: LabeledItem? = none
   for at, token in block {
     ended: TaggedCaption? = if is_tagged[at] { none } else { @tagged.take() }
@@ -271,7 +280,7 @@ fn Outline.labeled(edit self, label: labels.Kind) -> Scope {
     :caption if @tagged is some(tagged) => Scope { part: tagged.part }
     :caption if @div() is some(div) and div.is_caption => Scope { part: div.part }
     :caption => Scope { part: @new_part(:caption) }
-    :aside => Scope { part: @current(), is_in_flow: false }
+    :aside | :title => Scope { part: @current(), is_in_flow: false }
     :abstract => {
       @open_abstract(informal_level, is_empty: false)
       Scope { part: @current() }
