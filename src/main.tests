@@ -529,3 +529,27 @@ test "keywords and running titles under their labels aren't first mentions" with
     .replace("@later", "*M. sexta*")
   expect_of_rivals(input, CommandResult { stdout })
 }
+
+test "a legend under its bold title is a caption" with scenarios {
+  draft = """
+    **Figure 1. Wing shape**
+
+    Wings of @first, and the wake of @later.
+
+    We saw @first.
+
+    **Figure 2. Wake shape.**
+
+    We fed @later.
+
+    **Table 1. Body mass**
+
+    | Animal | Mass |
+    |-|-|
+    | male @later | 1.6 |
+    """
+  input = draft.replace("@first", `{{Manduca sexta}}`).replace("@later", `{{Manduca sexta}}`)
+  stdout =
+    draft.replace("@first", "*Manduca sexta* (Linnaeus, 1763)").replace("@later", "*M. sexta*")
+  expect_of_rivals(input, CommandResult { stdout })
+}
