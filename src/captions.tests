@@ -119,3 +119,84 @@ test "a genus in a caption's heading takes the initial away in that caption" {
   expect written("### Figure 1. On \{\{Musca}}\n\nWing of {moth}, and wake of {moth}.")
     == "### Figure 1. On *Musca*\n\nWing of {full_moth}, and wake of *Ma. sexta*."
 }
+
+// A label and a title, all in bold. The @ is where a final full stop would go.
+table BoldTitle | text: Str {
+  stars         | "**Figure 1. Wing shape@**"
+  underscores   | "__Table S2: Wing mass@__"
+  tags          | "<strong>Fig. 3 | Wing shape@</strong>"
+  stop_outside  | "<B>Figure 1 Wing shape</B>@"
+  two_pieces    | "**Figure 1.** **Wing shape@**"
+  wrapped       | "**Figure 1. Wing shape in\nhovering flight@**"
+  italics       | "**Figure 1. Wings *in vivo*@** \{#fig:a}"
+  quoted        | "***Figure 1.* The “clap and fling@”**"
+  named         | `**Figure 1. Wings of {{Manduca sexta}} at rest@**`
+  rival         | `**Figure 1. Wings like those of** ***{{Musca}}@***`
+}
+
+table Gap | text: Str {
+  blank   | "\n\n"
+  windows | "\r\n\r\n\r\n"
+  comment | "\n\n<!-- a -->\n\n"
+}
+
+table Legend | text: Str {
+  sentence   | `Wings of {{Manduca sexta}}, and the wake of {{Manduca sexta}}.`
+  name_first | `{{Manduca sexta}} hovers, and so does {{Apis cerana}}.`
+  panels     | "(a) Wings of \{\{Manduca sexta}}.\n(b) Wake of \{\{Manduca sexta}}."
+  bold       | `**Wings of** **{{Manduca sexta}}**`
+  with_image | `Wings ![](a.png) of {{Manduca sexta}}.`
+}
+
+test "a bold title and its legend are one caption, as with no blank line between" (
+  title: BoldTitle,
+  gap: Gap,
+  legend: Legend,
+) {
+  first = title.text.replace("@", "")
+  after = "\n\nWe also saw {bee} and {moth}."
+  joined = written("{first}\n<!---->{legend.text}{after}")
+  expect joined.ends_with("We also saw {full_bee} and *M. sexta*.")
+  expect written("{first}{gap.text}{legend.text}{after}") == joined.replace("\n<!---->", gap.text)
+}
+
+fn expect_apart(first: Str, next: Str) {
+  expect written("{first}\n\n{next}") == "{written(first)}\n\n{written(next)}"
+}
+
+test "a title with a full stop, or one that isn't all in bold, is the whole caption" {
+  first = each(
+    each(BoldTitle.all).text.replace("@", "."),
+    "**Figure 1.** Wing shape",
+    "**Figure 1.** Wing **shape**",
+    "*Figure 1. Wing shape*",
+    "**Figure 1. Wing shape",
+    "- **Figure 1. Wing shape**",
+    "**Figure 1. Wing shape**\n![](a.png)",
+    "<figcaption><b>Figure 1. Wing shape</b></figcaption>",
+  )
+  expect_apart(first, "We fed {moth}.")
+}
+
+test "a bold title takes no table, image, heading or other label" (title: BoldTitle) {
+  next = each(
+    "| a |\n|-|\n| male {moth} |",
+    "a | b\n--|--\nmale {moth} | 1",
+    "+---+\n| male {moth} |\n+---+",
+    "Animal  Mass\n------  ----\nmale {moth}  1",
+    "<table><tr><td>male {moth}</td></tr></table>",
+    "\\begin\{tabular}\{l}\nmale {moth}\n\\end\{tabular}",
+    "![](a.png)\nWe fed {moth}.",
+    "[![](a.png)](b.png)\nWe fed {moth}.",
+    "<p><img src=\"a.png\"></p>\nWe fed {moth}.",
+    "![](a.png)\n\nWe fed {moth}.",
+    "```\nplot(a)\n```\n\nWe fed {moth}.",
+    "## Methods\nWe fed {moth}.",
+    "**Methods**\nWe fed {moth}.",
+    "**Introduction.** We fed {moth}.",
+    "Figure 2. Wake of {moth}.",
+    "Figure 2.\n\nWake of {moth}.",
+    "Keywords\n\nmale {moth}",
+  )
+  expect_apart(title.text.replace("@", ""), next)
+}
