@@ -55,6 +55,7 @@ Parts:
 - A bold or lower heading that comes before any of the abstract's text is its first subheading. The abstract then ends at a higher heading, at "Introduction", or where that first title comes again.
 - A paragraph's first line is a heading if it's all in bold, with no final full stop. It ranks below real headings, and lowest if there's no blank line under it. Then it doesn't end an abstract if "Introduction" is still to come. A line that's an HTML heading is a real one.
 - If a caption's label is in a heading, or is a paragraph on its own, the next paragraph is the caption. Such a heading is part of the caption.
+- A caption's bold title may be in several pieces or on several lines, and its legend may be a list or a quotation. A title that's a list's item or in a quotation takes no legend, and nor does one with code, a footnote or a `:::` next.
 - Under a label of keywords or a running title that's on its own, a list goes on over blank lines until its kind of marker changes. The label takes nothing if a heading, another label, code, a caption or an abstract comes next. "Title" on its own isn't such a label.
 - `**Key-words**` and `**Index Terms**` are bold headings too, so they can end an abstract. The other labels in bold aren't.
 - Labels, images and headings inside a `<figcaption>` are all in that one caption, and the text after it belongs to the part that it interrupted. One that's never closed ends with its paragraph. A table's `<caption>` is read in the same way.

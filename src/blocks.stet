@@ -1,6 +1,7 @@
 // Groups a manuscript's tokens into headings, paragraphs and Markdown's other blocks.
 import ./figures
 import ./labels
+import ./legends
 import ./tokens { Token, text_of }
 
 pub type Kind =
@@ -65,6 +66,7 @@ pub fn split(tokens: [Token]) -> List<Block> {
   var at = metadata_size(lines)
   var blocks = metadata(lines[..at])
   var divs = List<Bool>()  // For each open div, whether it's a figure.
+  var follows_title = false
   while at < lines.size {
     if lines[at].text.is_empty() {
       at += 1
@@ -78,7 +80,20 @@ pub fn split(tokens: [Token]) -> List<Block> {
       figures.mark_caption(tokens[..lines[at].start], edit blocks)
     }
 
-    blocks.push(Block { kind, start: lines[at].start, end: lines[at + size - 1].end })
+    (start, end) = (lines[at].start, lines[at + size - 1].end)
+
+    // A caption's bold title and its legend are read as one paragraph.
+    if follows_title
+        and kind is :paragraph
+        and edit blocks.last() is some(title)
+        and not has_code(tokens[title.end..start])
+        and legends.is_legend(tokens[start..end]) {
+      title.end = end
+    } else {
+      blocks.push(Block { kind, start, end })
+    }
+
+    follows_title = kind is :paragraph and legends.is_title(tokens[start..end])
     at += size
   }
 

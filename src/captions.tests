@@ -144,7 +144,7 @@ table Legend | text: Str {
   sentence   | `Wings of {{Manduca sexta}}, and the wake of {{Manduca sexta}}.`
   name_first | `{{Manduca sexta}} hovers, and so does {{Apis cerana}}.`
   panels     | "(a) Wings of \{\{Manduca sexta}}.\n(b) Wake of \{\{Manduca sexta}}."
-  bold       | `**Wings of** **{{Manduca sexta}}**`
+  bold       | `**Wings of** **{{Manduca sexta}}.**`
   with_image | `Wings ![](a.png) of {{Manduca sexta}}.`
 }
 
@@ -155,9 +155,16 @@ test "a bold title and its legend are one caption, as with no blank line between
 ) {
   first = title.text.replace("@", "")
   after = "\n\nWe also saw {bee} and {moth}."
-  joined = written("{first}\n<!---->{legend.text}{after}")
+
+  // The <br> starts a sentence, as a blank line does.
+  joined = written("{first}<br>\n{legend.text}{after}")
   expect joined.ends_with("We also saw {full_bee} and *M. sexta*.")
-  expect written("{first}{gap.text}{legend.text}{after}") == joined.replace("\n<!---->", gap.text)
+  expect written("{first}{gap.text}{legend.text}{after}") == joined.replace("<br>\n", gap.text)
+}
+
+test "a legend that's all in bold takes no further paragraph" {
+  caption = "**Figure 1. Wing shape**\n\n**Wings** **at rest**"
+  expect written("{caption}\n\nWe fed {moth}.") == "{caption}\n\nWe fed *M. sexta*."
 }
 
 fn expect_apart(first: Str, next: Str) {

@@ -103,6 +103,28 @@ fn spans(block: [Token]) -> List<Span> {
   found
 }
 
+// Returns true if every word of the block is in bold, in one piece or several.
+pub fn is_all_bold(block: [Token]) -> Bool {
+  var stars = List<Run>(), underscores = List<Run>(), tags = 0, italics = List<Span>()
+  for at, token in block {
+    if token.kind is :emphasis {
+      edit openers = if token.text[0] == '*' { stars } else { underscores }
+      pair(read_run(block, at), edit openers, edit italics)
+    } else if token.kind is :word | :mark | :verbatim {
+      if tags <= 0 and not opens_bold(stars) and not opens_bold(underscores) { return false }
+    } else if token.tag() is some("b" | "strong") {
+      tags += 1
+    } else if token.tag() is some("/b" | "/strong") {
+      tags -= 1
+    }
+  }
+
+  // Stars that are never closed make nothing bold.
+  not opens_bold(stars) and not opens_bold(underscores)
+}
+
+fn opens_bold(openers: [Run]) -> Bool { openers.any(run => run.unused >= 2) }
+
 fn pair(take run: Run, edit openers: List<Run>, edit found: List<Span>) {
   claim every span in found {
     (old found).has(span)

@@ -57,6 +57,15 @@ fn has_pipe_table(lines: [[Token]]) -> Bool {
   lines.any(line => is_divider(line) and line.any(token => token.text == "|"))
 }
 
+// Returns true for a table in HTML, or with bars or a line of dashes at its top.
+pub fn begins_table(block: [Token]) -> Bool {
+  first = block.find_where(token => token.is_visible()) else block.size
+  top = block.split_where(token => token.kind is :newline).first_items(2)
+  block[..first].any(token => token.tag() == "table")
+    or text_of(block[first..].first_items(2)).bytes is ['|', ..] | ['+', '-' | '=' | ':', ..]
+    or top.any(line => is_divider(line) and line.any(token => token.text.starts_with("-")))
+}
+
 // Returns where the line after a table's last row starts, or 0 if the block has no table.
 pub fn table_end(block: [Token]) -> Size {
   lines = block.split_where(token => token.kind is :newline)
