@@ -553,3 +553,14 @@ test "a legend under its bold title is a caption" with scenarios {
     draft.replace("@first", "*Manduca sexta* (Linnaeus, 1763)").replace("@later", "*M. sexta*")
   expect_of_rivals(input, CommandResult { stdout })
 }
+
+test "a caption's div that's never closed is an error, and nothing is written" with scenarios {
+  moth = `{{Manduca sexta}}`
+  input = "We saw {moth}.\n\n::: caption\nWing of {moth}.\n\n# Results\n\nWe fed {moth}.\n"
+  with_tool(() => {
+    refused = failure("-:3:1: error: this caption isn't closed")
+    expect run_command("-s list.csv", input: input) == refused
+    expect run_command("-s list.csv -o out.md", input: input) == refused
+    expect read_file("out.md") is none
+  })
+}
