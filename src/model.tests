@@ -653,6 +653,46 @@ test "each listed name that keeps its braces is flagged in order, and changes no
     == Finished { ..copied, text: "{copied.text}In *Apis cerana* Fabricius, 1793 and *A. cerana*" }
 }
 
+// `part` is empty unless the line opens a div that stands alone.
+table Line       | text: Str                         | opens: Bool | part: Str {
+  caption        | "::: caption"                     | true        | "caption"
+  abstract       | `:::: {#a .Abstract} ::::`        | true        | "abstract"
+  figure_caption | `::: {#fig-a .caption}`           | true        | "caption"
+  figure         | `::: {#fig-a}`                    | true        | ""
+  note           | "::: note"                        | true        | ""
+  close          | ":::"                             | false       | ""
+  long_close     | "::::: \r"                        | false       | ""
+  prose          | "Wings.\n"                        | false       | ""
+  code           | "```\n::: caption\n:::\n:::\n```" | false       | ""
+  comment        | "<!-- a\n::: abstract\n-->"       | false       | ""
+  bad_mark       | `{{Culex}}`                       | false       | ""
+}
+
+test "each caption or abstract that's never closed is an error, among any others" (
+  lines: List<Line>,
+) {
+  var draft = ""
+  for at, line in lines {
+    var depth = 1
+    for later in lines[at + 1..] {
+      if later.opens { depth += 1 }
+      if later is :close | :long_close { depth -= 1 }
+      if depth == 0 { break }
+    }
+
+    if line.part != "" and depth > 0 { draft.add("‹this {line.part} isn't closed›") }
+    if line is :bad_mark { draft.add(`‹"Culex" isn't in the species list›`) }
+    draft.add("{line.text}\n")
+  }
+
+  source = read_draft(draft)
+  if source.warnings.is_empty() {
+    expect manuscript.finish(source.text, list()) == source
+  } else {
+    expect manuscript.finish(source.text, list()) fails marks.Mistakes { findings: source.warnings }
+  }
+}
+
 const fragments = """
   ~ ~\n~\n\n~\r\n~# ~---\n~:::~ caption~Abstract~Figure 1~Fig~.~:~,~-~|~*~**~_~<i>~</i>~![~^[~[^1]~[~]
   ~(~)~`~$~\\~<!-- a -->~é~—~\u{feff}~Apis~A.~mellifera~e.g~al~2020~'s~>~\n```
