@@ -1,5 +1,6 @@
 // Groups a manuscript's tokens into headings, paragraphs and Markdown's other blocks.
 import ./figures
+import ./findings { Remark }
 import ./labels
 import ./legends
 import ./tokens { Token, text_of }
@@ -98,6 +99,30 @@ pub fn split(tokens: [Token]) -> List<Block> {
   }
 
   blocks
+}
+
+// Finds the captions and abstracts whose div is never closed.
+pub fn find_unclosed(tokens: [Token], layout: [Block]) -> List<Remark> {
+  // A comment or a code block that never ends is the one mistake, since it may hide their fences.
+  if tokens.last() is some(last) and last.kind is :unclosed and last.text != `{{` { return [] }
+  var open = List<Size>()
+  for at, block in layout {
+    if block.kind is :div_start(_, _) { open.push(at) }
+    if block.kind is :div_end { _ = open.pop() }
+  }
+
+  var remarks = List<Remark>()
+  for at in open {
+    block = layout[at]
+    if block.kind is :div_start(classes, _) and stands_alone(classes) {
+      fence =
+        block.within(tokens).find_where(token => token.text == ":") else panic("a div has a fence")
+      part = if classes.has("caption") { "caption" } else { "abstract" }
+      remarks.push(Remark { token: block.start + fence, message: "this {part} isn't closed" })
+    }
+  }
+
+  remarks
 }
 
 // Returns the block that the lines begin with, and how many of them it takes.

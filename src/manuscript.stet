@@ -78,12 +78,14 @@ pub fn finish(source: Str, list: SpeciesList, journal: Style? = none) -> Finishe
 
 fn Manuscript.new(source: Str, list: SpeciesList) -> Manuscript {
   claim if succeeds {
-    result.tokens == split(source) and result.marked == marks.identify(result.tokens, list)
+    result.tokens == split(source)
+      and result.marked
+        == marks.identify(result.tokens, list, blocks.find_unclosed(result.tokens, result.layout))
   }
 
   tokens = split(source)
-  marked = marks.identify(tokens, list)
   layout = blocks.split(tokens)
+  marked = marks.identify(tokens, list, blocks.find_unclosed(tokens, layout))
   places = parts.locate(tokens, layout)
   slants = italics.find(tokens, layout)
   sightings = unmarked.find(tokens, slants, list)

@@ -29,7 +29,8 @@ fn words_in(mark: Token) -> Str {
   mark.text.trim_prefix(`{{`).trim_suffix(`}}`)
 }
 
-pub fn identify(tokens: [Token], list: SpeciesList) -> List<Mark> {
+// The `unclosed_divs` are mistakes too, and are reported in order among the others.
+pub fn identify(tokens: [Token], list: SpeciesList, unclosed_divs: [Remark]) -> List<Mark> {
   claim if succeeds { are_all_in(result, tokens) }
   claim if succeeds {
     every mark in result {
@@ -37,10 +38,11 @@ pub fn identify(tokens: [Token], list: SpeciesList) -> List<Mark> {
     }
   }
 
-  claim succeeds == every token in tokens {
-    token.kind is not :unclosed
-      and (not token.marks_name() or list.identify(words_in(token)) succeeds)
-  }
+  claim succeeds
+    == (unclosed_divs.is_empty() and every token in tokens {
+      token.kind is not :unclosed
+        and (not token.marks_name() or list.identify(words_in(token)) succeeds)
+    })
 
   var marks = List<Mark>(), mistakes = List<Remark>()
   for at, token in tokens {
@@ -59,7 +61,9 @@ pub fn identify(tokens: [Token], list: SpeciesList) -> List<Mark> {
     }
   }
 
+  mistakes.extend(unclosed_divs)
   if not mistakes.is_empty() {
+    mistakes.sort_by(mistake => mistake.token)
     fail Mistakes { findings: findings.locate(tokens, mistakes) }
   }
 

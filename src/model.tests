@@ -709,7 +709,8 @@ test "jumbled Markdown comes out as it went in, apart from its mark" (
 ) {
   plain = jumble(before) + jumble(after)
   marked = "{jumble(before)} \{\{Anax}} {jumble(after)}"
-  source = each(plain, marked)
+  drawn = each(plain, marked)
+  source = drawn + "\n:::".repeat(drawn.count(":::"))  // That closes any div.
   finished = manuscript.finish(source, list()) catch marks.Mistakes(mistakes) {
     expect source.contains("```")
     expect mistakes.findings.map(finding => finding.message) == ["this code block isn't closed"]
