@@ -564,3 +564,10 @@ test "a caption's div that's never closed is an error, and nothing is written" w
     expect read_file("out.md") is none
   })
 }
+
+test "a shortcode is copied, and a sentence may start after it" with scenarios {
+  input = "We saw \{\{Manduca sexta}}.\n\n\{\{< pagebreak >}}\n\{\{Manduca sexta}} hovers.\n"
+  stdout =
+    "We saw *Manduca sexta* (Linnaeus, 1763).\n\n\{\{< pagebreak >}}\n*Manduca sexta* hovers.\n"
+  expect_of_rivals(input, CommandResult { stdout })
+}
