@@ -70,6 +70,7 @@ Reading:
 - Manuscripts are read and written as Markdown, and a mark is `{{Apis mellifera}}`.
 - In a mark, a listed abbreviation doesn't outrank the start of another genus. If *Anopheles* is listed as `An.`, `{{An. junius}}` is still *Anax junius*, and the mark is an error if both genera have that species.
 - Fenced and inline code, math, comments, tags and addresses are copied unread. Indented code is read as prose, and a fence counts only at the start of a line, not after `-` or `>`. A mark, a comment or a code fence that's never closed is an error. A closing `:::` closes the latest div that's open, and divs that aren't a caption or an abstract needn't be closed.
+- A shortcode has to close within its paragraph. It may hold others, or have Quarto's third pair of braces.
 - Double braces in code or math get a warning if, as a mark, they'd fit one or more listed names. They're no mention, and take no initial away. Math includes what's between two stray dollar signs, as in `5$, for {{Apis}} and 6$`. Nothing in a comment gets a warning, but `<!--` inside code is just code.
 - No quotes are added in the metadata. There's a warning at each name whose `*` begins an unquoted value, list item or key, even if I typed that star, as in `**{{Apis}}**` or `*{{Apis}} in flight*`. There's none inside quotes, in a `|` or `>` block, in a `#` comment, later in a value, or for `{{!…}}`. With a style, there's also one at a name that gets a colon anywhere in an unquoted value, from its order or from its authority.
 - An entity, an escape, `--` or `---` is read as the character that it shows.

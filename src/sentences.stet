@@ -53,7 +53,7 @@ fn Reader.pass(edit self, before: [Token], token: Token, after: [Token]) {
       if not is_latex_command and not is_reference(token, after) { @is_starting = false }
     }
     :mark | :unclosed | :code_block => @is_starting = false
-    :verbatim => @pass_verbatim(token.text)
+    :verbatim => if not token.is_shortcode() { @pass_verbatim(token.text) }
     :hidden => if token.tag() is some(tag) { @pass_tag(tag) }
     :emphasis => @pass_emphasis(token.text.size, after)
     :punctuation => @pass_punctuation(before, token.shown(), after)
@@ -102,7 +102,8 @@ fn breaks_line(element: Str) -> Bool {
 
 fn Reader.pass_emphasis(edit self, size: Int, after: [Token]) {
   if after.first() is some(next)
-      and (next.kind is :word | :mark or (next.text == "(" and @run_in == 0)) {
+      and (next.kind is :word | :mark
+        or ((next.text == "(" or next.is_shortcode()) and @run_in == 0)) {
     if @is_starting or @run_in > 0 { @run_in += size }
   } else if @run_in > 0 {
     @run_in -= min(size, @run_in)

@@ -9,7 +9,7 @@ pub type Kind =
   | punctuation  // One character, however it's typed, "![", "^[", or "]" with its link's target.
   | emphasis     // A run of * or _.
   | mark         // {{…}}
-  | verbatim     // Code, math or a URL, which a reader sees, but which isn't prose.
+  | verbatim     // Code, math, a shortcode or a URL, which a reader sees, but which isn't prose.
   | hidden       // A comment, a tag, attributes or a LaTeX citation.
   | code_block
   | unclosed  // A mark, a comment or a code block that never ends.
@@ -41,6 +41,7 @@ pub fn Token.shown(self) -> Text {
 
 pub fn Token.is_comment(self) -> Bool { @text.starts_with("<!--") }
 pub fn Token.is_citation(self) -> Bool { @text.starts_with(`\cite`) }
+pub fn Token.is_shortcode(self) -> Bool { @kind is :verbatim and @text.starts_with(`{{`) }
 pub fn Token.is_number(self) -> Bool { @kind is :word and @text.bytes.all(c => c.is_digit()) }
 
 // Returns "i" for <i class="x">, and "/i" for </i> or </I>.
@@ -223,6 +224,7 @@ fn inline_token(rest: Str) -> (Kind, Int) {
     '\n' => return (:newline, 1)
     '*' | '_' => return (:emphasis, run_size(rest))
     '`' => return code_span(rest)
+    '{' if shortcode_size(rest) is some(size) => return (:verbatim, size)
     '{' => return braced(rest)
     '$' if math_size(rest) is some(size) => return (:verbatim, size)
     'h' if url_size(rest) is some(size) => return (:verbatim, size)
@@ -313,6 +315,24 @@ fn braced(rest: Str) -> (Kind, Int) {
   if has_attributes { (:hidden, end + 1) } else { (:punctuation, 1) }
 }
 
+// Reads Quarto's {{< pagebreak >}}, which may hold others, or have a third pair of braces.
+fn shortcode_size(rest: [u8]) -> Int? {
+  if rest.starts_with(`{{{<`) {
+    end = 1 + (try shortcode_size(rest[1..]))
+    return if rest.get(end) == '}' { end + 1 } else { none }
+  }
+
+  if not rest.starts_with(`{{<`) { return none }
+  var depth = 1
+  for at in 3..rest.size {
+    if rest[at..].starts_with(`{{<`) { depth += 1 }
+    if rest[at..].starts_with(`>}}`) { depth -= 1 }
+    if depth == 0 { return at + 3 }
+  }
+
+  none
+}
+
 // Follows Pandoc's rule, by which "$5 and $6" isn't math.
 fn math_size(rest: Str) -> Int? {
   if rest.starts_with("$$") { return (try rest[2..].find_bytes("$$")) + 4 }
@@ -358,7 +378,14 @@ fn ends_url(c: Char) -> Bool {
 
 fn tag_size(rest: Str, ends: AsciiSet) -> Int? {
   first = try rest.get(1)
-  end = 1 + (try rest[1..].find_in(ends))
+  var end = 1 + (try rest[1..].find_in(ends))
+
+  // The angle brackets of a shortcode aren't the tag's own.
+  while end > 2 and shortcode_size(rest.bytes[end - 2..]) is some(size) {
+    end += size - 2
+    end += try rest[end..].find_in(ends)
+  }
+
   is_tag = (first.is_letter() or first == '/') and rest[end] == '>' and not is_prose(rest[1..end])
   if is_tag { end + 1 } else { none }
 }
