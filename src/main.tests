@@ -571,3 +571,10 @@ test "a shortcode is copied, and a sentence may start after it" with scenarios {
     "We saw *Manduca sexta* (Linnaeus, 1763).\n\n\{\{< pagebreak >}}\n*Manduca sexta* hovers.\n"
   expect_of_rivals(input, CommandResult { stdout })
 }
+
+test "a word in a div's title doesn't make it an abstract" with scenarios {
+  fence = `::: {.callout-note title="An abstract view"}`
+  input = "We saw \{\{Manduca sexta}}.\n\n{fence}\nWe fed \{\{Manduca sexta}}.\n:::\n"
+  stdout = "We saw *Manduca sexta* (Linnaeus, 1763).\n\n{fence}\nWe fed *M. sexta*.\n:::\n"
+  expect_of_rivals(input, CommandResult { stdout })
+}
