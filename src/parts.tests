@@ -289,3 +289,44 @@ test "a part is the text, an abstract or a caption, however it begins" {
 }
 
 expect roles_of("# Abstract\nIn X ![X](a.png) and X.") == "abstract caption abstract"
+
+table Word | text: Str {
+  abstract | "abstract"
+  caption  | "Caption"
+  class    | ".caption"
+  file     | "my.abstract"
+  id       | "#fig-a"
+  brace    | "}"
+  plain    | "view"
+}
+
+table Quoting | open: Str         | close: Str {
+  double      | `title="`         | `"`
+  single      | "title='"         | "'"
+  escaped     | `title="a \" `    | `"`
+  apostrophe  | `title="A bee's ` | `"`
+  spaced      | `title = "`       | `"`
+  unnamed     | `"`               | `"`
+}
+
+test "a div's role comes from its classes, whatever its values say" (
+  values: List<(Quoting, List<Word>)>,
+) {
+  (class, role) = each(
+    ("", "text"),
+    (".callout-note", "text"),
+    (".abstract", "abstract"),
+    (".caption", "caption"),
+  )
+  quoted = values
+    .map(
+      ((quoting, words)) => quoting.open + words.map(word => word.text).join(" ") + quoting.close
+    )
+    .join(" ")
+  attributes = each("{class} {quoted} a=b", "a=b {quoted} {class}")
+
+  // The div's closing fence would end the outer one, if its opening fence weren't read as one.
+  div = "::: \{{attributes}}\nIn X.\n:::\n"
+  expect roles_of("{div}In X.") == "{role} text"
+  expect roles_of("::: caption\n{div}In X.\n:::").ends_with(" caption")
+}
