@@ -60,6 +60,7 @@ Parts:
 - `**Key-words**` and `**Index Terms**` are bold headings too, so they can end an abstract. The other labels in bold aren't.
 - Labels, images and headings inside a `<figcaption>` are all in that one caption, and the text after it belongs to the part that it interrupted. One that's never closed ends with its paragraph. A table's `<caption>` is read in the same way.
 - In a `:::` div whose id begins `fig-` or `tbl-`, the paragraph just before the closing `:::` is one caption, with any first line in bold. Only comments and footnotes may come between. If the div ends in code, a pipe, grid or HTML table, a bulleted or numbered list or a quotation, or is never closed, it has no such caption. A `:::` counts only at the start of a line.
+- No value makes a div an abstract or a caption, even in `class="abstract"`.
 - Attributes in braces after an image make no difference to the text below it. A name inside them, in a link's title or in a tag is written as in a heading, and isn't a first mention.
 - A caption may be a list's item, and then ends with it. In a quotation, it lasts until the next label or the quotation's end.
 - A table's cells belong to the text around them.

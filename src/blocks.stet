@@ -221,22 +221,16 @@ fn is_informal_heading(line: [Token], text: Str, title: Str) -> Bool {
 const class_separators = ascii_set(" \t:.\{}")
 
 fn div_fence(line: Str) -> Kind {
+  if line.trim_chars(class_separators).is_empty() { return :div_end }
   attributes = split_attributes(line)
-  is_figure = attributes.any(attribute => figures.is_id(attribute))
 
-  // A figure's description may have the word "caption", which isn't a class.
-  names: Text = if is_figure {
-    attributes.filter(each => not each.has('=')).join(" ")
-  } else {
-    line
-  }
-
+  // A value may have the word "caption", which isn't a class.
+  names = attributes.filter(attribute => not attribute.has('=')).join(" ").lower_ascii()
   classes = names.split_in(class_separators).filter(class => not class.is_empty())
-  if classes.is_empty() and not is_figure { return :div_end }
-  :div_start(classes.map(class => class.lower_ascii()), is_figure)
+  :div_start(classes.map(class => "{class}"), attributes.any(attribute => figures.is_id(attribute)))
 }
 
-// A value in quotes stays in one piece, without its quotes.
+// A value in quotes stays in one piece, without its quotes, and has an = even if it has no key.
 fn split_attributes(line: Str) -> List<Text> {
   var attributes = List<Text>(), attribute = "", quote: Char? = none, is_escaped = false
   for c in line.chars {
@@ -244,6 +238,9 @@ fn split_attributes(line: Str) -> List<Text> {
       quote = none
     } else if quote is none and c is '"' | '\'' and attribute.ends_with("=") {
       quote = c
+    } else if quote is none and c is '"' | '\'' and attribute.is_empty() {
+      quote = c
+      attribute = "="
     } else if quote is none and c is ' ' | '\t' | '{' | '}' {
       attributes.push(replace(edit attribute, ""))
     } else {
