@@ -578,3 +578,15 @@ test "a word in a div's title doesn't make it an abstract" with scenarios {
   stdout = "We saw *Manduca sexta* (Linnaeus, 1763).\n\n{fence}\nWe fed *M. sexta*.\n:::\n"
   expect_of_rivals(input, CommandResult { stdout })
 }
+
+test "an authority with an italic tag is refused" with scenarios {
+  with_tool(() => {
+    write_file(
+      "list.csv",
+      "genus,species,authority\nManduca,sexta,\"(Linnaeus, 1763)\"\n"
+        + "Apis,mellifera,\"Li <i>et al.</i>, 2015\"\n",
+    )
+    expect run_command("-s list.csv", input: `We saw {{Manduca sexta}}.`)
+      == failure("list.csv:3: error: an authority is never in italics, so it can't hold *, _ or <")
+  })
+}
