@@ -1,4 +1,7 @@
+import ./blocks
 import ./fixtures { insects, mosquitoes }
+import ./italics
+import ./tokens { split }
 
 fn refusal(text: Str, with_families: Bool = false) -> Text {
   _ = parse(text, with_families) catch e { return "{e.line}: {e.message}" }
@@ -81,6 +84,29 @@ test "a mistake in an order or a family only matters if they're wanted" {
   )
   expect refusal(classified + row, with_families: true) == "3: {message}"
   expect refusal(classified + row) == "accepted"
+}
+
+table Piece   | text: Str            | is_markup: Bool {
+  word        | "Li"                 | false
+  others      | " et al. "           | false
+  year        | "(2015) & [1808]"    | false
+  stars       | "*a*"                | true
+  underscores | " _a_ "              | true
+  tags        | "<i>a</i>"           | true
+  long_tags   | "<EM class=a>a</EM>" | true
+}
+
+test "nothing that's added after a name is accepted with italics of its own" (pieces: List<Piece>) {
+  column = each("authority", "order", "family")
+  rows = "genus,species,{column}\nApis,cerana,{pieces.map(piece => piece.text).join("")}"
+  list = parse(rows, with_families: true) catch _ {
+    expect pieces.any(piece => piece.is_markup)
+    return
+  }
+
+  Name { authority, order, family, .. } = list.identify("Apis cerana")
+  added = split(authority else order else family else "")
+  expect italics.find(added, blocks.split(added)).all(slant => slant is :upright)
 }
 
 const abbreviated = "genus,species,Abbreviation\n"
