@@ -80,16 +80,18 @@ fn read_name(row: csv.Reader) -> Name {
     fail ListError { line, message: "expected a species such as mellifera, not \"{species}\"" }
   }
 
-  if authority.has('*') or authority.has('_') {
-    fail ListError { line, message: "an authority is never in italics, so it can't hold * or _" }
+  if may_hold_italics(authority) {
+    fail ListError { line, message: "an authority is never in italics, so it can't hold *, _ or <" }
   }
 
   Name { genus, species: unless_empty(species), authority: unless_empty(authority) }
 }
 
+fn may_hold_italics(text: Str) -> Bool { text.has('*') or text.has('_') or text.has('<') }
+
 fn read_taxon(row: csv.Reader, column: Str) -> Text? {
   taxon = cell(row, column)
-  if taxon.has('*') or taxon.has('_') or taxon.has('<') {
+  if may_hold_italics(taxon) {
     message = "the {column} is never in italics, so it can't hold *, _ or <"
     fail ListError { line: row.line, message }
   }

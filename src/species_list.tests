@@ -51,7 +51,7 @@ test "a mistake in the list is reported with its line" {
   expect refusal(header + "apis,cerana,") == `2: expected a genus such as Apis, not "apis"`
   expect refusal(header + "Apis,sp.,") == `2: expected a species such as mellifera, not "sp."`
   expect refusal(header + "Apis,cerana,*F.*")
-    == "2: an authority is never in italics, so it can't hold * or _"
+    == "2: an authority is never in italics, so it can't hold *, _ or <"
   expect refusal(header + "Apis,cerana,F.\nApis,cerana,L.")
     == "3: Apis cerana is already listed with a different authority"
   expect refusal(header + "Apis,cerana,Fabricius, 1793")
