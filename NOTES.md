@@ -76,7 +76,7 @@ Reading:
 - No quotes are added in the metadata. There's a warning at each name whose `*` begins an unquoted value, list item or key, even if I typed that star, as in `**{{Apis}}**` or `*{{Apis}} in flight*`. There's none inside quotes, in a `|` or `>` block, in a `#` comment, later in a value, or for `{{!…}}`. With a style, there's also one at a name that gets a colon anywhere in an unquoted value, from its order or from its authority.
 - An entity, an escape, `--` or `---` is read as the character that it shows.
 - Flagged names are the listed species, in full or abbreviated, the listed genera, and any two words in italics that look like a Latin name. A subspecies is flagged by its first two words, or as in `A. m. carnica`. So is a listed name that's only partly marked, as in `{{Apis}} mellifera`. The reference list is checked too. An unlisted genus in plain type isn't found.
-- An unlisted, abbreviated name with just one of its words in italics is flagged only if its species has a usual Latin ending and at least four letters, so that `*Nature*. doi` isn't. Italics that open or close in the middle of a word split it in two.
+- An unlisted, abbreviated name with just one of its words in italics is flagged only if its species has a usual Latin ending and at least four letters, so that `*Nature*. doi` isn't. A word that italics split into three or more pieces isn't read whole.
 - An unlisted name of one word or three in italics isn't flagged, nor is one whose species has an unusual ending, as in *Aglais io*. Such a genus takes no initial away, and nor does an unlisted one in `{{!…}}`.
 - The list may be separated by commas, semicolons or tabs. Other columns are ignored, and a row with no species lists just its genus. Names use the letters A to Z, and a species may have a hyphen. A name that's listed with two different authorities is an error, and so is an authority that holds `*`, `_` or `<`.
 - For `--out`, `{{!…}}` is a mark too, and so are a `{{` that's never closed and double braces after a comment or a code fence that's never closed. The file there may be in Latin-1 or UTF-16, and one that can't be read isn't replaced.

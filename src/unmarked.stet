@@ -4,7 +4,7 @@ import ./italics { Slant }
 import ./marks { Mark }
 import ./name { Genus, is_epithet, is_genus }
 import ./species_list { SpeciesList }
-import ./tokens { Token, split }
+import ./tokens { Token, split, text_of }
 
 pub type Kind = listed | partly_marked | unlisted | intended
 
@@ -40,7 +40,8 @@ pub fn find(tokens: [Token], slants: [Slant], list: SpeciesList) -> List<Sightin
 
     if token.kind is not :word { continue }
     pair = read_pair(tokens, at)
-    species = listed_species(pair, list) else listed_subspecies(pair, tokens, list)
+    mended = read_mended_pair(tokens, at)
+    species = listed_name(mended, tokens, list) else listed_name(pair, tokens, list)
 
     // A species may have another genus as its prefix, as in "Aedes-Musca domestica".
     if species is not none
@@ -51,6 +52,7 @@ pub fn find(tokens: [Token], slants: [Slant], list: SpeciesList) -> List<Sightin
 
     sighting = species
       else listed_genus(token.text, at, list)
+      else unlisted_species(mended, tokens, slants, list)
       else unlisted_species(pair, tokens, slants, list)
     if sighting is some(found) { sightings.push(found) }
   }
@@ -88,6 +90,30 @@ fn read_pair(tokens: [Token], first: Size) -> Pair? {
   Pair { first, last, genus: "{after_hyphen else word}{dot}", species: tokens[last].text }
 }
 
+// Reads an abbreviated name with a word that italics split, as in "*An. gambia*e". The pieces may
+// also be two words that lack a space, so this doesn't take the place of `read_pair`.
+fn read_mended_pair(tokens: [Token], first: Size) -> Pair? {
+  genus_end = end_of_word(tokens, first)
+  stop = try full_stop_after(tokens, genus_end)
+  species = try next_word(tokens, stop + 1)
+  last = end_of_word(tokens, species)
+  if genus_end == first and last == species { return none }
+  (word, after_hyphen) = joined(tokens[first..=genus_end]).cut_last('-')
+  Pair { first, last, genus: "{after_hyphen else word}.", species: joined(tokens[species..=last]) }
+}
+
+// Returns the word's second token if italics split it, or else its own. An _ there isn't italics.
+fn end_of_word(tokens: [Token], word: Size) -> Size {
+  start = word + 1
+  gap = tokens[start..].find_where(
+    token => not token.text.starts_with("*") and token.tag() is not some("i" | "em" | "/i" | "/em")
+  ) else return word
+  next = tokens[start + gap]
+  if gap > 0 and next.kind is :word and next.text[0].is_letter() { start + gap } else { word }
+}
+
+fn joined(pieces: [Token]) -> Text { text_of(pieces.filter(token => token.kind is :word)) }
+
 // Returns the position of the word's full stop. Italics may open or close between the two.
 fn full_stop_after(tokens: [Token], word: Size) -> Size? {
   start = word + 1
@@ -115,8 +141,12 @@ fn stems(word: Str) -> List<Str> {
   found
 }
 
-fn listed_species(words: Pair?, list: SpeciesList) -> Sighting? {
+fn listed_name(words: Pair?, tokens: [Token], list: SpeciesList) -> Sighting? {
   pair = try words
+  listed_species(pair, list) else listed_subspecies(pair, tokens, list)
+}
+
+fn listed_species(pair: Pair, list: SpeciesList) -> Sighting? {
   initial = pair.genus.first_chars(1)
   genus = initial.upper_ascii() + pair.genus[initial.size..].lower_ascii()
   species = pair.species.lower_ascii()
@@ -131,20 +161,24 @@ fn listed_species(words: Pair?, list: SpeciesList) -> Sighting? {
 }
 
 // Finds "A. m. carnica".
-fn listed_subspecies(words: Pair?, tokens: [Token], list: SpeciesList) -> Sighting? {
-  pair = try words
+fn listed_subspecies(pair: Pair, tokens: [Token], list: SpeciesList) -> Sighting? {
   if pair.genus[0] is not 'A'..='Z' or not is_epithet(pair.species) { return none }
   stop = try full_stop_after(tokens, pair.last)
-  last = tokens[try next_word(tokens, stop + 1)].text
-  names = stems(last)
-    .filter(stem => is_epithet(stem))
-    .flat_map(stem => list.subspecies(pair.genus, pair.species, stem))
-  if names.is_empty() { return none }
-  Sighting {
-    token: pair.first,
-    written: "{pair.genus} {pair.species}. {last}",
-    genera: names.map(name => name.genus),
+  start = try next_word(tokens, stop + 1)
+  for end in Set.of([end_of_word(tokens, start), start]) {
+    last = joined(tokens[start..=end])
+    names = stems(last)
+      .filter(stem => is_epithet(stem))
+      .flat_map(stem => list.subspecies(pair.genus, pair.species, stem))
+    if names.is_empty() { continue }
+    return Sighting {
+      token: pair.first,
+      written: "{pair.genus} {pair.species}. {last}",
+      genera: names.map(name => name.genus),
+    }
   }
+
+  none
 }
 
 fn listed_genus(word: Str, token: Size, list: SpeciesList) -> Sighting? {

@@ -144,15 +144,18 @@ test "an abbreviated name is seen in each kind of italics" (name: Forgotten) {
 test "an abbreviated name is seen if its italics miss some letters" (name: Forgotten) {
   (open, close) = each(("*", "*"), ("<i>", "</i>"))
   words = name.pieces.replace("|", "")
-  for at in 1..words.size {
-    if not words[at - 1].is_letter() or not words[at].is_letter() { continue }
-    expect_seen(name, "{open}{words[..at]}{close}{words[at..]}")
-    expect_seen(name, "{words[..at]}{open}{words[at..]}{close}")
-  }
+  at = each(1..words.size)
+  if not words[at - 1].is_letter() or not words[at].is_letter() { return }
+  (before, after) = (words[..at], words[at..])
+  expect_seen(name, each("{open}{before}{close}{after}", "{before}{open}{after}{close}"))
 }
 
 test "a word that's run into a name's italics doesn't hide it" {
   expect_flagged(each("*A. mellifera*was", "*A. m. carnica*was", "wild*A. mellifera*"))
+}
+
+test "a citation's number after the italics isn't part of the name" {
+  expect_seen(:listed_letters, "*An. gambiae*12")
 }
 
 test "italics on either side of a full stop needn't be a name" {
