@@ -35,3 +35,17 @@ test "$(wc -l < warnings)" -eq 676
 awk 'NR == 1 { print $0 ",abbreviation"; next } { print $0 "," substr($0, 1, 1) "xx" }' list.csv > short.csv
 "$PROGRAM" -s short.csv paper.md -o short.md
 sed '/^Figure/s/\. volans/xx. volans/' out.md | cmp - short.md
+
+# Here each caption is a bold title and its legend, after keywords and a shortcode. The result has
+# braces and no marks, so it can be replaced, but the manuscript can't.
+awk '/^Figure/ {
+  print "## Keywords\n\n- flight\n\n- male {{Aaoptera volans}}\n\n{{< pagebreak >}}\n"
+  sub(/\. /, ". Wings**\n\n")
+  print "**" $0
+  next
+} { print }' paper.md > titled.md
+"$PROGRAM" -s list.csv titled.md -o titled-out.md
+"$PROGRAM" -s list.csv titled.md -o titled-out.md
+test "$(grep -c '^The wing of \*..optera volans\*, .* \*[A-Z]\. volans\*' titled-out.md)" = 20000
+test "$(grep -c '^- male \*Aaoptera volans\*$' titled-out.md)" = 20000
+"$PROGRAM" -s list.csv paper.md -o titled.md 2>&1 | grep -q 'would overwrite a marked manuscript'
