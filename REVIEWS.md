@@ -1,5 +1,7 @@
 # Reviews
 
+Mended since these reviews: bugs 1, 2, 4, 11, 12 and 15, `*An. junius*` beside a typed `*An. stephensi*`, Quarto's shortcodes, and `--out` replacing a marked manuscript. The owner has settled that a listed abbreviation is dropped with no warning. All else is still open.
+
 ## 2027-01-08, after customary abbreviations (33b949f)
 
 I ran some 400 handwritten cases through the built command: listed abbreviations and their errors, odd lists, captions, abstracts, metadata, sentence starts, italics, typed authors, styles, links, pipes and its own output. 60,000 jumbled manuscripts gave no panic or hang. Images embedded as 4 MB of text, tables of 50,000 rows and a list of 200,000 species each took under a second. I found nothing wrong in reading the `abbreviation` column, or in choosing a form. I had no Pandoc, so nothing was rendered.
