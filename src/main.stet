@@ -77,12 +77,18 @@ fn read_input(path: Path?, out: Path?) -> List<u8> {
 fn read_replaced(out: Path?) -> Text {
   path = out else return ""
   existing = io.stat(path) else return ""
-  if existing.kind is not :file or existing.size == 0 { return "" }
+  if existing.kind is not :file or existing.size == 0 { "" } else { decode(io.read(path)) }
+}
 
-  // The file needn't be UTF-8. In UTF-16, each brace has a zero beside it.
-  var bytes = io.read(path)
-  bytes.retain(byte => byte != 0)
-  bytes.utf8_lossy()
+// A file that isn't UTF-8 can't be an input, but may still hold marks.
+fn decode(bytes: [u8]) -> Text {
+  match bytes {
+    [0xff, 0xfe, ..] => Text.from_utf16(bytes[2..].chunks(2).filter_map(unit => unit.le16(0)))
+    [0xfe, 0xff, ..] => Text.from_utf16(bytes[2..].chunks(2).filter_map(unit => unit.be16(0)))
+
+    // In UTF-16 with no byte order mark, each brace has a zero beside it.
+    else => bytes.filter(byte => byte != 0).utf8_lossy()
+  }
 }
 
 fn write(out: Path?, text: Str) { io.save_or_print(out, add => add(text)) }

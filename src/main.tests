@@ -125,7 +125,7 @@ table Ending     | text: Str              | is_marked: Bool {
   behind_fence   | "~~~\na\n\n\{\{Apis}}" | true
 }
 
-type Encoding = utf8 | latin1 | utf16
+type Encoding = utf8 | latin1 | utf16 | utf16_big | utf16_bare
 
 fn Encoding.apply(self, text: Str) -> List<u8> {
   latin1 = text.char_list().map(c => u8(Int(c)))
@@ -133,6 +133,8 @@ fn Encoding.apply(self, text: Str) -> List<u8> {
     :utf8 => copy text.bytes
     :latin1 => latin1
     :utf16 => concat([[0xff, 0xfe], latin1.flat_map(c => [c, 0])])
+    :utf16_big => concat([[0xfe, 0xff], latin1.flat_map(c => [0, c])])
+    :utf16_bare => latin1.flat_map(c => [c, 0])
   }
 }
 
@@ -154,6 +156,14 @@ test "a file is replaced just if it holds no mark, whatever the run reads" (
       expect outcome == CommandResult {}
       expect read_file("out.md") == finished_text
     }
+  })
+}
+
+test "a byte order mark doesn't hide a fence on the first line" with scenarios {
+  encoding = each(Encoding.utf16, :utf16_big)
+  with_tool(() => {
+    write_file("out.md", encoding.apply(Held.fenced.text))
+    expect run_command("-s list.csv in.md -o out.md") == CommandResult {}
   })
 }
 
