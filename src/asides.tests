@@ -1,19 +1,5 @@
 // Tries each way of setting out keywords or a running title, ahead of the running text.
-import ./fixtures { credited_insects }
-import ./manuscript
-import ./species_list
-
-// In a draft, each mention of the moth is written as the form that it should get.
-fn expect_forms(draft: Str) {
-  moth = `{{Manduca sexta}}`
-  source = draft.replace("@first", moth).replace("@aside", moth).replace("@later", moth)
-  text = draft
-    .replace("@first", "*Manduca sexta* (Linnaeus, 1763)")
-    .replace("@aside", "*Manduca sexta*")
-    .replace("@later", "*M. sexta*")
-  expect manuscript.finish(source, species_list.parse(credited_insects))
-    == manuscript.Finished { text, warnings: [] }
-}
+import ./drafts { expect_forms }
 
 table Words     | text: Str {
   keywords      | "Keywords"

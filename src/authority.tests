@@ -1,26 +1,22 @@
 // Tries typed authors in whole manuscripts.
+import ./drafts { finished, flagged, written }
 import ./fixtures { credited_insects }
 import ./manuscript { Finished }
-import ./species_list
-
-fn finished(text: Str) -> Finished {
-  manuscript.finish(text, species_list.parse(credited_insects))
-}
 
 test "an author that's typed without the year isn't repeated" {
   source = `We kept {{Musca domestica}} Linnaeus, {{Episyrphus balteatus}} (De Geer) and `
     + `{{Anax junius}} (Drury). Only {{Anax junius}} ate {{Musca domestica}}.`
   text = "We kept *Musca domestica* Linnaeus, *Episyrphus balteatus* (De Geer) and "
     + "*Anax junius* (Drury). Only *A. junius* ate *M. domestica*."
-  expect finished(source) == Finished { text, warnings: [] }
+  expect finished(source, credited_insects) == Finished { text, warnings: [] }
 }
 
 test "a citation of the author isn't the name's authority" {
-  expect finished(`We kept {{Drosophila hydei}} (Sturtevant, 1942).`).text
+  expect written(`We kept {{Drosophila hydei}} (Sturtevant, 1942).`, credited_insects)
     == "We kept *Drosophila hydei* Sturtevant, 1921 (Sturtevant, 1942)."
-  expect finished(`Figure 1. Wing of {{Anax junius}} (Drury et al., 2015).`).text
+  expect written(`Figure 1. Wing of {{Anax junius}} (Drury et al., 2015).`, credited_insects)
     == "Figure 1. Wing of *Anax junius* (Drury, 1773) (Drury et al., 2015)."
-  expect finished(`Figure 2. In {{Anax junius}}, Drury found a spot.`).text
+  expect written(`Figure 2. In {{Anax junius}}, Drury found a spot.`, credited_insects)
     == "Figure 2. In *Anax junius* (Drury, 1773), Drury found a spot."
 }
 
@@ -32,21 +28,23 @@ test "a typed author is treated as a typed L. is, in italics too" {
     ("{fly}&nbsp;(<i>{author}</i>)", "*Musca domestica*&nbsp;(<i>{author}</i>)"),
     ("*{fly} {author}*", "*Musca domestica {author}*"),
   )
-  result = finished("We kept {source} and {fly}.")
+  result = finished("We kept {source} and {fly}.", credited_insects)
   expect result.text == "We kept {text} and *M. domestica*."
   expect result.warnings.map(warning => warning.message)
     == ["the naming author and year shouldn't be in italics"]
 }
 
 test "an author and year that are typed just after a passage in italics aren't added later" {
-  expect finished(`We kept *wild {{Anax junius}}* (Drury, 1773) and {{Anax junius}}.`)
-    == Finished { text: "We kept *wild Anax junius* (Drury, 1773) and *A. junius*.", warnings: [] }
+  expect finished(
+    `We kept *wild {{Anax junius}}* (Drury, 1773) and {{Anax junius}}.`,
+    credited_insects,
+  ) == Finished { text: "We kept *wild Anax junius* (Drury, 1773) and *A. junius*.", warnings: [] }
 }
 
 test "a typed author counts in its own part alone" {
-  expect finished(`We kept {{Anax junius}} (Drury). ![{{Anax junius}}](a.png)`).text
+  expect written(`We kept {{Anax junius}} (Drury). ![{{Anax junius}}](a.png)`, credited_insects)
     == "We kept *Anax junius* (Drury). ![*Anax junius* (Drury, 1773)](a.png)"
-  expect finished(`<figcaption>{{Anax junius}}</figcaption> Drury saw it.`).text
+  expect written(`<figcaption>{{Anax junius}}</figcaption> Drury saw it.`, credited_insects)
     == "<figcaption>*Anax junius* (Drury, 1773)</figcaption> Drury saw it."
 }
 
@@ -91,6 +89,8 @@ table Author  | listed: Str                      | typed: Str {
   spelled_out | "L., 1775"                       | "Linnaeus"
   capitals    | "Müller, 1775"                   | "MÜLLER"
 }
+
+fn Author.list(self) -> Text { "genus,species,authority\nAnax,junius,\"{@listed}\"" }
 
 // What's between the mark and the author.
 table Gap   | text: Str        | is_just_spacing: Bool {
@@ -147,8 +147,7 @@ test "the listed authority is added unless it's typed as the name's own" (
   year = if date is :listed and not gap.is_just_spacing { "" } else { date.text }
   typed = "{gap.text}{wrapper.open}{author.typed}{year}{wrapper.close}{ending.text}"
   added = if gap.is_just_spacing and not date.is_citation { "" } else { " {author.listed}" }
-  list = species_list.parse("genus,species,authority\nAnax,junius,\"{author.listed}\"")
-  expect manuscript.finish("We kept \{\{Anax junius}}{typed} \{\{Anax junius}}.", list)
+  expect finished("We kept \{\{Anax junius}}{typed} \{\{Anax junius}}.", author.list())
     == Finished { text: "We kept *Anax junius*{added}{typed} *A. junius*.", warnings: [] }
 }
 
@@ -156,24 +155,18 @@ expect typed_in(" M&uuml;ller, 1775", listed: "Müller, 1775") == :author_and_ye
 
 test "the authority isn't lost to text that only looks like it" {
   following = each(" (L. Smith, pers. comm.)", "\n\nLinnaeus (1763) saw it.", "</td><td>wild")
-  expect finished("In \{\{Manduca sexta}}{following}").text
+  expect written("In \{\{Manduca sexta}}{following}", credited_insects)
     == "In *Manduca sexta* (Linnaeus, 1763){following}"
 }
 
 test "an authority with initials or in capitals isn't doubled" {
   typed = each("(D. Drury, 1773)", "(DRURY, 1773)")
-  expect finished("In \{\{Anax junius}} {typed}").text == "In *Anax junius* {typed}"
+  expect written("In \{\{Anax junius}} {typed}", credited_insects) == "In *Anax junius* {typed}"
 }
 
-expect finished(`In {{Anax junius}} (Drury, *1773*)`).warnings.map(warning => warning.column)
+expect finished(`In {{Anax junius}} (Drury, *1773*)`, credited_insects).warnings
+    .map(warning => warning.column)
   == [29]
-
-fn finished_with(author: Author, source: Str) -> Finished {
-  manuscript.finish(
-    source,
-    species_list.parse("genus,species,authority\nAnax,junius,\"{author.listed}\""),
-  )
-}
 
 test "nothing past the end of a paragraph, an item or a caption is the name's authority" (
   author: Author,
@@ -181,7 +174,7 @@ test "nothing past the end of a paragraph, an item or a caption is the name's au
 ) {
   end = each("\n\n", "\n- ", "\n* ", "\n# ", "</p><p>", "</li><li>", "</figcaption>")
   following = "{end}{author.typed}{date.text}"
-  expect finished_with(author, "In \{\{Anax junius}}{following}").text
+  expect written("In \{\{Anax junius}}{following}", author.list())
     == "In *Anax junius* {author.listed}{following}"
 }
 
@@ -192,7 +185,7 @@ test "a typed authority is flagged wherever its italics begin" (
 ) {
   name = if is_author_slanted { "*{author.typed}*" } else { "{author.typed}" }
   typed = " ({each("", "D. ", "J.C. ")}{name}, {if is_year_slanted { "_1775_" } else { "1775" }})"
-  result = finished_with(author, "In \{\{Anax junius}}{typed} *in vivo*")
+  result = finished("In \{\{Anax junius}}{typed} *in vivo*", author.list())
   expect result.text == "In *Anax junius*{typed} *in vivo*"
   expect result.warnings.size == if is_author_slanted or is_year_slanted { 1 } else { 0 }
 }
@@ -203,11 +196,11 @@ test "an initial that begins someone's name in brackets isn't the author" {
   expect typed_in(each(" (L.) Smith", " L. Smith found", " (L.; Diptera)"), listed) == :author
 }
 
-expect finished_with(:many, `In {{Anax junius}} Smith *et al.*, 1775`).warnings == []
-expect finished(`In {{Musca domestica}} L., *1758*`).warnings.size == 1
+expect flagged(`In {{Anax junius}} Smith *et al.*, 1775`, Author.many.list()) == []
+expect finished(`In {{Musca domestica}} L., *1758*`, credited_insects).warnings.size == 1
 
 test "an authority that's joined to its mark isn't added later" {
   typed = each("Drury", "Drury, 1773", "–Drury, 1773")
-  expect finished("In \{\{Anax junius}}{typed} and \{\{Anax junius}}").text
+  expect written("In \{\{Anax junius}}{typed} and \{\{Anax junius}}", credited_insects)
     == "In *Anax junius*{typed} and *A. junius*"
 }

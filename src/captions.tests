@@ -1,24 +1,21 @@
-// Tries captions in whole manuscripts, whose main text has already named the moth.
+// Tries each kind of caption, and where it begins and ends.
+import ./drafts { eastern_bee, finished, full_eastern_bee, full_moth, moth }
 import ./fixtures { credited_insects }
 import ./layouts { Container, Opening }
-import ./manuscript
-import ./species_list
 
-const moth = `{{Manduca sexta}}`
-const full_moth = "*Manduca sexta* (Linnaeus, 1763)"
-const bee = `{{Apis cerana}}`
-const full_bee = "*Apis cerana* Fabricius, 1793"
-
-fn written(text: Str) -> Text {
-  finished = manuscript.finish("We saw {moth} fly.\n\n{text}", species_list.parse(credited_insects))
-  expect finished.warnings == []
-  finished.text.trim_prefix("We saw {full_moth} fly.\n\n")
+// Returns what's written for the text, once the main text has named the moth.
+fn after_moth(text: Str) -> Text {
+  result = finished("We saw {moth} fly.\n\n{text}", credited_insects)
+  expect result.warnings == []
+  result.text.trim_prefix("We saw {full_moth} fly.\n\n")
 }
 
 test "a caption with panels stands apart from the main text" {
-  expect written("**Fig. 1** (A–C) Wings of {moth} and {bee}.\n\nWe also saw {bee} and {moth}.\n")
-    == "**Fig. 1** (A–C) Wings of {full_moth} and {full_bee}.\n\n"
-      + "We also saw {full_bee} and *M. sexta*.\n"
+  expect after_moth(
+    "**Fig. 1** (A–C) Wings of {moth} and {eastern_bee}.\n\nWe also saw {eastern_bee} and {moth}.\n"
+  )
+    == "**Fig. 1** (A–C) Wings of {full_moth} and {full_eastern_bee}.\n\n"
+      + "We also saw {full_eastern_bee} and *M. sexta*.\n"
 }
 
 test "a caption's panels come in many journals' styles" {
@@ -29,13 +26,14 @@ test "a caption's panels come in many journals' styles" {
     "**Fig. 4** **a**–**c** wings",
     "Figure 5 (A–C) Wings",
   )
-  expect written("{opening} of {moth}, and the wake of {moth}.\n")
+  expect after_moth("{opening} of {moth}, and the wake of {moth}.\n")
     == "{opening} of {full_moth}, and the wake of *M. sexta*.\n"
 }
 
 test "a sentence about a figure's panels is main text" {
   subject = each("Figure 1 (A–C)", "**Figure 1**", "Figure 2A,B")
-  expect written("{subject} shows {moth} in flight.\n") == "{subject} shows *M. sexta* in flight.\n"
+  expect after_moth("{subject} shows {moth} in flight.\n")
+    == "{subject} shows *M. sexta* in flight.\n"
 }
 
 test "a caption may be under an image that has a size" {
@@ -44,11 +42,11 @@ test "a caption may be under an image that has a size" {
     "![](b.png)\{#fig:wake width=\"8cm\"}\n**Figure 2.** Wake",
     "![wing](a.png) \{height=0.5\\textheight\{}} \n**Fig. 2.1** (**a**) wings",
   )
-  expect written("{opening} of {moth}.\n") == "{opening} of {full_moth}.\n"
+  expect after_moth("{opening} of {moth}.\n") == "{opening} of {full_moth}.\n"
 }
 
 test "a figcaption may have blank lines" {
-  expect written("<figcaption>\n\nWing of {moth}.\n\n</figcaption>")
+  expect after_moth("<figcaption>\n\nWing of {moth}.\n\n</figcaption>")
     == "<figcaption>\n\nWing of {full_moth}.\n\n</figcaption>"
 }
 
@@ -59,12 +57,12 @@ test "a figcaption's paragraphs are one caption, and the main text goes on after
 
     Figure 1. Wing of {moth}.
 
-    The wake of {moth} is wider than that of {bee}.
+    The wake of {moth} is wider than that of {eastern_bee}.
 
     </figcaption>
     </figure>
 
-    We also saw {bee} and {moth}.
+    We also saw {eastern_bee} and {moth}.
     """
   expected = """
     <figure>
@@ -72,51 +70,51 @@ test "a figcaption's paragraphs are one caption, and the main text goes on after
 
     Figure 1. Wing of {full_moth}.
 
-    The wake of *M. sexta* is wider than that of {full_bee}.
+    The wake of *M. sexta* is wider than that of {full_eastern_bee}.
 
     </figcaption>
     </figure>
 
-    We also saw {full_bee} and *M. sexta*.
+    We also saw {full_eastern_bee} and *M. sexta*.
     """
-  expect written(source) == expected
+  expect after_moth(source) == expected
 }
 
 test "a sentence starts after a figcaption that has no full stop" {
   caption = "<figcaption>" + each("Wing", "Figure 1. Wing", "\n\nWing\n\n") + "</figcaption>"
-  expect written("{caption}\n{moth} flies.") == "{caption}\n*Manduca sexta* flies."
+  expect after_moth("{caption}\n{moth} flies.") == "{caption}\n*Manduca sexta* flies."
 }
 
 test "a tag may be in capitals" {
-  expect written("<FIGCAPTION>Wing of <I>{moth}</I></FIGCAPTION>")
+  expect after_moth("<FIGCAPTION>Wing of <I>{moth}</I></FIGCAPTION>")
     == "<FIGCAPTION>Wing of {full_moth}</FIGCAPTION>"
 }
 
 test "captions may be in a list or a quotation" {
   lead = each("- ", "1. ", "> ")
-  expect written("{lead}**Figure 1.** Wing of {moth}.\n{lead}**Figure 2.** Wake of {moth}.")
+  expect after_moth("{lead}**Figure 1.** Wing of {moth}.\n{lead}**Figure 2.** Wake of {moth}.")
     == "{lead}**Figure 1.** Wing of {full_moth}.\n{lead}**Figure 2.** Wake of {full_moth}."
 }
 
 test "each item reads its label as a paragraph would" (container: Container, opening: Opening) {
   is_caption = opening.is_caption() and container is not :cells  // A cell holds no caption.
   name = if is_caption { full_moth } else { "*M. sexta*" }
-  expect written(container.around(["Wings", "{opening.source()} of {moth}"]))
+  expect after_moth(container.around(["Wings", "{opening.source()} of {moth}"]))
     == container.around(["Wings", "{opening.source()} of {name}"])
 }
 
 test "a label may have a dash with no space, or cover several figures" {
   label = each("Figure 1–", "Figure 1- ", "Figs 1–4. ")
-  expect written("{label}Wing of {moth}.") == "{label}Wing of {full_moth}."
+  expect after_moth("{label}Wing of {moth}.") == "{label}Wing of {full_moth}."
 }
 
 test "a reference that's wrapped onto the next line isn't a label" {
-  expect written("See Suppl.\nFig. 1. It shows {moth}.")
+  expect after_moth("See Suppl.\nFig. 1. It shows {moth}.")
     == "See Suppl.\nFig. 1. It shows *M. sexta*."
 }
 
 test "a genus in a caption's heading takes the initial away in that caption" {
-  expect written("### Figure 1. On \{\{Musca}}\n\nWing of {moth}, and wake of {moth}.")
+  expect after_moth("### Figure 1. On \{\{Musca}}\n\nWing of {moth}, and wake of {moth}.")
     == "### Figure 1. On *Musca*\n\nWing of {full_moth}, and wake of *Ma. sexta*."
 }
 
@@ -154,21 +152,21 @@ test "a bold title and its legend are one caption, as with no blank line between
   legend: Legend,
 ) {
   first = title.text.replace("@", "")
-  after = "\n\nWe also saw {bee} and {moth}."
+  after = "\n\nWe also saw {eastern_bee} and {moth}."
 
   // The <br> starts a sentence, as a blank line does.
-  joined = written("{first}<br>\n{legend.text}{after}")
-  expect joined.ends_with("We also saw {full_bee} and *M. sexta*.")
-  expect written("{first}{gap.text}{legend.text}{after}") == joined.replace("<br>\n", gap.text)
+  joined = after_moth("{first}<br>\n{legend.text}{after}")
+  expect joined.ends_with("We also saw {full_eastern_bee} and *M. sexta*.")
+  expect after_moth("{first}{gap.text}{legend.text}{after}") == joined.replace("<br>\n", gap.text)
 }
 
 test "a legend that's all in bold takes no further paragraph" {
   caption = "**Figure 1. Wing shape**\n\n**Wings** **at rest**"
-  expect written("{caption}\n\nWe fed {moth}.") == "{caption}\n\nWe fed *M. sexta*."
+  expect after_moth("{caption}\n\nWe fed {moth}.") == "{caption}\n\nWe fed *M. sexta*."
 }
 
 fn expect_apart(first: Str, next: Str) {
-  expect written("{first}\n\n{next}") == "{written(first)}\n\n{written(next)}"
+  expect after_moth("{first}\n\n{next}") == "{after_moth(first)}\n\n{after_moth(next)}"
 }
 
 test "a title with a full stop, or one that isn't all in bold, is the whole caption" {

@@ -1,6 +1,5 @@
 // Tries each way that a listed abbreviation can meet another genus.
-import ./manuscript
-import ./species_list
+import ./drafts { written }
 
 const rows = """
   genus,species,abbreviation
@@ -18,12 +17,10 @@ const rows = """
   Culiseta,annulata,Cs
   """
 
-fn written(source: Str) -> Text { manuscript.finish(source, species_list.parse(rows)).text }
-
 // Returns the second mention of each name, in a part that ends with `rest`.
 fn shortened(names: Str, rest: Str = "") -> Text {
   marks = names.split_text(", ").map(name => "\{\{{name}}}").join(", ")
-  written("We saw {marks} and\n{marks}\nand {rest}").lines()[1].replace("*", "")
+  written("We saw {marks} and\n{marks}\nand {rest}", rows).lines()[1].replace("*", "")
 }
 
 test "a listed abbreviation is used beside genera that it couldn't stand for" {

@@ -1,16 +1,5 @@
-import ./fixtures { insects }
+import ./drafts { finished, flagged, full_honeybee, full_moth, honeybee, written }
 import ./layouts { Container }
-
-// For brevity, these tests write @bee, @mosquito and @moth for three marks.
-fn finish_shorthand(text: Str) -> Finished {
-  source = text
-    .replace("@bee", `{{Apis dorsata}}`)
-    .replace("@mosquito", `{{Aedes aegypti}}`)
-    .replace("@moth", `{{Manduca sexta}}`)
-  finish(source, species_list.parse(insects))
-}
-
-fn written(text: Str) -> Text { finish_shorthand(text).text }
 
 test "the forms follow the paragraphs when they're rearranged" {
   first = `We caught {{Aedes aegypti}}.`
@@ -50,17 +39,15 @@ test "each part introduces its own names, and has its own abbreviations" {
   expect written(source.replace("\n", ending)) == expected.replace("\n", ending)
 }
 
-const credited = "*Manduca sexta* (Linnaeus, 1763)"
-
 test "the author and year follow the first mention in each part" {
   expect written("# @moth\nIn @moth and @moth\n\nFig. 1. @moth")
-    == "# *Manduca sexta*\nIn {credited} and *M. sexta*\n\nFig. 1. {credited}"
+    == "# *Manduca sexta*\nIn {full_moth} and *M. sexta*\n\nFig. 1. {full_moth}"
 }
 
 test "a mark that's already in italics comes out the same" {
-  expect written(each("*@moth*", "_@moth_", "<i>@moth</i>", "<em>@moth</em>")) == credited
+  expect written(each("*@moth*", "_@moth_", "<i>@moth</i>", "<em>@moth</em>")) == full_moth
   bold = each("**@moth**", "***@moth***", "**_@moth_**")
-  expect written("In {bold}") == "In **{credited}**"
+  expect written("In {bold}") == "In **{full_moth}**"
   expect written(bold) == "***Manduca sexta***"  // A line in bold is a heading.
 }
 
@@ -83,7 +70,7 @@ test "a star or an underscore that isn't italics is left alone" {
     ("**a*b*c ", " d** e"),
     ("*a\n\n", " b*"),
   )
-  expect written("{before}@moth{after}") == "{before}{credited}{after}"
+  expect written("{before}@moth{after}") == "{before}{full_moth}{after}"
 }
 
 test "the author and year don't split a word" {
@@ -91,13 +78,13 @@ test "the author and year don't split a word" {
   expect written(each("@moth", "*@moth*") + "{ending} flight, in @moth")
     == "*Manduca sexta*{ending} flight, in *M. sexta* (Linnaeus, 1763)"
   expect written("In @moth–@bee pairs") == "In *Manduca sexta*–*Apis dorsata* pairs"
-  expect written("'@moth' flew") == "'{credited}' flew"
+  expect written("'@moth' flew") == "'{full_moth}' flew"
 }
 
 test "an author and year that are typed after the mark aren't repeated" {
   typed = each(" (Linnaeus, 1763)", " (Linnaeus\n1763)", " L.,", " (L.)")
   expect written("@moth{typed} and @moth") == "*Manduca sexta*{typed} and *M. sexta*"
-  expect written("@moth. Linnaeus (1763) saw it") == "{credited}. Linnaeus (1763) saw it"
+  expect written("@moth. Linnaeus (1763) saw it") == "{full_moth}. Linnaeus (1763) saw it"
 }
 
 expect written(`We flew {{Musca domestica}}.`) == "We flew *Musca domestica* L."
@@ -114,7 +101,7 @@ test "an authority shares the full stop past anything that doesn't show" {
 test "an authority keeps its full stop before a comma, a semicolon or a bracket" {
   source = "We kept @fly, a fly.\n\nFigure 1. Wing of @fly; from above.\n\n"
     + "Figure 2. A fly (@fly) at rest.\n\nFigure 3. Wake of @fly"
-  expect finish_shorthand(source.replace("@fly", `{{Musca domestica}}`) + ".\n")
+  expect finished(source.replace("@fly", `{{Musca domestica}}`) + ".\n")
     == Finished { text: source.replace("@fly", "*Musca domestica* L.") + "\n", warnings: [] }
 }
 
@@ -124,10 +111,6 @@ test "an authority shares its full stop with no other punctuation, however that'
   typed = each("", "<!-- a -->") + each("{symbol}", escaped, "&#{Int(symbol)};")
   stop = if symbol == '.' { "" } else { "." }
   expect written("In \{\{Musca domestica}}{typed} So.") == "In *Musca domestica* L{stop}{typed} So."
-}
-
-fn flagged(text: Str) -> List<Text> {
-  finish_shorthand(text).warnings.map(finding => finding.message)
 }
 
 test "an unmarked name is flagged once, and left as it is" {
@@ -159,8 +142,8 @@ test "an unlisted name is flagged by its genus, or by its italics" {
 }
 
 test "an unmarked subspecies is flagged even if its species isn't listed" {
-  list = species_list.parse("genus,species\nBombus,terrestris audax\nBibio,marci")
-  expect finish(`In B. terrestris audax, {{Bibio marci}} and {{Bibio marci}}`, list) == Finished {
+  list = "genus,species\nBombus,terrestris audax\nBibio,marci"
+  expect finished(`In B. terrestris audax, {{Bibio marci}} and {{Bibio marci}}`, list) == Finished {
     text: "In B. terrestris audax, *Bibio marci* and *Bi. marci*",
     warnings: [Finding { line: 1, column: 4, message: `"B. terrestris" isn't marked` }],
   }
@@ -186,7 +169,7 @@ test "a genus that's joined to an unmarked species is seen too" {
 }
 
 test "a literal mark is written as it is, with no warning" {
-  expect finish_shorthand(`We thank {{!Vanessa}} Li.`)
+  expect finished(`We thank {{!Vanessa}} Li.`)
     == Finished { text: "We thank Vanessa Li.", warnings: [] }
   expect written(`In @bee, @bee, {{!A. aegypti}}`) == "In *Apis dorsata*, *Ap. dorsata*, A. aegypti"
 }
@@ -200,7 +183,7 @@ test "an author and year that are typed in italics are flagged" {
 test "the names in an image's attributes are written and flagged" {
   text = "In @moth.\n![](a.png)\{alt=\"On @moth and Apis\"}\nFigure 1. On @moth."
   expect written(text)
-    == "In {credited}.\n![](a.png)\{alt=\"On *Manduca sexta* and Apis\"}\nFigure 1. On {credited}."
+    == "In {full_moth}.\n![](a.png)\{alt=\"On *Manduca sexta* and Apis\"}\nFigure 1. On {full_moth}."
   expect flagged(text) == [`"Apis" isn't marked`]
 }
 
@@ -221,7 +204,7 @@ test "a name between two comparisons is flagged, and takes the initial away" {
 
 test "a name in an image's description isn't the first mention" {
   expect written("![](a.png)\{fig-alt=\"On @moth\"}\n\nWe saw @moth.")
-    == "![](a.png)\{fig-alt=\"On *Manduca sexta*\"}\n\nWe saw {credited}."
+    == "![](a.png)\{fig-alt=\"On *Manduca sexta*\"}\n\nWe saw {full_moth}."
 }
 
 test "nothing runs on into the next item, cell or quotation" {
@@ -276,9 +259,6 @@ test "a name is flagged if it's half marked, cut twice, or joined to what follow
     == "In *Apis dorsata*, *Ap. dorsata*, *Acheta domesticus.*"
 }
 
-const honeybee = `{{Apis mellifera}}`
-const credited_honeybee = "*Apis mellifera* Linnaeus, 1758"
-
 test "the last paragraph of a Quarto figure or table is a caption" {
   source = """
     We saw @moth fly.
@@ -304,12 +284,12 @@ test "the last paragraph of a Quarto figure or table is a caption" {
     We also saw {honeybee}.
     """
   text = """
-    We saw {credited} fly.
+    We saw {full_moth} fly.
 
     ::: \{#fig-wing}
     ![](a.png)
 
-    Wings of {credited} and {credited_honeybee}, and the wake of *M. sexta*.
+    Wings of {full_moth} and {full_honeybee}, and the wake of *M. sexta*.
     :::
 
     ::: \{.column-page #tbl-mass}
@@ -317,16 +297,16 @@ test "the last paragraph of a Quarto figure or table is a caption" {
     |-|-|
     | male *M. sexta* | 1.6 |
 
-    Mass of {credited}.
+    Mass of {full_moth}.
     :::
 
     ::: \{#note-a}
     We fed *M. sexta*.
     :::
 
-    We also saw {credited_honeybee}.
+    We also saw {full_honeybee}.
     """
-  expect finish_shorthand(source) == Finished { text, warnings: [] }
+  expect finished(source) == Finished { text, warnings: [] }
 }
 
 test "an author and year that are typed in a passage in italics aren't added later" {
@@ -334,22 +314,22 @@ test "an author and year that are typed in a passage in italics aren't added lat
     + "Figure 1. Wing of {honeybee}.\n"
   expect written(source)
     == "*We saw Apis mellifera Linnaeus, 1758 fly.* Then *A. mellifera* fed.\n\n"
-      + "Figure 1. Wing of {credited_honeybee}.\n"
+      + "Figure 1. Wing of {full_honeybee}.\n"
   expect flagged(source) == ["the naming author and year shouldn't be in italics"]
 }
 
 test "a run-in Introduction ends the abstract" {
   source = "**Abstract.** We saw @moth.\n\n**Introduction.** We saw @moth.\n\n"
     + "*Methods.* We filmed @moth.\n"
-  text = "**Abstract.** We saw {credited}.\n\n**Introduction.** We saw {credited}.\n\n"
+  text = "**Abstract.** We saw {full_moth}.\n\n**Introduction.** We saw {full_moth}.\n\n"
     + "*Methods.* We filmed *M. sexta*.\n"
-  expect finish_shorthand(source) == Finished { text, warnings: [] }
+  expect finished(source) == Finished { text, warnings: [] }
 }
 
 test "a run-in Introduction may open a structured abstract" {
   source = "## Abstract\n\n**Introduction:** We saw @moth.\n\n**Methods:** We filmed @moth.\n\n"
     + "## Background\n\nWe saw @moth.\n"
-  text = "## Abstract\n\n**Introduction:** We saw {credited}.\n\n"
-    + "**Methods:** We filmed *M. sexta*.\n\n## Background\n\nWe saw {credited}.\n"
-  expect finish_shorthand(source) == Finished { text, warnings: [] }
+  text = "## Abstract\n\n**Introduction:** We saw {full_moth}.\n\n"
+    + "**Methods:** We filmed *M. sexta*.\n\n## Background\n\nWe saw {full_moth}.\n"
+  expect finished(source) == Finished { text, warnings: [] }
 }

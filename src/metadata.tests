@@ -1,9 +1,7 @@
 // Draws YAML metadata in which each mark is known to begin a value, or not to.
+import ./drafts { finished, flagged }
 import ./findings { Finding }
-import ./fixtures { classified_insects, insects }
-import ./manuscript
-import ./species_list
-import ./style { Style }
+import ./fixtures { classified_insects }
 
 table Entry        | before: Str                                    | after: Str             | begins_value: Bool {
   value            | "title: "                                      | " in flight"           | true
@@ -68,8 +66,7 @@ fn check(entries: [(Entry, Mark)], ending: Str = "\n") {
   }
 
   // The same lines are just prose below the metadata.
-  finished = manuscript.finish(source.repeat(2).replace("\n", ending), species_list.parse(insects))
-  expect finished.warnings == warnings
+  expect finished(source.repeat(2).replace("\n", ending)).warnings == warnings
 }
 
 test "a name is flagged just where its star begins an unquoted value" {
@@ -86,11 +83,7 @@ test "text that isn't YAML is still read to its end" (picks: List<u8>) {
   expect read_yaml(yaml).starts.all(start => start < yaml.size)
 }
 
-fn flagged(abstract: Str, journal: Style?, list: Str = classified_insects) -> List<Text> {
-  source = "---\nabstract: {abstract}\n---\n"
-  finished = manuscript.finish(source, species_list.parse(list, with_families: true), journal)
-  finished.warnings.map(warning => warning.message)
-}
+fn as_abstract(value: Str) -> Text { "---\nabstract: {value}\n---\n" }
 
 table Abstract  | before: Str                               | after: Str | is_unquoted: Bool {
   plain         | "We saw "                                 | " fly"     | true
@@ -114,18 +107,18 @@ test "an added colon is flagged once, just where its value has no quotes" {
   abstract = each(Abstract.all)
   text = "{abstract.before}\{\{Manduca sexta}}{abstract.after}".replace("\n", each("\n", "\r\n"))
   expected: List<Text> = if abstract.is_unquoted { ["put this value in quotes"] } else { [] }
-  expect flagged(text, style.parse("abstract: author family")) == expected
+  expect flagged(as_abstract(text), classified_insects, "abstract: author family") == expected
 }
 
 test "a name that gets no colon isn't flagged" {
   text = each(`In {{Apis cerana}}`, `In {{Manduca sexta}} (Sphingidae) and {{Manduca sexta}}`)
-  expect flagged(text, style.parse("abstract: family")) == []
-  expect flagged(`In {{Manduca sexta}}`, style.parse("text: family")) == []
+  expect flagged(as_abstract(text), classified_insects, "abstract: family") == []
+  expect flagged(as_abstract(`In {{Manduca sexta}}`), classified_insects, "text: family") == []
 }
 
 test "an authority's colon is flagged with a style, and after what's lacking" {
   list = "genus,species,authority\nApis,cerana,\"Fabricius, 1793: 327\""
-  expect flagged(`In {{Apis cerana}}`, style.parse("abstract: author year family"), list)
+  expect flagged(as_abstract(`In {{Apis cerana}}`), list, "abstract: author year family")
     == [`"Apis cerana" lacks its family`, "put this value in quotes"]
-  expect flagged(`In {{Apis cerana}}`, none, list) == []
+  expect flagged(as_abstract(`In {{Apis cerana}}`), list) == []
 }

@@ -1,6 +1,6 @@
 // Builds manuscripts from generated pieces, and compares the whole output with what the rules ask
 // for. The model knows each name's part and position because it put the name there.
-import ./findings { Finding }
+import ./drafts { read_draft }
 import ./layouts { Element, Figure, Opening, Picture }
 import ./manuscript { Finished }
 import ./marks
@@ -294,24 +294,6 @@ fn Paragraph.around(self, names: Str) -> Text {
 }
 
 fn Paragraph.draft(self) -> Text { @around(@items().map(item => item.draft()).join("")) }
-
-// Takes the warnings out of a draft.
-fn read_draft(draft: Str) -> Finished {
-  var text = "", warnings = List<Finding>()
-  for piece in draft.split_text("›") {
-    (before, warning) = piece.cut_text("‹")
-    text.add(before)
-    message = warning else continue
-    lines = text.split('\n').list()
-    warnings.push(Finding {
-      line: lines.size,
-      column: lines[lines.size - 1].char_count() + 1,
-      message,
-    })
-  }
-
-  Finished { text, warnings }
-}
 
 fn part_of(paragraphs: [Paragraph], at: Int) -> Int {
   if paragraphs[at].passage.stands_alone() { at + 1 } else { 0 }

@@ -1,12 +1,8 @@
 // Puts Quarto's shortcodes in each place where one could hide something, or be taken for a mark.
+import ./drafts { finished, flagged, written }
 import ./fixtures { credited_insects }
 import ./manuscript { Finished }
 import ./marks
-import ./species_list
-
-fn finish(source: Str) -> Finished {
-  manuscript.finish(source, species_list.parse(credited_insects))
-}
 
 table Argument | text: Str {
   word         | " pagebreak"
@@ -44,7 +40,7 @@ test "a shortcode is copied unread, and changes no name" (shortcode: Shortcode, 
   between = setting.text.replace("@", shortcode.source())
   later = if setting.starts_sentence { "*Manduca sexta*" } else { "*M. sexta*" }
   expect not marks.has_any(between)
-  expect finish("We saw \{\{Manduca sexta}}.{between}\{\{Manduca sexta}} at 5$ `a`*.") == Finished {
+  expect finished("We saw @moth.{between}@moth at 5$ `a`*.", credited_insects) == Finished {
     text: "We saw *Manduca sexta* (Linnaeus, 1763).{between}{later} at 5$ `a`*.",
     warnings: [],
   }
@@ -52,18 +48,17 @@ test "a shortcode is copied unread, and changes no name" (shortcode: Shortcode, 
 
 test "a listed name that keeps its braces in a shortcode is reported, as in code" {
   source = `{{< video a.mp4 title="{{Anax junius}}" >}}`
-  expect finish(source).text == source
-  expect finish(source).warnings.map(warning => warning.message)
-    == [`"Anax junius" keeps its braces in code or math`]
+  expect written(source, credited_insects) == source
+  expect flagged(source, credited_insects) == [`"Anax junius" keeps its braces in code or math`]
 }
 
 test "a shortcode that's never closed is an error, and hides no mark" {
   source = each(`{{< a }}`, `{{< a`, `{{<}}`) + ` {{Anax}} ` + each(`{{< b >}}`, "\n\n>}}")
-  expect finish(source) fails marks.Mistakes { findings: [_] }
+  expect finished(source, credited_insects) fails marks.Mistakes { findings: [_] }
 }
 
 test "a shortcode may be the text of a label of keywords" {
   front = each("Keywords: ", "## Keywords: ", "## Keywords\n\n") + `{{< meta keywords >}}`
-  expect finish("{front}\n\nWe saw \{\{Anax junius}}.").text
+  expect written("{front}\n\nWe saw \{\{Anax junius}}.", credited_insects)
     == "{front}\n\nWe saw *Anax junius* (Drury, 1773)."
 }

@@ -1,14 +1,12 @@
 // Tries each way of leaving a name unmarked, beside another genus that has its initial.
-import ./fixtures { insects, mosquitoes, rivals }
-import ./manuscript
+import ./drafts { finished, flagged }
+import ./fixtures { mosquitoes, rivals }
+import ./manuscript { Finished }
 
 fn expect_flagged(text: Str) {
-  finished = manuscript.finish(
-    `In {{Aedes aegypti}}, {{Aedes aegypti}}, ` + text,
-    species_list.parse(insects),
-  )
-  expect finished.warnings.size == 1
-  expect finished.text.starts_with("In *Aedes aegypti*, *Ae. aegypti*, ")
+  result = finished("In @mosquito, @mosquito, {text}")
+  expect result.warnings.size == 1
+  expect result.text.starts_with("In *Aedes aegypti*, *Ae. aegypti*, ")
 }
 
 table Typing     | text: Str {
@@ -51,12 +49,12 @@ test "other words after a mark or an initial aren't flagged" {
     "A. d. carnica",
     "*Acheta domesticus, too*",
   )
-  expect manuscript.finish(text, species_list.parse(insects)).warnings == []
+  expect flagged(text) == []
 }
 
 test "a run-in heading in italics isn't taken for a name" {
   text = each("", "It flew.\n\n") + each("*Data analysis.*", "<i>Visual stimuli:</i>") + " We used"
-  expect manuscript.finish(text, species_list.parse(insects)).warnings == []
+  expect flagged(text) == []
 }
 
 test "a name with its listed abbreviation is flagged, and takes the initial away" {
@@ -67,13 +65,12 @@ test "a name with its listed abbreviation is flagged, and takes the initial away
     ("CX. PIPIENS", "CX. PIPIENS"),
     ("Cx. p. molestus", "Cx. p. molestus"),
   )
-  list = species_list.parse(mosquitoes + "\nChironomus,riparius,,,,")
+  list = mosquitoes + "\nChironomus,riparius,,,,"
   midges = `In {{C. riparius}}, {{C. riparius}}, `
-  finished = manuscript.finish(midges + typed, list)
-  expect finished.text == "In *Chironomus riparius*, *Ch. riparius*, {typed}"
-  expect finished.warnings.map(warning => warning.message) == ["\"{name}\" isn't marked"]
-  expect manuscript.finish("{midges}\{\{!{typed}}}", list)
-    == manuscript.Finished { ..finished, warnings: [] }
+  result = finished(midges + typed, list)
+  expect result.text == "In *Chironomus riparius*, *Ch. riparius*, {typed}"
+  expect result.warnings.map(warning => warning.message) == ["\"{name}\" isn't marked"]
+  expect finished("{midges}\{\{!{typed}}}", list) == Finished { ..result, warnings: [] }
 }
 
 // Each takes letters from one of the marked names in `expect_seen`. A bar is a place where italics
@@ -90,16 +87,16 @@ table Forgotten  | pieces: Str             | is_listed: Bool | later: Str {
 fn expect_seen(name: Forgotten, typed: Str) {
   marks = `{{Anax junius}}, {{Calliphora vicina}}`
   source = "Of \{\{Apis}}, {marks}, and of {marks}, unlike{each(" ", "\n")}{typed} in flight."
-  finished = manuscript.finish(source, species_list.parse(rivals + "\nCulex,pipiens molestus,,"))
+  result = finished(source, rivals + "\nCulex,pipiens molestus,,")
   complaint = if name.is_listed {
     "isn't marked"
   } else {
     "looks like a name, but isn't marked or in the species list"
   }
 
-  expect finished.warnings.map(warning => warning.message)
+  expect result.warnings.map(warning => warning.message)
     == ["\"{name.pieces.replace("|", "")}\" {complaint}"]
-  expect finished.text.contains("and of {name.later}, unlike")
+  expect result.text.contains("and of {name.later}, unlike")
 }
 
 // What becomes of the italics at the start of a piece.
@@ -169,5 +166,5 @@ test "italics on either side of a full stop needn't be a name" {
     "*An*. *stephensi in flight*",
     "*An*.\n\n*gambiae*",
   )
-  expect manuscript.finish(text, species_list.parse(rivals)).warnings == []
+  expect flagged(text, rivals) == []
 }
