@@ -112,7 +112,7 @@ fn run(options: Options) -> u8 {
   if finished.warnings.is_empty() { 0 } else { exit_warned }
 }
 
-fn main() -> u8 {
+pub fn main() -> u8 {
   options = cli.read<Options>("species-names") catch e { return cli.report(e) }
   run(options) catch failure {
     match failure {

@@ -3,6 +3,8 @@ import server/scenarios {
   CommandResult, check_all_or_nothing, check_concurrent, read_file, read_file_bytes, run_command,
   write_file,
 }
+import ./commands { expect_run, failure }
+import ./drafts { honeybee, moth, source_of, with_forms }
 import ./fixtures { classified_insects, insects, mosquitoes, rivals }
 
 const marked = `We flew {{Aedes aegypti}}, and filmed {{Aedes aegypti}}.`
@@ -11,8 +13,6 @@ const finished_text = "We flew *Aedes aegypti*, and filmed *A. aegypti*."
 fn with_tool(scene: fn()) {
   scenarios.run(main, autostart: false, files: [("list.csv", insects), ("in.md", marked)], scene)
 }
-
-fn failure(message: Str) -> CommandResult { CommandResult { exit_code: 2, stderr: "{message}\n" } }
 
 test "the manuscript comes from a file or from standard input" with scenarios {
   with_tool(() => {
@@ -55,12 +55,10 @@ test "an input that can't be read is named" with scenarios {
 }
 
 test "unmarked names are reported, and the manuscript is still written" with scenarios {
-  with_tool(() => {
-    expect run_command("-s list.csv", input: "{marked}\nSo did M. sexta.") == CommandResult {
-      exit_code: 1,
-      stdout: "{finished_text}\nSo did M. sexta.",
-      stderr: "-:2:8: warning: \"M. sexta\" isn't marked\n",
-    }
+  expect_run("{marked}\nSo did M. sexta.", insects, CommandResult {
+    exit_code: 1,
+    stdout: "{finished_text}\nSo did M. sexta.",
+    stderr: "-:2:8: warning: \"M. sexta\" isn't marked\n",
   })
 }
 
@@ -186,27 +184,21 @@ test "a name that keeps its braces in code or math is reported" with scenarios {
     ("```\{r}\n#| fig-cap: \"Lift of \{\{Apis mellifera}}\"\nplot(lift)\n```\n", "4:22"),
     (`5$, for {{Apis mellifera}} and 6$`, "3:9"),
   )
-  with_tool(() => {
-    expect run_command("-s list.csv", input: "{marked}\n\n{kept}") == CommandResult {
-      exit_code: 1,
-      stdout: "{finished_text}\n\n{kept}",
-      stderr: "-:{place}: warning: \"Apis mellifera\" keeps its braces in code or math\n",
-    }
+  expect_run("{marked}\n\n{kept}", insects, CommandResult {
+    exit_code: 1,
+    stdout: "{finished_text}\n\n{kept}",
+    stderr: "-:{place}: warning: \"Apis mellifera\" keeps its braces in code or math\n",
   })
 }
-
-const honeybee = `{{Apis mellifera}}`
 
 test "a name that makes the metadata invalid is reported" with scenarios {
   source = "---\ntitle: Flight of {honeybee}\nkeywords: [flight, {honeybee}]\n---\n\n"
     + "We saw {honeybee}.\n"
-  with_tool(() => {
-    expect run_command("-s list.csv", input: source) == CommandResult {
-      exit_code: 1,
-      stdout: "---\ntitle: Flight of *Apis mellifera*\nkeywords: [flight, *Apis mellifera*]\n---\n\n"
-        + "We saw *Apis mellifera* Linnaeus, 1758.\n",
-      stderr: "-:3:20: warning: put this value in quotes\n",
-    }
+  expect_run(source, insects, CommandResult {
+    exit_code: 1,
+    stdout: "---\ntitle: Flight of *Apis mellifera*\nkeywords: [flight, *Apis mellifera*]\n---\n\n"
+      + "We saw *Apis mellifera* Linnaeus, 1758.\n",
+    stderr: "-:3:20: warning: put this value in quotes\n",
   })
 }
 
@@ -237,17 +229,7 @@ test "valid metadata, other braces and comments aren't reported" with scenarios 
 
     <!-- \{\{Manduca sexta}} -->
     """
-  with_tool(() => {
-    expect run_command("-s list.csv", input: source) == CommandResult { stdout }
-  })
-}
-
-fn expect_styled(journal: Str, input: Str, expected: CommandResult) {
-  with_tool(() => {
-    write_file("list.csv", classified_insects)
-    write_file("style.txt", journal)
-    expect run_command("--species list.csv --style style.txt", input: input) == expected
-  })
+  expect_run(source, insects, CommandResult { stdout })
 }
 
 test "a style words the author for each kind of part" with scenarios {
@@ -265,17 +247,13 @@ test "a style words the author for each kind of part" with scenarios {
 
     Figure 1. Wings of *Spodoptera exigua* (Hübner), *Apis cerana* F., and *Apis mellifera* L.
     """
-  expect_styled("captions: initial author\nabstract: year initial author\n", input, CommandResult {
-    stdout,
-  })
+  journal = "captions: initial author\nabstract: year initial author\n"
+  expect_run(input, classified_insects, CommandResult { stdout }, journal: journal)
 }
 
 test "a mistake in the style is reported with its line, and nothing is written" with scenarios {
-  expect_styled(
-    "text: author\ncaptions: year\n",
-    honeybee,
-    failure(`style.txt:2: error: "year" needs "author"`),
-  )
+  refused = failure(`style.txt:2: error: "year" needs "author"`)
+  expect_run(honeybee, classified_insects, refused, journal: "text: author\ncaptions: year\n")
 }
 
 test "the style is an input, which has to exist and is never overwritten" with scenarios {
@@ -307,7 +285,7 @@ test "a name with two families is only an error if the style uses the family" wi
 test "a style adds the family in just the parts that it names" with scenarios {
   journal =
     "# An entomology journal\ntext: author initial family\nabstract: author\n\ncaptions: none\n"
-  (moth, fly) = (`{{Manduca sexta}}`, `{{Drosophila melanogaster}}`)
+  fly = `{{Drosophila melanogaster}}`
   input = """
     ## Abstract
 
@@ -325,7 +303,7 @@ test "a style adds the family in just the parts that it names" with scenarios {
     + "*Manduca sexta* (L.) (Lepidoptera: Sphingidae) is heavier than *Drosophila melanogaster* "
     + "Meigen (Diptera: Drosophilidae), and *M. sexta* hovers like *Apis*.\n\n"
     + "Figure 1. Wing of *Manduca sexta*, and the wake of *M. sexta*."
-  expect_styled(journal, input, CommandResult { stdout })
+  expect_run(input, classified_insects, CommandResult { stdout }, journal: journal)
 }
 
 test "the family parts an initial from the full stop, and waits for room" with scenarios {
@@ -335,11 +313,16 @@ test "the family parts an initial from the full stop, and waits for room" with s
     "We kept *Apis mellifera* L. (Hymenoptera: Apidae). We also kept *Apis cerana* F. (Apidae).\n\n"
       + "Figure 1. The *Apis mellifera*-like wing of *Eristalis tenax* (Diptera: Syrphidae), "
       + "beside *A. mellifera* (Hymenoptera: Apidae).\n"
-  expect_styled("text: author initial family\ncaptions: family\n", input, CommandResult { stdout })
+  expect_run(
+    input,
+    classified_insects,
+    CommandResult { stdout },
+    journal: "text: author initial family\ncaptions: family\n",
+  )
 }
 
 test "a typed author or family stays, and isn't added again" with scenarios {
-  (hoverfly, moth) = (`{{Eristalis tenax}}`, `{{Manduca sexta}}`)
+  hoverfly = `{{Eristalis tenax}}`
   input = """
     We caught {hoverfly} (Diptera, Syrphidae) and fed {hoverfly}.
 
@@ -357,12 +340,17 @@ test "a typed author or family stays, and isn't added again" with scenarios {
     + "We bred *Drosophila melanogaster* Meigen (Diptera: Drosophilidae) in vials for ten days, "
     + "as is usual for Drosophilidae.\n\n"
     + "Figure 1. Wing of *Manduca sexta* (Linnaeus, 1763)."
-  expect_styled("text: author family\ncaptions: none\n", input, CommandResult { stdout })
+  expect_run(
+    input,
+    classified_insects,
+    CommandResult { stdout },
+    journal: "text: author family\ncaptions: none\n",
+  )
 }
 
 test "a species that lacks what the style asks for is reported" with scenarios {
   input = "We saw {honeybee}'s wing and \{\{Macroglossum stellatarum}}.\n"
-  expect_styled("text: author family\n", input, CommandResult {
+  expected = CommandResult {
     exit_code: 1,
     stdout: "We saw *Apis mellifera*'s wing and *Macroglossum stellatarum*.\n",
     stderr: """
@@ -372,18 +360,22 @@ test "a species that lacks what the style asks for is reported" with scenarios {
       -:1:38: warning: "Macroglossum stellatarum" lacks its family
 
       """,
-  })
+  }
+
+  expect_run(input, classified_insects, expected, journal: "text: author family\n")
 }
 
 test "an added colon that breaks the metadata is written, and reported" with scenarios {
   input =
     "---\nabstract: We filmed \{\{Manduca sexta}} in flight.\n---\n\nWe saw \{\{Manduca sexta}}.\n"
-  expect_styled("abstract: family\ntext: none\n", input, CommandResult {
+  expected = CommandResult {
     exit_code: 1,
     stdout: "---\nabstract: We filmed *Manduca sexta* (Lepidoptera: Sphingidae) in flight.\n---\n\n"
       + "We saw *Manduca sexta*.\n",
     stderr: "-:2:21: warning: put this value in quotes\n",
-  })
+  }
+
+  expect_run(input, classified_insects, expected, journal: "abstract: family\ntext: none\n")
 }
 
 test "a bad abbreviation is reported with its line, and nothing is written" with scenarios {
@@ -406,13 +398,6 @@ test "a bad abbreviation is reported with its line, and nothing is written" with
   })
 }
 
-fn expect_of_mosquitoes(input: Str, expected: CommandResult) {
-  with_tool(() => {
-    write_file("list.csv", mosquitoes)
-    expect run_command("--species list.csv", input: input) == expected
-  })
-}
-
 test "a listed abbreviation that's unmarked or in code is reported" with scenarios {
   (input, stdout, warning) = each(
     (
@@ -426,7 +411,7 @@ test "a listed abbreviation that's unmarked or in code is reported" with scenari
       `1:9: warning: "Cx. pipiens" keeps its braces in code or math`,
     ),
   )
-  expect_of_mosquitoes(input, CommandResult { exit_code: 1, stdout, stderr: "-:{warning}\n" })
+  expect_run(input, mosquitoes, CommandResult { exit_code: 1, stdout, stderr: "-:{warning}\n" })
 }
 
 test "a later mention has its genus's listed abbreviation" with scenarios {
@@ -436,7 +421,7 @@ test "a later mention has its genus's listed abbreviation" with scenarios {
   stdout = "We reared *Culex quinquefasciatus* Say, 1823, *Aedes aegypti* (Linnaeus, 1762) and "
     + "*Drosophila melanogaster* Meigen, 1830. "
     + "Wings beat faster in *Cx. quinquefasciatus* and *Ae. aegypti* than in *D. melanogaster*.\n"
-  expect_of_mosquitoes(input, CommandResult { stdout })
+  expect_run(input, mosquitoes, CommandResult { stdout })
 }
 
 test "a mark with a listed abbreviation has its form chosen afresh" with scenarios {
@@ -454,7 +439,7 @@ test "a mark with a listed abbreviation has its form chosen afresh" with scenari
     + "We kept *Culex pipiens* Linnaeus, 1758 and *Culex pipiens molestus* Forsskål, 1775 in cages. "
     + "*Culex pipiens* swarmed like most *Culex*, but *Cx. pipiens molestus* did not.\n\n"
     + "Figure 1. A wing of *Anopheles gambiae* Giles, 1902, and the wake of *An. gambiae*."
-  expect_of_mosquitoes(input, CommandResult { stdout })
+  expect_run(input, mosquitoes, CommandResult { stdout })
 }
 
 test "a listed abbreviation leaves the italics and what a style adds as they were" with scenarios {
@@ -463,18 +448,7 @@ test "a listed abbreviation leaves the italics and what a style adds as they wer
     "We saw {gnat}'s wing bend, and then weighed {gnat}.\n\n*Only females of {gnat} were used.*\n"
   stdout = "We saw *Culex pipiens*'s wing bend, and then weighed *Cx. pipiens* L. (Diptera: Culicidae).\n\n"
     + "*Only females of Cx. pipiens were used.*\n"
-  with_tool(() => {
-    write_file("list.csv", mosquitoes)
-    write_file("style.txt", "text: author initial family\n")
-    expect run_command("-s list.csv --style style.txt", input: input) == CommandResult { stdout }
-  })
-}
-
-fn expect_of_rivals(input: Str, expected: CommandResult) {
-  with_tool(() => {
-    write_file("list.csv", rivals)
-    expect run_command("--species list.csv", input: input) == expected
-  })
+  expect_run(input, mosquitoes, CommandResult { stdout }, journal: "text: author initial family\n")
 }
 
 test "an unlisted name counts for the genus that lists its abbreviation" with scenarios {
@@ -491,7 +465,7 @@ test "an unlisted name counts for the genus that lists its abbreviation" with sc
   complaint = "looks like a name, but isn't marked or in the species list"
   stderr = "-:1:86: warning: \"Cx. modestus\" {complaint}\n"
     + "-:3:97: warning: \"An. stephensi\" {complaint}\n"
-  expect_of_rivals(input, CommandResult { exit_code: 1, stdout, stderr })
+  expect_run(input, rivals, CommandResult { exit_code: 1, stdout, stderr })
 }
 
 test "an unmarked name is seen if its full stop is outside the italics" with scenarios {
@@ -505,7 +479,7 @@ test "an unmarked name is seen if its full stop is outside the italics" with sce
     + "<i>Cx</i>. <i>pipiens</i>."
   stderr = "-:1:69: warning: \"An. gambiae\" isn't marked\n"
     + "-:3:88: warning: \"Cx. pipiens\" isn't marked\n"
-  expect_of_rivals(input, CommandResult { exit_code: 1, stdout, stderr })
+  expect_run(input, rivals, CommandResult { exit_code: 1, stdout, stderr })
 }
 
 test "keywords and running titles under their labels aren't first mentions" with scenarios {
@@ -531,13 +505,7 @@ test "keywords and running titles under their labels aren't first mentions" with
 
     We saw @first and fed @later.
     """
-  moth = `{{Manduca sexta}}`
-  input = draft.replace("@first", moth).replace("@aside", moth).replace("@later", moth)
-  stdout = draft
-    .replace("@first", "*Manduca sexta* (Linnaeus, 1763)")
-    .replace("@aside", "*Manduca sexta*")
-    .replace("@later", "*M. sexta*")
-  expect_of_rivals(input, CommandResult { stdout })
+  expect_run(source_of(draft), rivals, CommandResult { stdout: with_forms(draft) })
 }
 
 test "a legend under its bold title is a caption" with scenarios {
@@ -558,14 +526,10 @@ test "a legend under its bold title is a caption" with scenarios {
     |-|-|
     | male @later | 1.6 |
     """
-  input = draft.replace("@first", `{{Manduca sexta}}`).replace("@later", `{{Manduca sexta}}`)
-  stdout =
-    draft.replace("@first", "*Manduca sexta* (Linnaeus, 1763)").replace("@later", "*M. sexta*")
-  expect_of_rivals(input, CommandResult { stdout })
+  expect_run(source_of(draft), rivals, CommandResult { stdout: with_forms(draft) })
 }
 
 test "a caption's div that's never closed is an error, and nothing is written" with scenarios {
-  moth = `{{Manduca sexta}}`
   input = "We saw {moth}.\n\n::: caption\nWing of {moth}.\n\n# Results\n\nWe fed {moth}.\n"
   with_tool(() => {
     refused = failure("-:3:1: error: this caption isn't closed")
@@ -579,24 +543,19 @@ test "a shortcode is copied, and a sentence may start after it" with scenarios {
   input = "We saw \{\{Manduca sexta}}.\n\n\{\{< pagebreak >}}\n\{\{Manduca sexta}} hovers.\n"
   stdout =
     "We saw *Manduca sexta* (Linnaeus, 1763).\n\n\{\{< pagebreak >}}\n*Manduca sexta* hovers.\n"
-  expect_of_rivals(input, CommandResult { stdout })
+  expect_run(input, rivals, CommandResult { stdout })
 }
 
 test "a word in a div's title doesn't make it an abstract" with scenarios {
   fence = `::: {.callout-note title="An abstract view"}`
   input = "We saw \{\{Manduca sexta}}.\n\n{fence}\nWe fed \{\{Manduca sexta}}.\n:::\n"
   stdout = "We saw *Manduca sexta* (Linnaeus, 1763).\n\n{fence}\nWe fed *M. sexta*.\n:::\n"
-  expect_of_rivals(input, CommandResult { stdout })
+  expect_run(input, rivals, CommandResult { stdout })
 }
 
 test "an authority with an italic tag is refused" with scenarios {
-  with_tool(() => {
-    write_file(
-      "list.csv",
-      "genus,species,authority\nManduca,sexta,\"(Linnaeus, 1763)\"\n"
-        + "Apis,mellifera,\"Li <i>et al.</i>, 2015\"\n",
-    )
-    expect run_command("-s list.csv", input: `We saw {{Manduca sexta}}.`)
-      == failure("list.csv:3: error: an authority is never in italics, so it can't hold *, _ or <")
-  })
+  list = "genus,species,authority\nManduca,sexta,\"(Linnaeus, 1763)\"\n"
+    + "Apis,mellifera,\"Li <i>et al.</i>, 2015\"\n"
+  message = "list.csv:3: error: an authority is never in italics, so it can't hold *, _ or <"
+  expect_run("We saw {moth}.", list, failure(message))
 }
