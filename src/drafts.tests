@@ -1,9 +1,12 @@
 // Finishes a test's manuscript. A draft is a manuscript that may use the shorthand below.
+import ./blocks
 import ./findings { Finding }
 import ./fixtures { credited_insects, insects }
 import ./manuscript { Finished }
+import ./parts
 import ./species_list
 import ./style { Style }
+import ./tokens { split }
 
 pub const moth = `{{Manduca sexta}}`
 pub const full_moth = "*Manduca sexta* (Linnaeus, 1763)"
@@ -66,4 +69,16 @@ pub fn read_draft(draft: Str) -> Finished {
   }
 
   Finished { text, warnings }
+}
+
+// Lists the part of each X, in brackets if it's out of the flow.
+pub fn parts_of(text: Str) -> Text {
+  tokens = split(text)
+  var shown = List<Text>()
+  for at, place in parts.locate(tokens, blocks.split(tokens)) {
+    if tokens[at].text != "X" { continue }
+    shown.push(if place.position is :out_of_flow { "({place.part})" } else { "{place.part}" })
+  }
+
+  shown.join(" ")
 }

@@ -56,3 +56,18 @@ pub const rivals = """
   Culex,pipiens,,Cx.
   Calliphora,vicina,,
   """
+
+// These genera share none, one or several of their first letters.
+pub const assorted_insects = """
+  genus,species,authority
+  Aedes,,
+  Anax,junius,"(Drury, 1773)"
+  Anopheles,gambiae,"Giles, 1902"
+  Apis,cerana,"Fabricius, 1793"
+  Apis,mellifera,"Linnaeus, 1758"
+  Apis,mellifera carnica,"Pollmann, 1879"
+  Bibio,marci major,
+  Bombus,impatiens,"Cresson, 1863"
+  Bombyx,mori,
+  Manduca,sexta,"(Linnaeus, 1763)"
+  """

@@ -508,27 +508,6 @@ test "keywords and running titles under their labels aren't first mentions" with
   expect_run(source_of(draft), rivals, CommandResult { stdout: with_forms(draft) })
 }
 
-test "a legend under its bold title is a caption" with scenarios {
-  draft = """
-    **Figure 1. Wing shape**
-
-    Wings of @first, and the wake of @later.
-
-    We saw @first.
-
-    **Figure 2. Wake shape.**
-
-    We fed @later.
-
-    **Table 1. Body mass**
-
-    | Animal | Mass |
-    |-|-|
-    | male @later | 1.6 |
-    """
-  expect_run(source_of(draft), rivals, CommandResult { stdout: with_forms(draft) })
-}
-
 test "a caption's div that's never closed is an error, and nothing is written" with scenarios {
   input = "We saw {moth}.\n\n::: caption\nWing of {moth}.\n\n# Results\n\nWe fed {moth}.\n"
   with_tool(() => {

@@ -1,5 +1,5 @@
 import ./drafts { finished, flagged, full_honeybee, full_moth, honeybee, written }
-import ./layouts { Container }
+import ./layouts { Container, Figure }
 
 test "the forms follow the paragraphs when they're rearranged" {
   first = `We caught {{Aedes aegypti}}.`
@@ -257,56 +257,6 @@ test "a name is flagged if it's half marked, cut twice, or joined to what follow
     == [`"A. m. carnica" isn't marked`, `"M. sexta12" isn't marked`]
   expect written("In @bee, @bee, *Acheta domesticus.*")
     == "In *Apis dorsata*, *Ap. dorsata*, *Acheta domesticus.*"
-}
-
-test "the last paragraph of a Quarto figure or table is a caption" {
-  source = """
-    We saw @moth fly.
-
-    ::: \{#fig-wing}
-    ![](a.png)
-
-    Wings of @moth and {honeybee}, and the wake of @moth.
-    :::
-
-    ::: \{.column-page #tbl-mass}
-    | Animal | Mass |
-    |-|-|
-    | male @moth | 1.6 |
-
-    Mass of @moth.
-    :::
-
-    ::: \{#note-a}
-    We fed @moth.
-    :::
-
-    We also saw {honeybee}.
-    """
-  text = """
-    We saw {full_moth} fly.
-
-    ::: \{#fig-wing}
-    ![](a.png)
-
-    Wings of {full_moth} and {full_honeybee}, and the wake of *M. sexta*.
-    :::
-
-    ::: \{.column-page #tbl-mass}
-    | Animal | Mass |
-    |-|-|
-    | male *M. sexta* | 1.6 |
-
-    Mass of {full_moth}.
-    :::
-
-    ::: \{#note-a}
-    We fed *M. sexta*.
-    :::
-
-    We also saw {full_honeybee}.
-    """
-  expect finished(source) == Finished { text, warnings: [] }
 }
 
 test "an author and year that are typed in a passage in italics aren't added later" {

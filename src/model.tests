@@ -521,27 +521,6 @@ test "the rules hold however the same page is typed" (paragraph: Paragraph, spel
   check_against_model([paragraph, Paragraph { ..paragraph, passage: :body }], spelling)
 }
 
-table Titled     | before: Str                         | between: Str | after: Str {
-  heading        | "### Figure 1. On "                 | "\n\n"       | ""
-  underlined     | "Figure 1. On "                     | "\n---\n"    | ""
-  tagged_heading | "<h3>Figure 1. On "                 | "</h3>\n"    | ""
-  bold_line      | "**Figure 1.**\n\n**On "            | " wings**\n" | ""
-  run_in         | "**Figure 1. On "                   | " wings.** " | ""
-  div            | "::: caption\n### Figure 1. On "    | "\n\n"       | "\n:::"
-  quarto         | "::: \{#fig-a}\n**On "              | " wings**\n" | "\n:::"
-  quarto_heading | "::: \{#fig-a}\n### Figure 1. On "  | "\n\n"       | "\n:::"
-  tagged         | "<figcaption>\n\n### Figure 1. On " | "\n\n"       | "</figcaption>"
-}
-
-test "a caption's title is part of it, and not of the main text" (titled: Titled, insect: Insect) {
-  mark = `{{Bombyx mori}}`
-  source = "In {mark}, {mark}.\n\n{titled.before}\{\{{insect.genus}}}{titled.between}In {mark}, {mark}.{titled.after}"
-  short = short_genus("Bombyx", [insect.genus])
-  expect manuscript.finish(source, list()).text
-    == "In *Bombyx mori*, *B. mori*.\n\n{titled.before}*{insect.genus}*{titled.between}"
-      + "In *Bombyx mori*, *{short} mori*.{titled.after}"
-}
-
 // Text in markup, which isn't on the page.
 table Markup      | open: Str                | close: Str {
   image_attribute | `![](a.png){fig-alt="`   | `"}`

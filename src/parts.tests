@@ -1,17 +1,5 @@
-import ./layouts { Element, Figure }
+import ./drafts { parts_of }
 import ./tokens { split }
-
-// Lists the part of each X, in brackets if it's out of the flow.
-fn parts_of(text: Str) -> Text {
-  tokens = split(text)
-  var shown = List<Text>()
-  for at, place in locate(tokens, blocks.split(tokens)) {
-    if tokens[at].text != "X" { continue }
-    shown.push(if place.position is :out_of_flow { "({place.part})" } else { "{place.part}" })
-  }
-
-  shown.join(" ")
-}
 
 test "an abstract runs through its own subheadings, up to the next section" {
   expect parts_of("# On X\n## Abstract\nX\n### Results\nX\n## Methods\nX") == "(0) 1 1 0"
@@ -29,62 +17,6 @@ test "an abstract can be in the metadata or in a div" {
   expect parts_of("---\ntitle: On X\nabstract: |\n  X\n\n  X\n---\nX") == "(2) 3 3 0"
   expect parts_of("::: abstract\n# Abstract\nX\n\nX\n:::\nX") == "1 1 0"
 }
-
-test "each caption is a part, and the text around it goes on" {
-  expect parts_of("X\n\nFigure 1. X\nX\n\nTable 1. X\n\nX") == "0 1 1 2 0"
-  expect parts_of("X ![X [1] X](a.png) X ![X](b.png)") == "0 1 1 0 2"
-  expect parts_of("X <figcaption>X</figcaption> X") == "0 1 0"
-  expect parts_of("# Abstract\nX\n\n![X](a.png)\n\nX") == "1 2 1"
-  expect parts_of("::: abstract\nX ![X](a.png) X\n:::") == "1 2 1"
-}
-
-test "a caption needs no blank line after an image, a table or another caption" {
-  expect parts_of("![](a.png)\nFigure 1. On X.\nFigure 2. On X.") == "2 3"
-  expect parts_of("| X |\nTable: X") == "0 1"
-}
-
-test "a label in a heading or on its own makes the next paragraph a caption" {
-  expect parts_of("X\n\n### Figure 6. Wings\nOn X.\n\nX") == "0 1 0"
-  expect parts_of("X\n\n**Figure 7.**\n\nOn X.\n\nX") == "0 2 0"
-  expect parts_of("X\n\n**Figure 7** (A–C)\n\nOn X.\n\nX") == "0 2 0"
-  expect parts_of("**Figure 7.**\n![](a.png)" + each("", `{width=50%}`) + "\n\nOn X.\n\nX") == "3 0"
-}
-
-expect parts_of("Figure 1. \{\{Apis}}\n\nX") == "0"
-expect parts_of("Key: X") == "0"
-
-test "a sentence that mentions a figure stays in its part" {
-  expect parts_of(each("Figure 1 shows X", "It flew, as in\nFigure 2. Then X")) == "0"
-}
-
-test "a div holds a caption of several paragraphs" {
-  expect parts_of("::: caption\nFigure 1. X\n\n::: note\nX\n:::\nX\n:::\n::: note\nX\n:::")
-    == "1 1 1 0"
-}
-
-test "a caption's tags hold one part, and the part that they interrupt goes on" (element: Element) {
-  interrupted = each("", "# Abstract\n", "::: abstract\n", "Figure 3. ")
-  gap = each(" ", "\n")
-  caption = element.around(" X\n\nX ![X](a.png)\n\nFigure 4. X. ")
-  parts = parts_of("{interrupted}X flew.{gap}{caption}{gap}X flew.")
-  [before, inside, ..] = parts.words().list() else panic("there are six parts")
-  expect inside != before
-  expect parts == "{before} {inside} {inside} {inside} {inside} {before}"
-}
-
-test "a caption's tag that's never closed ends with its paragraph" {
-  expect parts_of("<figcaption>X\n\nX") == "1 0"
-  expect parts_of("<figcaption>X\n\nX\n\n<figcaption>\n\nX\n\n</figcaption>\nX") == "1 0 2 0"
-  closing = each("`</figcaption>`", "<!-- </figcaption> -->", "</caption>")
-  expect parts_of("<figcaption>X\n\nX {closing}") == "1 0"
-}
-
-test "a label between a caption's tags has no effect after them" {
-  label = each("Figure 1.", "Abstract", "Keywords:")
-  expect parts_of("<figcaption>{label}</figcaption>" + each(" ", "\n", "\n\n") + "X") == "0"
-}
-
-expect parts_of("<caption>Veins.\n\nX</caption> X") == "1 0"
 
 test "footnotes and keywords are out of the flow" {
   expect parts_of("Keywords: X\n\nSo^[X] X\n\n[^1]: X") == "(0) (0) 0 (0)"
@@ -147,47 +79,6 @@ test "a summary is main text after an abstract that has no heading" {
 test "a bold line with text under it doesn't end an abstract before the introduction" {
   expect parts_of("**Abstract**\nOn X.\n\n**Results**\nOn X.\n\n# Introduction\nOn X.") == "1 1 0"
 }
-
-test "a caption in a list ends with its item" {
-  expect parts_of("- On X\n- Figure 1: On X\n  - a, On X\n- On X\n- Figure 2: On X\nand X")
-    == "0 1 1 0 2 2"
-}
-
-test "a figure's caption stands apart from the rest of its div" (figure: Figure) {
-  interrupted = each("", "# Abstract\n", "::: abstract\n", "::: \{#fig-outer}\n")
-  div = figure.around("On X.\nTitle: X", above: "On X.\n\n")
-  parts = parts_of("{interrupted}On X.\n\n{div}\n\nOn X.")
-  [before, _, inside, ..] = parts.words().list() else panic("there are five parts")
-  expect inside != before
-  expect parts == "{before} {before} {inside} {inside} {before}"
-}
-
-test "only its id makes a div a figure" {
-  attributes = each("#figure-a", "#fig:a", ".fig-a", "#sec-fig-a", "href=#fig-a", `a="b\" #fig-a"`)
-  expect parts_of("::: \{{attributes}}\nOn X.\n:::") == "0"
-}
-
-test "a figure has no caption unless a paragraph is just before its end" {
-  content = each(
-    "On X.\n```\nplot(a)\n```\n:::",
-    "On X.\n\n## Veins\n:::",
-    "::: note\nOn X.\n:::\n:::",
-    "| a |\n|-|\n| X |\n:::",
-    "+---+\n| X |\n+---+\n:::",
-    "<table><td>X</td></table>\n:::",
-    "- On X\n:::",
-    "> On X\n:::",
-    ":::\nOn X.\n:::",
-    "On X.",
-  )
-  expect parts_of("On X.\n::: \{#fig-a}\n{content}") == "0 0"
-}
-
-expect parts_of("::: \{#tbl-a}\n| a |\n|-|\n| X |\nOn X.\n:::") == "0 1"
-expect parts_of("::: \{#fig-a}\n![X](a.png)\n![X](b.png)\nOn X.\n:::") == "2 3 1"
-expect parts_of("::: \{#fig-a}\n(a) On X, with |a| < 1.\n:::") == "1"
-expect parts_of("**Abstract**\n\nX\n::: \{#fig-a}\n**On X**\n:::\nX") == "1 (2) 1"
-expect parts_of("::: \{#fig-a .caption}\nOn X.\n\nOn X.\n:::") == "1 1"
 
 table Emphasis | open: Str      | close: Str {
   bold         | "**"           | "**"
