@@ -1,3 +1,5 @@
+import ./drafts { written }
+import ./fixtures { assorted_insects }
 import ./tokens { split }
 
 // Lists the words and marks that are in italics.
@@ -18,4 +20,18 @@ test slanted {
   "a *b * c"       => ""
   `a*{{Apis}}*b`   => `{{Apis}}`
   `a_{{Apis}}_b`   => ""
+}
+
+table Decoration | text: Str {
+  mark           | `{{Anax}}`
+  star           | "*"
+  underscore     | "_"
+  open_tag       | "<i>"
+  close_tag      | "</i>"
+  space          | " "
+}
+
+test "no tangle of emphasis loses a name" (pieces: List<Decoration>) {
+  text = written(pieces.map(piece => piece.text).join(""), assorted_insects)
+  expect text.count("Anax") == pieces.count(piece => piece is :mark)
 }

@@ -1,5 +1,6 @@
 import ./drafts { finished, flagged, full_honeybee, full_moth, honeybee, written }
-import ./layouts { Container, Figure }
+import ./fixtures { assorted_insects }
+import ./layouts { Container }
 
 test "the forms follow the paragraphs when they're rearranged" {
   first = `We caught {{Aedes aegypti}}.`
@@ -282,4 +283,41 @@ test "a run-in Introduction may open a structured abstract" {
   text = "## Abstract\n\n**Introduction:** We saw {full_moth}.\n\n"
     + "**Methods:** We filmed *M. sexta*.\n\n## Background\n\nWe saw {full_moth}.\n"
   expect finished(source) == Finished { text, warnings: [] }
+}
+
+const fragments = """
+  ~ ~\n~\n\n~\r\n~# ~---\n~:::~ caption~Abstract~Figure 1~Fig~.~:~,~-~|~*~**~_~<i>~</i>~![~^[~[^1]~[~]
+  ~(~)~`~$~\\~<!-- a -->~é~—~\u{feff}~Apis~A.~mellifera~e.g~al~2020~'s~>~\n```
+  """
+
+fn jumble(picks: [u8]) -> Text {
+  choices = fragments.split('~').list()
+  picks.map(pick => choices[Int(pick) % choices.size]).join("")
+}
+
+test "jumbled Markdown comes out as it went in, apart from its mark" (
+  before: List<u8>,
+  after: List<u8>,
+) {
+  plain = jumble(before) + jumble(after)
+  marked = "{jumble(before)} \{\{Anax}} {jumble(after)}"
+  drawn = each(plain, marked)
+  source = drawn + "\n:::".repeat(drawn.count(":::"))  // That closes any div.
+  result = finished(source, assorted_insects) catch marks.Mistakes(mistakes) {
+    expect source.contains("```")
+    expect mistakes.findings.map(finding => finding.message) == ["this code block isn't closed"]
+    return
+  }
+
+  may_be_code = source.has('`') or source.has('$')
+  may_be_in_italics = ["*", "_", "i>"].any(
+    delimiter => jumble(before).contains(delimiter) and jumble(after).contains(delimiter)
+  )
+  expect result.text == source.replace(`{{Anax}}`, "*Anax*")
+    or (may_be_in_italics and result.text == source.replace(`{{Anax}}`, "Anax"))
+    or (may_be_code and result.text == source)
+
+  // Whatever it was that hid the mark, its braces never reach the paper silently.
+  expect result.warnings.count(warning => warning.message.contains("keeps its braces"))
+    == result.text.count(`{{Anax}}`)
 }

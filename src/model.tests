@@ -3,7 +3,6 @@
 import ./drafts { read_draft }
 import ./layouts { Element, Figure, Opening, Picture }
 import ./manuscript { Finished }
-import ./marks
 import ./species_list
 import ./style { Style }
 
@@ -565,142 +564,4 @@ test "every way of writing a name has the right effect on its next mention" {
     check_against_model(paragraphs)
     check_against_model(paragraphs, journal: journal)
   }
-}
-
-// Text that's copied unread.
-table Verbatim   | open: Str                       | close: Str    | is_on_page: Bool {
-  code           | "So `f"                         | "`"           | true
-  long_code      | "So `` ` "                      | " ``"         | true
-  fenced         | "```\{r}\n#| fig-cap: Müller’s" | "\n```"       | true
-  tildes         | "  ~~~\r\n\r\n<!-- "            | " -->\r\n~~~" | true
-  math           | "At 5$, for"                    | " and 6$"     | true
-  display        | "$$\nf"                         | "\n$$"        | true
-  attribute      | "![](a.png)\{alt=\"`f"          | "`\"}"        | true
-  comment        | "<!-- "                         | " -->"        | false
-  commented_code | "<!--\n```\nf"                  | "\n```\n-->"  | false
-}
-
-// `name` is empty if it wouldn't mark a listed name.
-table Braces | before: Str | text: Str                       | name: Str {
-  species    | " é "       | `{{Apis cerana}}`               | "Apis cerana"
-  genus      | ""          | `{{Aedes}}`                     | "Aedes"
-  short      | "\nf "      | `{{ A.  junius }}`              | "A. junius"
-  wrapped    | " "         | "\{\{Apis mellifera\ncarnica}}" | "Apis mellifera carnica"
-  tripled    | ` \text{`   | `{{Anax}}}`                     | "Anax"
-  nested     | ` {{a `     | `{{Anax}} b}}`                  | "Anax"
-  variable   | " "         | `{{ mass }}`                    | ""
-  unlisted   | " "         | `{{Apis florea}}`               | ""
-  literal    | " "         | `{{!Anax}}`                     | ""
-  fraction   | ` \frac`    | `{{Anax}{b}}`                   | ""
-  empty      | " "         | `{{}}`                          | ""
-}
-
-fn Braces.draft(self, is_on_page: Bool) -> Text {
-  if not is_on_page or @name == "" { return @before + @text }
-  "{@before}‹\"{@name}\" keeps its braces in code or math›{@text}"
-}
-
-test "each listed name that keeps its braces is flagged in order, and changes no other" (
-  passages: List<(Verbatim, List<Braces>)>,
-) {
-  var draft = ""
-  for (verbatim, contents) in passages {
-    inside = contents.map(braces => braces.draft(verbatim.is_on_page)).join("")
-    draft.add("{verbatim.open}{inside}{verbatim.close}\n‹\"Bibio\" isn't marked›Bibio\n\n")
-  }
-
-  copied = read_draft(draft)
-  expect manuscript.finish(copied.text + `In {{Apis cerana}} and {{Apis cerana}}`, list())
-    == Finished { ..copied, text: "{copied.text}In *Apis cerana* Fabricius, 1793 and *A. cerana*" }
-}
-
-// `part` is empty unless the line opens a div that stands alone.
-table Line       | text: Str                         | opens: Bool | part: Str {
-  caption        | "::: caption"                     | true        | "caption"
-  abstract       | `:::: {#a .Abstract} ::::`        | true        | "abstract"
-  figure_caption | `::: {#fig-a .caption}`           | true        | "caption"
-  figure         | `::: {#fig-a}`                    | true        | ""
-  note           | "::: note"                        | true        | ""
-  close          | ":::"                             | false       | ""
-  long_close     | "::::: \r"                        | false       | ""
-  prose          | "Wings.\n"                        | false       | ""
-  code           | "```\n::: caption\n:::\n:::\n```" | false       | ""
-  comment        | "<!-- a\n::: abstract\n-->"       | false       | ""
-  bad_mark       | `{{Culex}}`                       | false       | ""
-}
-
-test "each caption or abstract that's never closed is an error, among any others" (
-  lines: List<Line>,
-) {
-  var draft = ""
-  for at, line in lines {
-    var depth = 1
-    for later in lines[at + 1..] {
-      if later.opens { depth += 1 }
-      if later is :close | :long_close { depth -= 1 }
-      if depth == 0 { break }
-    }
-
-    if line.part != "" and depth > 0 { draft.add("‹this {line.part} isn't closed›") }
-    if line is :bad_mark { draft.add(`‹"Culex" isn't in the species list›`) }
-    draft.add("{line.text}\n")
-  }
-
-  source = read_draft(draft)
-  if source.warnings.is_empty() {
-    expect manuscript.finish(source.text, list()) == source
-  } else {
-    expect manuscript.finish(source.text, list()) fails marks.Mistakes { findings: source.warnings }
-  }
-}
-
-const fragments = """
-  ~ ~\n~\n\n~\r\n~# ~---\n~:::~ caption~Abstract~Figure 1~Fig~.~:~,~-~|~*~**~_~<i>~</i>~![~^[~[^1]~[~]
-  ~(~)~`~$~\\~<!-- a -->~é~—~\u{feff}~Apis~A.~mellifera~e.g~al~2020~'s~>~\n```
-  """
-
-fn jumble(picks: [u8]) -> Text {
-  choices = fragments.split('~').list()
-  picks.map(pick => choices[Int(pick) % choices.size]).join("")
-}
-
-test "jumbled Markdown comes out as it went in, apart from its mark" (
-  before: List<u8>,
-  after: List<u8>,
-) {
-  plain = jumble(before) + jumble(after)
-  marked = "{jumble(before)} \{\{Anax}} {jumble(after)}"
-  drawn = each(plain, marked)
-  source = drawn + "\n:::".repeat(drawn.count(":::"))  // That closes any div.
-  finished = manuscript.finish(source, list()) catch marks.Mistakes(mistakes) {
-    expect source.contains("```")
-    expect mistakes.findings.map(finding => finding.message) == ["this code block isn't closed"]
-    return
-  }
-
-  may_be_code = source.has('`') or source.has('$')
-  may_be_in_italics = ["*", "_", "i>"].any(
-    delimiter => jumble(before).contains(delimiter) and jumble(after).contains(delimiter)
-  )
-  expect finished.text == source.replace(`{{Anax}}`, "*Anax*")
-    or (may_be_in_italics and finished.text == source.replace(`{{Anax}}`, "Anax"))
-    or (may_be_code and finished.text == source)
-
-  // Whatever it was that hid the mark, its braces never reach the paper silently.
-  expect finished.warnings.count(warning => warning.message.contains("keeps its braces"))
-    == finished.text.count(`{{Anax}}`)
-}
-
-table Decoration | text: Str {
-  mark           | `{{Anax}}`
-  star           | "*"
-  underscore     | "_"
-  open_tag       | "<i>"
-  close_tag      | "</i>"
-  space          | " "
-}
-
-test "no tangle of emphasis loses a name" (pieces: List<Decoration>) {
-  finished = manuscript.finish(pieces.map(piece => piece.text).join(""), list())
-  expect finished.text.count("Anax") == pieces.count(piece => piece is :mark)
 }

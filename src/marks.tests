@@ -1,0 +1,50 @@
+import ./drafts { finished, read_draft }
+import ./fixtures { assorted_insects }
+import ./manuscript { Finished }
+
+// Text that's copied unread.
+table Verbatim   | open: Str                       | close: Str    | is_on_page: Bool {
+  code           | "So `f"                         | "`"           | true
+  long_code      | "So `` ` "                      | " ``"         | true
+  fenced         | "```\{r}\n#| fig-cap: Müller’s" | "\n```"       | true
+  tildes         | "  ~~~\r\n\r\n<!-- "            | " -->\r\n~~~" | true
+  math           | "At 5$, for"                    | " and 6$"     | true
+  display        | "$$\nf"                         | "\n$$"        | true
+  attribute      | "![](a.png)\{alt=\"`f"          | "`\"}"        | true
+  comment        | "<!-- "                         | " -->"        | false
+  commented_code | "<!--\n```\nf"                  | "\n```\n-->"  | false
+}
+
+// `name` is empty if it wouldn't mark a listed name.
+table Braces | before: Str | text: Str                       | name: Str {
+  species    | " é "       | `{{Apis cerana}}`               | "Apis cerana"
+  genus      | ""          | `{{Aedes}}`                     | "Aedes"
+  short      | "\nf "      | `{{ A.  junius }}`              | "A. junius"
+  wrapped    | " "         | "\{\{Apis mellifera\ncarnica}}" | "Apis mellifera carnica"
+  tripled    | ` \text{`   | `{{Anax}}}`                     | "Anax"
+  nested     | ` {{a `     | `{{Anax}} b}}`                  | "Anax"
+  variable   | " "         | `{{ mass }}`                    | ""
+  unlisted   | " "         | `{{Apis florea}}`               | ""
+  literal    | " "         | `{{!Anax}}`                     | ""
+  fraction   | ` \frac`    | `{{Anax}{b}}`                   | ""
+  empty      | " "         | `{{}}`                          | ""
+}
+
+fn Braces.draft(self, is_on_page: Bool) -> Text {
+  if not is_on_page or @name == "" { return @before + @text }
+  "{@before}‹\"{@name}\" keeps its braces in code or math›{@text}"
+}
+
+test "each listed name that keeps its braces is flagged in order, and changes no other" (
+  passages: List<(Verbatim, List<Braces>)>,
+) {
+  var draft = ""
+  for (verbatim, contents) in passages {
+    inside = contents.map(braces => braces.draft(verbatim.is_on_page)).join("")
+    draft.add("{verbatim.open}{inside}{verbatim.close}\n‹\"Bibio\" isn't marked›Bibio\n\n")
+  }
+
+  copied = read_draft(draft)
+  expect finished(copied.text + `In {{Apis cerana}} and {{Apis cerana}}`, assorted_insects)
+    == Finished { ..copied, text: "{copied.text}In *Apis cerana* Fabricius, 1793 and *A. cerana*" }
+}
