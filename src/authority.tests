@@ -1,7 +1,77 @@
-// Tries typed authors in whole manuscripts.
-import ./drafts { finished, flagged, written }
+// Tries added and typed authors in whole manuscripts.
+import ./drafts { finished, flagged, full_honeybee, full_moth, honeybee, written }
 import ./fixtures { credited_insects }
 import ./manuscript { Finished }
+
+// An added author
+
+test "the author and year follow the first mention in each part" {
+  expect written("# @moth\nIn @moth and @moth\n\nFig. 1. @moth")
+    == "# *Manduca sexta*\nIn {full_moth} and *M. sexta*\n\nFig. 1. {full_moth}"
+}
+
+test "the author and year stay out of a passage in italics" {
+  (open, close) = each(("*", "*"), ("_", "_"), ("<i>", "</i>"), ("***", "***"))
+  expect written("{open}On @moth, too{close}, and in @moth")
+    == "{open}On Manduca sexta, too{close}, and in *M. sexta* (Linnaeus, 1763)"
+}
+
+test "the author and year don't split a word" {
+  ending = each("'s", "’s", "-like")
+  expect written(each("@moth", "*@moth*") + "{ending} flight, in @moth")
+    == "*Manduca sexta*{ending} flight, in *M. sexta* (Linnaeus, 1763)"
+  expect written("In @moth–@bee pairs") == "In *Manduca sexta*–*Apis dorsata* pairs"
+  expect written("'@moth' flew") == "'{full_moth}' flew"
+}
+
+expect written(`We flew {{Musca domestica}}.`) == "We flew *Musca domestica* L."
+
+test "an authority shares the full stop past anything that doesn't show" {
+  fly = `{{Musca domestica}}`
+  expect written("In {each("*{fly}*", "_{fly}_", "<i>{fly}</i>")}.") == "In *Musca domestica* L."
+  expect written("In **{fly}**.") == "In ***Musca domestica* L**."
+  expect written("In {fly}") == "In *Musca domestica* L."
+  gap = each(" ", ")", `\cite{a}`, "</td>")
+  expect written("In {fly}{gap}.") == "In *Musca domestica* L.{gap}."
+}
+
+test "an authority keeps its full stop before a comma, a semicolon or a bracket" {
+  source = "We kept @fly, a fly.\n\nFigure 1. Wing of @fly; from above.\n\n"
+    + "Figure 2. A fly (@fly) at rest.\n\nFigure 3. Wake of @fly"
+  expect finished(source.replace("@fly", `{{Musca domestica}}`) + ".\n")
+    == Finished { text: source.replace("@fly", "*Musca domestica* L.") + "\n", warnings: [] }
+}
+
+test "an authority shares its full stop with no other punctuation, however that's typed" {
+  symbol = each("!\"#$%&'()*+,-./:;<=>?@[\\]^_`\{|}~¡¿«»·§†‡‐‑–—−‘’“”…′，。".char_list())
+  escaped = if Int(symbol) < 128 { "\\{symbol}" } else { "{symbol}" }
+  typed = each("", "<!-- a -->") + each("{symbol}", escaped, "&#{Int(symbol)};")
+  stop = if symbol == '.' { "" } else { "." }
+  expect written("In \{\{Musca domestica}}{typed} So.") == "In *Musca domestica* L{stop}{typed} So."
+}
+
+// A typed author
+
+test "an author and year that are typed after the mark aren't repeated" {
+  typed = each(" (Linnaeus, 1763)", " (Linnaeus\n1763)", " L.,", " (L.)")
+  expect written("@moth{typed} and @moth") == "*Manduca sexta*{typed} and *M. sexta*"
+  expect written("@moth. Linnaeus (1763) saw it") == "{full_moth}. Linnaeus (1763) saw it"
+}
+
+test "an author and year that are typed in italics are flagged" {
+  expect flagged(each("*@moth (Linnaeus, 1763)*, Apis", "@moth *L.*, Apis"))
+    == ["the naming author and year shouldn't be in italics", `"Apis" isn't marked`]
+  expect flagged("*@moth* (Linnaeus, 1763)") == []
+}
+
+test "an author and year that are typed in a passage in italics aren't added later" {
+  source = "*We saw {honeybee} Linnaeus, 1758 fly.* Then {honeybee} fed.\n\n"
+    + "Figure 1. Wing of {honeybee}.\n"
+  expect written(source)
+    == "*We saw Apis mellifera Linnaeus, 1758 fly.* Then *A. mellifera* fed.\n\n"
+      + "Figure 1. Wing of {full_honeybee}.\n"
+  expect flagged(source) == ["the naming author and year shouldn't be in italics"]
+}
 
 test "an author that's typed without the year isn't repeated" {
   source = `We kept {{Musca domestica}} Linnaeus, {{Episyrphus balteatus}} (De Geer) and `

@@ -1,4 +1,4 @@
-import ./drafts { finished, read_draft }
+import ./drafts { finished, read_draft, written }
 import ./fixtures { assorted_insects }
 import ./manuscript { Finished }
 
@@ -47,4 +47,10 @@ test "each listed name that keeps its braces is flagged in order, and changes no
   copied = read_draft(draft)
   expect finished(copied.text + `In {{Apis cerana}} and {{Apis cerana}}`, assorted_insects)
     == Finished { ..copied, text: "{copied.text}In *Apis cerana* Fabricius, 1793 and *A. cerana*" }
+}
+
+test "a literal mark is written as it is, with no warning" {
+  expect finished(`We thank {{!Vanessa}} Li.`)
+    == Finished { text: "We thank Vanessa Li.", warnings: [] }
+  expect written(`In @bee, @bee, {{!A. aegypti}}`) == "In *Apis dorsata*, *Ap. dorsata*, A. aegypti"
 }

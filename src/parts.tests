@@ -1,4 +1,5 @@
-import ./drafts { parts_of }
+import ./drafts { finished, flagged, full_moth, parts_of, written }
+import ./manuscript { Finished }
 import ./tokens { split }
 
 test "an abstract runs through its own subheadings, up to the next section" {
@@ -20,6 +21,18 @@ test "an abstract can be in the metadata or in a div" {
 
 test "footnotes and keywords are out of the flow" {
   expect parts_of("Keywords: X\n\nSo^[X] X\n\n[^1]: X") == "(0) (0) 0 (0)"
+}
+
+test "the names in an image's attributes are written and flagged" {
+  text = "In @moth.\n![](a.png)\{alt=\"On @moth and Apis\"}\nFigure 1. On @moth."
+  expect written(text)
+    == "In {full_moth}.\n![](a.png)\{alt=\"On *Manduca sexta* and Apis\"}\nFigure 1. On {full_moth}."
+  expect flagged(text) == [`"Apis" isn't marked`]
+}
+
+test "a name in an image's description isn't the first mention" {
+  expect written("![](a.png)\{fig-alt=\"On @moth\"}\n\nWe saw @moth.")
+    == "![](a.png)\{fig-alt=\"On *Manduca sexta*\"}\n\nWe saw {full_moth}."
 }
 
 table Heading | open: Str     | close: Str  | is_bold: Bool {
@@ -76,8 +89,35 @@ test "a summary is main text after an abstract that has no heading" {
   expect parts_of("{abstract}X\n# Summary\nX") == "0 0"
 }
 
+test "the main text introduces a name again after the abstract" {
+  (first, second) = each(
+    ("**Abstract**\n", "**Introduction**\n"),
+    ("<h2>Abstract</h2>\n\n", "<h2>Methods</h2>\n\n"),
+    ("# Abstract (250 words)\n", "# Methods\n"),
+    ("**Abstract**\n\n**Background**\n\n", "**Introduction**\n\n"),
+  )
+  expect written("{first}In @bee.\n\n{second}In @bee.")
+    == "{first}In *Apis dorsata*.\n\n{second}In *Apis dorsata*."
+}
+
 test "a bold line with text under it doesn't end an abstract before the introduction" {
   expect parts_of("**Abstract**\nOn X.\n\n**Results**\nOn X.\n\n# Introduction\nOn X.") == "1 1 0"
+}
+
+test "a run-in Introduction ends the abstract" {
+  source = "**Abstract.** We saw @moth.\n\n**Introduction.** We saw @moth.\n\n"
+    + "*Methods.* We filmed @moth.\n"
+  text = "**Abstract.** We saw {full_moth}.\n\n**Introduction.** We saw {full_moth}.\n\n"
+    + "*Methods.* We filmed *M. sexta*.\n"
+  expect finished(source) == Finished { text, warnings: [] }
+}
+
+test "a run-in Introduction may open a structured abstract" {
+  source = "## Abstract\n\n**Introduction:** We saw @moth.\n\n**Methods:** We filmed @moth.\n\n"
+    + "## Background\n\nWe saw @moth.\n"
+  text = "## Abstract\n\n**Introduction:** We saw {full_moth}.\n\n"
+    + "**Methods:** We filmed *M. sexta*.\n\n## Background\n\nWe saw {full_moth}.\n"
+  expect finished(source) == Finished { text, warnings: [] }
 }
 
 table Emphasis | open: Str      | close: Str {

@@ -1,3 +1,4 @@
+import ./drafts { written }
 import ./tokens { split }
 
 // Says whether a mark would start a sentence if it followed this text.
@@ -130,3 +131,8 @@ test "a sentence starts at its first word, whatever comes before that" (
 expect not starts_after(
   "In bees " + each(`$^{12}$`, "$x = 3.5$", `\autocite{li}`, "<sup>a</sup>") + " "
 )
+
+test "math, LaTeX or an address doesn't hide the start of a sentence" {
+  before = each(`.$^{12}$`, " at $x = 3.$", `.\citep[see][]{li}`, ": “See https://example.org/a.”")
+  expect written("In @bee{before} @bee flies.") == "In *Apis dorsata*{before} *Apis dorsata* flies."
+}

@@ -1,7 +1,80 @@
 // Tries each way of leaving a name unmarked, beside another genus that has its initial.
-import ./drafts { finished, flagged }
+import ./drafts { finished, flagged, written }
 import ./fixtures { mosquitoes, rivals }
 import ./manuscript { Finished }
+
+test "an unmarked name is flagged once, and left as it is" {
+  name = each(
+    "Apis mellifera",
+    "Ap. mellifera",
+    "apis mellifera",
+    "APIS MELLIFERA",
+    "Apis",
+    "P. c-album",
+  )
+  text = each("In {name}.", "*{name}*", "# {name}", "![{name}](a.png)", "_{name}_'s")
+  expect flagged(text) == ["\"{name}\" isn't marked"]
+  expect written(text) == text
+}
+
+test "spacing and affixes don't hide an unmarked name" {
+  gap = each("", "\n", "\r\n> ", "\u{a0}", "&nbsp;", `\ `, "* *")
+  expect flagged(each("", "non-") + "A.{gap}mellifera") == [`"A. mellifera" isn't marked`]
+  expect flagged("Apis-like, M. sexta-like")
+    == [`"Apis-like" isn't marked`, `"M. sexta-like" isn't marked`]
+}
+
+test "an unlisted name is flagged by its genus, or by its italics" {
+  expect flagged("Apis florea") == [`"Apis" isn't marked`]
+  name = each("Culex pipiens", "C. pipiens")
+  expect flagged("In *{name}*.")
+    == ["\"{name}\" looks like a name, but isn't marked or in the species list"]
+}
+
+test "an unmarked subspecies is flagged even if its species isn't listed" {
+  list = "genus,species\nBombus,terrestris audax\nBibio,marci"
+  expect finished(`In B. terrestris audax, {{Bibio marci}} and {{Bibio marci}}`, list) == Finished {
+    text: "In B. terrestris audax, *Bibio marci* and *Bi. marci*",
+    warnings: [findings.Finding { line: 1, column: 4, message: `"B. terrestris" isn't marked` }],
+  }
+}
+
+test "other text isn't flagged" {
+  expect flagged(each("@bee", "`Apis`", "<!-- Apis -->", "APIs", "Apistogramma", "B. mellifera"))
+    == []
+  expect flagged(each("Plan A.\n\nmellifera", "*cf. supra*")) == []
+  expect flagged(each("*In vivo*", "*Ad libitum*", "*Wing kinematics*", "*Flight data here*")) == []
+}
+
+test "an unmarked genus takes the initial away in its own part alone" {
+  other = each("Aedes", "A. aegypti", "*Anax junius*")
+  expect written("In @bee, @bee, {other}") == "In *Apis dorsata*, *Ap. dorsata*, {other}"
+  expect written("In @bee, @bee, ![{other}]") == "In *Apis dorsata*, *A. dorsata*, ![{other}]"
+}
+
+test "a genus that's joined to an unmarked species is seen too" {
+  text = "In @bee, @bee, Aedes-Musca domestica"
+  expect written(text) == "In *Apis dorsata*, *Ap. dorsata*, Aedes-Musca domestica"
+  expect flagged(text) == [`"Aedes" isn't marked`, `"Musca domestica" isn't marked`]
+}
+
+test "a name between two comparisons is flagged, and takes the initial away" {
+  text = each("a<b in Aedes aegypti, and c>d", "Re<Rc in Aedes aegypti but Re>Rc")
+  expect flagged(text) == [`"Aedes aegypti" isn't marked`]
+  expect written("In @bee, @bee, {text}") == "In *Apis dorsata*, *Ap. dorsata*, {text}"
+}
+
+test "a name is flagged if it's half marked, cut twice, or joined to what follows" {
+  (text, name) = each(
+    (`{{Apis}} mellifera`, "Apis mellifera"),
+    (`{{Apis mellifera}} carnica`, "Apis mellifera carnica"),
+  )
+  expect flagged(text) == ["\"{name}\" is only partly marked"]
+  expect flagged("*A. m. carnica*, M. sexta12")
+    == [`"A. m. carnica" isn't marked`, `"M. sexta12" isn't marked`]
+  expect written("In @bee, @bee, *Acheta domesticus.*")
+    == "In *Apis dorsata*, *Ap. dorsata*, *Acheta domesticus.*"
+}
 
 fn expect_flagged(text: Str) {
   result = finished("In @mosquito, @mosquito, {text}")
