@@ -1,5 +1,34 @@
 // Tries each way of setting out keywords or a running title, ahead of the running text.
-import ./drafts { expect_forms }
+import server/scenarios { CommandResult }
+import ./commands { expect_run }
+import ./drafts { expect_forms, source_of, with_forms }
+import ./fixtures { rivals }
+
+test "keywords and running titles under their labels aren't first mentions" with scenarios {
+  draft = """
+    ## Abstract
+
+    We saw @first.
+
+    Key-words: flight, @aside
+
+    **Short title**
+
+    Flight of @aside
+
+    ## Running title
+
+    Flight of @aside
+
+    ## Keywords
+
+    - flight
+    - male @aside
+
+    We saw @first and fed @later.
+    """
+  expect_run(source_of(draft), rivals, CommandResult { stdout: with_forms(draft) })
+}
 
 table Words     | text: Str {
   keywords      | "Keywords"

@@ -1,5 +1,7 @@
-import ./drafts { finished, read_draft, written }
-import ./fixtures { assorted_insects }
+import server/scenarios { CommandResult }
+import ./commands { expect_run }
+import ./drafts { finished, read_draft, source_of, written }
+import ./fixtures { assorted_insects, insects }
 import ./manuscript { Finished }
 
 // Text that's copied unread.
@@ -53,4 +55,20 @@ test "a literal mark is written as it is, with no warning" {
   expect finished(`We thank {{!Vanessa}} Li.`)
     == Finished { text: "We thank Vanessa Li.", warnings: [] }
   expect written(`In @bee, @bee, {{!A. aegypti}}`) == "In *Apis dorsata*, *Ap. dorsata*, A. aegypti"
+}
+
+test "a name that keeps its braces in code or math is reported" with scenarios {
+  (kept, place) = each(
+    ("```\{r}\n#| fig-cap: \"Lift of \{\{Apis mellifera}}\"\nplot(lift)\n```\n", "4:22"),
+    (`5$, for {{Apis mellifera}} and 6$`, "3:9"),
+  )
+  expect_run(
+    source_of("We flew @mosquito, and filmed @mosquito.\n\n{kept}"),
+    insects,
+    CommandResult {
+      exit_code: 1,
+      stdout: "We flew *Aedes aegypti*, and filmed *A. aegypti*.\n\n{kept}",
+      stderr: "-:{place}: warning: \"Apis mellifera\" keeps its braces in code or math\n",
+    },
+  )
 }

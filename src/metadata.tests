@@ -1,7 +1,9 @@
 // Draws YAML metadata in which each mark is known to begin a value, or not to.
-import ./drafts { finished, flagged }
+import server/scenarios { CommandResult }
+import ./commands { expect_run }
+import ./drafts { finished, flagged, honeybee }
 import ./findings { Finding }
-import ./fixtures { classified_insects }
+import ./fixtures { classified_insects, insects }
 
 table Entry        | before: Str                                    | after: Str             | begins_value: Bool {
   value            | "title: "                                      | " in flight"           | true
@@ -83,6 +85,47 @@ test "text that isn't YAML is still read to its end" (picks: List<u8>) {
   expect read_yaml(yaml).starts.all(start => start < yaml.size)
 }
 
+test "a name that makes the metadata invalid is reported" with scenarios {
+  source = "---\ntitle: Flight of {honeybee}\nkeywords: [flight, {honeybee}]\n---\n\n"
+    + "We saw {honeybee}.\n"
+  expect_run(source, insects, CommandResult {
+    exit_code: 1,
+    stdout: "---\ntitle: Flight of *Apis mellifera*\nkeywords: [flight, *Apis mellifera*]\n---\n\n"
+      + "We saw *Apis mellifera* Linnaeus, 1758.\n",
+    stderr: "-:3:20: warning: put this value in quotes\n",
+  })
+}
+
+test "valid metadata, other braces and comments aren't reported" with scenarios {
+  source = """
+    ---
+    title: "{honeybee} in flight"
+    subtitle: The honey bee, {honeybee}
+    project: \{\{!Vanessa}} tunnel
+    abstract: |
+      {honeybee} hovers.
+    ---
+
+    We ran `mean(\{\{ mass }})` for {honeybee}.
+
+    <!-- \{\{Manduca sexta}} -->
+    """
+  stdout = """
+    ---
+    title: "*Apis mellifera* in flight"
+    subtitle: The honey bee, *Apis mellifera*
+    project: Vanessa tunnel
+    abstract: |
+      *Apis mellifera* Linnaeus, 1758 hovers.
+    ---
+
+    We ran `mean(\{\{ mass }})` for *Apis mellifera* Linnaeus, 1758.
+
+    <!-- \{\{Manduca sexta}} -->
+    """
+  expect_run(source, insects, CommandResult { stdout })
+}
+
 fn as_abstract(value: Str) -> Text { "---\nabstract: {value}\n---\n" }
 
 table Abstract  | before: Str                               | after: Str | is_unquoted: Bool {
@@ -121,4 +164,17 @@ test "an authority's colon is flagged with a style, and after what's lacking" {
   expect flagged(as_abstract(`In {{Apis cerana}}`), list, "abstract: author year family")
     == [`"Apis cerana" lacks its family`, "put this value in quotes"]
   expect flagged(as_abstract(`In {{Apis cerana}}`), list) == []
+}
+
+test "an added colon that breaks the metadata is written, and reported" with scenarios {
+  input =
+    "---\nabstract: We filmed \{\{Manduca sexta}} in flight.\n---\n\nWe saw \{\{Manduca sexta}}.\n"
+  expected = CommandResult {
+    exit_code: 1,
+    stdout: "---\nabstract: We filmed *Manduca sexta* (Lepidoptera: Sphingidae) in flight.\n---\n\n"
+      + "We saw *Manduca sexta*.\n",
+    stderr: "-:2:21: warning: put this value in quotes\n",
+  }
+
+  expect_run(input, classified_insects, expected, journal: "abstract: family\ntext: none\n")
 }

@@ -1,4 +1,6 @@
-import ./drafts { finished }
+import server/scenarios { CommandResult }
+import ./commands { expect_run }
+import ./drafts { finished, honeybee }
 import ./fixtures { classified_insects }
 
 // The list has both its author and its family, and a warning has to spell its genus out.
@@ -35,3 +37,20 @@ expect warnings_by_line("text: author family", "{cerana} F.")
 
 expect warnings_by_line("text: author", "{cerana}", "genus,species,authority\nApis,cerana,1793")
   == [`1: "Apis cerana" lacks its author`]
+
+test "a species that lacks what the style asks for is reported" with scenarios {
+  input = "We saw {honeybee}'s wing and \{\{Macroglossum stellatarum}}.\n"
+  expected = CommandResult {
+    exit_code: 1,
+    stdout: "We saw *Apis mellifera*'s wing and *Macroglossum stellatarum*.\n",
+    stderr: """
+      -:1:8: warning: "Apis mellifera" lacks its author
+      -:1:8: warning: "Apis mellifera" lacks its family
+      -:1:38: warning: "Macroglossum stellatarum" lacks its author
+      -:1:38: warning: "Macroglossum stellatarum" lacks its family
+
+      """,
+  }
+
+  expect_run(input, classified_insects, expected, journal: "text: author family\n")
+}

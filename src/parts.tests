@@ -1,4 +1,7 @@
+import server/scenarios { CommandResult }
+import ./commands { expect_run }
 import ./drafts { finished, flagged, full_moth, parts_of, written }
+import ./fixtures { rivals }
 import ./manuscript { Finished }
 import ./tokens { split }
 
@@ -260,4 +263,11 @@ test "a div's role comes from its classes, whatever its values say" (
   div = "::: \{{attributes}}\nIn X.\n:::\n"
   expect roles_of("{div}In X.") == "{role} text"
   expect roles_of("::: caption\n{div}In X.\n:::").ends_with(" caption")
+}
+
+test "a word in a div's title doesn't make it an abstract" with scenarios {
+  fence = `::: {.callout-note title="An abstract view"}`
+  input = "We saw \{\{Manduca sexta}}.\n\n{fence}\nWe fed \{\{Manduca sexta}}.\n:::\n"
+  stdout = "We saw *Manduca sexta* (Linnaeus, 1763).\n\n{fence}\nWe fed *M. sexta*.\n:::\n"
+  expect_run(input, rivals, CommandResult { stdout })
 }

@@ -1,8 +1,17 @@
 // Puts Quarto's shortcodes in each place where one could hide something, or be taken for a mark.
+import server/scenarios { CommandResult }
+import ./commands { expect_run }
 import ./drafts { finished, flagged, written }
-import ./fixtures { credited_insects }
+import ./fixtures { credited_insects, rivals }
 import ./manuscript { Finished }
 import ./marks
+
+test "a shortcode is copied, and a sentence may start after it" with scenarios {
+  input = "We saw \{\{Manduca sexta}}.\n\n\{\{< pagebreak >}}\n\{\{Manduca sexta}} hovers.\n"
+  stdout =
+    "We saw *Manduca sexta* (Linnaeus, 1763).\n\n\{\{< pagebreak >}}\n*Manduca sexta* hovers.\n"
+  expect_run(input, rivals, CommandResult { stdout })
+}
 
 table Argument | text: Str {
   word         | " pagebreak"

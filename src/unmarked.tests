@@ -1,5 +1,8 @@
 // Tries each way of leaving a name unmarked, beside another genus that has its initial.
-import ./drafts { finished, flagged, written }
+import server/scenarios { CommandResult }
+import ./commands { expect_run }
+import ./drafts { finished, flagged, honeybee, written }
+import ./findings { Finding }
 import ./fixtures { mosquitoes, rivals }
 import ./manuscript { Finished }
 
@@ -35,7 +38,7 @@ test "an unmarked subspecies is flagged even if its species isn't listed" {
   list = "genus,species\nBombus,terrestris audax\nBibio,marci"
   expect finished(`In B. terrestris audax, {{Bibio marci}} and {{Bibio marci}}`, list) == Finished {
     text: "In B. terrestris audax, *Bibio marci* and *Bi. marci*",
-    warnings: [findings.Finding { line: 1, column: 4, message: `"B. terrestris" isn't marked` }],
+    warnings: [Finding { line: 1, column: 4, message: `"B. terrestris" isn't marked` }],
   }
 }
 
@@ -144,6 +147,37 @@ test "a name with its listed abbreviation is flagged, and takes the initial away
   expect result.text == "In *Chironomus riparius*, *Ch. riparius*, {typed}"
   expect result.warnings.map(warning => warning.message) == ["\"{name}\" isn't marked"]
   expect finished("{midges}\{\{!{typed}}}", list) == Finished { ..result, warnings: [] }
+}
+
+test "an unlisted name counts for the genus that lists its abbreviation" with scenarios {
+  (blowfly, dragonfly) = (`{{Calliphora vicina}}`, `{{Anax junius}}`)
+  input = """
+    Figure 2. Wings of {blowfly}, and the wake of {blowfly} and *Cx. modestus*.
+
+    Figure 3. Wings of {dragonfly} and {honeybee}, and the wake of {dragonfly} and *An. stephensi*.
+    """
+  stdout =
+    "Figure 2. Wings of *Calliphora vicina*, and the wake of *Ca. vicina* and *Cx. modestus*.\n\n"
+      + "Figure 3. Wings of *Anax junius* and *Apis mellifera*, and the wake of *Anax junius* and "
+      + "*An. stephensi*."
+  complaint = "looks like a name, but isn't marked or in the species list"
+  stderr = "-:1:86: warning: \"Cx. modestus\" {complaint}\n"
+    + "-:3:97: warning: \"An. stephensi\" {complaint}\n"
+  expect_run(input, rivals, CommandResult { exit_code: 1, stdout, stderr })
+}
+
+test "an unmarked name is seen if its full stop is outside the italics" with scenarios {
+  input = """
+    Of \{\{Anax junius}}, {honeybee} and \{\{Anax junius}}, unlike *An*. *gambiae*.
+
+    Figure 1. Wings of \{\{Calliphora vicina}}, and the wake of \{\{Calliphora vicina}} and <i>Cx</i>. <i>pipiens</i>.
+    """
+  stdout = "Of *Anax junius*, *Apis mellifera* and *Anax junius*, unlike *An*. *gambiae*.\n\n"
+    + "Figure 1. Wings of *Calliphora vicina*, and the wake of *Ca. vicina* and "
+    + "<i>Cx</i>. <i>pipiens</i>."
+  stderr = "-:1:69: warning: \"An. gambiae\" isn't marked\n"
+    + "-:3:88: warning: \"Cx. pipiens\" isn't marked\n"
+  expect_run(input, rivals, CommandResult { exit_code: 1, stdout, stderr })
 }
 
 // Each takes letters from one of the marked names in `expect_seen`. A bar is a place where italics
