@@ -2,7 +2,7 @@
 import server/scenarios { CommandResult }
 import ./commands { expect_run }
 import ./drafts { expect_forms, source_of, with_forms }
-import ./fixtures { rivals }
+import ./fixtures { flying_insects, rivals }
 
 test "keywords and running titles under their labels aren't first mentions" with scenarios {
   draft = """
@@ -115,4 +115,44 @@ test "other words aren't such a label" {
 test "Key-words or Index Terms in bold is still a heading, which ends an abstract" {
   label = each("**Key-words**\n\nmale @aside", "**Index Terms—male @aside too**")
   expect_forms("**Abstract**\n\nWe saw @first.\n\n{label}\n\nWe saw @first.")
+}
+
+test "Keywords in bold doesn't end an abstract, but Key-words does" with scenarios {
+  draft = """
+    **Abstract**
+
+    We saw @moth.
+
+    **Keywords**
+
+    male @moth
+
+    We fed @moth.
+
+    **Key-words**
+
+    male @moth
+
+    We kept @moth.
+
+    """
+  stdout = """
+    **Abstract**
+
+    We saw *Manduca sexta* (Linnaeus, 1763).
+
+    **Keywords**
+
+    male *Manduca sexta*
+
+    We fed *M. sexta*.
+
+    **Key-words**
+
+    male *Manduca sexta*
+
+    We kept *Manduca sexta* (Linnaeus, 1763).
+
+    """
+  expect_run(source_of(draft), flying_insects, CommandResult { stdout })
 }

@@ -5,7 +5,7 @@ import ./drafts {
   eastern_bee, finished, full_eastern_bee, full_honeybee, full_moth, honeybee, moth, parts_of,
   source_of, with_forms, written,
 }
-import ./fixtures { assorted_insects, credited_insects, rivals }
+import ./fixtures { assorted_insects, credited_insects, flying_insects, rivals }
 import ./layouts { Container, Element, Figure, Opening }
 import ./manuscript { Finished }
 
@@ -105,6 +105,44 @@ test "a label in a heading or on its own makes the next paragraph a caption" {
   expect parts_of("X\n\n**Figure 7.**\n\nOn X.\n\nX") == "0 2 0"
   expect parts_of("X\n\n**Figure 7** (A–C)\n\nOn X.\n\nX") == "0 2 0"
   expect parts_of("**Figure 7.**\n![](a.png)" + each("", `{width=50%}`) + "\n\nOn X.\n\nX") == "3 0"
+}
+
+test "a caption ends with the paragraph under its label, or with its item" with scenarios {
+  draft = """
+    We saw @moth.
+
+    ### Figure 1. Wings like those of \{\{Musca}}
+
+    Wing of @moth, and the wake of @moth.
+
+    **Figure 2.**
+
+    Wake of @moth.
+
+    - Figure 3. Leg of @moth.
+    - We fed @moth.
+
+    We kept @moth.
+
+    """
+  stdout = """
+    We saw *Manduca sexta* (Linnaeus, 1763).
+
+    ### Figure 1. Wings like those of *Musca*
+
+    Wing of *Manduca sexta* (Linnaeus, 1763), and the wake of *Ma. sexta*.
+
+    **Figure 2.**
+
+    Wake of *Manduca sexta* (Linnaeus, 1763).
+
+    - Figure 3. Leg of *Manduca sexta* (Linnaeus, 1763).
+    - We fed *M. sexta*.
+
+    We kept *M. sexta*.
+
+    """
+  expect_run(source_of(draft), flying_insects, CommandResult { stdout })
 }
 
 expect parts_of("Figure 1. \{\{Apis}}\n\nX") == "0"
@@ -393,6 +431,46 @@ test "a figure's caption stands apart from the rest of its div" (figure: Figure)
   [before, _, inside, ..] = parts.words().list() else panic("there are five parts")
   expect inside != before
   expect parts == "{before} {before} {inside} {inside} {before}"
+}
+
+test "an abstract's div goes on after a figure inside it" with scenarios {
+  draft = """
+    ::: abstract
+    We saw @moth.
+
+    ::: \{#fig-wing}
+    ![](a.png)
+
+    Wing of @moth.
+    :::
+
+    ::: note
+    We fed @moth.
+    :::
+    :::
+
+    We saw @moth.
+
+    """
+  stdout = """
+    ::: abstract
+    We saw *Manduca sexta* (Linnaeus, 1763).
+
+    ::: \{#fig-wing}
+    ![](a.png)
+
+    Wing of *Manduca sexta* (Linnaeus, 1763).
+    :::
+
+    ::: note
+    We fed *M. sexta*.
+    :::
+    :::
+
+    We saw *Manduca sexta* (Linnaeus, 1763).
+
+    """
+  expect_run(source_of(draft), flying_insects, CommandResult { stdout })
 }
 
 test "only its id makes a div a figure" {

@@ -71,3 +71,14 @@ pub const assorted_insects = """
   Bombyx,mori,
   Manduca,sexta,"(Linnaeus, 1763)"
   """
+
+// These have families, a subspecies, and genera that share an initial.
+pub const flying_insects = """
+  genus,species,authority,order,family
+  Manduca,sexta,"(Linnaeus, 1763)",Lepidoptera,Sphingidae
+  Musca,domestica,"Linnaeus, 1758",Diptera,Muscidae
+  Apis,mellifera,"Linnaeus, 1758",Hymenoptera,Apidae
+  Apis,mellifera carnica,"Pollmann, 1879",Hymenoptera,Apidae
+  Aedes,aegypti,,Diptera,Culicidae
+  Anax,junius,"(Drury, 1773)",Odonata,Aeshnidae
+  """

@@ -5,7 +5,7 @@ import server/scenarios {
 }
 import ./commands { expect_run, failure }
 import ./drafts { honeybee, moth }
-import ./fixtures { classified_insects, insects, rivals }
+import ./fixtures { classified_insects, flying_insects, insects, rivals }
 
 const marked = `We flew {{Aedes aegypti}}, and filmed {{Aedes aegypti}}.`
 const finished_text = "We flew *Aedes aegypti*, and filmed *A. aegypti*."
@@ -72,6 +72,13 @@ test "a caption's div that's never closed is an error, and nothing is written" w
     expect run_command("-s list.csv -o out.md", input: input) == refused
     expect read_file("out.md") is none
   })
+}
+
+test "an abstract that's never closed is reported in order among the bad marks" with scenarios {
+  expect_run("::: abstract\nWe saw \{\{Manduca sexa}}.\n", flying_insects, failure("""
+    -:1:1: error: this abstract isn't closed
+    -:2:8: error: "Manduca sexa" isn't in the species list
+    """))
 }
 
 test "a bad abbreviation is reported with its line, and nothing is written" with scenarios {
@@ -168,6 +175,17 @@ test "--out never overwrites a marked manuscript that's piped in, or swapped" wi
     expect read_file("paper.md") == paper
     expect run_command("-s list.csv paper.md --out finished.md") == CommandResult {}
     expect read_file("finished.md") == "We saw *Manduca sexta* (Linnaeus, 1763).\n"
+  })
+}
+
+test "--out never overwrites a file whose only mark is a literal one" with scenarios {
+  thanks = "We thank \{\{!Vanessa}} Li.\n"
+  with_tool(() => {
+    write_file("list.csv", flying_insects)
+    write_file("thanks.md", thanks)
+    expect run_command("-s list.csv --out thanks.md", input: "We saw {moth}.\n")
+      == failure(refused_marked)
+    expect read_file("thanks.md") == thanks
   })
 }
 

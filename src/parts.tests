@@ -1,7 +1,7 @@
 import server/scenarios { CommandResult }
 import ./commands { expect_run }
-import ./drafts { finished, flagged, full_moth, parts_of, written }
-import ./fixtures { rivals }
+import ./drafts { finished, flagged, full_moth, parts_of, source_of, written }
+import ./fixtures { flying_insects, rivals }
 import ./manuscript { Finished }
 import ./tokens { split }
 
@@ -20,6 +20,26 @@ test "a summary is only the abstract if it comes first" {
 test "an abstract can be in the metadata or in a div" {
   expect parts_of("---\ntitle: On X\nabstract: |\n  X\n\n  X\n---\nX") == "(2) 3 3 0"
   expect parts_of("::: abstract\n# Abstract\nX\n\nX\n:::\nX") == "1 1 0"
+}
+
+test "each field of the metadata is a part of its own" with scenarios {
+  draft = """
+    ---
+    title: "Flight of \{\{Musca domestica}}"
+    ---
+
+    We saw @moth and fed @moth.^[As for @moth in the wild.]
+
+    """
+  stdout = """
+    ---
+    title: "Flight of *Musca domestica*"
+    ---
+
+    We saw *Manduca sexta* (Linnaeus, 1763) and fed *M. sexta*.^[As for *Manduca sexta* in the wild.]
+
+    """
+  expect_run(source_of(draft), flying_insects, CommandResult { stdout })
 }
 
 test "footnotes and keywords are out of the flow" {

@@ -1,9 +1,9 @@
 // Tries each way of leaving a name unmarked, beside another genus that has its initial.
 import server/scenarios { CommandResult }
 import ./commands { expect_run }
-import ./drafts { finished, flagged, honeybee, written }
+import ./drafts { finished, flagged, honeybee, source_of, written }
 import ./findings { Finding }
-import ./fixtures { mosquitoes, rivals }
+import ./fixtures { flying_insects, mosquitoes, rivals }
 import ./manuscript { Finished }
 
 test "an unmarked name is flagged once, and left as it is" {
@@ -53,6 +53,33 @@ test "an unmarked genus takes the initial away in its own part alone" {
   other = each("Aedes", "A. aegypti", "*Anax junius*")
   expect written("In @bee, @bee, {other}") == "In *Apis dorsata*, *Ap. dorsata*, {other}"
   expect written("In @bee, @bee, ![{other}]") == "In *Apis dorsata*, *A. dorsata*, ![{other}]"
+}
+
+test "each way of leaving a name unmarked takes the initial away in its part" with scenarios {
+  draft = """
+    We saw @mosquito, and the wake of @mosquito and *A. mellifer*a.
+
+    Figure 1. Wings of @mosquito, and the wake of @mosquito and A. m. carnica.
+
+    Figure 2. Wings of @mosquito, and the wake of @mosquito and \{\{!Apis}}.
+
+    Figure 3. Wings of @mosquito, and the wake of @mosquito and \{\{Apis}} mellifera.
+
+    """
+  stdout = """
+    We saw *Aedes aegypti*, and the wake of *Ae. aegypti* and *A. mellifer*a.
+
+    Figure 1. Wings of *Aedes aegypti*, and the wake of *Ae. aegypti* and A. m. carnica.
+
+    Figure 2. Wings of *Aedes aegypti*, and the wake of *Ae. aegypti* and Apis.
+
+    Figure 3. Wings of *Aedes aegypti*, and the wake of *Ae. aegypti* and *Apis* mellifera.
+
+    """
+  stderr = "-:1:66: warning: \"A. mellifera\" isn't marked\n"
+    + "-:3:77: warning: \"A. m. carnica\" isn't marked\n"
+    + "-:7:77: warning: \"Apis mellifera\" is only partly marked\n"
+  expect_run(source_of(draft), flying_insects, CommandResult { exit_code: 1, stdout, stderr })
 }
 
 test "a genus that's joined to an unmarked species is seen too" {
