@@ -54,7 +54,7 @@ fn may_be_text(tokens: [Token], layout: [Block], at: Size) -> Bool {
   block = layout.get(at) else return false
   own = block.within(tokens)
   not block.is_caption
-    and (block.kind is :div_start(_, _) or labels.read(own) is none)
+    and (block.kind is :div_start(_) or labels.read(own) is none)
     and not labels.opens_introduction(own)
     and not blocks.has_code(tokens[layout[at - 1].end..block.start])
 }
@@ -62,7 +62,7 @@ fn may_be_text(tokens: [Token], layout: [Block], at: Size) -> Bool {
 // A paragraph may be in a div, or begin with a line in bold.
 fn leads_to_paragraph(block: Block) -> Bool {
   match block.kind {
-    :div_start(classes, _) => not blocks.stands_alone(classes)
+    :div_start(div) => not div.stands_alone()
     :heading(level, title) => level == attached_level and not blocks.is_section(title)
     else => block.kind is :footnote
   }

@@ -1,6 +1,6 @@
 // Groups a manuscript's tokens into headings, paragraphs and Markdown's other blocks.
+import ./divs { Div, Nesting }
 import ./figures
-import ./findings { Remark }
 import ./labels
 import ./legends
 import ./tokens { Token, text_of }
@@ -10,14 +10,15 @@ pub type Kind =
   | heading(level: Int, title: Text)
   | footnote
   | metadata(key: Text)  // One entry of the YAML at the top of the file.
-  | div_start(classes: List<Text>, is_figure: Bool)
-  | div_end
+  | div_start(Div)
+  | div_end(closed: Div?)
 
-// Titles, keys and classes are in lower case.
+// Titles and keys are in lower case.
 pub data Block {
   kind: Kind,
   start: Size,
   end: Size,
+  div: Div? = none,          // The innermost div that stands alone and is open after this block.
   is_caption: Bool = false,  // It ends a Quarto figure, so it needs no label.
 }
 
@@ -25,9 +26,6 @@ pub fn Block.within(self, tokens: [Token]) -> [Token] { tokens[@start..@end] }
 
 // A code block is in none of the blocks, but between two of them.
 pub fn has_code(gap: [Token]) -> Bool { gap.any(token => token.kind is :code_block) }
-
-// A div with these classes is a part of its own.
-pub fn stands_alone(classes: [Text]) -> Bool { classes.has("caption") or classes.has("abstract") }
 
 // These titles are headings however they're set.
 pub fn is_section(title: Str) -> Bool { title is "abstract" | "summary" | "introduction" }
@@ -66,7 +64,7 @@ pub fn split(tokens: [Token]) -> List<Block> {
   lines = split_lines(tokens)
   var at = metadata_size(lines)
   var blocks = metadata(lines[..at])
-  var divs = List<Bool>()  // For each open div, whether it's a figure.
+  var nesting = Nesting()
   var follows_title = false
   while at < lines.size {
     if lines[at].text.is_empty() {
@@ -74,10 +72,9 @@ pub fn split(tokens: [Token]) -> List<Block> {
       continue
     }
 
-    (kind, size) =
-      next_block(tokens, lines[at..], follows_footnote: blocks.last()?.kind == :footnote)
-    if kind is :div_start(_, is_figure) { divs.push(is_figure) }
-    if kind is :div_end and divs.pop() == true {
+    follows_footnote = blocks.last()?.kind == :footnote
+    (kind, size) = next_block(tokens, lines[at..], follows_footnote, edit nesting)
+    if kind is :div_end(some(div)) and div.is_figure {
       figures.mark_caption(tokens[..lines[at].start], edit blocks)
     }
 
@@ -91,7 +88,7 @@ pub fn split(tokens: [Token]) -> List<Block> {
         and legends.is_legend(tokens[start..end]) {
       title.end = end
     } else {
-      blocks.push(Block { kind, start, end })
+      blocks.push(Block { kind, start, end, div: nesting.standalone() })
     }
 
     follows_title = kind is :paragraph and legends.is_title(tokens[start..end])
@@ -101,36 +98,17 @@ pub fn split(tokens: [Token]) -> List<Block> {
   blocks
 }
 
-// Finds the captions and abstracts whose div is never closed.
-pub fn find_unclosed(tokens: [Token], layout: [Block]) -> List<Remark> {
-  // A comment or a code block that never ends is the one mistake, since it may hide their fences.
-  if tokens.last() is some(last) and last.kind is :unclosed and last.text != `{{` { return [] }
-  var open = List<Size>()
-  for at, block in layout {
-    if block.kind is :div_start(_, _) { open.push(at) }
-    if block.kind is :div_end { _ = open.pop() }
-  }
-
-  var remarks = List<Remark>()
-  for at in open {
-    block = layout[at]
-    if block.kind is :div_start(classes, _) and stands_alone(classes) {
-      fence =
-        block.within(tokens).find_where(token => token.text == ":") else panic("a div has a fence")
-      part = if classes.has("caption") { "caption" } else { "abstract" }
-      remarks.push(Remark { token: block.start + fence, message: "this {part} isn't closed" })
-    }
-  }
-
-  remarks
-}
-
 // Returns the block that the lines begin with, and how many of them it takes.
-fn next_block(tokens: [Token], lines: [Line], follows_footnote: Bool) -> (Kind, Int) {
+fn next_block(
+  tokens: [Token],
+  lines: [Line],
+  follows_footnote: Bool,
+  edit nesting: Nesting,
+) -> (Kind, Int) {
   first = lines[0]
   opening = tokens[first.start..first.end]
   title = title_of(opening)
-  if first.text.starts_with(":::") { return (div_fence(first.text), 1) }
+  if first.text.starts_with(":::") { return (nesting.pass_fence(first.text, first.start), 1) }
   if heading_level(first.text) is some(level) { return (:heading(level, title), 1) }
   if lines.get(1) is some(second) and underline(second.text) is some(level) {
     return (:heading(level, title), 2)
@@ -216,41 +194,6 @@ fn is_informal_heading(line: [Token], text: Str, title: Str) -> Bool {
   }
 
   false
-}
-
-const class_separators = ascii_set(" \t:.\{}")
-
-fn div_fence(line: Str) -> Kind {
-  if line.trim_chars(class_separators).is_empty() { return :div_end }
-  attributes = split_attributes(line)
-
-  // A value may have the word "caption", which isn't a class.
-  names = attributes.filter(attribute => not attribute.has('=')).join(" ").lower_ascii()
-  classes = names.split_in(class_separators).filter(class => not class.is_empty())
-  :div_start(classes.map(class => "{class}"), attributes.any(attribute => figures.is_id(attribute)))
-}
-
-// A value in quotes stays in one piece, without its quotes, and has an = even if it has no key.
-fn split_attributes(line: Str) -> List<Text> {
-  var attributes = List<Text>(), attribute = "", quote: Char? = none, is_escaped = false
-  for c in line.chars {
-    if quote == c and not is_escaped {
-      quote = none
-    } else if quote is none and c is '"' | '\'' and attribute.ends_with("=") {
-      quote = c
-    } else if quote is none and c is '"' | '\'' and attribute.is_empty() {
-      quote = c
-      attribute = "="
-    } else if quote is none and c is ' ' | '\t' | '{' | '}' {
-      attributes.push(replace(edit attribute, ""))
-    } else {
-      attribute.push_char(c)
-    }
-
-    is_escaped = c == '\\' and not is_escaped
-  }
-
-  attributes + [attribute]
 }
 
 // Returns how many lines the YAML takes, with its fences.

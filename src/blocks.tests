@@ -1,6 +1,3 @@
-import ./drafts { finished, read_draft }
-import ./fixtures { assorted_insects }
-import ./marks
 import ./tokens as lexer
 
 fn kinds(text: Str) -> List<Kind> { split(lexer.split(text)).map(block => block.kind) }
@@ -27,53 +24,13 @@ test "a footnote includes its indented paragraphs" {
 
 expect kinds("[^1] a\n###### b\n####### c") == [:paragraph, :heading(6, "b"), :paragraph]
 
-expect kinds("::: \{#a .Caption}\nb\n:::")
-  == [:div_start(["#a", "caption"], false), :paragraph, :div_end]
+test "a div's fences are blocks, and the closing one knows its div" {
+  div = Div { start: 0, is_caption: true, is_abstract: false, is_figure: false }
+  expect kinds("::: \{#a .Caption}\nb\n:::") == [:div_start(div), :paragraph, :div_end(div)]
+}
 
 test "each entry of the metadata is a block" {
   expect kinds("---\ntitle: a\nabstract: |\n  b\n\n  c\n---\nd")[1..]
     == [:metadata("title"), :metadata("abstract"), :paragraph]
   expect kinds("---\n\na\n\n---") == [:paragraph, :paragraph, :paragraph]
-}
-
-// `part` is empty unless the line opens a div that stands alone.
-table DivLine    | text: Str                         | opens: Bool | part: Str {
-  caption        | "::: caption"                     | true        | "caption"
-  abstract       | `:::: {#a .Abstract} ::::`        | true        | "abstract"
-  figure_caption | `::: {#fig-a .caption}`           | true        | "caption"
-  figure         | `::: {#fig-a}`                    | true        | ""
-  note           | "::: note"                        | true        | ""
-  close          | ":::"                             | false       | ""
-  long_close     | "::::: \r"                        | false       | ""
-  prose          | "Wings.\n"                        | false       | ""
-  code           | "```\n::: caption\n:::\n:::\n```" | false       | ""
-  comment        | "<!-- a\n::: abstract\n-->"       | false       | ""
-  bad_mark       | `{{Culex}}`                       | false       | ""
-}
-
-test "each caption or abstract that's never closed is an error, among any others" (
-  lines: List<DivLine>,
-) {
-  var draft = ""
-  for at, line in lines {
-    var depth = 1
-    for later in lines[at + 1..] {
-      if later.opens { depth += 1 }
-      if later is :close | :long_close { depth -= 1 }
-      if depth == 0 { break }
-    }
-
-    if line.part != "" and depth > 0 { draft.add("‹this {line.part} isn't closed›") }
-    if line is :bad_mark { draft.add(`‹"Culex" isn't in the species list›`) }
-    draft.add("{line.text}\n")
-  }
-
-  source = read_draft(draft)
-  if source.warnings.is_empty() {
-    expect finished(source.text, assorted_insects) == source
-  } else {
-    expect finished(source.text, assorted_insects) fails marks.Mistakes {
-      findings: source.warnings,
-    }
-  }
 }

@@ -82,3 +82,14 @@ pub fn parts_of(text: Str) -> Text {
 
   shown.join(" ")
 }
+
+// Lists the role of each X's part.
+pub fn roles_of(text: Str) -> Text {
+  tokens = split(text)
+  var shown = List<Text>()
+  for at, place in parts.locate(tokens, blocks.split(tokens)) {
+    if tokens[at].text == "X" { shown.push(place.role.name) }
+  }
+
+  shown.join(" ")
+}

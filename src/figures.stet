@@ -3,12 +3,6 @@ import ./blocks { Block, attached_level, has_code, informal_level }
 import ./items
 import ./tokens { Token }
 
-// The attribute has no quotes, as in #fig-wing or id=tbl-mass.
-pub fn is_id(attribute: Str) -> Bool {
-  id = attribute.strip_prefix("id=") else attribute.cut('=').0.cut('#').1 else return false
-  id.starts_with("fig-") or id.starts_with("tbl-")
-}
-
 // Marks the last paragraph. The tokens and the blocks both end at a figure's closing fence.
 pub fn mark_caption(tokens: [Token], edit blocks: List<Block>) {
   last = blocks.find_last_where(block => block.kind is not :footnote)
@@ -26,6 +20,6 @@ pub fn mark_caption(tokens: [Token], edit blocks: List<Block>) {
     above.is_caption = above.kind is :heading(level, _) and level == attached_level
   } else if table_end < end {
     blocks[last].end = table_end
-    blocks.insert(last + 1, Block { kind, start: table_end, end, is_caption: true })
+    blocks.insert(last + 1, Block { ..blocks[last], start: table_end, end, is_caption: true })
   }
 }

@@ -3,6 +3,7 @@ import ./authority
 import ./blocks { Block }
 import ./by_part { Marked, Unmarked }
 import ./customary { Customary }
+import ./divs
 import ./family
 import ./findings { Finding, Remark }
 import ./forms { Form, Mention }
@@ -80,12 +81,12 @@ fn Manuscript.new(source: Str, list: SpeciesList) -> Manuscript {
   claim if succeeds {
     result.tokens == split(source)
       and result.marked
-        == marks.identify(result.tokens, list, blocks.find_unclosed(result.tokens, result.layout))
+        == marks.identify(result.tokens, list, divs.find_unclosed(result.tokens, result.layout))
   }
 
   tokens = split(source)
   layout = blocks.split(tokens)
-  marked = marks.identify(tokens, list, blocks.find_unclosed(tokens, layout))
+  marked = marks.identify(tokens, list, divs.find_unclosed(tokens, layout))
   places = parts.locate(tokens, layout)
   slants = italics.find(tokens, layout)
   sightings = unmarked.find(tokens, slants, list)

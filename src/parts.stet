@@ -1,6 +1,7 @@
 // Divides a manuscript into its standalone parts: the main text, the abstract and each caption.
 import ./asides
-import ./blocks { Block, Kind, attached_level, informal_level, stands_alone }
+import ./blocks { Block, Kind, attached_level, informal_level }
+import ./divs { Div }
 import ./forms { Position }
 import ./items
 import ./labels
@@ -28,8 +29,6 @@ data Abstract {
   first_subheading: Text? = none,
 }
 
-data Div { part: Part, is_caption: Bool }
-
 // A caption between two HTML tags, with the scopes to go back to after it.
 data TaggedCaption { part: Part, interrupted: Scope, enclosing: List<Scope> }
 
@@ -40,9 +39,10 @@ type Outline {
   roles: List<Role> = [:text],  // One for each part so far.
   abstract: Abstract? = none,
   expects_abstract: Bool = true,
-  awaits_introduction: Bool = false,  // A heading "Introduction" is still to come.
-  announced: Part? = none,  // The caption that the next paragraph belongs to.
-  divs: List<Div?> = [],  // For each open div, the standalone div that it is, or is inside.
+  awaits_introduction: Bool = false,   // A heading "Introduction" is still to come.
+  announced: Part? = none,             // The caption that the next paragraph belongs to.
+  div: Div? = none,                    // The innermost open div that stands alone.
+  div_parts: Map<Size, Part> = Map(),  // The part of each such div, by its start.
   tagged: TaggedCaption? = none,
 }
 
@@ -57,12 +57,13 @@ pub fn locate(tokens: [Token], blocks: [Block]) -> List<Place> {
       and not block.is_caption
       and not begins_tagged(tokens[block.start..], is_tagged[block.start..])
   )
-  for at, Block { kind, start, end, is_caption } in blocks {
+  for at, Block { kind, start, end, div, is_caption } in blocks {
     if at >= aside_end and not begins_tagged(tokens[start..end], is_tagged[start..end]) {
       aside_end = at + asides.size(tokens, blocks[at..])
     }
 
     outline.awaits_introduction = last_introduction is some(heading) and start < heading.start
+    outline.div = div
     outline.place(
       tokens[start..end],
       kind,
@@ -102,10 +103,10 @@ fn Outline.new_part(edit self, role: Role) -> Part {
   @roles.size - 1
 }
 
-fn Outline.div(self) -> Div? { try @divs.last() }
+fn Outline.div_part(self) -> Part? { @div_parts.get((try @div).start) }
 
 fn Outline.current(self) -> Part {
-  @tagged?.part else @div()?.part else @abstract?.part else main_text
+  @tagged?.part else @div_part() else @abstract?.part else main_text
 }
 
 fn Outline.enter(edit self, kind: Kind, may_start_section: Bool) -> Scope {
@@ -117,16 +118,13 @@ fn Outline.enter(edit self, kind: Kind, may_start_section: Bool) -> Scope {
       return Scope { part: @new_part(:abstract) }
     }
     :heading(level, title) => if may_start_section { @enter_section(level, title) }
-    :div_start(classes, _) => {
-      is_caption = classes.has("caption")
-      if classes.has("abstract") { @expects_abstract = false }
-      role: Role = if is_caption { :caption } else { :abstract }
-      @divs.push(
-        if stands_alone(classes) { Div { part: @new_part(role), is_caption } } else { @div() }
-      )
+    :div_start(div) => {
+      if div.is_abstract { @expects_abstract = false }
+      if div.stands_alone() {
+        @div_parts[div.start] = @new_part(if div.is_caption { :caption } else { :abstract })
+      }
     }
-    :div_end => _ = @divs.pop()
-    :paragraph | :footnote => {}
+    :paragraph | :footnote | :div_end(_) => {}
   }
 
   Scope { part: @tagged?.part else @announced else @current(), is_in_flow: kind is :paragraph }
@@ -161,7 +159,7 @@ fn Outline.ends_abstract(self, level: Int, title: Str) -> Bool {
 }
 
 fn Outline.ends_abstract_at_run_in(self) -> Bool {
-  @abstract?.has_paragraph == true and not @awaits_introduction and @div() is none
+  @abstract?.has_paragraph == true and not @awaits_introduction and @div is none
 }
 
 fn Outline.open_abstract(edit self, level: Int, is_empty: Bool) {
@@ -278,7 +276,7 @@ fn announces_caption(block: [Token], kind: Kind) -> Bool {
 fn Outline.labeled(edit self, label: labels.Kind) -> Scope {
   match label {
     :caption if @tagged is some(tagged) => Scope { part: tagged.part }
-    :caption if @div() is some(div) and div.is_caption => Scope { part: div.part }
+    :caption if @div?.is_caption == true => Scope { part: @current() }
     :caption => Scope { part: @new_part(:caption) }
     :aside | :title => Scope { part: @current(), is_in_flow: false }
     :abstract => {

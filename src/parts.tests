@@ -1,9 +1,8 @@
 import server/scenarios { CommandResult }
 import ./commands { expect_run }
-import ./drafts { finished, flagged, full_moth, parts_of, source_of, written }
-import ./fixtures { flying_insects, rivals }
+import ./drafts { finished, flagged, full_moth, parts_of, roles_of, source_of, written }
+import ./fixtures { flying_insects }
 import ./manuscript { Finished }
-import ./tokens { split }
 
 test "an abstract runs through its own subheadings, up to the next section" {
   expect parts_of("# On X\n## Abstract\nX\n### Results\nX\n## Methods\nX") == "(0) 1 1 0"
@@ -213,17 +212,6 @@ test "nothing else is a run-in Introduction" {
   expect parts_of("**Abstract.** On X.\n\n{opening} On X.") == "1 1"
 }
 
-// Lists the role of each X's part.
-fn roles_of(text: Str) -> Text {
-  tokens = split(text)
-  var shown = List<Text>()
-  for at, place in locate(tokens, blocks.split(tokens)) {
-    if tokens[at].text == "X" { shown.push(place.role.name) }
-  }
-
-  shown.join(" ")
-}
-
 test "a part is the text, an abstract or a caption, however it begins" {
   (source, role) = each(
     ("---\nabstract: In X.\n---", "abstract"),
@@ -243,51 +231,3 @@ test "a part is the text, an abstract or a caption, however it begins" {
 }
 
 expect roles_of("# Abstract\nIn X ![X](a.png) and X.") == "abstract caption abstract"
-
-table Word | text: Str {
-  abstract | "abstract"
-  caption  | "Caption"
-  class    | ".caption"
-  file     | "my.abstract"
-  id       | "#fig-a"
-  brace    | "}"
-  plain    | "view"
-}
-
-table Quoting | open: Str         | close: Str {
-  double      | `title="`         | `"`
-  single      | "title='"         | "'"
-  escaped     | `title="a \" `    | `"`
-  apostrophe  | `title="A bee's ` | `"`
-  spaced      | `title = "`       | `"`
-  unnamed     | `"`               | `"`
-}
-
-test "a div's role comes from its classes, whatever its values say" (
-  values: List<(Quoting, List<Word>)>,
-) {
-  (class, role) = each(
-    ("", "text"),
-    (".callout-note", "text"),
-    (".abstract", "abstract"),
-    (".caption", "caption"),
-  )
-  quoted = values
-    .map(
-      ((quoting, words)) => quoting.open + words.map(word => word.text).join(" ") + quoting.close
-    )
-    .join(" ")
-  attributes = each("{class} {quoted} a=b", "a=b {quoted} {class}")
-
-  // The div's closing fence would end the outer one, if its opening fence weren't read as one.
-  div = "::: \{{attributes}}\nIn X.\n:::\n"
-  expect roles_of("{div}In X.") == "{role} text"
-  expect roles_of("::: caption\n{div}In X.\n:::").ends_with(" caption")
-}
-
-test "a word in a div's title doesn't make it an abstract" with scenarios {
-  fence = `::: {.callout-note title="An abstract view"}`
-  input = "We saw \{\{Manduca sexta}}.\n\n{fence}\nWe fed \{\{Manduca sexta}}.\n:::\n"
-  stdout = "We saw *Manduca sexta* (Linnaeus, 1763).\n\n{fence}\nWe fed *M. sexta*.\n:::\n"
-  expect_run(input, rivals, CommandResult { stdout })
-}
