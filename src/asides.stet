@@ -1,28 +1,34 @@
-// Finds the keywords or the running title under a label that's on its own.
+// Recognizes a label of keywords or a running title that's on its own, and the text under it.
 import ./blocks { Block, attached_level }
 import ./items
 import ./labels
 import ./tokens { Token, split }
 
-// Returns how many of the blocks are such a label and its text, or 0 if the first isn't one.
-pub fn size(tokens: [Token], layout: [Block]) -> Size {
-  var text = below_label(layout[0], tokens) else return 0
-  var end = 1
-  if not text.any(token => token.is_visible()) {
-    while may_be_text(tokens, layout, end) and leads_to_paragraph(layout[end]) { end += 1 }
-    if not may_be_text(tokens, layout, end) or layout[end].kind is not :paragraph { return end }
-    text = layout[end].within(tokens)
-    end += 1
-  }
+// What more the label may take. A list with blank lines in it is several blocks, whose items all
+// have the same sign.
+pub type Awaited = text | items(sign: Text) | nothing
 
-  // A list with blank lines in it is several blocks.
-  while may_be_text(tokens, layout, end)
-      and layout[end].kind is :paragraph
-      and items.continues_list(text, layout[end].within(tokens)) {
-    end += 1
-  }
+// Returns none unless the block opens with such a label. A figure's last paragraph can't.
+pub fn begin(tokens: [Token], block: Block, ends_figure: Bool) -> Awaited? {
+  if ends_figure and block.kind is :paragraph { return none }
+  text = try below_label(block, tokens)
+  if text.any(token => token.is_visible()) { awaited_after(text) } else { :text }
+}
 
-  end
+// Returns none unless the label takes this block too.
+pub fn go_on(tokens: [Token], block: Block, awaited: Awaited) -> Awaited? {
+  own = block.within(tokens)
+  if begins_something_else(own, block.kind) { return none }
+  match (awaited, block.kind) {
+    (:text, :paragraph) => awaited_after(own)
+    (:text, _) if leads_to_paragraph(block) => :text
+    (:items(sign), :paragraph) if items.continues_list(sign, own) => awaited
+    else => none
+  }
+}
+
+fn awaited_after(text: [Token]) -> Awaited {
+  if items.marker_sign(text) is some(sign) { :items(sign) } else { :nothing }
 }
 
 // Returns the block's other lines, if its first is just the label.
@@ -34,7 +40,7 @@ fn below_label(block: Block, tokens: [Token]) -> [Token]? {
         and not own.any(token => token.kind is :mark | :verbatim) {
       return own[own.size..]
     }
-    :paragraph if not block.is_caption => {
+    :paragraph => {
       end = own.find_where(token => token.kind is :newline) else own.size
       if is_label(own[..end]) { return own[min(end + 1, own.size)..] }
     }
@@ -49,14 +55,9 @@ fn is_label(line: [Token]) -> Bool {
   line[size..].all(token => token.kind is not :word | :mark | :verbatim)
 }
 
-// Returns false if there's no such block, or it begins something else, or code comes before it.
-fn may_be_text(tokens: [Token], layout: [Block], at: Size) -> Bool {
-  block = layout.get(at) else return false
-  own = block.within(tokens)
-  not block.is_caption
-    and (block.kind is :div_start(_) or labels.read(own) is none)
-    and not labels.opens_introduction(own)
-    and not blocks.has_code(tokens[layout[at - 1].end..block.start])
+// A div's fence only looks like the label of a table's caption, which may be just a colon.
+fn begins_something_else(block: [Token], kind: blocks.Kind) -> Bool {
+  (kind is not :div_start(_) and labels.read(block) is not none) or labels.opens_introduction(block)
 }
 
 // A paragraph may be in a div, or begin with a line in bold.

@@ -1,8 +1,6 @@
 // Groups a manuscript's tokens into headings, paragraphs and Markdown's other blocks.
 import ./divs { Div, Nesting }
-import ./figures
 import ./labels
-import ./legends
 import ./tokens { Token, text_of }
 
 pub type Kind =
@@ -18,11 +16,15 @@ pub data Block {
   kind: Kind,
   start: Size,
   end: Size,
-  div: Div? = none,          // The innermost div that stands alone and is open after this block.
-  is_caption: Bool = false,  // It ends a Quarto figure, so it needs no label.
+  div: Div? = none,  // The innermost div that stands alone and is open after this block.
 }
 
 pub fn Block.within(self, tokens: [Token]) -> [Token] { tokens[@start..@end] }
+
+// A paragraph may begin with a line in bold.
+pub fn Block.starts_paragraph(self) -> Bool {
+  @kind is :paragraph or (@kind is :heading(level, _) and level == attached_level)
+}
 
 // A code block is in none of the blocks, but between two of them.
 pub fn has_code(gap: [Token]) -> Bool { gap.any(token => token.kind is :code_block) }
@@ -65,7 +67,6 @@ pub fn split(tokens: [Token]) -> List<Block> {
   var at = metadata_size(lines)
   var blocks = metadata(lines[..at])
   var nesting = Nesting()
-  var follows_title = false
   while at < lines.size {
     if lines[at].text.is_empty() {
       at += 1
@@ -74,24 +75,8 @@ pub fn split(tokens: [Token]) -> List<Block> {
 
     follows_footnote = blocks.last()?.kind == :footnote
     (kind, size) = next_block(tokens, lines[at..], follows_footnote, edit nesting)
-    if kind is :div_end(some(div)) and div.is_figure {
-      figures.mark_caption(tokens[..lines[at].start], edit blocks)
-    }
-
     (start, end) = (lines[at].start, lines[at + size - 1].end)
-
-    // A caption's bold title and its legend are read as one paragraph.
-    if follows_title
-        and kind is :paragraph
-        and edit blocks.last() is some(title)
-        and not has_code(tokens[title.end..start])
-        and legends.is_legend(tokens[start..end]) {
-      title.end = end
-    } else {
-      blocks.push(Block { kind, start, end, div: nesting.standalone() })
-    }
-
-    follows_title = kind is :paragraph and legends.is_title(tokens[start..end])
+    blocks.push(Block { kind, start, end, div: nesting.standalone() })
     at += size
   }
 

@@ -6,6 +6,7 @@ import ./manuscript { Finished }
 import ./parts
 import ./species_list
 import ./style { Style }
+import ./ties
 import ./tokens { split }
 
 pub const moth = `{{Manduca sexta}}`
@@ -75,7 +76,7 @@ pub fn read_draft(draft: Str) -> Finished {
 pub fn parts_of(text: Str) -> Text {
   tokens = split(text)
   var shown = List<Text>()
-  for at, place in parts.locate(tokens, blocks.split(tokens)) {
+  for at, place in parts.locate(tokens, ties.find(tokens, blocks.split(tokens))) {
     if tokens[at].text != "X" { continue }
     shown.push(if place.position is :out_of_flow { "({place.part})" } else { "{place.part}" })
   }
@@ -87,7 +88,7 @@ pub fn parts_of(text: Str) -> Text {
 pub fn roles_of(text: Str) -> Text {
   tokens = split(text)
   var shown = List<Text>()
-  for at, place in parts.locate(tokens, blocks.split(tokens)) {
+  for at, place in parts.locate(tokens, ties.find(tokens, blocks.split(tokens))) {
     if tokens[at].text == "X" { shown.push(place.role.name) }
   }
 

@@ -26,14 +26,14 @@ pub fn indent(line: [Token]) -> Int? {
   if size > quoted_size { text_of(line[..quoted_size]).size } else { none }
 }
 
-// Returns true if the first block is a list, and the next is more of it. Another bullet, or another
-// sign after the number, begins a new list.
-pub fn continues_list(first: [Token], next: [Token]) -> Bool {
-  sign = marker_sign(first) else return false
-  next[0].kind is :space or marker_sign(next) == sign
+// Returns true if the block is more of a list whose items have this sign. Another begins a new
+// list.
+pub fn continues_list(sign: Str, block: [Token]) -> Bool {
+  block[0].kind is :space or marker_sign(block) == sign
 }
 
-fn marker_sign(line: [Token]) -> Str? {
+// Returns an item's bullet, or the sign after its number.
+pub fn marker_sign(line: [Token]) -> Str? {
   Margin { quoted_size, size } = margin(line)
   line[quoted_size..size].last()?.text
 }

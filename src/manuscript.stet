@@ -1,6 +1,6 @@
 // Turns a marked manuscript into a finished one.
 import ./authority
-import ./blocks { Block }
+import ./blocks
 import ./by_part { Marked, Unmarked }
 import ./customary { Customary }
 import ./divs
@@ -16,6 +16,7 @@ import ./output
 import ./parts { Place }
 import ./species_list { SpeciesList }
 import ./style { Style }
+import ./ties { Layout }
 import ./tokens { Token, split }
 import ./typeset
 import ./unmarked { Sighting }
@@ -25,7 +26,7 @@ pub data Finished { text: Text, warnings: List<Finding> }
 // Each token has a place and a slant, at its own position in those lists.
 type Manuscript {
   tokens: List<Token>,
-  layout: List<Block>,
+  layout: Layout,
   places: List<Place>,
   slants: List<Slant>,
   marked: List<Mark>,
@@ -80,18 +81,21 @@ pub fn finish(source: Str, list: SpeciesList, journal: Style? = none) -> Finishe
 fn Manuscript.new(source: Str, list: SpeciesList) -> Manuscript {
   claim if succeeds {
     result.tokens == split(source)
-      and result.marked
-        == marks.identify(result.tokens, list, divs.find_unclosed(result.tokens, result.layout))
+      and result.marked == marks.identify(
+        result.tokens,
+        list,
+        divs.find_unclosed(result.tokens, result.layout.blocks),
+      )
   }
 
   tokens = split(source)
-  layout = blocks.split(tokens)
-  marked = marks.identify(tokens, list, divs.find_unclosed(tokens, layout))
+  layout = ties.find(tokens, blocks.split(tokens))
+  marked = marks.identify(tokens, list, divs.find_unclosed(tokens, layout.blocks))
   places = parts.locate(tokens, layout)
-  slants = italics.find(tokens, layout)
+  slants = italics.find(tokens, layout.blocks)
   sightings = unmarked.find(tokens, slants, list)
     + marked.filter_map(mark => unmarked.find_rest(mark, tokens, list))
-  typed_families = family.find_typed(marked, tokens, layout, places)
+  typed_families = family.find_typed(marked, tokens, layout.blocks, places)
   Manuscript {
     tokens,
     layout,
@@ -278,7 +282,7 @@ fn Manuscript.warnings(
   remarks += @marked.filter_map(mark => @slanted_authority(mark))
   remarks += marks.find_kept(@tokens, list)
   remarks.extend(lacking)
-  remarks += metadata.find_unquoted(@tokens, @slants, @layout, gains_colon)
+  remarks += metadata.find_unquoted(@tokens, @slants, @layout.blocks, gains_colon)
   remarks.sort_by(remark => (remark.token, remark.offset))
   findings.locate(@tokens, remarks)
 }

@@ -1,11 +1,12 @@
 // Divides a manuscript into its standalone parts: the main text, the abstract and each caption.
-import ./asides
 import ./blocks { Block, Kind, attached_level, informal_level }
 import ./divs { Div }
+import ./captions
 import ./forms { Position }
 import ./items
 import ./labels
 import ./sentences
+import ./ties { Layout, Tie }
 import ./tokens { Token }
 
 // Parts are numbered in the order in which they begin.
@@ -40,36 +41,26 @@ type Outline {
   abstract: Abstract? = none,
   expects_abstract: Bool = true,
   awaits_introduction: Bool = false,   // A heading "Introduction" is still to come.
-  announced: Part? = none,             // The caption that the next paragraph belongs to.
+  caption: Part? = none,               // The caption that all of the latest block is in.
   div: Div? = none,                    // The innermost open div that stands alone.
   div_parts: Map<Size, Part> = Map(),  // The part of each such div, by its start.
   tagged: TaggedCaption? = none,
 }
 
 // Returns the place of each token.
-pub fn locate(tokens: [Token], blocks: [Block]) -> List<Place> {
+pub fn locate(tokens: [Token], layout: Layout) -> List<Place> {
   var places =
     List.filled(tokens.size, Place { part: main_text, role: :text, position: :out_of_flow })
-  var outline = Outline {}, aside_end = 0
-  is_tagged = find_tagged(tokens)
-  last_introduction = blocks.last_where(
-    block => block.kind is :heading(_, "introduction")
-      and not block.is_caption
-      and not begins_tagged(tokens[block.start..], is_tagged[block.start..])
-  )
-  for at, Block { kind, start, end, div, is_caption } in blocks {
-    if at >= aside_end and not begins_tagged(tokens[start..end], is_tagged[start..end]) {
-      aside_end = at + asides.size(tokens, blocks[at..])
-    }
-
-    outline.awaits_introduction = last_introduction is some(heading) and start < heading.start
-    outline.div = div
+  var outline = Outline {}
+  last_introduction = find_last_introduction(layout)
+  for at, block in layout.blocks {
+    Block { start, end, .. } = block
+    outline.awaits_introduction = last_introduction is some(heading) and at < heading
     outline.place(
       tokens[start..end],
-      kind,
-      is_caption,
-      is_aside: at < aside_end,
-      is_tagged[start..end],
+      block,
+      layout.ties[at],
+      layout.is_tagged[start..end],
       edit places[start..end],
     )
   }
@@ -77,25 +68,12 @@ pub fn locate(tokens: [Token], blocks: [Block]) -> List<Place> {
   places
 }
 
-// Returns, for each token, whether a caption's tag is open after it, and is closed later.
-fn find_tagged(tokens: [Token]) -> List<Bool> {
-  var is_tagged = List.filled(tokens.size, false), figures = List<Size>(), tables = List<Size>()
-  for at, token in tokens {
-    tag = token.tag() else continue
-    edit open = if tag.ends_with("figcaption") { figures } else { tables }
-    if tag is "figcaption" | "caption" {
-      open.push(at)
-    } else if tag is "/figcaption" | "/caption" and open.pop() is some(start) {
-      is_tagged[start..at].fill(true)
-    }
+fn find_last_introduction(layout: Layout) -> Size? {
+  for at, block in reverse layout.blocks {
+    if block.kind is :heading(_, "introduction") and not layout.ties[at].is_enclosed() { return at }
   }
 
-  is_tagged
-}
-
-// Labels and headings between a caption's tags don't begin or end anything.
-fn begins_tagged(tokens: [Token], is_tagged: [Bool]) -> Bool {
-  tokens.find_where(token => token.is_visible()) is some(first) and is_tagged[first]
+  none
 }
 
 fn Outline.new_part(edit self, role: Role) -> Part {
@@ -127,7 +105,7 @@ fn Outline.enter(edit self, kind: Kind, may_start_section: Bool) -> Scope {
     :paragraph | :footnote | :div_end(_) => {}
   }
 
-  Scope { part: @tagged?.part else @announced else @current(), is_in_flow: kind is :paragraph }
+  Scope { part: @tagged?.part else @caption else @current(), is_in_flow: kind is :paragraph }
 }
 
 fn Outline.enter_section(edit self, level: Int, title: Str) {
@@ -173,27 +151,29 @@ fn Outline.open_abstract(edit self, level: Int, is_empty: Bool) {
 fn Outline.place(
   edit self,
   block: [Token],
-  kind: Kind,
-  is_caption: Bool,
-  is_aside: Bool,
+  own: Block,
+  tie: Tie,
   is_tagged: [Bool],
   edit places: [Place],
 ) {
   starts = sentences.find_starts(block)
-  is_block_tagged = begins_tagged(block, is_tagged)
-  announces = not is_block_tagged and announces_caption(block, kind)
-  is_in_caption = is_block_tagged or is_caption
-  is_run_in = starts_paragraph(kind) and not is_in_caption and labels.opens_introduction(block)
-  ends_abstract = is_run_in and @ends_abstract_at_run_in()
-  if ends_abstract { @abstract = none }
-  if ends_abstract or not starts_paragraph(kind) { @announced = none }
-  if announces and kind is :heading(_, _) { @announced = @labeled(:caption).part }
-  if is_caption and @announced is none { @announced = @labeled(:caption).part }
+  kind = own.kind
+  @div = own.div
+  if tie.caption is not :continues { @caption = none }
+  if @caption is none and (tie.caption is :begins or tie.ends_figure) {
+    @caption = @labeled(:caption).part
+  }
+
+  is_run_in = own.starts_paragraph() and not tie.is_enclosed() and labels.opens_introduction(block)
+  if is_run_in and @ends_abstract_at_run_in() {
+    @abstract = none
+    @caption = none
+  }
 
   // A run-in that has its line to itself is read as a heading, but ends no more than any other.
-  may_start_section = not is_in_caption and not (is_run_in and @abstract?.is_empty == false)
+  may_start_section = not tie.is_enclosed() and not (is_run_in and @abstract?.is_empty == false)
   var scope = @enter(kind, may_start_section), enclosing = List<Scope>()
-  if is_aside { scope.is_in_flow = false }
+  if tie.is_aside { scope.is_in_flow = false }
   var labeled_item: LabeledItem? = none
   for at, token in block {
     ended: TaggedCaption? = if is_tagged[at] { none } else { @tagged.take() }
@@ -204,19 +184,19 @@ fn Outline.place(
 
     starts_line = at == 0 or block[at - 1].kind is :newline
     indent: Int? = if starts_line and not is_tagged[at] { items.indent(block[at..]) } else { none }
-    if labeled_item is some(item) and indent is some(own) and own <= item.indent {
+    if labeled_item is some(item) and indent is some(depth) and depth <= item.indent {
       scope = item.interrupted
       labeled_item = none
     }
 
     if kind is :paragraph
-        and not is_caption
+        and not tie.ends_figure
         and starts_line
         and starts[at]
         and labels.read(block[at..]) is some(label)
-        and not begins_tagged(block[at..], is_tagged[at..]) {
-      if indent is some(own) and labeled_item is none {
-        labeled_item = LabeledItem { indent: own, interrupted: scope }
+        and not captions.begins_tagged(block[at..], is_tagged[at..]) {
+      if indent is some(depth) and labeled_item is none {
+        labeled_item = LabeledItem { indent: depth, interrupted: scope }
       }
 
       scope = @labeled(label.kind)
@@ -243,7 +223,6 @@ fn Outline.place(
   }
 
   if kind is not :paragraph { return }
-  @announced = if announces { @labeled(:caption).part } else { none }
   if edit @abstract is some(open) and has_words_in(open.part, block, places) {
     open.has_paragraph = true
   }
@@ -257,20 +236,6 @@ fn has_words_in(part: Part, block: [Token], places: [Place]) -> Bool {
   }
 
   false
-}
-
-// A paragraph may begin with a line in bold.
-fn starts_paragraph(kind: Kind) -> Bool {
-  kind is :paragraph or (kind is :heading(level, _) and level == attached_level)
-}
-
-// A caption's label may be in a heading, or on its own, with the text in the next paragraph.
-fn announces_caption(block: [Token], kind: Kind) -> Bool {
-  start = block.find_where(token => token.text != "#") else return false
-  labels.Label { kind: :caption, size } = labels.read(block[start..]) else return false
-  is_bare =
-    block[start + size..].all(token => token.is_attribute or token.kind is not :word | :mark)
-  kind is :heading(_, _) or (kind is :paragraph and is_bare)
 }
 
 fn Outline.labeled(edit self, label: labels.Kind) -> Scope {
