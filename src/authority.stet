@@ -1,5 +1,6 @@
 // Decides whether a name's author and year fit into the text that follows its mark.
 import unicode
+import ./markup
 import ./tokens { Token, split }
 
 // How much of a name's authority the manuscript already has.
@@ -14,7 +15,7 @@ const author_joiners: List<Text> = [",", "&", "and"]
 // There's no room in "{{Apis mellifera}}'s wings" or "{{Apis mellifera}}-like".
 pub fn fits_before(following: [Token]) -> Bool {
   start = following.find_where(
-    token => token.is_visible() or token.is_whitespace() or breaks_line(token)
+    token => token.is_visible() or token.is_whitespace() or markup.parts_words(token)
   ) else return true
   match following[start..] {
     [joiner, next, ..] if joiner.shown() is "'" | "’" | "-" | "‐" | "‑" | "–" =>
@@ -121,14 +122,7 @@ fn Cursor.next_shown(self) -> Int? {
 }
 
 fn is_shown(token: Token) -> Bool {
-  token.is_visible() or token.is_citation() or is_block_tag(token)
-}
-
-fn breaks_line(token: Token) -> Bool { is_block_tag(token) or token.tag() is some("br" | "br/") }
-
-fn is_block_tag(token: Token) -> Bool {
-  tag = token.tag() else return false
-  tag.trim_prefix("/") is "p" | "div" | "li" | "td" | "th" | "caption" | "figcaption"
+  token.is_visible() or token.is_citation() or markup.element(token).stops_author
 }
 
 fn Cursor.next_where(edit self, is_wanted: fn(Token) -> Bool) -> Token? {
@@ -217,5 +211,5 @@ fn Cursor.accept_every_word(edit self, authority: [Token]) -> Bool {
 
 fn is_separator(token: Token) -> Bool {
   token.kind is not :word | :mark | :code_block
-    and token.tag() is none | some("td" | "/td" | "th" | "/th")
+    and markup.tag(token) is none | some(:opening(:cell) | :closing(:cell))
 }

@@ -4,6 +4,7 @@ import ./blocks { Block, attached_level, has_code, informal_level }
 import ./italics
 import ./items
 import ./labels
+import ./markup
 import ./tokens { Token, text_of }
 
 // Returns true for a heading with a caption's label, and for a paragraph that's just the label.
@@ -87,11 +88,11 @@ fn is_last_in_figure(tokens: [Token], rest: [Block]) -> Bool {
 pub fn find_tagged(tokens: [Token]) -> List<Bool> {
   var is_tagged = List.filled(tokens.size, false), figures = List<Size>(), tables = List<Size>()
   for at, token in tokens {
-    tag = token.tag() else continue
-    edit open = if tag.ends_with("figcaption") { figures } else { tables }
-    if tag is "figcaption" | "caption" {
+    if markup.element(token) is not :caption { continue }
+    edit open = if token.tag() is some("figcaption" | "/figcaption") { figures } else { tables }
+    if markup.tag(token) == :opening(:caption) {
       open.push(at)
-    } else if tag is "/figcaption" | "/caption" and open.pop() is some(start) {
+    } else if open.pop() is some(start) {
       is_tagged[start..at].fill(true)
     }
   }

@@ -2,6 +2,7 @@
 import unicode
 import ./blocks { Block }
 import ./items
+import ./markup
 import ./marks { Mark }
 import ./parts { Place }
 import ./tokens { Token, split }
@@ -64,14 +65,15 @@ fn find_breaks(tokens: [Token], layout: [Block]) -> List<Bool> {
     block = tokens[start..end]
     var is_in_html_row = false
     for at, starts_item in items.find_starts(block) {
-      tag = block[at].tag() else ""
-      if tag is "tr" | "/tr" | "/table" { is_in_html_row = tag == "tr" }
+      tag = markup.tag(block[at])
+      opens_row = tag == :opening(:row)
+      if opens_row or tag is some(:closing(:row | :whole_table)) { is_in_html_row = opens_row }
 
       // A cell begins in the middle of its line, and doesn't end its row.
       starts_line = at == 0 or block[at - 1].kind is :newline
-      is_break[start + at] = tag == "tr"
+      is_break[start + at] = opens_row
         or (starts_line and (starts_item or is_grid_rule(block[at..])))
-        or (not is_in_html_row and holds_passage(tag.trim_prefix("/")))
+        or (not is_in_html_row and markup.element(block[at]).stops_family)
     }
   }
 
@@ -80,9 +82,4 @@ fn find_breaks(tokens: [Token], layout: [Block]) -> List<Bool> {
 
 fn is_grid_rule(line: [Token]) -> Bool {
   line is [corner, rule, ..] and corner.text == "+" and rule.text[0] is '-' | '=' | ':'
-}
-
-fn holds_passage(element: Str) -> Bool {
-  element is "p" | "div" | "blockquote" | "li" | "dt" | "dd" | "table" | "tr"
-    or element.bytes is ['h', '1'..='6']
 }

@@ -2,6 +2,7 @@
 // bold, and its author and year would slant too. Emphasis is paired up as in CommonMark.
 import ./blocks { Block }
 import ./items
+import ./markup
 import ./tokens { Token }
 
 pub type Slant =
@@ -93,9 +94,9 @@ fn spans(block: [Token]) -> List<Span> {
     if token.kind is :emphasis {
       edit openers = if token.text[0] == '*' { stars } else { underscores }
       pair(read_run(block, at), edit openers, edit found)
-    } else if token.tag() is some("i" | "em") {
+    } else if markup.tag(token) == :opening(:italics) {
       tags.push(at)
-    } else if token.tag() is some("/i" | "/em") and tags.pop() is some(open) {
+    } else if markup.tag(token) == :closing(:italics) and tags.pop() is some(open) {
       found.push(Span { open, close: at })
     }
   }
@@ -112,9 +113,9 @@ pub fn is_all_bold(block: [Token]) -> Bool {
       pair(read_run(block, at), edit openers, edit italics)
     } else if token.kind is :word | :mark | :verbatim {
       if tags <= 0 and not opens_bold(stars) and not opens_bold(underscores) { return false }
-    } else if token.tag() is some("b" | "strong") {
+    } else if markup.tag(token) == :opening(:bold) {
       tags += 1
-    } else if token.tag() is some("/b" | "/strong") {
+    } else if markup.tag(token) == :closing(:bold) {
       tags -= 1
     }
   }

@@ -1,5 +1,6 @@
 // Finds the items, quotations and cells in a block. No sentence or emphasis runs on from one of
 // them into the next.
+import ./markup
 import ./tokens { Token, text_of }
 
 // What a line has before its text. Each size counts tokens from the start of the line.
@@ -61,7 +62,7 @@ fn has_pipe_table(lines: [[Token]]) -> Bool {
 pub fn begins_table(block: [Token]) -> Bool {
   first = block.find_where(token => token.is_visible()) else block.size
   top = block.split_where(token => token.kind is :newline).first_items(2)
-  block[..first].any(token => token.tag() == "table")
+  block[..first].any(token => markup.tag(token) == :opening(:whole_table))
     or text_of(block[first..].first_items(2)).bytes is ['|', ..] | ['+', '-' | '=' | ':', ..]
     or top.any(line => is_divider(line) and line.any(token => token.text.starts_with("-")))
 }
@@ -76,7 +77,9 @@ pub fn table_end(block: [Token]) -> Size {
 
 fn may_end_table(line: [Token], has_pipes: Bool) -> Bool {
   text_of(line).starts_with("+--")
-    or line.any(token => (has_pipes and token.text == "|") or token.tag() is some("/table"))
+    or line.any(
+      token => (has_pipes and token.text == "|") or markup.tag(token) == :closing(:whole_table)
+    )
 }
 
 // "(a) Wing" isn't counted, since that's also how a caption's first panel begins.

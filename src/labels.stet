@@ -1,6 +1,7 @@
 // Recognizes the labels that open a caption, an abstract or a list of keywords.
 import unicode
 import ./items
+import ./markup
 import ./tokens { Token }
 
 // An aside is a list of keywords or a running title.
@@ -76,7 +77,7 @@ fn Cursor.opens_in_bold(self) -> Bool {
   next = @next_visible() else return false
   @tokens[@at..next].any(
     token => (token.kind is :emphasis and token.text.size >= 2)
-      or token.tag() is some("b" | "strong")
+      or markup.tag(token) == :opening(:bold)
   )
 }
 
@@ -242,6 +243,4 @@ fn meets_emphasis(outward: [Token]) -> Bool {
       and is_emphasis_tag(next))
 }
 
-fn is_emphasis_tag(token: Token) -> Bool {
-  token.tag() is some(tag) and tag.trim_prefix("/") is "b" | "strong" | "i" | "em"
-}
+fn is_emphasis_tag(token: Token) -> Bool { markup.element(token) is :bold | :italics }

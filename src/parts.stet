@@ -12,6 +12,7 @@ import ./captions
 import ./forms { Position }
 import ./items
 import ./labels
+import ./markup
 import ./outline { Outline, Scope }
 import ./sentences
 import ./ties { Layout, Tie }
@@ -141,7 +142,7 @@ fn Reader.pass_bracket(edit self, token: Token) {
 }
 
 fn Reader.opened_by(edit self, token: Token) -> Scope? {
-  if token.text == "![" or token.tag() is some("figcaption" | "caption") {
+  if token.text == "![" or markup.tag(token) == :opening(:caption) {
     return @outline.labeled(:caption)
   }
 
@@ -153,7 +154,7 @@ fn Reader.opened_by(edit self, token: Token) -> Scope? {
 }
 
 fn closes_scope(token: Token) -> Bool {
-  token.text.starts_with("]") or token.tag() is some("/figcaption" | "/caption")
+  token.text.starts_with("]") or markup.tag(token) == :closing(:caption)
 }
 
 table position(is_in_flow: Bool, starts_sentence: Bool) -> Position {

@@ -2,6 +2,7 @@
 // since a name in full is never wrong.
 import ./items
 import ./labels
+import ./markup
 import ./tokens { Token, text_of }
 
 // These never end a sentence, as "etc." and "sp." may.
@@ -54,7 +55,7 @@ fn Reader.pass(edit self, before: [Token], token: Token, after: [Token]) {
     }
     :mark | :unclosed | :code_block => @is_starting = false
     :verbatim => if not token.is_shortcode() { @pass_verbatim(token.text) }
-    :hidden => if token.tag() is some(tag) { @pass_tag(tag) }
+    :hidden => if markup.tag(token) is some(tag) { @pass_tag(tag) }
     :emphasis => @pass_emphasis(token.text.size, after)
     :punctuation => @pass_punctuation(before, token.shown(), after)
     :space | :newline => {}
@@ -80,24 +81,19 @@ fn is_reference(word: Token, after: [Token]) -> Bool {
       )
 }
 
-fn Reader.pass_tag(edit self, tag: Str) {
+fn Reader.pass_tag(edit self, tag: markup.Tag) {
   match tag {
-    "caption" | "figcaption" => {
+    :opening(:caption) => {
       @brackets.push(@is_starting)
       @is_starting = true
     }
 
     // A caption needs no full stop, so a sentence follows unless the caption is known to split one.
-    "/caption" | "/figcaption" => if @brackets.pop() != false { @is_starting = true }
-    "sup" => @brackets.push(@is_starting)
-    "/sup" => @close_bracket()
-    else => if breaks_line(tag.trim_prefix("/")) { @is_starting = true }
+    :closing(:caption) => if @brackets.pop() != false { @is_starting = true }
+    :opening(:superscript) => @brackets.push(@is_starting)
+    :closing(:superscript) => @close_bracket()
+    :opening(element) | :closing(element) => if element.starts_sentence { @is_starting = true }
   }
-}
-
-fn breaks_line(element: Str) -> Bool {
-  element is "br" | "br/" | "p" | "div" | "blockquote" | "li" | "td" | "th"
-    or element.bytes is ['h', '1'..='6']
 }
 
 fn Reader.pass_emphasis(edit self, size: Int, after: [Token]) {

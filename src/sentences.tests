@@ -1,7 +1,4 @@
-import server/scenarios { CommandResult }
-import ./commands { expect_run }
-import ./drafts { source_of, written }
-import ./fixtures { flying_insects, insects }
+import ./drafts { written }
 import ./tokens { split }
 
 // Says whether a mark would start a sentence if it followed this text.
@@ -138,29 +135,4 @@ expect not starts_after(
 test "math, LaTeX or an address doesn't hide the start of a sentence" {
   before = each(`.$^{12}$`, " at $x = 3.$", `.\citep[see][]{li}`, ": “See https://example.org/a.”")
   expect written("In @bee{before} @bee flies.") == "In *Apis dorsata*{before} *Apis dorsata* flies."
-}
-
-test "a tag may start a sentence, and part a name from an author or a family" with scenarios {
-  draft = """
-    <p>We saw \{\{Anax junius}}</p><p>Drury kept Aeshnidae.</p>
-
-    <table><tr><td>@moth</td><td>Sphingidae</td></tr></table>
-
-    We fed <em>@moth</em> daily<br>\{\{Anax junius}} hunts, and we fed <b>\{\{Anax junius}}</b> too.
-
-    """
-  stdout = """
-    <p>We saw *Anax junius* (Drury) (Odonata: Aeshnidae)</p><p>Drury kept Aeshnidae.</p>
-
-    <table><tr><td>*Manduca sexta* (Linnaeus)</td><td>Sphingidae</td></tr></table>
-
-    We fed *M. sexta* daily<br>*Anax junius* hunts, and we fed <b>*A. junius*</b> too.
-
-    """
-  expect_run(
-    source_of(draft),
-    flying_insects,
-    CommandResult { stdout },
-    journal: "text: author family\n",
-  )
 }

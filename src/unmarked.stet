@@ -2,6 +2,7 @@
 import ./findings { Remark }
 import ./italics { Slant }
 import ./marks { Mark }
+import ./markup
 import ./name { Genus, is_epithet, is_genus }
 import ./species_list { SpeciesList }
 import ./tokens { Token, split, text_of }
@@ -106,7 +107,7 @@ fn read_mended_pair(tokens: [Token], first: Size) -> Pair? {
 fn end_of_word(tokens: [Token], word: Size) -> Size {
   start = word + 1
   gap = tokens[start..].find_where(
-    token => not token.text.starts_with("*") and token.tag() is not some("i" | "em" | "/i" | "/em")
+    token => not token.text.starts_with("*") and markup.element(token) is not :italics
   ) else return word
   next = tokens[start + gap]
   if gap > 0 and next.kind is :word and next.text[0].is_letter() { start + gap } else { word }
