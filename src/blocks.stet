@@ -1,4 +1,5 @@
 // Groups a manuscript's tokens into headings, paragraphs and Markdown's other blocks.
+import ./bold
 import ./divs { Div, Nesting }
 import ./labels
 import ./tokens { Token, text_of }
@@ -157,28 +158,10 @@ fn without_note(line: [Token]) -> [Token] {
   if line[start + size..].any(token => token.kind is :word | :mark) { line } else { line[..start] }
 }
 
-const bold_pairs: List<(Text, Text)> = [
-  ("**", "**"),
-  ("__", "__"),
-  ("<b>", "</b>"),
-  ("<strong>", "</strong>"),
-]
-
 fn is_informal_heading(line: [Token], text: Str, title: Str) -> Bool {
   if is_section(title) { return true }
-  lowered = text.lower_ascii()
-  for (open, close) in bold_pairs {
-    rest = lowered.strip_prefix(open) else continue
-    inside = rest.strip_suffix(close) else continue
-    if inside.contains(close) or inside.ends_with(".") { return false }
-
-    // These two labels are headings as well, so they can end an abstract.
-    return labels.read(line) is none
-      or title.starts_with("key-words")
-      or title.starts_with("index terms")
-  }
-
-  false
+  inside = bold.inside_one_piece(text) else return false
+  not inside.ends_with(".") and (labels.read(line) is none or labels.is_also_heading(title))
 }
 
 // Returns how many lines the YAML takes, with its fences.

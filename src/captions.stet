@@ -1,7 +1,7 @@
 // Recognizes the captions that are more than a paragraph that opens with a label. ties.stet settles
 // which blocks each of them takes.
 import ./blocks { Block, attached_level, has_code, informal_level }
-import ./italics
+import ./bold
 import ./items
 import ./labels
 import ./markup
@@ -34,7 +34,7 @@ fn is_title(paragraph: [Token]) -> Bool {
     and last?.shown() != "."
     and not items.is_list_or_quotation(paragraph)
     and not paragraph.any(is_image)
-    and italics.is_all_bold(paragraph)
+    and bold.covers(paragraph)
 }
 
 fn may_follow_full_stop(token: Token) -> Bool { token.shown() is "\"" | "'" | "”" | "’" | `\` }

@@ -1,14 +1,42 @@
 // Recognizes the labels that open a caption, an abstract or a list of keywords.
 import unicode
+import ./bold
 import ./items
 import ./markup
 import ./tokens { Token }
 
-// An aside is a list of keywords or a running title.
-pub type Kind = caption | abstract | aside | title
+pub type Kind =
+  | caption
+  | abstract
+  | aside        // Keywords or a running title. On its own, the label takes the text under it.
+  | paper_title  // It's out of the flow as an aside is, but takes nothing that's under it.
 
 // `size` counts the tokens from the start of the line to the end of the label.
 pub data Label { kind: Kind, size: Size }
+
+// The labels that aren't a caption's, in lower case.
+table Phrase    | text: Str       | kind: Kind   | is_also_heading: Bool {
+  abstract      | "abstract"      | :abstract    | false
+  title         | "title"         | :paper_title | false
+  keywords      | "keywords"      | :aside       | false
+  key_words     | "key words"     | :aside       | false
+  hyphenated    | "key-words"     | :aside       | true
+  index_terms   | "index terms"   | :aside       | true
+  running_title | "running title" | :aside       | false
+  running_head  | "running head"  | :aside       | false
+  running_words | "running words" | :aside       | false
+  short_title   | "short title"   | :aside       | false
+  short_head    | "short head"    | :aside       | false
+  short_words   | "short words"   | :aside       | false
+  key_title     | "key title"     | :aside       | false
+  key_head      | "key head"      | :aside       | false
+}
+
+// A line in bold that opens with a label isn't a heading, unless its title begins with one of these
+// phrases. So those can end an abstract.
+pub fn is_also_heading(title: Str) -> Bool {
+  Phrase.all.any(phrase => phrase.is_also_heading and title.starts_with(phrase.text))
+}
 
 const captioned: List<Text> = words("figure fig table tab plate movie video box scheme")
 
@@ -73,17 +101,9 @@ fn is_figure_number(token: Token) -> Bool {
     and (letters.any(c => c.is_digit()) or letters is ['A'..='Z'] or letters.all(c => "IVX".has(c)))
 }
 
-fn Cursor.opens_in_bold(self) -> Bool {
-  next = @next_visible() else return false
-  @tokens[@at..next].any(
-    token => (token.kind is :emphasis and token.text.size >= 2)
-      or markup.tag(token) == :opening(:bold)
-  )
-}
-
 // Accepts a caption's label with its panels, unless they go on as a sentence.
 fn Cursor.accept_caption(edit self) -> Bool {
-  is_bold = @opens_in_bold()
+  is_bold = @next_visible() is some(first) and bold.opens(@tokens[@at..first])
 
   // PLOS puts the number first, as in "S1 Fig".
   if @accept_where(token => token.text.bytes is ['S', '0'..='9', ..]) {
@@ -187,6 +207,18 @@ fn Cursor.accept_joiners(edit self) -> Bool {
   @at > start
 }
 
+fn Cursor.accept_phrase(edit self) -> Phrase? {
+  first = try @next_in_lower_case()
+  phrase_of(first) else phrase_of("{first} {try @next_in_lower_case()}")
+}
+
+fn Cursor.next_in_lower_case(edit self) -> Text? {
+  if not @accept_where(token => token.kind is :word) { return none }
+  @tokens[@at - 1].shown().lower_ascii()
+}
+
+fn phrase_of(text: Str) -> Phrase? { Phrase.all.first_where(phrase => phrase.text == text) }
+
 // Returns the label that these tokens begin with.
 pub fn read(tokens: [Token]) -> Label? {
   margin = items.margin(tokens)
@@ -200,22 +232,7 @@ pub fn read(tokens: [Token]) -> Label? {
 
   // In a list, these words are entries, as in "- Abstract: 250 words".
   cursor.at = margin.quoted_size
-  kind: Kind = if cursor.accept(["abstract"]) {
-    :abstract
-  } else if cursor.accept(["key", "running", "short"]) {
-    if not cursor.accept(["words", "title", "head"]) { return none }
-    :aside
-  } else if cursor.accept(["index"]) {
-    if not cursor.accept(["terms"]) { return none }
-    :aside
-  } else if cursor.accept(["keywords", "key-words"]) {
-    :aside
-  } else if cursor.accept(["title"]) {
-    :title
-  } else {
-    return none
-  }
-
+  kind = (try cursor.accept_phrase()).kind
   if cursor.ends_label() { Label { kind, size: cursor.at } } else { none }
 }
 

@@ -151,7 +151,7 @@ pub fn Outline.labeled(edit self, label: labels.Kind) -> Scope {
   match label {
     :caption if @tagged is not none or @div?.is_caption == true => Scope { part: @current() }
     :caption => Scope { part: @new_part(:caption) }
-    :aside | :title => Scope { part: @current(), is_in_flow: false }
+    :aside | :paper_title => Scope { part: @current(), is_in_flow: false }
     :abstract => {
       @open_abstract(informal_level, is_empty: false)
       Scope { part: @current() }
