@@ -2,18 +2,21 @@
 import ./abbreviation
 import ./customary { Customary }
 import ./name { Genus, Name }
+import ./parts { Part }
 
 pub type Position =
   | mid_sentence
   | sentence_start
   | out_of_flow  // In a heading, a footnote or the like, which a reader may skip or read alone.
 
+// All that the choice of a form needs to know about one mark.
 pub data Mention {
+  part: Part,
   name: Name,
-  position: Position = :mid_sentence,
-  has_room_for_authority: Bool = true,
-  has_typed_author: Bool = false,
-  has_typed_family: Bool = false,
+  position: Position,
+  has_room_for_authority: Bool,
+  has_typed_author: Bool,
+  has_typed_family: Bool,
 }
 
 // The family never comes between a name and its typed author.

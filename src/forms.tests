@@ -1,5 +1,12 @@
-fn mention(genus: Genus, species: Str, position: Position = :mid_sentence) -> Mention {
-  Mention { name: Name { genus, species }, position }
+fn mention(genus: Genus, species: Text?, position: Position = :mid_sentence) -> Mention {
+  Mention {
+    part: 0,
+    name: Name { genus, species },
+    position,
+    has_room_for_authority: true,
+    has_typed_author: false,
+    has_typed_family: false,
+  }
 }
 
 fn shown(mentions: [Mention], unmarked: [Genus] = []) -> Text {
@@ -26,7 +33,7 @@ test "a heading is in full, and doesn't introduce a name" {
 }
 
 test "any other genus in the part takes the initial away, even a later or an unmarked one" {
-  genus_alone = Mention { name: Name { genus: "Aedes" } }
+  genus_alone = mention("Aedes", none)
   expect shown([honeybee, mosquito, honeybee, mosquito]) == "full full Ap Ae"
   expect shown([honeybee, honeybee, mosquito]) == "full Ap full"
   expect shown([honeybee, honeybee, genus_alone, genus_alone]) == "full Ap full full"

@@ -1,7 +1,7 @@
 // Turns a marked manuscript into a finished one.
 import ./authority
 import ./blocks
-import ./by_part { Marked, Unmarked }
+import ./by_part { Unmarked }
 import ./customary { Customary }
 import ./divs
 import ./family
@@ -29,12 +29,11 @@ type Manuscript {
   layout: Layout,
   places: List<Place>,
   slants: List<Slant>,
-  marked: List<Mark>,
+  marks: List<Mark>,
   sightings: List<Sighting>,
   typed_families: Set<Size>,  // The tokens of the marks whose family is typed.
-  customary: Customary,
 }
-  claim marks.are_all_in(@marked, @tokens)
+  claim marks.are_all_in(@marks, @tokens)
   claim italics.are_wrapped_by_delimiters(@slants, @tokens)
 
 pub fn finish(source: Str, list: SpeciesList, journal: Style? = none) -> Finished {
@@ -59,7 +58,7 @@ pub fn finish(source: Str, list: SpeciesList, journal: Style? = none) -> Finishe
 
   manuscript = Manuscript.new(source, list)
   mentions = manuscript.mentions()
-  chosen = by_part.choose(mentions, manuscript.unmarked_genera(), manuscript.customary)
+  chosen = by_part.choose(mentions, manuscript.unmarked_genera(), list.customary)
   styled = manuscript.styled(journal else Style {})
   var lacking = List<Remark>(), gains_colon = Set<Size>()
   if journal is some(asked) {
@@ -81,7 +80,7 @@ pub fn finish(source: Str, list: SpeciesList, journal: Style? = none) -> Finishe
 fn Manuscript.new(source: Str, list: SpeciesList) -> Manuscript {
   claim if succeeds {
     result.tokens == split(source)
-      and result.marked == marks.identify(
+      and result.marks == marks.identify(
         result.tokens,
         list,
         divs.find_unclosed(result.tokens, result.layout.blocks),
@@ -90,80 +89,77 @@ fn Manuscript.new(source: Str, list: SpeciesList) -> Manuscript {
 
   tokens = split(source)
   layout = ties.find(tokens, blocks.split(tokens))
-  marked = marks.identify(tokens, list, divs.find_unclosed(tokens, layout.blocks))
+  found = marks.identify(tokens, list, divs.find_unclosed(tokens, layout.blocks))
   places = parts.locate(tokens, layout)
   slants = italics.find(tokens, layout.blocks)
   sightings = unmarked.find(tokens, slants, list)
-    + marked.filter_map(mark => unmarked.find_rest(mark, tokens, list))
-  typed_families = family.find_typed(marked, tokens, layout.blocks, places)
-  Manuscript {
-    tokens,
-    layout,
-    places,
-    slants,
-    marked,
-    sightings,
-    typed_families,
-    customary: list.customary,
-  }
+    + found.filter_map(mark => unmarked.find_rest(mark, tokens, list))
+  typed_families = family.find_typed(found, tokens, layout.blocks, places)
+  Manuscript { tokens, layout, places, slants, marks: found, sightings, typed_families }
 }
 
-fn Manuscript.mentions(self) -> List<Marked> {
-  claim result.size == @marked.size
-  claim every at, mark in @marked {
-    result[at].part == @places[mark.token].part and result[at].mention == @mention(mark)
+fn Manuscript.mentions(self) -> List<Mention> {
+  claim result.size == @marks.size
+  claim every at, mark in @marks {
+    result[at].part == @places[mark.token].part and result[at] == @mention(mark)
   }
 
   // Once a name's author is typed in running text, none is added there or later in the part.
-  claim if by_part.choose(result, @unmarked_genera(), @customary) returns chosen {
-    every a, typed in @marked {
-      every b in a..result.size {
-        if @typed_authority(typed) is not :nothing
-            and result[a].mention.position is not :out_of_flow
-            and result[a].mention.name == result[b].mention.name
-            and result[a].part == result[b].part {
-          not chosen[b].shows_authority
+  claim every customary: Customary {
+    if by_part.choose(result, @unmarked_genera(), customary) returns chosen {
+      every a, typed in @marks {
+        every b in a..result.size {
+          if @typed_authority(typed) is not :nothing
+              and result[a].position is not :out_of_flow
+              and result[a].name == result[b].name
+              and result[a].part == result[b].part {
+            not chosen[b].shows_authority
+          }
         }
       }
     }
   }
 
   // A part never gets a name's family twice, or once it's been typed.
-  claim if by_part.choose(result, @unmarked_genera(), @customary) returns chosen {
-    every b, later in @marked {
-      every a in 0..=b {
-        if chosen[b].shows_family
-            and @marked[a].name == later.name
-            and result[a].part == result[b].part {
-          not @typed_families.has(@marked[a].token) and (a == b or not chosen[a].shows_family)
+  claim every customary: Customary {
+    if by_part.choose(result, @unmarked_genera(), customary) returns chosen {
+      every b, later in @marks {
+        every a in 0..=b {
+          if chosen[b].shows_family
+              and @marks[a].name == later.name
+              and result[a].part == result[b].part {
+            not @typed_families.has(@marks[a].token) and (a == b or not chosen[a].shows_family)
+          }
         }
       }
     }
   }
 
   // Nor does a family come before a typed author, in a passage in italics or out of the flow.
-  claim if by_part.choose(result, @unmarked_genera(), @customary) returns chosen {
-    every at, mark in @marked {
-      if chosen[at].shows_family {
-        @typed_authority(mark) is :nothing
-          and @slants[mark.token] is not :in_passage
-          and @places[mark.token].position is not :out_of_flow
+  claim every customary: Customary {
+    if by_part.choose(result, @unmarked_genera(), customary) returns chosen {
+      every at, mark in @marks {
+        if chosen[at].shows_family {
+          @typed_authority(mark) is :nothing
+            and @slants[mark.token] is not :in_passage
+            and @places[mark.token].position is not :out_of_flow
+        }
       }
     }
   }
 
-  @marked.map(mark => Marked { part: @places[mark.token].part, mention: @mention(mark) })
+  @marks.map(mark => @mention(mark))
 }
 
 // Returns the marks, each with just what the style adds after a name in its part.
 fn Manuscript.styled(self, journal: Style) -> List<Mark> {
-  claim result.size == @marked.size and marks.are_all_in(result, @tokens)
-  claim every at, mark in @marked {
+  claim result.size == @marks.size and marks.are_all_in(result, @tokens)
+  claim every at, mark in @marks {
     result[at].token == mark.token
       and result[at].name == journal.additions(@places[mark.token].role).apply(mark.name)
   }
 
-  @marked.map(mark => Mark {
+  @marks.map(mark => Mark {
     token: mark.token,
     name: journal.additions(@places[mark.token].role).apply(mark.name),
   })
@@ -182,6 +178,7 @@ fn Manuscript.unmarked_genera(self) -> List<Unmarked> {
 }
 
 fn Manuscript.mention(self, mark: Mark) -> Mention {
+  claim result.part == @places[mark.token].part
   claim result.name == mark.name and result.position == @places[mark.token].position
 
   // An authority is never added beside a typed one, in a passage in italics or out of the flow.
@@ -191,14 +188,21 @@ fn Manuscript.mention(self, mark: Mark) -> Mention {
       and result.position is not :out_of_flow
   }
 
-  position = @places[mark.token].position
+  Place { part, position, .. } = @places[mark.token]
 
   // A typed author takes the authority's one turn, even where none could have been added.
   has_typed_author = @typed_authority(mark) is not :nothing
   fits = @slants[mark.token] is not :in_passage and authority.fits_before(@tokens[mark.token + 1..])
   has_room_for_authority = position is not :out_of_flow and (has_typed_author or fits)
   has_typed_family = @typed_families.has(mark.token)
-  Mention { name: mark.name, position, has_room_for_authority, has_typed_author, has_typed_family }
+  Mention {
+    part,
+    name: mark.name,
+    position,
+    has_room_for_authority,
+    has_typed_author,
+    has_typed_family,
+  }
 }
 
 fn Manuscript.typed_authority(self, mark: Mark) -> authority.Typed {
@@ -228,38 +232,38 @@ fn Manuscript.lacking(
   self,
   detail: Detail,
   journal: Style,
-  mentions: [Marked],
+  mentions: [Mention],
   styled: [Mark],
   chosen: [Form],
 ) -> List<Remark> {
-  require mentions.size == @marked.size, styled.size == @marked.size, chosen.size == @marked.size
+  require mentions.size == @marks.size, styled.size == @marks.size, chosen.size == @marks.size
 
   // A species in running text has what the style asks for somewhere in its part, or is reported.
   claim every at, own in mentions {
-    if own.mention.name.species is not none
-        and own.mention.position is not :out_of_flow
-        and journal.additions(@places[@marked[at].token].role).asks_for(detail) {
-      any index in 0..@marked.size {
+    if own.name.species is not none
+        and own.position is not :out_of_flow
+        and journal.additions(@places[@marks[at].token].role).asks_for(detail) {
+      any index in 0..@marks.size {
         mentions[index].part == own.part
-          and mentions[index].mention.name == own.mention.name
-          and mentions[index].mention.position is not :out_of_flow
-          and (has_detail(detail, mentions[index].mention, styled[index].name, chosen[index])
-            or any remark in result { remark.token == @marked[index].token })
+          and mentions[index].name == own.name
+          and mentions[index].position is not :out_of_flow
+          and (has_detail(detail, mentions[index], styled[index].name, chosen[index])
+            or any remark in result { remark.token == @marks[index].token })
       }
     }
   }
 
-  needs = List.filled_by(@marked.size, at => Need {
+  needs = List.filled_by(@marks.size, at => Need {
     part: mentions[at].part,
-    name: mentions[at].mention.name,
-    is_asked: mentions[at].mention.name.species is not none
-      and mentions[at].mention.position is not :out_of_flow
-      and journal.additions(@places[@marked[at].token].role).asks_for(detail),
-    is_met: has_detail(detail, mentions[at].mention, styled[at].name, chosen[at]),
+    name: mentions[at].name,
+    is_asked: mentions[at].name.species is not none
+      and mentions[at].position is not :out_of_flow
+      and journal.additions(@places[@marks[at].token].role).asks_for(detail),
+    is_met: has_detail(detail, mentions[at], styled[at].name, chosen[at]),
   })
 
   omissions.find(needs).map(at => Remark {
-    token: @marked[at].token,
+    token: @marks[at].token,
     message: "\"{needs[at].name.spelled_out()}\" lacks its {detail.name}",
   })
 }
@@ -279,7 +283,7 @@ fn Manuscript.warnings(
   gains_colon: Set<Size>,
 ) -> List<Finding> {
   var remarks = @sightings.filter_map(sighting => sighting.remark())
-  remarks += @marked.filter_map(mark => @slanted_authority(mark))
+  remarks += @marks.filter_map(mark => @slanted_authority(mark))
   remarks += marks.find_kept(@tokens, list)
   remarks.extend(lacking)
   remarks += metadata.find_unquoted(@tokens, @slants, @layout.blocks, gains_colon)
