@@ -2,7 +2,6 @@ import server/scenarios { CommandResult }
 import ./commands { expect_run }
 import ./drafts { finished, read_draft, roles_of }
 import ./fixtures { assorted_insects, rivals }
-import ./marks
 
 // `part` is empty unless the line opens a div that stands alone.
 table Line       | text: Str                         | opens: Bool | part: Str {
@@ -40,7 +39,7 @@ test "each caption or abstract that's never closed is an error, among any others
   if source.warnings.is_empty() {
     expect finished(source.text, assorted_insects) == source
   } else {
-    expect finished(source.text, assorted_insects) fails marks.Mistakes {
+    expect finished(source.text, assorted_insects) fails findings.Mistakes {
       findings: source.warnings,
     }
   }

@@ -7,8 +7,12 @@ pub data Remark { token: Size, offset: Size = 0, message: Text }
 // Lines and columns count from 1, and columns count characters.
 pub data Finding { line: Int, column: Int, message: Text }
 
-// The remarks have to be in order of position.
-pub fn locate(tokens: [Token], remarks: [Remark]) -> List<Finding> {
+// Everything that stops the manuscript from being written.
+pub data Mistakes { findings: List<Finding> }
+
+// Returns the findings in order of position. Remarks at one place keep the order that they had.
+pub fn locate(tokens: [Token], take remarks: List<Remark>) -> List<Finding> {
+  remarks.sort_by(remark => (remark.token, remark.offset))
   var findings = List<Finding>(), point = Point {}, passed = 0, offset = 0
   for remark in remarks {
     for token in tokens[passed..remark.token] {

@@ -4,7 +4,7 @@
 import cli
 import file_details
 import io
-import ./findings { Finding }
+import ./findings { Finding, Mistakes }
 import ./manuscript
 import ./marks
 import ./species_list
@@ -122,7 +122,7 @@ pub fn main() -> u8 {
         file = options.style else panic("only a style file has such an error")
         io.print_error("{file.text()}:{e.line}: error: {e.message}")
       }
-      marks.Mistakes(mistakes) => report(options, "error", mistakes.findings)
+      Mistakes(mistakes) => report(options, "error", mistakes.findings)
       Refusal(refusal) => io.print_error("species-names: {refusal.message}")
       io.Error(e) => io.print_error("species-names: {e.unquoted()}")
     }

@@ -5,10 +5,10 @@ import ./by_part { Unmarked }
 import ./customary { Customary }
 import ./divs
 import ./family
-import ./findings { Finding, Remark }
+import ./findings { Finding, Mistakes, Remark }
 import ./forms { Form, Mention }
 import ./italics { Slant }
-import ./marks { Mark }
+import ./marks { Identified, Mark }
 import ./metadata
 import ./name { Name }
 import ./omissions { Detail, Need }
@@ -77,19 +77,26 @@ pub fn finish(source: Str, list: SpeciesList, journal: Style? = none) -> Finishe
   }
 }
 
+spec fn is_sound(tokens: [Token], list: SpeciesList) -> Bool {
+  marks.identify(tokens, list).mistakes.is_empty()
+    and divs.find_unclosed(tokens, ties.find(tokens, blocks.split(tokens)).blocks).is_empty()
+}
+
 fn Manuscript.new(source: Str, list: SpeciesList) -> Manuscript {
+  // It's refused just if a mark has a mistake, or a caption's or an abstract's div isn't closed.
+  claim succeeds == is_sound(split(source), list)
   claim if succeeds {
-    result.tokens == split(source)
-      and result.marks == marks.identify(
-        result.tokens,
-        list,
-        divs.find_unclosed(result.tokens, result.layout.blocks),
-      )
+    result.tokens == split(source) and result.marks == marks.identify(result.tokens, list).marks
   }
 
   tokens = split(source)
   layout = ties.find(tokens, blocks.split(tokens))
-  found = marks.identify(tokens, list, divs.find_unclosed(tokens, layout.blocks))
+  Identified { marks: found, mistakes } = marks.identify(tokens, list)
+  unclosed = divs.find_unclosed(tokens, layout.blocks)
+  if not mistakes.is_empty() or not unclosed.is_empty() {
+    fail Mistakes { findings: findings.locate(tokens, mistakes + unclosed) }
+  }
+
   places = parts.locate(tokens, layout)
   slants = italics.find(tokens, layout.blocks)
   sightings = unmarked.find(tokens, slants, list)
@@ -287,6 +294,5 @@ fn Manuscript.warnings(
   remarks += marks.find_kept(@tokens, list)
   remarks.extend(lacking)
   remarks += metadata.find_unquoted(@tokens, @slants, @layout.blocks, gains_colon)
-  remarks.sort_by(remark => (remark.token, remark.offset))
   findings.locate(@tokens, remarks)
 }

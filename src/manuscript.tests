@@ -66,7 +66,7 @@ test "jumbled Markdown comes out as it went in, apart from its mark" (
   marked = "{jumble(before)} \{\{Anax}} {jumble(after)}"
   drawn = each(plain, marked)
   source = drawn + "\n:::".repeat(drawn.count(":::"))  // That closes any div.
-  result = finished(source, assorted_insects) catch marks.Mistakes(mistakes) {
+  result = finished(source, assorted_insects) catch Mistakes(mistakes) {
     expect source.contains("```")
     expect mistakes.findings.map(finding => finding.message) == ["this code block isn't closed"]
     return

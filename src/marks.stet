@@ -1,14 +1,14 @@
 // Identifies the names that the author has marked.
 import unicode
-import ./findings { Finding, Remark }
+import ./findings { Remark }
 import ./name { Name }
 import ./species_list { SpeciesList, Unidentified }
 import ./tokens { Token, leading_mark, split }
 
 pub data Mark { token: Size, name: Name }
 
-// Everything that stops the manuscript from being written.
-pub data Mistakes { findings: List<Finding> }
+// A mistake is a mark that fits no one name, or something unclosed that could hide a mark.
+pub data Identified { marks: List<Mark>, mistakes: List<Remark> }
 
 // There's one of the marks for each token that marks a name, and they're in order.
 pub spec fn are_all_in(marks: [Mark], tokens: [Token]) -> Bool {
@@ -29,20 +29,17 @@ fn words_in(mark: Token) -> Str {
   mark.text.trim_prefix(`{{`).trim_suffix(`}}`)
 }
 
-// The `unclosed_divs` are mistakes too, and are reported in order among the others.
-pub fn identify(tokens: [Token], list: SpeciesList, unclosed_divs: [Remark]) -> List<Mark> {
-  claim if succeeds { are_all_in(result, tokens) }
-  claim if succeeds {
-    every mark in result {
-      if list.identify(words_in(tokens[mark.token])) returns listed { mark.name == listed }
-    }
+pub fn identify(tokens: [Token], list: SpeciesList) -> Identified {
+  claim if result.mistakes.is_empty() { are_all_in(result.marks, tokens) }
+  claim every mark in result.marks {
+    mark.token < tokens.size
+      and if list.identify(words_in(tokens[mark.token])) returns listed { mark.name == listed }
   }
 
-  claim succeeds
-    == (unclosed_divs.is_empty() and every token in tokens {
-      token.kind is not :unclosed
-        and (not token.marks_name() or list.identify(words_in(token)) succeeds)
-    })
+  claim result.mistakes.is_empty() == every token in tokens {
+    token.kind is not :unclosed
+      and (not token.marks_name() or list.identify(words_in(token)) succeeds)
+  }
 
   var marks = List<Mark>(), mistakes = List<Remark>()
   for at, token in tokens {
@@ -61,13 +58,7 @@ pub fn identify(tokens: [Token], list: SpeciesList, unclosed_divs: [Remark]) -> 
     }
   }
 
-  mistakes.extend(unclosed_divs)
-  if not mistakes.is_empty() {
-    mistakes.sort_by(mistake => mistake.token)
-    fail Mistakes { findings: findings.locate(tokens, mistakes) }
-  }
-
-  marks
+  Identified { marks, mistakes }
 }
 
 // Returns true if the text has a mark, listed or not. One that's never closed counts, and so does

@@ -2,6 +2,7 @@
 import server/scenarios { CommandResult }
 import ./commands { expect_run }
 import ./drafts { finished, flagged, written }
+import ./findings { Mistakes }
 import ./fixtures { credited_insects, rivals }
 import ./manuscript { Finished }
 import ./marks
@@ -63,7 +64,7 @@ test "a listed name that keeps its braces in a shortcode is reported, as in code
 
 test "a shortcode that's never closed is an error, and hides no mark" {
   source = each(`{{< a }}`, `{{< a`, `{{<}}`) + ` {{Anax}} ` + each(`{{< b >}}`, "\n\n>}}")
-  expect finished(source, credited_insects) fails marks.Mistakes { findings: [_] }
+  expect finished(source, credited_insects) fails Mistakes { findings: [_] }
 }
 
 test "a shortcode may be the text of a label of keywords" {
