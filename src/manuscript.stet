@@ -5,32 +5,30 @@ import ./by_part { Unmarked }
 import ./customary { Customary }
 import ./divs
 import ./family
-import ./findings { Finding, Mistakes, Remark }
-import ./forms { Form, Mention }
+import ./findings { Finding, Mistakes }
+import ./forms { Mention }
 import ./italics { Slant }
 import ./marks { Identified, Mark }
-import ./metadata
-import ./name { Name }
-import ./omissions { Detail, Need }
 import ./output
 import ./parts { Place }
 import ./species_list { SpeciesList }
 import ./style { Style }
 import ./ties { Layout }
 import ./tokens { Token, split }
-import ./typeset
 import ./unmarked { Sighting }
+import ./warnings
 
 pub data Finished { text: Text, warnings: List<Finding> }
 
-// Each token has a place and a slant, at its own position in those lists.
-type Manuscript {
-  tokens: List<Token>,
-  layout: Layout,
-  places: List<Place>,
-  slants: List<Slant>,
-  marks: List<Mark>,
-  sightings: List<Sighting>,
+// All that has been read from the source. Each token has a place and a slant, at its own position
+// in those lists.
+pub type Manuscript {
+  pub readonly tokens: List<Token>,
+  pub readonly layout: Layout,
+  pub readonly places: List<Place>,
+  pub readonly slants: List<Slant>,
+  pub readonly marks: List<Mark>,
+  pub readonly sightings: List<Sighting>,
   typed_families: Set<Size>,  // The tokens of the marks whose family is typed.
 }
   claim marks.are_all_in(@marks, @tokens)
@@ -60,20 +58,9 @@ pub fn finish(source: Str, list: SpeciesList, journal: Style? = none) -> Finishe
   mentions = manuscript.mentions()
   chosen = by_part.choose(mentions, manuscript.unmarked_genera(), list.customary)
   styled = manuscript.styled(journal else Style {})
-  var lacking = List<Remark>(), gains_colon = Set<Size>()
-  if journal is some(asked) {
-    for detail in Detail.all {
-      lacking += manuscript.lacking(detail, asked, mentions, styled, chosen)
-    }
-
-    for at, mark in styled {
-      if typeset.added(mark.name, chosen[at]).contains(": ") { gains_colon.add(mark.token) }
-    }
-  }
-
   Finished {
     text: output.write(manuscript.tokens, manuscript.slants, styled, chosen),
-    warnings: manuscript.warnings(list, lacking, gains_colon),
+    warnings: warnings.find(manuscript, list, journal, mentions, styled, chosen),
   }
 }
 
@@ -215,84 +202,4 @@ fn Manuscript.mention(self, mark: Mark) -> Mention {
 fn Manuscript.typed_authority(self, mark: Mark) -> authority.Typed {
   listed = mark.name.authority else return :nothing
   authority.find_typed(listed, @tokens[mark.token + 1..])
-}
-
-// The command changes nothing but marks, so it can only point this out.
-fn Manuscript.slanted_authority(self, mark: Mark) -> Remark? {
-  start = mark.token + 1
-  for offset, token in authority.typed_tokens(try mark.name.authority, @tokens[start..]) {
-    // Many journals set "et al." in italics.
-    if token.kind is not :word or token.text is "et" | "al" or @slants[start + offset] is :upright {
-      continue
-    }
-
-    return Remark {
-      token: start + offset,
-      message: "the naming author and year shouldn't be in italics",
-    }
-  }
-
-  none
-}
-
-fn Manuscript.lacking(
-  self,
-  detail: Detail,
-  journal: Style,
-  mentions: [Mention],
-  styled: [Mark],
-  chosen: [Form],
-) -> List<Remark> {
-  require mentions.size == @marks.size, styled.size == @marks.size, chosen.size == @marks.size
-
-  // A species in running text has what the style asks for somewhere in its part, or is reported.
-  claim every at, own in mentions {
-    if own.name.species is not none
-        and own.position is not :out_of_flow
-        and journal.additions(@places[@marks[at].token].role).asks_for(detail) {
-      any index in 0..@marks.size {
-        mentions[index].part == own.part
-          and mentions[index].name == own.name
-          and mentions[index].position is not :out_of_flow
-          and (has_detail(detail, mentions[index], styled[index].name, chosen[index])
-            or any remark in result { remark.token == @marks[index].token })
-      }
-    }
-  }
-
-  needs = List.filled_by(@marks.size, at => Need {
-    part: mentions[at].part,
-    name: mentions[at].name,
-    is_asked: mentions[at].name.species is not none
-      and mentions[at].position is not :out_of_flow
-      and journal.additions(@places[@marks[at].token].role).asks_for(detail),
-    is_met: has_detail(detail, mentions[at], styled[at].name, chosen[at]),
-  })
-
-  omissions.find(needs).map(at => Remark {
-    token: @marks[at].token,
-    message: "\"{needs[at].name.spelled_out()}\" lacks its {detail.name}",
-  })
-}
-
-// Returns true if the detail is typed at the mention, or is added when `styled` is written there.
-fn has_detail(detail: Detail, mention: Mention, styled: Name, form: Form) -> Bool {
-  match detail {
-    :author => mention.has_typed_author or (form.shows_authority and styled.authority is not none)
-    :family => mention.has_typed_family or (form.shows_family and styled.family is not none)
-  }
-}
-
-fn Manuscript.warnings(
-  self,
-  list: SpeciesList,
-  lacking: [Remark],
-  gains_colon: Set<Size>,
-) -> List<Finding> {
-  var remarks = @sightings.filter_map(sighting => sighting.remark())
-  remarks += @marks.filter_map(mark => @slanted_authority(mark))
-  remarks += marks.find_kept(@tokens, list)
-  remarks.extend(lacking)
-  remarks += metadata.find_unquoted(@tokens, @slants, @layout.blocks, gains_colon)
-  findings.locate(@tokens, remarks)
 }
