@@ -73,7 +73,7 @@ fn find_breaks(tokens: [Token], layout: [Block]) -> List<Bool> {
       starts_line = at == 0 or block[at - 1].kind is :newline
       is_break[start + at] = opens_row
         or (starts_line and (starts_item or is_grid_rule(block[at..])))
-        or (not is_in_html_row and markup.element(block[at]).stops_family)
+        or (not is_in_html_row and tag?.element().stops_family == true)
     }
   }
 

@@ -50,6 +50,12 @@ fn element_named(name: Str) -> Element {
 
 pub type Tag = opening(Element) | closing(Element)
 
+pub fn Tag.element(self) -> Element {
+  match self {
+    :opening(own) | :closing(own) => own
+  }
+}
+
 pub fn tag(token: Token) -> Tag? {
   claim (result is some(:opening(:italics) | :closing(:italics)))
     == (token.tag() is some("i" | "em" | "/i" | "/em"))
@@ -63,12 +69,10 @@ pub fn tag(token: Token) -> Tag? {
 }
 
 // A token that isn't a tag is `other`.
-pub fn element(token: Token) -> Element {
-  if tag(token) is some(:opening(own) | :closing(own)) { own } else { :other }
-}
+pub fn element(token: Token) -> Element { tag(token)?.element() else :other }
 
 // Returns true if the text on either side of the token can't be one word, so that an author fits
 // there. Unlike a sentence, a word goes on past a stray </br>.
 pub fn parts_words(token: Token) -> Bool {
-  element(token).stops_author or tag(token) == :opening(:line_break)
+  tag(token) is some(own) and (own.element().stops_author or own == :opening(:line_break))
 }

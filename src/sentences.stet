@@ -92,7 +92,7 @@ fn Reader.pass_tag(edit self, tag: markup.Tag) {
     :closing(:caption) => if @brackets.pop() != false { @is_starting = true }
     :opening(:superscript) => @brackets.push(@is_starting)
     :closing(:superscript) => @close_bracket()
-    :opening(element) | :closing(element) => if element.starts_sentence { @is_starting = true }
+    else => if tag.element().starts_sentence { @is_starting = true }
   }
 }
 

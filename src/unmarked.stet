@@ -5,7 +5,7 @@ import ./marks { Mark }
 import ./markup
 import ./name { Genus, is_epithet, is_genus }
 import ./species_list { SpeciesList }
-import ./tokens { Token, split, text_of }
+import ./tokens { Token, split }
 
 pub type Kind = listed | partly_marked | unlisted | intended
 
@@ -40,9 +40,11 @@ pub fn find(tokens: [Token], slants: [Slant], list: SpeciesList) -> List<Sightin
     }
 
     if token.kind is not :word { continue }
-    pair = read_pair(tokens, at)
-    mended = read_mended_pair(tokens, at)
-    species = listed_name(mended, tokens, list) else listed_name(pair, tokens, list)
+    pairs = each_reading(reading => read_pair(tokens, at, reading))
+    species = first_sighting(
+      pairs,
+      pair => listed_species(pair, list) else listed_subspecies(pair, tokens, list),
+    )
 
     // A species may have another genus as its prefix, as in "Aedes-Musca domestica".
     if species is not none
@@ -53,8 +55,7 @@ pub fn find(tokens: [Token], slants: [Slant], list: SpeciesList) -> List<Sightin
 
     sighting = species
       else listed_genus(token.text, at, list)
-      else unlisted_species(mended, tokens, slants, list)
-      else unlisted_species(pair, tokens, slants, list)
+      else first_sighting(pairs, pair => unlisted_species(pair, tokens, slants, list))
     if sighting is some(found) { sightings.push(found) }
   }
 
@@ -78,33 +79,28 @@ fn genera_in(literal: Str, list: SpeciesList) -> List<Genus> {
   find(tokens, List.filled(tokens.size, Slant.upright), list).flat_map(sighting => sighting.genera)
 }
 
-// Two words in a row, which may be a name. `first` and `last` are their tokens.
-data Pair { first: Size, last: Size, genus: Text, species: Text }
+// Italics may split a word, as in "*An. gambia*e". But its pieces may also be two words that lack a
+// space, as in "*An. gambiae*was". So a name is looked for in both readings, in this order.
+type Reading = mended | as_split
 
-fn read_pair(tokens: [Token], first: Size) -> Pair? {
-  stop = full_stop_after(tokens, first)
-  dot = if stop is none { "" } else { "." }
-  last = try next_word(tokens, (stop else first) + 1)
-
-  // This drops a prefix such as "non-".
-  (word, after_hyphen) = tokens[first].text.cut_last('-')
-  Pair { first, last, genus: "{after_hyphen else word}{dot}", species: tokens[last].text }
+// Most words read the same both ways, and are then only looked up once.
+fn each_reading<T: Equal>(read_as: fn(Reading) -> T?) -> List<T> {
+  var found = Reading.all.filter_map(read_as)
+  found.dedup()
+  found
 }
 
-// Reads an abbreviated name with a word that italics split, as in "*An. gambia*e". The pieces may
-// also be two words that lack a space, so this doesn't take the place of `read_pair`.
-fn read_mended_pair(tokens: [Token], first: Size) -> Pair? {
-  genus_end = end_of_word(tokens, first)
-  stop = try full_stop_after(tokens, genus_end)
-  species = try next_word(tokens, stop + 1)
-  last = end_of_word(tokens, species)
-  if genus_end == first and last == species { return none }
-  (word, after_hyphen) = joined(tokens[first..=genus_end]).cut_last('-')
-  Pair { first, last, genus: "{after_hyphen else word}.", species: joined(tokens[species..=last]) }
+fn first_sighting<T>(candidates: [T], look_up: fn(T) -> Sighting?) -> Sighting? {
+  for candidate in candidates {
+    if look_up(candidate) is some(found) { return found }
+  }
+
+  none
 }
 
-// Returns the word's second token if italics split it, or else its own. An _ there isn't italics.
-fn end_of_word(tokens: [Token], word: Size) -> Size {
+// Returns the position of the word's last token. An _ inside a word isn't italics.
+fn end_of_word(tokens: [Token], word: Size, reading: Reading) -> Size {
+  if reading is :as_split { return word }
   start = word + 1
   gap = tokens[start..].find_where(
     token => not token.text.starts_with("*") and markup.element(token) is not :italics
@@ -113,7 +109,29 @@ fn end_of_word(tokens: [Token], word: Size) -> Size {
   if gap > 0 and next.kind is :word and next.text[0].is_letter() { start + gap } else { word }
 }
 
-fn joined(pieces: [Token]) -> Text { text_of(pieces.filter(token => token.kind is :word)) }
+// A word is one token, or two with italics between them.
+fn spelling(word: [Token]) -> Text {
+  if word is [first, .., last] { first.text + last.text } else { word[0].text }
+}
+
+// Two words in a row, which may be a name. `first` and `last` are their tokens.
+data Pair { first: Size, last: Size, genus: Text, species: Text }
+
+fn read_pair(tokens: [Token], first: Size, reading: Reading) -> Pair? {
+  genus_end = end_of_word(tokens, first, reading)
+  stop = full_stop_after(tokens, genus_end)
+
+  // Only an abbreviated name is mended.
+  if stop is none and reading is :mended { return none }
+  species = try next_word(tokens, (stop else genus_end) + 1)
+  last = end_of_word(tokens, species, reading)
+  var genus = spelling(tokens[first..=genus_end])
+
+  // This drops a prefix such as "non-".
+  if genus.cut_last('-').1 is some(after_hyphen) { genus = after_hyphen }
+  if stop is not none { genus.add(".") }
+  Pair { first, last, genus, species: spelling(tokens[species..=last]) }
+}
 
 // Returns the position of the word's full stop. Italics may open or close between the two.
 fn full_stop_after(tokens: [Token], word: Size) -> Size? {
@@ -142,23 +160,20 @@ fn stems(word: Str) -> List<Str> {
   found
 }
 
-fn listed_name(words: Pair?, tokens: [Token], list: SpeciesList) -> Sighting? {
-  pair = try words
-  listed_species(pair, list) else listed_subspecies(pair, tokens, list)
-}
-
 fn listed_species(pair: Pair, list: SpeciesList) -> Sighting? {
-  initial = pair.genus.first_chars(1)
-  genus = initial.upper_ascii() + pair.genus[initial.size..].lower_ascii()
+  // The words may be in capitals, or have none.
+  var genus = pair.genus.lower_ascii()
+  if genus[0].is_letter() { genus = genus[..1].upper_ascii() + genus[1..] }
   species = pair.species.lower_ascii()
-  names = try stems(species)
-    .map(stem => list.matches(genus, stem))
-    .first_where(found => not found.is_empty())
-  Sighting {
-    token: pair.first,
-    written: "{pair.genus} {pair.species}",
-    genera: names.map(name => name.genus),
-  }
+  first_sighting(stems(species), stem => {
+    names = list.matches(genus, stem)
+    if names.is_empty() { return none }
+    Sighting {
+      token: pair.first,
+      written: "{pair.genus} {pair.species}",
+      genera: names.map(name => name.genus),
+    }
+  })
 }
 
 // Finds "A. m. carnica".
@@ -166,20 +181,18 @@ fn listed_subspecies(pair: Pair, tokens: [Token], list: SpeciesList) -> Sighting
   if pair.genus[0] is not 'A'..='Z' or not is_epithet(pair.species) { return none }
   stop = try full_stop_after(tokens, pair.last)
   start = try next_word(tokens, stop + 1)
-  for end in Set.of([end_of_word(tokens, start), start]) {
-    last = joined(tokens[start..=end])
+  words = each_reading(reading => spelling(tokens[start..=end_of_word(tokens, start, reading)]))
+  first_sighting(words, last => {
     names = stems(last)
       .filter(stem => is_epithet(stem))
       .flat_map(stem => list.subspecies(pair.genus, pair.species, stem))
-    if names.is_empty() { continue }
-    return Sighting {
+    if names.is_empty() { return none }
+    Sighting {
       token: pair.first,
       written: "{pair.genus} {pair.species}. {last}",
       genera: names.map(name => name.genus),
     }
-  }
-
-  none
+  })
 }
 
 fn listed_genus(word: Str, token: Size, list: SpeciesList) -> Sighting? {
@@ -192,26 +205,33 @@ const latin_endings: List<Text> = ["a", "ae", "i", "is", "us", "um", "ens", "ans
 fn ends_like_latin(word: Str) -> Bool { latin_endings.any(ending => word.ends_with(ending)) }
 
 // Guesses from the look of the words: just these two are in italics, and they seem to be Latin.
-fn unlisted_species(
-  words: Pair?,
-  tokens: [Token],
-  slants: [Slant],
-  list: SpeciesList,
-) -> Sighting? {
-  pair = try words
+fn unlisted_species(pair: Pair, tokens: [Token], slants: [Slant], list: SpeciesList) -> Sighting? {
   if slants[pair.first] is :upright and slants[pair.last] is :upright { return none }
   if not is_epithet(pair.species) { return none }
-  var genera = List<Genus>()
-  if pair.genus.strip_suffix(".") is some(letters) {
-    if letters.bytes is not ['A'..='Z'] and not is_genus(letters) { return none }
-    if not pair.looks_like_short_name(tokens, slants) { return none }
-    genera = list.customary.genera(letters)
+  genera = if pair.genus.ends_with(".") {
+    try guess_short_name(pair, tokens, slants, list)
   } else {
-    if not pair.looks_like_full_name(tokens, slants) { return none }
-    genera.push(try Genus.of(pair.genus))
+    try guess_full_name(pair, tokens, slants)
   }
 
   Sighting { token: pair.first, written: "{pair.genus} {pair.species}", genera, kind: :unlisted }
+}
+
+// Returns its genus, if the pair looks like a name in full.
+fn guess_full_name(pair: Pair, tokens: [Token], slants: [Slant]) -> List<Genus>? {
+  if pair.looks_like_full_name(tokens, slants) { [try Genus.of(pair.genus)] } else { none }
+}
+
+// Returns the genera that list its letters, if the pair looks like an abbreviated name.
+fn guess_short_name(
+  pair: Pair,
+  tokens: [Token],
+  slants: [Slant],
+  list: SpeciesList,
+) -> List<Genus>? {
+  letters = pair.genus.trim_suffix(".")
+  if letters.bytes is not ['A'..='Z'] and not is_genus(letters) { return none }
+  if pair.looks_like_short_name(tokens, slants) { list.customary.genera(letters) } else { none }
 }
 
 fn Pair.is_in_one_passage(self, slants: [Slant]) -> Bool {
