@@ -28,7 +28,7 @@ pub fn choose(genus: Genus, genera: [Genus], customary: Customary) -> Text? {
 
 // Returns the shortest start of `genus` that could mean none of the other `genera`. Returns none if
 // that, with its full stop, would be no shorter than the genus.
-fn shortest(genus: Genus, genera: [Genus], customary: Customary = Customary()) -> Text? {
+fn shortest(genus: Genus, genera: [Genus], customary: Customary) -> Text? {
   claim if result is some(letters) {
     1 <= letters.size < genus.size - 1
       and genus.starts_with(letters)
@@ -51,15 +51,15 @@ fn shortest(genus: Genus, genera: [Genus], customary: Customary = Customary()) -
 }
 
 test "a genus is cut to its initial unless another shares it" {
-  expect shortest("Apis", []) == "A"
-  expect shortest("Apis", ["Bombus", "Apis"]) == "A"
-  expect shortest("Aedes", ["Aedes", "Anopheles", "Anax"]) == "Ae"
-  expect shortest("Anopheles", ["Aedes", "Anopheles", "Anax"]) == "Ano"
+  expect shortest("Apis", [], Customary()) == "A"
+  expect shortest("Apis", ["Bombus", "Apis"], Customary()) == "A"
+  expect shortest("Aedes", ["Aedes", "Anopheles", "Anax"], Customary()) == "Ae"
+  expect shortest("Anopheles", ["Aedes", "Anopheles", "Anax"], Customary()) == "Ano"
 }
 
 test "a genus stays whole if cutting it would be unclear or save nothing" {
-  expect shortest("Bombus", ["Bombus", "Bombyx"]) is none
-  expect shortest("Musca", ["Musca", "Muscaria"]) is none
-  expect shortest("Muscaria", ["Musca", "Muscaria"]) == "Muscar"
-  expect shortest("Io", ["Io"]) is none
+  expect shortest("Bombus", ["Bombus", "Bombyx"], Customary()) is none
+  expect shortest("Musca", ["Musca", "Muscaria"], Customary()) is none
+  expect shortest("Muscaria", ["Musca", "Muscaria"], Customary()) == "Muscar"
+  expect shortest("Io", ["Io"], Customary()) is none
 }

@@ -1,4 +1,5 @@
-// The species list that the tests share.
+// The species lists that the tests share.
+
 pub const insects = """
   genus,species,authority
   Apis,mellifera,"Linnaeus, 1758"

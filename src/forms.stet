@@ -24,7 +24,7 @@ pub fn Mention.has_room_for_family(self) -> Bool {
   @has_room_for_authority and not @has_typed_author
 }
 
-pub fn Mention.settles_family(self) -> Bool { @has_typed_family or @has_room_for_family() }
+fn Mention.settles_family(self) -> Bool { @has_typed_family or @has_room_for_family() }
 
 // It shows the authority and the family only if the name has them.
 pub data Form {
@@ -46,13 +46,13 @@ pub spec fn is_familiar(mentions: [Mention], at: Int, name: Name) -> Bool {
   }
 }
 
-pub spec fn had_room(mentions: [Mention], at: Int, name: Name) -> Bool {
+spec fn had_room(mentions: [Mention], at: Int, name: Name) -> Bool {
   any before, earlier in mentions {
     before < at and earlier.name == name and earlier.has_room_for_authority
   }
 }
 
-pub spec fn is_classified(mentions: [Mention], at: Int, name: Name) -> Bool {
+spec fn is_classified(mentions: [Mention], at: Int, name: Name) -> Bool {
   any before, earlier in mentions {
     before < at and earlier.name == name and earlier.settles_family()
   }
@@ -103,11 +103,7 @@ fn distinct_genera(mentions: [Mention], unmarked: [Genus]) -> List<Genus> {
 
 // Returns a form for each of a part's mentions, which are in reading order. `unmarked` has the
 // genera that the part names without a mark, since a reader sees those too.
-pub fn choose(
-  mentions: [Mention],
-  unmarked: [Genus] = [],
-  customary: Customary = Customary(),
-) -> List<Form> {
+pub fn choose(mentions: [Mention], unmarked: [Genus], customary: Customary) -> List<Form> {
   claim result.size == mentions.size
 
   // A name is in full at its first mention, at the start of a sentence and out of the flow.

@@ -10,7 +10,7 @@ fn mention(genus: Genus, species: Text?, position: Position = :mid_sentence) -> 
 }
 
 fn shown(mentions: [Mention], unmarked: [Genus] = []) -> Text {
-  choose(mentions, unmarked).map(form => form.abbreviation else "full").join(" ")
+  choose(mentions, unmarked, Customary()).map(form => form.abbreviation else "full").join(" ")
 }
 
 const honeybee = mention("Apis", "mellifera")
@@ -42,18 +42,20 @@ test "any other genus in the part takes the initial away, even a later or an unm
 
 test "the author and year wait for a mention that has room" {
   cramped = Mention { ..honeybee, has_room_for_authority: false }
-  expect choose([cramped, honeybee, honeybee]).map(form => form.shows_authority)
+  expect choose([cramped, honeybee, honeybee], [], Customary()).map(form => form.shows_authority)
     == [false, true, false]
 }
 
 test "a typed author takes their turn" {
   typed = Mention { ..honeybee, has_typed_author: true }
-  expect choose([typed, honeybee]).map(form => form.shows_authority) == [false, false]
+  expect choose([typed, honeybee], [], Customary()).map(form => form.shows_authority)
+    == [false, false]
 }
 
 test "the family waits for a mention that has room, and no typed author" {
   cramped = Mention { ..honeybee, has_room_for_authority: false }
   typed = Mention { ..honeybee, has_typed_author: true }
-  expect choose([cramped, typed, honeybee, honeybee]).map(form => form.shows_family)
+  expect choose([cramped, typed, honeybee, honeybee], [], Customary())
+      .map(form => form.shows_family)
     == [false, false, true, false]
 }

@@ -1,4 +1,4 @@
-// The ways of writing a caption that generated tests draw from.
+// The ways of writing a caption, a list or a table that generated tests draw from.
 
 table Weight  | open: Str  | close: Str  | is_bold: Bool {
   plain       | ""         | ""          | false

@@ -34,7 +34,7 @@ pub type Manuscript {
   claim marks.are_all_in(@marks, @tokens)
   claim italics.are_wrapped_by_delimiters(@slants, @tokens)
 
-pub fn finish(source: Str, list: SpeciesList, journal: Style? = none) -> Finished {
+pub fn finish(source: Str, list: SpeciesList, journal: Style?) -> Finished {
   // Nothing changes the forms that were chosen, or the text that's written from them. The style has
   // no say in those forms.
   claim if succeeds {

@@ -310,7 +310,7 @@ fn genera_in(paragraphs: [Paragraph], part: Int, customs: [Custom]) -> List<Text
   genera
 }
 
-fn short_genus(genus: Str, genera: [Text], customs: [Custom] = []) -> Text {
+fn short_genus(genus: Str, genera: [Text], customs: [Custom]) -> Text {
   others = genera.filter(other => other != genus)
   taken = others.map(other => listed_for(other, customs))
   listed = listed_for(genus, customs)
@@ -535,8 +535,8 @@ test "a name in markup is in full, and introduces nothing" (
 ) {
   name = insect.with_genus(insect.genus)
   text = "\n\nWe saw \{\{{name}}}.\n\n{read_draft(paragraph.draft()).text}"
-  expect manuscript.finish("{markup.open}On \{\{{name}}}{markup.close}{text}", list()).text
-    == "{markup.open}On *{name}*{markup.close}{manuscript.finish(text, list()).text}"
+  expect manuscript.finish("{markup.open}On \{\{{name}}}{markup.close}{text}", list(), none).text
+    == "{markup.open}On *{name}*{markup.close}{manuscript.finish(text, list(), none).text}"
 }
 
 test "every way of writing a name has the right effect on its next mention" {

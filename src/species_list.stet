@@ -36,7 +36,7 @@ fn epithet_of(species: Str) -> Str { species.cut(' ').0 }
 
 // Reads a CSV file with the columns genus and species, and optionally authority and abbreviation.
 // Unless `with_families` is true, the columns order and family are ignored as any other is.
-pub fn parse(text: Str, with_families: Bool = false) -> SpeciesList {
+pub fn parse(text: Str, with_families: Bool) -> SpeciesList {
   read_rows(text, with_families) catch csv.ParseError(e) {
     hint = if e.kind is :wrong_cell_count { " (a cell with a comma needs quotes)" } else { "" }
     fail ListError { line: e.line, message: "{e.kind.message()}{hint}" }

@@ -3,6 +3,8 @@ import ./fixtures { insects, mosquitoes }
 import ./italics
 import ./tokens { split }
 
+fn plain_list(text: Str) -> SpeciesList { parse(text, with_families: false) }
+
 fn refusal(text: Str, with_families: Bool = false) -> Text {
   _ = parse(text, with_families) catch e { return "{e.line}: {e.message}" }
   "accepted"
@@ -10,35 +12,35 @@ fn refusal(text: Str, with_families: Bool = false) -> Text {
 
 test "a mark gives a species in full or abbreviated, with any spacing" {
   written = each("Apis mellifera", "A. mellifera", "Ap. mellifera", " Apis\u{a0}\n mellifera ")
-  expect parse(insects).identify(written)
+  expect plain_list(insects).identify(written)
     == Name { genus: "Apis", species: "mellifera", authority: "Linnaeus, 1758" }
 }
 
 test "a mark can give a genus, a subspecies or a hyphenated species" {
   written = each("Apis", "Vanessa", "Apis mellifera carnica", "Polygonia c-album")
-  expect parse(insects).identify(written).spelled_out() == written
+  expect plain_list(insects).identify(written).spelled_out() == written
 }
 
 test "a name that isn't listed is never guessed at" {
   written = each("", "A.", "Apis melifera", "Ap mellifera", "B. mellifera", ". mellifera", "Culex")
-  expect parse(insects).identify(written) fails :unlisted
+  expect plain_list(insects).identify(written) fails :unlisted
 }
 
 test "a species and its subspecies aren't taken for each other" {
-  list = parse("genus,species\nBombus,terrestris audax\nApis,cerana")
+  list = plain_list("genus,species\nBombus,terrestris audax\nApis,cerana")
   expect list.identify(
     each("B. terrestris", "B. terrestris africanus", "A. cerana indica")
   ) fails :unlisted
 }
 
 test "an abbreviation that fits two species is refused" {
-  list = parse(insects)
+  list = plain_list(insects)
   expect list.identify("A. dorsata") fails :ambiguous([_, _])
   expect list.identify("An. dorsata").genus == "Andrena"
 }
 
 test "a spreadsheet's export is read" {
-  list = parse(
+  list = plain_list(
     "\u{feff}Common name;Species ;Genus\r\nbee; mellifera;Apis\r\n;;\r\nbee;mellifera;Apis\r\n"
   )
   expect list.identify("A. mellifera") == Name { genus: "Apis", species: "mellifera" }
@@ -69,7 +71,7 @@ test "the order and family are read for a species, if they're wanted" {
   expect list.identify("A. cerana") == Name { ..bee, order: "Hymenoptera", family: "Apidae" }
   expect list.identify("A. florea").family is none
   expect list.identify("Apis").family is none
-  expect parse(classified).identify("A. cerana") == bee
+  expect plain_list(classified).identify("A. cerana") == bee
   expect parse(insects, with_families: true).identify("A. mellifera").family is none
 }
 
@@ -119,7 +121,7 @@ test "an abbreviation may be on any of its genus's rows, with its full stop or w
     "Culex,pipiens,\nCulex,pipiens,Cx.",
     "Culex,pipiens,Cx\nCulex,tarsalis,Cx.",
   )
-  list = parse("{abbreviated}{rows}\nCuliseta,annulata,")
+  list = plain_list("{abbreviated}{rows}\nCuliseta,annulata,")
   expect list.customary.letters("Culex") == "Cx"
   expect list.customary.letters("Culiseta") is none
 }
@@ -146,18 +148,18 @@ test "a genus has one abbreviation, which another genus may have too" {
 
 test "a mark may have the listed abbreviation, or any start of the genus" {
   species = each("pipiens", "pipiens molestus", "quinquefasciatus")
-  expect parse(mosquitoes).identify("{each("Cx.", "C.", "Cu.")} {species}").spelled_out()
+  expect plain_list(mosquitoes).identify("{each("Cx.", "C.", "Cu.")} {species}").spelled_out()
     == "Culex {species}"
 }
 
 test "a listed abbreviation needs its full stop and one of its own genus's species" {
   written = each("Cx pipiens", "Cx.", "Cx", "cx. pipiens", "Cl. pipiens", "Cx. aegypti")
-  expect parse(mosquitoes).identify(written) fails :unlisted
-  expect parse("genus,species\nCulex,pipiens").identify("Cx. pipiens") fails :unlisted
+  expect plain_list(mosquitoes).identify(written) fails :unlisted
+  expect plain_list("genus,species\nCulex,pipiens").identify("Cx. pipiens") fails :unlisted
 }
 
 test "a listed abbreviation that fits two species is refused" {
-  list = parse(
+  list = plain_list(
     "{abbreviated}Aedeomyia,alba,Ad\n{each("Adalia,alba,\nAdalia,nigra,", "Aedes,alba,Ad\nAedes,nigra,")}"
   )
   expect list.identify("Ad. alba") fails :ambiguous([_, _])

@@ -82,7 +82,7 @@ const url_trailers = ascii_set(".,;:!?)*_'")
 
 // The only tokens that the command changes are marks and the italics around them, so those can't
 // take in any other text.
-pub spec fn is_delimited(kind: Kind, text: [u8]) -> Bool {
+spec fn is_delimited(kind: Kind, text: [u8]) -> Bool {
   match kind {
     :mark => text is ['{', '{', .., '}', '}']
       and every at in 2..text.size - 2 { text[at] is not '{' | '}' }

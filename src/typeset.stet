@@ -45,7 +45,7 @@ spec fn bracketed_family(name: Name, form: Form) -> [u8] {
   }
 }
 
-pub fn in_italics(name: Name, form: Form, meets_full_stop: Bool = false) -> Text {
+pub fn in_italics(name: Name, form: Form, meets_full_stop: Bool) -> Text {
   claim result == italicized(name, form, meets_full_stop)
 
   "*{bare(name, form)}*{added(name, form, meets_full_stop)}"
@@ -68,10 +68,11 @@ pub fn added(name: Name, form: Form, meets_full_stop: Bool = false) -> Text {
 
 test "the italics cover the name, and end before its author and year" {
   moth = Name { genus: "Manduca", species: "sexta", authority: "(Linnaeus, 1763)" }
-  expect in_italics(moth, Form {}) == "*Manduca sexta*"
-  expect in_italics(moth, Form { abbreviation: "M" }) == "*M. sexta*"
-  expect in_italics(moth, Form { shows_authority: true }) == "*Manduca sexta* (Linnaeus, 1763)"
-  expect in_italics(Name { genus: "Apis" }, Form { shows_authority: true }) == "*Apis*"
+  expect in_italics(moth, Form {}, false) == "*Manduca sexta*"
+  expect in_italics(moth, Form { abbreviation: "M" }, false) == "*M. sexta*"
+  expect in_italics(moth, Form { shows_authority: true }, false)
+    == "*Manduca sexta* (Linnaeus, 1763)"
+  expect in_italics(Name { genus: "Apis" }, Form { shows_authority: true }, false) == "*Apis*"
 }
 
 test "the family follows any authority, which then keeps its full stop" {

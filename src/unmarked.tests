@@ -1,4 +1,4 @@
-// Tries each way of leaving a name unmarked, beside another genus that has its initial.
+// Tries each way of leaving a name unmarked, and what that takes from the marked names.
 import server/scenarios { CommandResult }
 import ./commands { expect_run }
 import ./drafts { finished, flagged, honeybee, source_of, written }
