@@ -3,7 +3,7 @@ import ./blocks
 import ./findings { Finding }
 import ./fixtures { credited_insects, insects }
 import ./manuscript { Finished }
-import ./parts
+import ./parts { Place }
 import ./species_list
 import ./style { Style }
 import ./ties
@@ -72,25 +72,24 @@ pub fn read_draft(draft: Str) -> Finished {
   Finished { text, warnings }
 }
 
-// Lists the part of each X, in brackets if it's out of the flow.
-pub fn parts_of(text: Str) -> Text {
+fn places_of_each_x(text: Str) -> List<Place> {
   tokens = split(text)
-  var shown = List<Text>()
+  var found = List<Place>()
   for at, place in parts.locate(tokens, ties.find(tokens, blocks.split(tokens))) {
-    if tokens[at].text != "X" { continue }
-    shown.push(if place.position is :out_of_flow { "({place.part})" } else { "{place.part}" })
+    if tokens[at].text == "X" { found.push(place) }
   }
 
-  shown.join(" ")
+  found
+}
+
+// Lists the part of each X, in brackets if it's out of the flow.
+pub fn parts_of(text: Str) -> Text {
+  places_of_each_x(text)
+    .map(place => if place.position is :out_of_flow { "({place.part})" } else { "{place.part}" })
+    .join(" ")
 }
 
 // Lists the role of each X's part.
 pub fn roles_of(text: Str) -> Text {
-  tokens = split(text)
-  var shown = List<Text>()
-  for at, place in parts.locate(tokens, ties.find(tokens, blocks.split(tokens))) {
-    if tokens[at].text == "X" { shown.push(place.role.name) }
-  }
-
-  shown.join(" ")
+  places_of_each_x(text).map(place => place.role.name).join(" ")
 }
